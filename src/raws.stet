@@ -1,0 +1,140 @@
+// Raw values, and sets of them. A field can have 2^64 values, so a set is kept as its spans.
+
+// The raw values of all fields, from the lowest signed one to the highest unsigned one.
+pub const lowest_raw: i128 = -0x8000_0000_0000_0000
+pub const highest_raw: i128 = 0xffff_ffff_ffff_ffff
+
+pub type Raw = i128 where lowest_raw <= it <= highest_raw
+
+// Both ends are included.
+pub data Span { first: Raw, last: Raw } where first <= last
+
+pub const every_raw = Span { first: lowest_raw, last: highest_raw }
+
+pub fn Span.has(self, raw: Raw) -> Bool { @first <= raw <= @last }
+
+pub Span is Shown {
+  fn text(self) -> Text {
+    if @first == @last { "{@first}" } else { "{@first}..{@last}" }
+  }
+}
+
+pub type RawSet { pub readonly spans: List<Span> }
+  claim every j in 0..@spans.size {
+    every i in 0..j { @spans[i].last < @spans[j].first }
+  }
+
+pub RawSet is Shown {
+  fn text(self) -> Text { @spans.map(span => span.text()).join(", ") }
+}
+
+pub spec fn RawSet.holds(self, raw: Raw) -> Bool {
+  any span in @spans { span.has(raw) }
+}
+
+pub fn RawSet.empty() -> RawSet {
+  claim every raw: Raw { not result.holds(raw) }
+
+  RawSet { spans: [] }
+}
+
+pub fn RawSet.of(span: Span) -> RawSet {
+  claim every raw: Raw { result.holds(raw) == span.has(raw) }
+
+  RawSet { spans: [span] }
+}
+
+pub fn RawSet.lowest(self) -> Raw? {
+  claim if result is some(raw) {
+    @holds(raw)
+  } else {
+    every raw: Raw { not @holds(raw) }
+  }
+
+  @spans.first()?.first
+}
+
+pub fn RawSet.is_empty(self) -> Bool {
+  claim result == every raw: Raw { not @holds(raw) }
+
+  @lowest() is none
+}
+
+// Adds a span that's above all of the set's values.
+pub fn RawSet.push(edit self, span: Span) {
+  require @spans.is_empty() or @spans[@spans.size - 1].last < span.first
+  claim every raw: Raw { @holds(raw) == ((old self).holds(raw) or span.has(raw)) }
+
+  if @spans.last() is some(top) and top.last + 1 == span.first {
+    @spans[@spans.size - 1] = Span { first: top.first, last: span.last }
+  } else {
+    @spans.push(span)
+  }
+}
+
+// Consecutive values that are all in a set, or all outside it.
+pub data Run { last: Raw, is_inside: Bool }
+
+// Returns the run that starts at `first`.
+pub fn RawSet.run_from(self, first: Raw) -> Run {
+  claim first <= result.last
+  claim every raw: Raw {
+    if first <= raw <= result.last { @holds(raw) == result.is_inside }
+  }
+
+  at = @spans.partition_point(span => span.last < first)
+  next = @spans.get(at) else return Run { last: highest_raw, is_inside: false }
+  if next.first <= first { return Run { last: next.last, is_inside: true } }
+  Run { last: next.first - 1, is_inside: false }
+}
+
+type Operation = union | intersection | difference
+
+fn Operation.keeps(self, is_in_left: Bool, is_in_right: Bool) -> Bool {
+  match self {
+    :union => is_in_left or is_in_right
+    :intersection => is_in_left and is_in_right
+    :difference => is_in_left and not is_in_right
+  }
+}
+
+fn combine(left: RawSet, right: RawSet, operation: Operation) -> RawSet {
+  claim every raw: Raw {
+    result.holds(raw) == operation.keeps(left.holds(raw), right.holds(raw))
+  }
+
+  var combined = RawSet.empty(), first: Raw = lowest_raw
+  loop {
+    invariant every raw: Raw {
+      combined.holds(raw) == (raw < first and operation.keeps(left.holds(raw), right.holds(raw)))
+    }
+
+    left_run = left.run_from(first)
+    right_run = right.run_from(first)
+    last = min(left_run.last, right_run.last)
+    if operation.keeps(left_run.is_inside, right_run.is_inside) {
+      combined.push(Span { first, last })
+    }
+
+    if last == highest_raw { return combined }
+    first = last + 1
+  }
+}
+
+pub fn RawSet.union(self, other: RawSet) -> RawSet {
+  claim every raw: Raw { result.holds(raw) == (@holds(raw) or other.holds(raw)) }
+
+  combine(self, other, :union)
+}
+
+pub fn RawSet.intersection(self, other: RawSet) -> RawSet {
+  claim every raw: Raw { result.holds(raw) == (@holds(raw) and other.holds(raw)) }
+
+  combine(self, other, :intersection)
+}
+
+pub fn RawSet.difference(self, other: RawSet) -> RawSet {
+  claim every raw: Raw { result.holds(raw) == (@holds(raw) and not other.holds(raw)) }
+
+  combine(self, other, :difference)
+}
