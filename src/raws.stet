@@ -19,6 +19,15 @@ pub Span is Shown {
   }
 }
 
+// Whether the parts follow one another with no gap, and together make up the whole.
+pub spec fn tiles(parts: [Span], whole: Span) -> Bool {
+  parts.size > 0
+    and parts[0].first == whole.first
+    and parts[parts.size - 1].last == whole.last
+    and (every part in parts { whole.first <= part.first and part.last <= whole.last })
+    and every i in 1..parts.size { parts[i].first == parts[i - 1].last + 1 }
+}
+
 pub type RawSet { pub readonly spans: List<Span> }
   claim every j in 0..@spans.size {
     every i in 0..j { @spans[i].last < @spans[j].first }
