@@ -13,6 +13,15 @@ pub const every_raw = Span { first: lowest_raw, last: highest_raw }
 
 pub fn Span.has(self, raw: Raw) -> Bool { @first <= raw <= @last }
 
+pub fn Span.overlap(self, other: Span) -> Span? {
+  claim every raw: Raw {
+    (result is some(common) and common.has(raw)) == (@has(raw) and other.has(raw))
+  }
+
+  (first, last) = (max(@first, other.first), min(@last, other.last))
+  if first <= last { Span { first, last } } else { none }
+}
+
 pub Span is Shown {
   fn text(self) -> Text {
     if @first == @last { "{@first}" } else { "{@first}..{@last}" }
@@ -79,6 +88,13 @@ pub fn RawSet.push(edit self, span: Span) {
   } else {
     @spans.push(span)
   }
+}
+
+// Adds a set whose values are all above this one's.
+pub fn RawSet.append(edit self, higher: RawSet) {
+  claim every raw: Raw { @holds(raw) == ((old self).holds(raw) or higher.holds(raw)) }
+
+  for span in higher.spans { @push(span) }
 }
 
 // Consecutive values that are all in a set, or all outside it.
