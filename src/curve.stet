@@ -162,3 +162,34 @@ pub fn Curve.beyond(self, span: Span, side: Side, limit: Fraction) -> RawSet {
 
   found
 }
+
+// Returns points of the curve, in order, between which it goes only one way. They include both ends
+// of the span, and so its highest and lowest values and every turn.
+pub fn Curve.landmarks(self, span: Span) -> List<Point> {
+  var landmarks = List<Point>()
+  for piece in @pieces {
+    common = piece.span.overlap(span) else continue
+    formula = piece.formula
+    starts = formula.numerator.stretches(common).map(stretch => stretch.first)
+    for raw in starts + [common.last] {
+      value = Fraction { numerator: formula.numerator.at(raw), denominator: formula.denominator }
+      landmarks.push(Point { raw, value })
+    }
+  }
+
+  landmarks
+}
+
+// Returns the span's point that's furthest to one side, which is its lowest or its highest.
+pub fn Curve.extreme(self, span: Span, side: Side) -> Point {
+  require @domain.covers(span)
+
+  landmarks = @landmarks(span)
+  var best = 0
+  for at, point in landmarks {
+    order = point.value.compare(landmarks[best].value)
+    if order == if side is :above { 1 } else { -1 } { best = at }
+  }
+
+  landmarks[best]
+}

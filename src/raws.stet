@@ -13,6 +13,8 @@ pub const every_raw = Span { first: lowest_raw, last: highest_raw }
 
 pub fn Span.has(self, raw: Raw) -> Bool { @first <= raw <= @last }
 
+pub fn Span.covers(self, other: Span) -> Bool { @first <= other.first and other.last <= @last }
+
 pub fn Span.overlap(self, other: Span) -> Span? {
   claim every raw: Raw {
     (result is some(common) and common.has(raw)) == (@has(raw) and other.has(raw))
