@@ -1,0 +1,72 @@
+// The conditions under which a field is sent, and whether they can hold.
+import ./raws { Raw, RawSet }
+
+// What a condition tests: the operating mode, or the raw value of another field in the same packet.
+// Both are known by their positions, so a mode's value is its place in the fleet's list.
+pub type Subject = mode | field(Size)
+
+// A value for each of some subjects, as in one packet that a satellite sends.
+pub data Situation { values: Map<Subject, Raw> }
+
+pub spec fn Situation.passes(self, subject: Subject, allowed: RawSet) -> Bool {
+  @values.get(subject) is some(raw) and allowed.holds(raw)
+}
+
+// It holds when every subject that it names has one of the allowed values.
+pub type Condition { pub readonly allowed: Map<Subject, RawSet> }
+
+pub spec fn Condition.holds(self, situation: Situation) -> Bool {
+  every subject, allowed in @allowed { situation.passes(subject, allowed) }
+}
+
+pub fn Condition.always() -> Condition {
+  claim every situation: Situation { result.holds(situation) }
+
+  Condition { allowed: Map() }
+}
+
+pub fn Condition.restrict(edit self, subject: Subject, allowed: RawSet) {
+  claim every situation: Situation {
+    @holds(situation) == ((old self).holds(situation) and situation.passes(subject, allowed))
+  }
+
+  @allowed[subject] = if @allowed.get(subject) is some(so_far) {
+    so_far.intersection(allowed)
+  } else {
+    allowed
+  }
+}
+
+pub fn Condition.and_also(self, other: Condition) -> Condition {
+  claim every situation: Situation {
+    result.holds(situation) == (@holds(situation) and other.holds(situation))
+  }
+
+  var both = copy self
+  for subject, allowed in other.allowed { both.restrict(subject, allowed) }
+  both
+}
+
+// Returns a situation in which the condition holds, or none if there's no such thing.
+pub fn Condition.example(self) -> Situation? {
+  claim if result is some(situation) {
+    @holds(situation)
+  } else {
+    every situation: Situation { not @holds(situation) }
+  }
+
+  var values = Map<Subject, Raw>()
+  for subject, allowed in @allowed { values[subject] = try allowed.lowest() }
+  Situation { values }
+}
+
+// Returns a situation in which both hold, or none if they're mutually exclusive.
+pub fn Condition.example_with(self, other: Condition) -> Situation? {
+  claim if result is some(situation) {
+    @holds(situation) and other.holds(situation)
+  } else {
+    every situation: Situation { not (@holds(situation) and other.holds(situation)) }
+  }
+
+  @and_also(other).example()
+}
