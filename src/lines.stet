@@ -1,0 +1,55 @@
+// Splits a definitions file into lines of words.
+
+pub data File { name: Text, text: Text }
+
+pub data Place { file: Text, line: Int }
+
+pub Place is Shown {
+  fn text(self) -> Text { "{@file}:{@line}" }
+}
+
+// Something that keeps the definitions from being checked at all.
+pub data Mistake { place: Place?, message: Text }
+
+pub Mistake is Shown {
+  fn text(self) -> Text {
+    if @place is some(place) { "{place}: {@message}" } else { @message }
+  }
+}
+
+// A line that's continued has the place of its first part.
+pub data Line { place: Place, words: List<Str> }
+
+// Leaves out comments and blank lines, and joins a line that ends with a backslash to the next.
+pub fn split(file: File, edit mistakes: List<Mistake>) -> List<Line> {
+  var lines = List<Line>(), is_continued = false
+  for index, text in file.text.lines() {
+    place = Place { file: file.name, line: index + 1 }
+    (uncommented, _) = text.cut('#')
+
+    // If lines ended with a CR alone, the first comment would hide the rest of the file.
+    if text.has('\r') or uncommented.chars.any(char => char != '\t' and char.is_unsafe_to_print()) {
+      mistakes.push(Mistake { place, message: "this line has a control character" })
+      continue
+    }
+
+    content = uncommented.trim()
+    words = content.trim_suffix("\\").words().list()
+    if words.is_empty() { continue }
+
+    if is_continued {
+      lines[lines.size - 1].words.extend(words)
+    } else {
+      lines.push(Line { place, words })
+    }
+
+    is_continued = content.ends_with("\\")
+  }
+
+  if is_continued {
+    message = "this line is continued past the end of the file"
+    mistakes.push(Mistake { place: lines[lines.size - 1].place, message })
+  }
+
+  lines
+}

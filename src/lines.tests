@@ -1,0 +1,16 @@
+fn lines_of(text: Str) -> Text {
+  file = File { name: "f", text }
+  var mistakes = List<Mistake>()
+  lines = split(file, edit mistakes).map(line => "{line.place} {line.words.join("|")}")
+  (lines + mistakes.map(mistake => mistake.text())).join("; ")
+}
+
+test lines_of {
+  ""                               => ""
+  "# title\n\n  a\tb # why\r\nc"   => "f:3 a|b; f:4 c"
+  "\u{feff}a"                      => "f:1 a"
+  "a \\ # why\n# more\n b\\\nc\nd" => "f:1 a|b|c; f:5 d"
+  "a \\\n"                         => "f:1 a; f:1: this line is continued past the end of the file"
+  "a\u{1b}[2J"                     => "f:1: this line has a control character"
+  "# title\ra\rb"                  => "f:1: this line has a control character"
+}

@@ -1,0 +1,202 @@
+// Reads one line of a definitions file. The names in it are looked up later.
+import big
+import ./conversion { Conversion }
+import ./curve { Curve, Ends, Point, Side }
+import ./fraction { Fraction }
+import ./layout { Encoding, Layout }
+import ./raws { Raw, RawSet, Span }
+
+pub type Statement =
+  | satellites(List<Str>)
+  | modes(List<Str>)
+  | packet(Str)
+  | field(Str)
+  | override(Override)
+  | clause(Clause)
+
+pub data Override { packet: Str, field: Str, satellites: List<Str> }
+
+// A line that states a setting of the field or override above it. No modes means all of them.
+pub type Clause =
+  | bits(Layout)
+  | sent(tests: List<Test>, modes: List<Str>)
+  | sent_never
+  | convert(Conversion)
+  | unit(Str)
+  | warn(Side, limit: Fraction?, modes: List<Str>)
+
+pub data Test { field: Str, allowed: RawSet }
+
+pub data Invalid { message: Text }
+
+fn expected(what: Str, word: Str) -> Invalid {
+  Invalid { message: "expected {what}, not '{word}'" }
+}
+
+// How each kind of line is written.
+table usage(keyword: Str) -> Str? {
+  "satellites" => "satellites NAME..."
+  "modes"      => "modes NAME..."
+  "packet"     => "packet NAME"
+  "field"      => "field NAME"
+  "override"   => "override PACKET.FIELD for SATELLITE..."
+  "bits"       => "bits FIRST..LAST unsigned|signed"
+  "sent"       => "sent always|never, or sent [when FIELD =|!= VALUE... [and ...]] [in MODE...]"
+  "convert"    => "convert none, convert polynomial C0 C1... or convert table RAW:VALUE... [clamp|extend]"
+  "unit"       => "unit WORD"
+  "warn"       => "warn below|above NUMBER|none [in MODE...]"
+  else         => none
+}
+
+fn misuse(keyword: Str) -> Invalid {
+  form = usage(keyword) else return Invalid { message: "a line can't begin with '{keyword}'" }
+  Invalid { message: "expected {form}" }
+}
+
+pub fn parse(words: [Str]) -> Statement {
+  require not words.is_empty()
+
+  match words {
+    ["satellites", _, ..] => :satellites(parse_names(words[1..]))
+    ["modes", _, ..] => :modes(parse_names(words[1..]))
+    ["packet", name] => :packet(parse_name(name))
+    ["field", name] => :field(parse_name(name))
+    ["override", target, "for", _, ..] => {
+      (packet, some(field)) = target.cut('.') else fail expected("PACKET.FIELD", target)
+      :override(Override { packet, field, satellites: parse_names(words[3..]) })
+    }
+    else => :clause(parse_clause(words))
+  }
+}
+
+fn parse_clause(words: [Str]) -> Clause {
+  match words {
+    ["bits", range, encoding] => :bits(parse_layout(range, encoding))
+    ["sent", "always"] => :sent([], [])
+    ["sent", "never"] => :sent_never
+    ["sent", "in", ..] => :sent([], parse_modes("sent", words[1..]))
+    ["sent", "when", ..] => parse_condition(words[2..])
+    ["convert", "none"] => :convert(:curve(Curve.identity()))
+    ["convert", "polynomial", _, ..] => :convert(parse_polynomial(words[2..]))
+    ["convert", "table", _, ..] => :convert(parse_table(words[2..]))
+    ["unit", unit] => :unit(unit)
+    ["warn", side_name, limit, ..] => {
+      side = Side.from_name(side_name) else fail expected("below or above", side_name)
+      number: Fraction? = if limit == "none" { none } else { parse_number(limit) }
+      :warn(side, number, parse_modes("warn", words[3..]))
+    }
+    else => fail misuse(words[0])
+  }
+}
+
+fn parse_name(word: Str) -> Str {
+  if not word.bytes.all(byte => byte.is_letter() or byte.is_digit() or byte is '_' | '-') {
+    fail expected("a name made of letters, digits, - and _", word)
+  }
+
+  word
+}
+
+fn parse_names(words: [Str]) -> List<Str> {
+  var names = List<Str>(), seen = Set<Str>()
+  for word in words {
+    if not seen.add(word) { fail Invalid { message: "'{word}' is listed twice" } }
+    names.push(parse_name(word))
+  }
+
+  names
+}
+
+fn parse_modes(keyword: Str, words: [Str]) -> List<Str> {
+  match words {
+    [] => []
+    ["in", _, ..] => parse_names(words[1..])
+    else => fail misuse(keyword)
+  }
+}
+
+fn parse_number(word: Str) -> Fraction {
+  Fraction.parse(word) else fail expected("a number such as -40, 0.25 or 1.5e-6", word)
+}
+
+fn whole_number(word: Str) -> i128? {
+  (digits, radix) = if word.strip_prefix("0x") is some(hex) { (hex, 16) } else { (word, 10) }
+  (try big.Integer.parse_radix(digits, radix, big.max_decimal_digits)).to_i128()
+}
+
+fn parse_raw(word: Str) -> Raw {
+  number = whole_number(word) else fail expected("a raw value such as 12, -3 or 0x1F", word)
+  Raw.of(number) else fail Invalid { message: "{word} doesn't fit in any field" }
+}
+
+// Splits FIRST..LAST. One number stands for both ends.
+fn ends_of(word: Str) -> (Str, Str) {
+  (first, last) = word.cut_text("..")
+  (first, last else first)
+}
+
+fn parse_span(word: Str) -> Span {
+  ends = ends_of(word)
+  (first, last) = (parse_raw(ends.0), parse_raw(ends.1))
+  if first > last { fail expected("a range from low to high", word) }
+  Span { first, last }
+}
+
+fn parse_layout(range: Str, encoding_name: Str) -> Layout {
+  ends = ends_of(range)
+  (some(first), some(last)) = (ends.0.parse_digits(10), ends.1.parse_digits(10))
+    else fail expected("bits such as 8..19", range)
+  if first > last { fail expected("a range from low to high", range) }
+  if last - first >= layout.max_width {
+    fail Invalid { message: "a field can't be wider than {layout.max_width} bits" }
+  }
+
+  encoding =
+    Encoding.from_name(encoding_name) else fail expected("unsigned or signed", encoding_name)
+  Layout { first, last, encoding }
+}
+
+fn parse_condition(words: [Str]) -> Clause {
+  var tests = List<Test>(), start = 0
+  loop {
+    // A test's first word is a field's name, even if that's "and" or "in".
+    var end = min(start + 1, words.size)
+    while end < words.size and words[end] is not "and" | "in" { end += 1 }
+
+    tests.push(parse_test(words[start..end]))
+    if words.get(end) is not "and" { return :sent(tests, parse_modes("sent", words[end..])) }
+    start = end + 1
+  }
+}
+
+fn parse_test(words: [Str]) -> Test {
+  [field, "=" | "!=", _, ..] = words else fail misuse("sent")
+  var listed = RawSet.empty()
+  for word in words[2..] { listed = listed.union(RawSet.of(parse_span(word))) }
+
+  allowed = if words[1] == "=" { listed } else { RawSet.of(raws.every_raw).difference(listed) }
+  Test { field, allowed }
+}
+
+fn parse_polynomial(words: [Str]) -> Conversion {
+  :curve(Curve.polynomial(words.map(word => parse_number(word))))
+}
+
+fn parse_table(words: [Str]) -> Conversion {
+  (ends, count) = match words {
+    [.., "clamp"] => (Ends.clamp, words.size - 1)
+    [.., "extend"] => (Ends.extend, words.size - 1)
+    else => (Ends.undefined, words.size)
+  }
+
+  points = words[..count].map(word => {
+    (raw, some(value)) = word.cut(':') else fail expected("a point such as 512:-10.5", word)
+    Point { raw: parse_raw(raw), value: parse_number(value) }
+  })
+
+  if points.size < 2 {
+    fail Invalid { message: "a table needs at least two points" }
+  }
+
+  :curve(Curve.table(points, ends) catch out_of_order { return :out_of_order(out_of_order) })
+}

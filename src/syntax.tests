@@ -1,0 +1,64 @@
+fn parse_line(text: Str) -> Statement { parse(text.words().list()) }
+
+test "a condition has tests, and then modes" {
+  :clause(:sent([page, side], modes)) =
+    parse_line("sent when page = 7 0x10 0..2 and in != -1 in a b") else panic("not a condition")
+  expect page.field == "page" and page.allowed.text() == "0..2, 7, 16"
+  expect side.field == "in"
+  expect side.allowed.text() == "-9223372036854775808..-2, 0..18446744073709551615"
+  expect modes == ["a", "b"]
+}
+
+test "a field may have one bit, or 64" {
+  expect parse_line("bits 5 unsigned") is :clause(:bits(Layout { first: 5, last: 5, .. }))
+  expect parse_line("bits 1..64 signed")
+    is :clause(:bits(Layout { first: 1, last: 64, encoding: :signed }))
+}
+
+test "a limit can be turned off" {
+  expect parse_line("warn above none in safe") is :clause(:warn(:above, none, ["safe"]))
+}
+
+test "a table that's out of order is a faulty conversion, and not a mistake in the file" {
+  expect parse_line("convert table 5:0 1:1") is :clause(:convert(:out_of_order(_)))
+}
+
+fn complaint(text: Str) -> Text {
+  _ = parse_line(text) catch invalid { return invalid.message }
+  "accepted"
+}
+
+test complaint {
+  "alarm above 3"                     => "a line can't begin with 'alarm'"
+  "satellites"                        => "expected satellites NAME..."
+  "satellites a, b"                   => "expected a name made of letters, digits, - and _, not 'a,'"
+  "modes a b a"                       => "'a' is listed twice"
+  "override volts for a"              => "expected PACKET.FIELD, not 'volts'"
+  "override p.volts for"              => "expected override PACKET.FIELD for SATELLITE..."
+  "bits 0..7"                         => "expected bits FIRST..LAST unsigned|signed"
+  "bits 0..7 float"                   => "expected unsigned or signed, not 'float'"
+  "bits -1..7 signed"                 => "expected bits such as 8..19, not '-1..7'"
+  "bits 7..0 signed"                  => "expected a range from low to high, not '7..0'"
+  "bits 0..64 signed"                 => "a field can't be wider than 64 bits"
+  "sent when p = 3..1"                => "expected a range from low to high, not '3..1'"
+  "sent when p = 1 or q = 2"          => "expected a raw value such as 12, -3 or 0x1F, not 'or'"
+  "sent when p = 0x10000000000000000" => "0x10000000000000000 doesn't fit in any field"
+  "convert polynomial 1 x"            => "expected a number such as -40, 0.25 or 1.5e-6, not 'x'"
+  "convert table 0:1 clamp"           => "a table needs at least two points"
+  "convert table 0:1 5"               => "expected a point such as 512:-10.5, not '5'"
+  "warn over 3"                       => "expected below or above, not 'over'"
+  "warn above 3 V"                    => "expected warn below|above NUMBER|none [in MODE...]"
+}
+
+test "a condition that stops short is refused" {
+  text = each(
+    "sent",
+    "sent in",
+    "sent when",
+    "sent when p =",
+    "sent when p=1",
+    "sent when p = 1 and",
+    "sent when p = 1 in",
+  )
+  expect complaint(text).starts_with("expected sent always|never")
+}
