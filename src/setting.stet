@@ -5,8 +5,9 @@ pub type Satellite = distinct Int
 pub type Mode = distinct Int
 pub type Source = distinct Int
 
-// A value never travels without its source, so that a finding can't cite one line and use another.
-pub data Stated<T> { value: T, source: Source }
+// What a line says never travels without its source, so that a finding can't cite one line and use
+// another.
+pub data Stated<T> { content: T, source: Source }
 
 // Whom a statement is for. None stands for all satellites, or all modes.
 pub data Scope { satellite: Satellite?, mode: Mode? }
@@ -46,20 +47,22 @@ pub fn Setting.state(edit self, scope: Scope, take stated: Frozen<Stated<T>>) {
 }
 
 // Returns the statement that applies to a satellite. Only limits are stated for a mode.
-pub fn Setting.resolve(self, satellite: Satellite, mode: Mode? = none) -> read Frozen<Stated<T>>? {
+pub fn Setting.resolve(self, satellite: Satellite, mode: Mode? = none) -> read Stated<T>? {
   claim (result is none) == every scope, _ in @statements { not scope.covers(satellite, mode) }
   claim if result is some(found) {
     any scope, stated in @statements {
-      scope.covers(satellite, mode) and identical(stated, found) and every other, _ in @statements {
-        if other.covers(satellite, mode) { other.rank() <= scope.rank() }
-      }
+      scope.covers(satellite, mode)
+        and identical(stated.value, found)
+        and every other, _ in @statements {
+          if other.covers(satellite, mode) { other.rank() <= scope.rank() }
+        }
     }
   }
 
   // An override for one satellite never touches another.
   claim if every scope, _ in @statements { scope.satellite != satellite }
       and result is some(found) {
-    any scope, stated in @statements { scope.satellite is none and identical(stated, found) }
+    any scope, stated in @statements { scope.satellite is none and identical(stated.value, found) }
   }
 
   @statements.get(Scope { satellite, mode })

@@ -8,7 +8,7 @@ const safe = Mode(1)
 fn setting_of(scopes: [Scope]) -> Setting<Bool> {
   var setting = Setting<Bool>.empty()
   for at, scope in scopes {
-    setting.state(scope, Frozen.of(Stated { value: true, source: Source(at) }))
+    setting.state(scope, Frozen.of(Stated { content: true, source: Source(at) }))
   }
 
   setting

@@ -1,0 +1,61 @@
+// A fleet's telemetry definitions, with every name looked up.
+import ./condition { Condition }
+import ./conversion { Conversion }
+import ./curve { Side }
+import ./fraction { Fraction }
+import ./layout { Layout }
+import ./lines { Place }
+import ./setting { Mode, Satellite, Setting, Source, Stated }
+
+// A condition tests only fields that come earlier in the packet, so there are no cycles.
+pub type Sending = switched_off | when(Condition)
+
+// A limit of none is a statement too, since it turns off a more general limit.
+pub data Field {
+  name: Text,
+  layout: Setting<Layout> = Setting.empty(),
+  sending: Setting<Sending> = Setting.empty(),
+  conversion: Setting<Conversion> = Setting.empty(),
+  unit: Setting<Text> = Setting.empty(),
+  below: Setting<Fraction?> = Setting.empty(),
+  above: Setting<Fraction?> = Setting.empty(),
+}
+
+pub fn Field.layout_on(self, satellite: Satellite) -> Stated<Layout> {
+  @layout.resolve(satellite) else panic("the reader refuses a field with no bits")
+}
+
+pub fn Field.limit(self, side: Side) -> edit Setting<Fraction?> {
+  match side {
+    :below => @below
+    :above => @above
+  }
+}
+
+pub data Packet { name: Text, fields: List<Field> = [] }
+
+pub fn Packet.name_of(self, field: Size) -> Text { "{@name}.{@fields[field].name}" }
+
+// A line that states a setting.
+pub data Citation { place: Place, is_override: Bool, quote: Text }
+
+pub Citation is Shown {
+  fn text(self) -> Text {
+    "{@place}: {if @is_override { "override" } else { "definition" }}: {@quote}"
+  }
+}
+
+pub data Fleet {
+  satellites: List<Text> = [],
+  modes: List<Text> = [],
+  packets: List<Packet> = [],
+  citations: List<Citation> = [],
+}
+
+pub fn Fleet.all_satellites(self) -> List<Satellite> {
+  List.filled_by(@satellites.size, at => Satellite(at))
+}
+
+pub fn Fleet.all_modes(self) -> List<Mode> { List.filled_by(@modes.size, at => Mode(at)) }
+
+pub fn Fleet.cite(self, source: Source) -> Text { "{@citations[Int(source)]}" }

@@ -1,0 +1,231 @@
+// Puts the definitions files together into a Fleet, or says what's wrong with them.
+import ./condition { Condition }
+import ./fleet { Citation, Field, Fleet, Packet, Sending }
+import ./lines { File, Line, Mistake, Place }
+import ./raws { RawSet, Span }
+import ./setting { Conflict, Mode, Satellite, Scope, Setting, Source, Stated }
+import ./syntax { Clause, Invalid, Statement, Test }
+
+pub data Unusable { mistakes: List<Mistake> }
+
+// Each stage lists all of its mistakes. The next one doesn't run after any, since it would only
+// find what follows from them.
+pub fn read_fleet(files: [File]) -> Fleet {
+  var mistakes = List<Mistake>()
+  blocks = files.flat_map(file => parse_blocks(file, edit mistakes))
+  if not mistakes.is_empty() { fail Unusable { mistakes } }
+
+  // All the names are declared first, so the files can come in any order.
+  var reader = Reader {}
+  for block in blocks {
+    reader.declare(block) catch invalid { reader.blame(block.line, invalid) }
+  }
+
+  if reader.mistakes.is_empty() { reader.check_complete() }
+  if not reader.mistakes.is_empty() { fail Unusable { mistakes: reader.mistakes } }
+
+  for block in blocks {
+    reader.apply_block(block) catch invalid { reader.blame(block.line, invalid) }
+  }
+
+  if not reader.mistakes.is_empty() { fail Unusable { mistakes: reader.mistakes } }
+  take reader.fleet
+}
+
+// A line that starts something, with the packet above it and the clauses below it.
+data Block { line: Line, head: Statement, packet: Str?, clauses: List<(Line, Clause)> = [] }
+
+fn parse_blocks(file: File, edit mistakes: List<Mistake>) -> List<Block> {
+  var blocks = List<Block>(), packet: Str? = none, is_damaged = false
+  for line in take lines.split(file, edit mistakes) {
+    statement = syntax.parse(line.words) catch invalid {
+      mistakes.push(Mistake { place: line.place, message: invalid.message })
+      is_damaged = true
+      continue
+    }
+
+    if statement is :packet(name) { packet = name }
+    match take statement {
+      :clause(clause) if blocks.last()?.head is :field(_) | :override(_) => {
+        blocks[blocks.size - 1].clauses.push((line, clause))
+      }
+      // The line that couldn't be read may have been its field.
+      :clause(_) if is_damaged => {}
+      :clause(_) => {
+        message = "'{line.words[0]}' has to come below a field or an override"
+        mistakes.push(Mistake { place: line.place, message })
+      }
+      head => blocks.push(Block { line, head, packet })
+    }
+  }
+
+  blocks
+}
+
+// The names of one kind, each with its position and where it was declared.
+type Names { kind: Text, declared: Map<Text, (Size, Place)> = Map() }
+
+fn Names.declare(edit self, name: Str, place: Place) {
+  if @declared.get(name) is some((_, earlier)) {
+    fail Invalid { message: "{@kind} '{name}' is already declared at {earlier}" }
+  }
+
+  @declared[name] = (@declared.size, place)
+}
+
+fn Names.find(self, name: Str) -> Size {
+  (position, _) = @declared.get(name)
+    else fail Invalid { message: "there's no {@kind} named '{name}'" }
+  position
+}
+
+type Reader {
+  fleet: Fleet = Fleet {},
+  mistakes: List<Mistake> = [],
+  satellites: Names = Names { kind: "satellite" },
+  modes: Names = Names { kind: "mode" },
+  packets: Names = Names { kind: "packet" },
+  fields: List<Names> = [],  // One for each packet.
+}
+
+fn Reader.blame(edit self, line: Line, invalid: Invalid) {
+  @mistakes.push(Mistake { place: line.place, message: invalid.message })
+}
+
+fn Reader.declare(edit self, block: Block) {
+  place = block.line.place
+  match block.head {
+    :satellites(names) => for name in names {
+      @satellites.declare(name, place)
+      @fleet.satellites.push(name)
+    }
+    :modes(names) => for name in names {
+      @modes.declare(name, place)
+      @fleet.modes.push(name)
+    }
+    :packet(name) => {
+      @packets.declare(name, place)
+      @fleet.packets.push(Packet { name })
+      @fields.push(Names { kind: "field" })
+    }
+    :field(name) => {
+      packet = @packet_of(block)
+      @fields[packet].declare(name, place)
+      @fleet.packets[packet].fields.push(Field { name })
+      if not block.clauses.any(clause => clause.1 is :bits(_)) {
+        fail Invalid { message: "field '{name}' has no 'bits' line" }
+      }
+    }
+    :override(_) => if block.clauses.is_empty() {
+      fail Invalid { message: "this override changes nothing" }
+    }
+    :clause(_) => {}
+  }
+}
+
+fn Reader.packet_of(self, block: Block) -> Size {
+  @packets.find(block.packet else fail Invalid { message: "a field has to come below a packet" })
+}
+
+// With nothing to check, a forgotten file would look like a clean fleet.
+fn Reader.check_complete(edit self) {
+  for (keyword, is_missing) in [
+    ("satellites", @fleet.satellites.is_empty()),
+    ("modes", @fleet.modes.is_empty()),
+    ("field", @fleet.packets.all(packet => packet.fields.is_empty())),
+  ] {
+    if is_missing {
+      @mistakes.push(Mistake { place: none, message: "no file has a '{keyword}' line" })
+    }
+  }
+}
+
+// The field that a block is about. A definition names no satellites.
+data Target { packet: Size, field: Size, satellites: List<Satellite> }
+
+fn Reader.apply_block(edit self, block: Block) {
+  (packet, field_name, satellite_names) = match block.head {
+    :field(name) => (@packet_of(block), name, List<Str>())
+    :override(target) => (@packets.find(target.packet), target.field, copy target.satellites)
+    :satellites(_) | :modes(_) | :packet(_) | :clause(_) => return
+  }
+
+  field = @fields[packet].find(field_name)
+  satellites = satellite_names.map(name => Satellite(@satellites.find(name)))
+  target = Target { packet, field, satellites }
+  for (line, clause) in block.clauses {
+    @apply(target, line, clause) catch failure {
+      match failure {
+        Invalid(invalid) => @blame(line, invalid)
+        Conflict(conflict) => {
+          earlier = @fleet.citations[Int(conflict.earlier)].place
+          @blame(line, Invalid { message: "this is already set at {earlier}" })
+        }
+      }
+    }
+  }
+}
+
+fn Reader.apply(edit self, target: Target, line: Line, clause: Clause) {
+  source = Source(@fleet.citations.size)
+  is_override = not target.satellites.is_empty()
+  @fleet.citations.push(Citation { place: line.place, is_override, quote: quote(line) })
+
+  modes = if clause is :warn(_, _, names) { names.map(name => Mode(@modes.find(name))) } else { [] }
+  scopes = or_all(target.satellites)
+    .flat_map(satellite => or_all(modes).map(mode => Scope { satellite, mode }))
+  sending: Sending = if clause is :sent(tests, names) {
+    :when(@condition(target, tests, names))
+  } else {
+    :switched_off
+  }
+
+  edit field = @fleet.packets[target.packet].fields[target.field]
+  match clause {
+    :bits(layout) => state(edit field.layout, scopes, source, layout)
+    :sent(..) | :sent_never => state(edit field.sending, scopes, source, sending)
+    :convert(conversion) => state(edit field.conversion, scopes, source, conversion)
+    :unit(unit) => state(edit field.unit, scopes, source, unit)
+    :warn(side, limit, _) => state(edit field.limit(side), scopes, source, limit)
+  }
+}
+
+// A line that lists no satellites, or no modes, is for all of them.
+fn or_all<T: Copy>(listed: [T]) -> List<T?> {
+  if listed.is_empty() { [none] } else { listed.map(item => some(item)) }
+}
+
+fn state<T: Owned>(edit setting: Setting<T>, scopes: [Scope], source: Source, take content: T) {
+  stated = Frozen.of(Stated { content, source })
+  for scope in scopes { setting.state(scope, stated) }
+}
+
+fn Reader.condition(self, target: Target, tests: [Test], mode_names: [Str]) -> Condition {
+  var condition = Condition.always()
+  for test in tests {
+    field = @fields[target.packet].find(test.field)
+    if field >= target.field {
+      fail Invalid {
+        message: "a condition can only test a field that's defined above its own, and '{test.field}' isn't",
+      }
+    }
+
+    condition.restrict(:field(field), test.allowed)
+  }
+
+  var modes = RawSet.empty()
+  for mode in mode_names.map(name => @modes.find(name)).sorted() {
+    modes.push(Span { first: mode, last: mode })
+  }
+
+  if not mode_names.is_empty() { condition.restrict(:mode, modes) }
+  condition
+}
+
+const max_quoted_words = 12
+
+// A table can run for pages, so a citation only quotes the start of a long line.
+fn quote(line: Line) -> Text {
+  start = line.words.first_items(max_quoted_words).join(" ")
+  if line.words.size > max_quoted_words { "{start} ..." } else { start }
+}
