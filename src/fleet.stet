@@ -59,3 +59,11 @@ pub fn Fleet.all_satellites(self) -> List<Satellite> {
 pub fn Fleet.all_modes(self) -> List<Mode> { List.filled_by(@modes.size, at => Mode(at)) }
 
 pub fn Fleet.cite(self, source: Source) -> Text { "{@citations[Int(source)]}" }
+
+pub fn Fleet.name_modes(self, modes: [Mode]) -> Text {
+  if modes.size == @modes.size {
+    "every mode"
+  } else {
+    modes.map(mode => @modes[Int(mode)]).join(", ")
+  }
+}

@@ -1,0 +1,90 @@
+// Collects findings, groups the satellites that have the same fault, and words the report.
+import ./curve { Side }
+import ./fleet { Fleet }
+import ./setting { Mode, Satellite, Source }
+
+pub type Problem = faulty_conversion | no_normal_range | unreachable(Side)
+
+pub data Fault { packet: Size, field: Size, problem: Problem }
+
+// Satellites can have one fault for different reasons, as when each has its own calibration.
+pub data Reason { explanation: Text, sources: List<Source> }
+
+// No modes means that the fault isn't about modes.
+data Case { reason: Reason, modes: List<Mode> }
+
+pub type Report { faults: Map<Fault, Map<Case, List<Satellite>>> }
+
+pub fn Report.new() -> Report { Report { faults: Map() } }
+
+pub fn Report.add(
+  edit self,
+  fault: Fault,
+  reason: Reason,
+  satellites: [Satellite],
+  modes: [Mode] = [],
+) {
+  case = Case { reason, modes: modes.sorted() }
+  @faults.get_or_insert(fault, Map()).get_or_insert(case, []).extend(satellites)
+}
+
+pub fn Report.is_clean(self) -> Bool { @faults.is_empty() }
+
+// Faults come in the order of their fields.
+pub fn Report.render(self, fleet: Fleet) -> Text {
+  var text = "", affected = Set<Satellite>()
+  for fault in @faults.keys()
+      .sorted_by(fault => (fault.packet, fault.field, fault.problem.order())) {
+    var cases = @faults[fault].map((case, satellites) => (case, satellites.sorted()))
+    cases.sort_by(((case, satellites)) => (satellites[0], case.modes[..]))
+    satellites = Set.of(cases.flat_map(case => case.1))
+    affected.add_all(satellites)
+
+    text.add("{headline(fleet, fault)} ({share_of(fleet, satellites.size)})\n")
+    for (case, listed) in cases { text.add(render_case(fleet, case, listed)) }
+    text.add("\n")
+  }
+
+  fields = fleet.packets.sum(packet => packet.fields.size).with_noun("field", "fields")
+  outcome = if @is_clean() {
+    "no faults"
+  } else {
+    "{@faults.size.with_noun("fault", "faults")} on {share_of(fleet, affected.size)}"
+  }
+
+  text + "Checked {fields}: {outcome}.\n"
+}
+
+fn Problem.order(self) -> (Int, Int) {
+  match self {
+    :faulty_conversion => (2, 0)
+    :no_normal_range => (3, 0)
+    :unreachable(side) => (4, Int(side))
+  }
+}
+
+fn headline(fleet: Fleet, fault: Fault) -> Text {
+  name = fleet.packets[fault.packet].name_of(fault.field)
+  match fault.problem {
+    :faulty_conversion => "faulty conversion: {name}"
+    :no_normal_range => "no normal range: {name} always warns"
+    :unreachable(side) => "unreachable alarm: {name} can never go {side.name} its limit"
+  }
+}
+
+fn share_of(fleet: Fleet, count: Size) -> Text {
+  "{count.with_commas()} of {fleet.satellites.size.with_noun("satellite", "satellites")}"
+}
+
+fn render_case(fleet: Fleet, case: Case, satellites: [Satellite]) -> Text {
+  who = if satellites.size == fleet.satellites.size {
+    "every satellite"
+  } else {
+    satellites.map(satellite => fleet.satellites[Int(satellite)]).join(", ")
+  }
+
+  modes = if case.modes.is_empty() { "" } else { " in {fleet.name_modes(case.modes)}" }
+  var text = "  {who}{modes}:\n    {case.reason.explanation}\n"
+  for source in case.reason.sources { text.add("    {fleet.cite(source)}\n") }
+  text
+}
