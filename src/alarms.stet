@@ -10,6 +10,13 @@ pub data Limits { below: Fraction?, above: Fraction? }
 // The raw values that set off each alarm, and those that set off neither.
 pub data Mapping { below: RawSet, above: RawSet, normal: RawSet }
 
+pub fn Mapping.warning(self, side: Side) -> read RawSet {
+  match side {
+    :below => @below
+    :above => @above
+  }
+}
+
 pub spec fn triggers(raw: Raw, curve: Curve, side: Side, limit: Fraction?) -> Bool {
   limit is some(number) and curve.is_beyond(raw, side, number)
 }

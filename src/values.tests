@@ -1,0 +1,96 @@
+import ./helpers { report_on }
+
+test "an override can cause a fault, or cure one" {
+  expect report_on("""
+    field x
+      bits 0..7 unsigned
+      convert polynomial 0 0.1
+      unit V
+      warn above 25.5
+      warn below 1
+    override p.x for a
+      bits 0..8 unsigned
+    override p.x for b
+      warn above 20 in day
+      warn below 0 in night
+    """)
+    == """
+      unreachable alarm: p.x can never go below its limit (1 of 3 satellites)
+        b in night:
+          The limit is 0 V, but the lowest value is 0 V, at raw 0.
+          f:3: definition: bits 0..7 unsigned
+          f:4: definition: convert polynomial 0 0.1
+          f:12: override: warn below 0 in night
+
+      unreachable alarm: p.x can never go above its limit (2 of 3 satellites)
+        b in night:
+          The limit is 25.5 V, but the highest value is 25.5 V, at raw 255.
+          f:3: definition: bits 0..7 unsigned
+          f:4: definition: convert polynomial 0 0.1
+          f:6: definition: warn above 25.5
+        c in every mode:
+          The limit is 25.5 V, but the highest value is 25.5 V, at raw 255.
+          f:3: definition: bits 0..7 unsigned
+          f:4: definition: convert polynomial 0 0.1
+          f:6: definition: warn above 25.5
+
+      Checked 1 field: 2 faults on 2 of 3 satellites.
+
+      """
+}
+
+test "limits that fall between two steps leave no normal range" {
+  expect report_on("field x\nbits 0..3 signed\nwarn below 2.1 in night\nwarn above 2.9") == """
+    no normal range: p.x always warns (3 of 3 satellites)
+      every satellite in night:
+        Raw -8..2 is below 2.1, and raw 3..7 is above 2.9.
+        f:3: definition: bits 0..3 signed
+        f:4: definition: warn below 2.1 in night
+        f:5: definition: warn above 2.9
+
+    Checked 1 field: 1 fault on 3 of 3 satellites.
+
+    """
+}
+
+test "an alarm that only the middle of a curve reaches isn't unreachable" {
+  report = report_on("field x\nbits 0..7 unsigned\nconvert polynomial 0 200 -1\nwarn above 9999")
+  expect report.contains("It rises to 10000 at raw 100, and then falls.")
+  expect not report.contains("unreachable")
+}
+
+test "no alarm is called unreachable while some raw values have no conversion" {
+  (points, explanation) = each(
+    ("0:0 250:10", "The table has no value for raw 251..255."),
+    ("0:0 255:10 9:5 clamp", "Raw 9 follows raw 255 in the table"),
+  )
+  report = report_on("field x\nbits 0..7 unsigned\nconvert table {points}\nwarn above 11")
+  expect report.contains(explanation) and report.contains("The limits weren't checked.")
+  expect not report.contains("unreachable")
+}
+
+test "a flat conversion's limits are still checked" {
+  report = report_on("field x\nbits 0..7 unsigned\nconvert polynomial 5 0\nwarn above 11")
+  expect report.contains("Every raw value in 0..255 converts to 5.")
+  expect report.contains("The limit is 11, but the highest value is 5, at raw 0.")
+}
+
+test "an override can turn off a limit, or a conversion" {
+  expect report_on("""
+    field x
+      bits 0..7 unsigned
+      convert polynomial 0 0.1
+      warn above 200
+    override p.x for a b
+      warn above none
+    override p.x for c
+      convert none
+    """)
+    == "Checked 1 field: no faults.\n"
+}
+
+test "the last of 2^64 values is enough to reach an alarm" {
+  field = "field x\nbits 0..63 unsigned\nwarn above "
+  expect not report_on(field + "18446744073709551614.999").contains("unreachable")
+  expect report_on(field + "18446744073709551615").contains("unreachable")
+}
