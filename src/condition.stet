@@ -25,6 +25,11 @@ pub fn Condition.always() -> Condition {
   Condition { allowed: Map() }
 }
 
+// In the packet's order.
+pub fn Condition.tested_fields(self) -> List<Size> {
+  @allowed.filter_map((subject, _) => if subject is :field(at) { at } else { none }).sorted()
+}
+
 pub fn Condition.restrict(edit self, subject: Subject, allowed: RawSet) {
   claim every situation: Situation {
     @holds(situation) == ((old self).holds(situation) and situation.passes(subject, allowed))

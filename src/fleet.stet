@@ -25,6 +25,10 @@ pub fn Field.layout_on(self, satellite: Satellite) -> Stated<Layout> {
   @layout.resolve(satellite) else panic("the reader refuses a field with no bits")
 }
 
+pub fn Field.is_switched_off(self, satellite: Satellite) -> Bool {
+  @sending.resolve(satellite)?.content is :switched_off
+}
+
 pub fn Field.limit(self, side: Side) -> edit Setting<Fraction?> {
   match side {
     :below => @below

@@ -3,7 +3,7 @@ import ./curve { Side }
 import ./fleet { Fleet }
 import ./setting { Mode, Satellite, Source }
 
-pub type Problem = faulty_conversion | no_normal_range | unreachable(Side)
+pub type Problem = never_sent | faulty_conversion | no_normal_range | unreachable(Side)
 
 pub data Fault { packet: Size, field: Size, problem: Problem }
 
@@ -57,6 +57,7 @@ pub fn Report.render(self, fleet: Fleet) -> Text {
 
 fn Problem.order(self) -> (Int, Int) {
   match self {
+    :never_sent => (1, 0)
     :faulty_conversion => (2, 0)
     :no_normal_range => (3, 0)
     :unreachable(side) => (4, Int(side))
@@ -66,6 +67,7 @@ fn Problem.order(self) -> (Int, Int) {
 fn headline(fleet: Fleet, fault: Fault) -> Text {
   name = fleet.packets[fault.packet].name_of(fault.field)
   match fault.problem {
+    :never_sent => "impossible condition: {name} is never sent"
     :faulty_conversion => "faulty conversion: {name}"
     :no_normal_range => "no normal range: {name} always warns"
     :unreachable(side) => "unreachable alarm: {name} can never go {side.name} its limit"
