@@ -1,6 +1,9 @@
 // Runs every check on every satellite.
-import ./fleet { Fleet }
+import ./condition { Condition, Situation }
+import ./fleet { Fleet, Packet }
+import ./overlap { Slot }
 import ./presence
+import ./raws { Span }
 import ./report { Fault, Reason, Report }
 import ./setting { Mode, Satellite }
 import ./values { Senders }
@@ -26,6 +29,7 @@ fn check_packet(fleet: Fleet, at: Size, edit report: Report) {
   for group in groups {
     satellite = group[0]
     conditions = presence.conditions(packet, satellite)
+    check_bits(fleet, at, group, conditions, edit report)
     for position, condition in conditions {
       modes = presence.modes_of(fleet, condition)
       if not modes.is_empty() {
@@ -45,5 +49,54 @@ fn check_packet(fleet: Fleet, at: Size, edit report: Report) {
     for modes, satellites in senders[position] {
       values.check(field, at, position, Senders { satellites, modes }, edit report)
     }
+  }
+}
+
+fn check_bits(
+  fleet: Fleet,
+  at: Size,
+  group: [Satellite],
+  conditions: [Condition],
+  edit report: Report,
+) {
+  packet = fleet.packets[at]
+  satellite = group[0]
+  var slots = List.filled_by(conditions.size, field => Slot {
+    field,
+    layout: packet.fields[field].layout_on(satellite).content,
+    condition: conditions[field],
+  })
+
+  slots.sort_by(slot => slot.layout.first)
+
+  for clash in overlap.clashes(slots) {
+    (left, right) = (slots[clash.left], slots[clash.right])
+    (first, second) = (min(left.field, right.field), max(left.field, right.field))
+    bits = Span { first: right.layout.first, last: min(left.layout.last, right.layout.last) }
+    tested =
+      left.condition.and_also(right.condition).tested_fields().filter(field => field != first)
+    reason = Reason {
+      explanation: "Both use {if bits.first == bits.last { "bit" } else { "bits" }} {bits}{describe(fleet, packet, clash.example)}.",
+      sources: presence.sources(packet, satellite, [first, second] + tested),
+    }
+
+    report.add(Fault { packet: at, field: first, problem: :shared_bits(second) }, reason, group)
+  }
+}
+
+fn describe(fleet: Fleet, packet: Packet, example: Situation) -> Text {
+  var tests = List<Text>(), mode = ""
+  for subject, raw in example.values {
+    match subject {
+      :field(at) => tests.push("{packet.fields[at].name} = {raw}")
+      :mode => mode = " in {fleet.modes[Int(raw)]}"
+    }
+  }
+
+  when = if tests.is_empty() { "" } else { " when {tests.sorted().join(" and ")}" }
+  if example.values.is_empty() {
+    ", and are always sent"
+  } else {
+    ", and are sent together, for example{when}{mode}"
   }
 }

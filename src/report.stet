@@ -3,7 +3,12 @@ import ./curve { Side }
 import ./fleet { Fleet }
 import ./setting { Mode, Satellite, Source }
 
-pub type Problem = never_sent | faulty_conversion | no_normal_range | unreachable(Side)
+pub type Problem =
+  | shared_bits(other: Size)
+  | never_sent
+  | faulty_conversion
+  | no_normal_range
+  | unreachable(Side)
 
 pub data Fault { packet: Size, field: Size, problem: Problem }
 
@@ -57,6 +62,7 @@ pub fn Report.render(self, fleet: Fleet) -> Text {
 
 fn Problem.order(self) -> (Int, Int) {
   match self {
+    :shared_bits(other) => (0, other)
     :never_sent => (1, 0)
     :faulty_conversion => (2, 0)
     :no_normal_range => (3, 0)
@@ -67,6 +73,8 @@ fn Problem.order(self) -> (Int, Int) {
 fn headline(fleet: Fleet, fault: Fault) -> Text {
   name = fleet.packets[fault.packet].name_of(fault.field)
   match fault.problem {
+    :shared_bits(other) =>
+      "shared bits: {name} overlaps {fleet.packets[fault.packet].name_of(other)}"
     :never_sent => "impossible condition: {name} is never sent"
     :faulty_conversion => "faulty conversion: {name}"
     :no_normal_range => "no normal range: {name} always warns"
