@@ -5,13 +5,17 @@ import printf
 import ./checker
 import ./fleet { Fleet }
 import ./lines { File, Mistake }
+import ./listing
 import ./reader { Unusable }
+import ./setting { Satellite }
 
 // Checks a satellite fleet's telemetry definitions.
 data Options { command: Command }
 
 type Command =
   | check(files: Files)  // report unreachable alarms and other faults
+  // list a satellite's definitions, with its limits as raw values
+  | show(satellite: Text, files: Files)
 
 type Files = List<cli.File> where it.size > 0
 
@@ -24,11 +28,11 @@ table Outcome    | exit_code: u8 {
   output_lost    | 3
 }
 
+fn unusable(message: Str) -> Unusable { Unusable { mistakes: [Mistake { place: none, message }] } }
+
 fn load(files: [cli.File]) -> Fleet {
   reader.read_fleet(files.map(file => {
-    text = io.read_text(file.path()) catch e {
-      fail Unusable { mistakes: [Mistake { place: none, message: "{e}" }] }
-    }
+    text = io.read_text(file.path()) catch e { fail unusable("{e}") }
 
     File { name: printf.replace_control_chars(file.text()), text }
   }))
@@ -41,13 +45,18 @@ fn run(command: Command) -> (Text, Outcome) {
       report = checker.check(fleet)
       (report.render(fleet), if report.is_clean() { :clean } else { :faults_found })
     }
+    :show(name, files) => {
+      fleet = load(files)
+      at = fleet.satellites.find(name) else fail unusable("there's no satellite named '{name}'")
+      (listing.render(fleet, Satellite(at)), :clean)
+    }
   }
 }
 
 fn main() -> u8 {
   options = cli.read<Options>("alarms") catch e { return cli.report(e) }
-  (text, outcome) = run(options.command) catch unusable {
-    for mistake in unusable.mistakes { io.print_error("alarms: {mistake}") }
+  (text, outcome) = run(options.command) catch failure {
+    for mistake in failure.mistakes { io.print_error("alarms: {mistake}") }
     return Outcome.unusable_input.exit_code
   }
 

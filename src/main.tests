@@ -47,6 +47,15 @@ test "input that can't be used exits with 2, and gives no report" with scenarios
   })
 }
 
+test "show lists the satellite that's named" with scenarios {
+  with_tool(() => {
+    shown = run_command("show b fleet narrow")
+    expect shown.exit_code == 0 and shown.stdout.starts_with("p.x (raw 0..127)\n")
+    expect run_command("show c fleet")
+      == CommandResult { exit_code: 2, stderr: "alarms: there's no satellite named 'c'\n" }
+  })
+}
+
 test "a reader that goes away ends the tool with 141" with scenarios {
   with_tool(() => {
     process = start_command("check fleet")

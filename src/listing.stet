@@ -1,0 +1,72 @@
+// Lists one satellite's definitions, with its limits mapped back onto the raw values.
+import ./condition { Condition }
+import ./curve { Side }
+import ./fleet { Fleet }
+import ./presence
+import ./raws { RawSet }
+import ./resolved { Resolved }
+import ./setting { Mode, Satellite }
+
+pub fn render(fleet: Fleet, satellite: Satellite) -> Text {
+  var sections = List<Text>()
+  for packet in fleet.packets {
+    for position, condition in presence.conditions(packet, satellite) {
+      field = Resolved { field: packet.fields[position], satellite }
+      heading = "{packet.name_of(position)} (raw {field.raws()})\n"
+      sections.push(heading + render_settings(fleet, field) + render_modes(fleet, field, condition))
+    }
+  }
+
+  sections.join("\n")
+}
+
+fn render_settings(fleet: Fleet, resolved: Resolved) -> Text {
+  (field, satellite) = (resolved.field, resolved.satellite)
+  var text = ""
+  for stated in [
+    field.layout.resolve(satellite)?.source,
+    field.sending.resolve(satellite)?.source,
+    field.conversion.resolve(satellite)?.source,
+    field.unit.resolve(satellite)?.source,
+  ] {
+    if stated is some(source) { text.add("  {fleet.cite(source)}\n") }
+  }
+
+  text
+}
+
+fn render_modes(fleet: Fleet, field: Resolved, condition: Condition) -> Text {
+  sent_in = presence.modes_of(fleet, condition)
+  var text = ""
+  for modes in field.group_modes(sent_in) {
+    text.add("  in {fleet.name_modes(modes)}:\n{render_limits(fleet, field, modes[0])}")
+  }
+
+  silent_in = fleet.all_modes().filter(mode => not sent_in.has(mode))
+  if not silent_in.is_empty() {
+    text.add("  in {fleet.name_modes(silent_in)}:\n    not sent\n")
+  }
+
+  text
+}
+
+fn render_limits(fleet: Fleet, field: Resolved, mode: Mode) -> Text {
+  verdict = field.judge(mode) else return "    unknown, because the conversion is faulty\n"
+  var text = "    normal: {name_raws(verdict.mapping.normal)}\n"
+  for side in Side.all {
+    source = field.limit_source(side, mode) else continue
+    alarm = if field.limit(side, mode) is some(limit) {
+      "{side.name} {field.with_unit(limit)}: {name_raws(verdict.mapping.warning(side))}"
+    } else {
+      "{side.name}: turned off"
+    }
+
+    text.add("    {alarm} ({fleet.cite(source)})\n")
+  }
+
+  text
+}
+
+fn name_raws(raws: RawSet) -> Text {
+  if raws.is_empty() { "no raw value" } else { "raw {raws}" }
+}

@@ -1,0 +1,47 @@
+import ./lines { File }
+import ./reader
+
+test "a satellite's limits are listed as raw values, mode by mode" {
+  text = """
+    satellites a b
+    modes day night safe
+    packet p
+    field x
+      bits 0..7 unsigned
+      sent in day night
+      convert polynomial 100 -0.5
+      unit K
+      warn below 0
+      warn above 100
+    field y
+      bits 8..9 signed
+      convert table 0:0 1:1
+    override p.x for b
+      convert polynomial 100 -1
+      warn below none in night
+    """
+  expect render(reader.read_fleet([File { name: "f", text }]), Satellite(1)) == """
+    p.x (raw 0..255)
+      f:5: definition: bits 0..7 unsigned
+      f:6: definition: sent in day night
+      f:15: override: convert polynomial 100 -1
+      f:8: definition: unit K
+      in day:
+        normal: raw 0..100
+        below 0 K: raw 101..255 (f:9: definition: warn below 0)
+        above 100 K: no raw value (f:10: definition: warn above 100)
+      in night:
+        normal: raw 0..255
+        below: turned off (f:16: override: warn below none in night)
+        above 100 K: no raw value (f:10: definition: warn above 100)
+      in safe:
+        not sent
+
+    p.y (raw -2..1)
+      f:12: definition: bits 8..9 signed
+      f:13: definition: convert table 0:0 1:1
+      in every mode:
+        unknown, because the conversion is faulty
+
+    """
+}
