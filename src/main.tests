@@ -63,3 +63,26 @@ test "a reader that goes away ends the tool with 141" with scenarios {
     expect process.wait_for_exit(1m) == 141
   })
 }
+
+const sample_fleet: [u8] = embed "../sample/fleet.tlm"
+const sample_overrides: [u8] = embed "../sample/overrides.tlm"
+
+// The sample has most of the format in it, so this is also what the tests of damaged input start
+// from.
+test "the sample has one fault of each main kind" with scenarios {
+  with_tool(() => {
+    write_file("fleet.tlm", sample_fleet)
+    write_file("overrides.tlm", sample_overrides)
+    report = run_command("check fleet.tlm overrides.tlm").stdout
+    expect report.lines().filter(line => not line.is_empty() and not line.starts_with(" ")) == [
+      "unreachable alarm: power.battery can never go above its limit (2 of 4 satellites)",
+      "shared bits: power.panel_current overlaps power.heater_duty (1 of 4 satellites)",
+      "faulty conversion: thermal.tank (1 of 4 satellites)",
+      "no normal range: thermal.tank always warns (1 of 4 satellites)",
+      "Checked 5 fields: 4 faults on 4 of 4 satellites.",
+    ]
+    expect run_command("check overrides.tlm fleet.tlm").stdout == report
+    expect run_command("show aurora-3 fleet.tlm overrides.tlm").stdout
+      .contains("normal: raw 280..630")
+  })
+}
