@@ -73,5 +73,10 @@ pub fn Condition.example_with(self, other: Condition) -> Situation? {
     every situation: Situation { not (@holds(situation) and other.holds(situation)) }
   }
 
+  // A packet with many pages has millions of pairs that exclude each other, so that case is quick.
+  for subject, allowed in @allowed {
+    if other.allowed.get(subject) is some(also) and not allowed.meets(also) { return none }
+  }
+
   @and_also(other).example()
 }

@@ -154,6 +154,31 @@ pub fn RawSet.union(self, other: RawSet) -> RawSet {
   combine(self, other, :union)
 }
 
+// The spans may overlap, and come in any order.
+pub fn RawSet.union_of(spans: [Span]) -> RawSet {
+  claim every raw: Raw {
+    result.holds(raw) == any span in spans { span.has(raw) }
+  }
+
+  match spans {
+    [] => RawSet.empty()
+    [span] => RawSet.of(span)
+    else => RawSet.union_of(spans[..spans.size / 2]).union(RawSet.union_of(spans[spans.size / 2..]))
+  }
+}
+
+// Returns whether the two have a value in common, without building the set of those.
+pub fn RawSet.meets(self, other: RawSet) -> Bool {
+  claim result or every raw: Raw { not (@holds(raw) and other.holds(raw)) }
+
+  for span in @spans {
+    run = other.run_from(span.first)
+    if run.is_inside or run.last < span.last { return true }
+  }
+
+  false
+}
+
 pub fn RawSet.intersection(self, other: RawSet) -> RawSet {
   claim every raw: Raw { result.holds(raw) == (@holds(raw) and other.holds(raw)) }
 

@@ -17,6 +17,17 @@ test "sets are combined value by value" {
   expect left.difference(left).is_empty()
 }
 
+test "spans are united in any order" {
+  spans = [(8, 9), (0, 4), (2, 3), (5, 5)].map(((first, last)) => Span { first, last })
+  expect RawSet.union_of(spans).text() == "0..5, 8..9"
+}
+
+test "sets meet only if they share a value" {
+  gapped = set_of([(0, 4), (8, 9)])
+  expect gapped.meets(set_of([(5, 8)])) and gapped.meets(set_of([(2, 2)]))
+  expect not gapped.meets(set_of([(5, 7), (10, 12)]))
+}
+
 test "a set can reach both ends of the raw values" {
   expect RawSet.of(every_raw).difference(set_of([(0, 0)])).text()
     == "-9223372036854775808..-1, 1..18446744073709551615"

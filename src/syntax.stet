@@ -171,9 +171,7 @@ fn parse_condition(words: [Str]) -> Clause {
 
 fn parse_test(words: [Str]) -> Test {
   [field, "=" | "!=", _, ..] = words else fail misuse("sent")
-  var listed = RawSet.empty()
-  for word in words[2..] { listed = listed.union(RawSet.of(parse_span(word))) }
-
+  listed = RawSet.union_of(words[2..].map(word => parse_span(word)))
   allowed = if words[1] == "=" { listed } else { RawSet.of(raws.every_raw).difference(listed) }
   Test { field, allowed }
 }

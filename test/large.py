@@ -1,0 +1,62 @@
+#!/usr/bin/env python3
+"""Runs the built program, $PROGRAM, on large definitions, each with a known answer."""
+import os
+import subprocess
+import time
+
+
+def constellation():
+    """5,000 satellites and 10,000 fields. Each satellite has 20 calibrations of its own."""
+    yield "satellites " + " ".join(f"s{n}" for n in range(5000))
+    yield "modes launch nominal eclipse safe"
+    for packet in range(100):
+        yield f"packet p{packet}"
+        for field in range(100):
+            yield f"field f{field}\nbits {field * 16}..{field * 16 + 15} unsigned"
+            yield "convert polynomial -50 2e-3 1e-9 1e-15\nwarn below -20\nwarn above 60\nwarn above 70 in safe"
+    for n in range(5000):
+        for packet in range(20):
+            gain = "1e-3" if n % 1000 == packet == 0 else f"2.{n:04}e-3"
+            yield f"override p{packet}.f7 for s{n}\nconvert polynomial -50 {gain} 1e-9 1e-15"
+
+
+def multiplexed():
+    """4,096 fields take turns in the same bits, and 20 satellites each move one of them."""
+    yield "satellites " + " ".join(f"s{n}" for n in range(50))
+    yield "modes nominal\npacket p\nfield id\nbits 0..11 unsigned"
+    for n in range(4096):
+        yield f"field f{n}\nbits 16..31 unsigned\nsent when id = {n}"
+    for n in range(20):
+        yield f"override p.f{n} for s{n}\nsent when id = {n} 4095"
+
+
+def hard_curves():
+    """A table with a point for every 16-bit value, and a polynomial of degree 30 over 64 bits."""
+    yield "satellites s\nmodes nominal\npacket p\nfield table\nbits 0..15 unsigned"
+    yield "convert table " + " ".join(f"{raw}:{raw % 2}" for raw in range(65536))
+    yield "warn below 0.4\nwarn above 0.6\nfield curve\nbits 16..79 signed"
+    coefficients = [1]
+    for root in range(-15, 15):
+        coefficients = [a - b * root * 10**17 for a, b in zip([0] + coefficients, coefficients + [0])]
+    yield "convert polynomial " + " ".join(map(str, coefficients))
+    yield "warn below -1e999\nwarn above 0"
+
+
+def run(*arguments):
+    start = time.monotonic()
+    done = subprocess.run([os.environ["PROGRAM"], *arguments], capture_output=True, text=True)
+    print(f"{' '.join(arguments)}: {time.monotonic() - start:.1f} s")
+    return done
+
+
+for make, satellite, summary in [
+    (constellation, "s0", "Checked 10,000 fields: 1 fault on 5 of 5,000 satellites."),
+    (multiplexed, "s0", "Checked 4,097 fields: 20 faults on 20 of 50 satellites."),
+    (hard_curves, "s", "Checked 2 fields: 4 faults on 1 of 1 satellite."),
+]:
+    with open(make.__name__, "w") as file:
+        file.write("\n".join(make()))
+    checked = run("check", make.__name__)
+    assert checked.returncode == 1, checked.stderr
+    assert checked.stdout.splitlines()[-1] == summary, checked.stdout[-2000:]
+    assert run("show", satellite, make.__name__).returncode == 0
