@@ -13,3 +13,17 @@
 4. Every finding cites the definition or override that actually applies to that satellite.
 5. A satellite is listed under a fault only if it has that fault, and satellites with the same fault are listed together.
 6. Definitions that can't be read, or that contradict each other, are never passed as clean.
+
+## Other rules that a user would notice
+- If a table is out of order, or leaves some of the field's raw values undefined, that field's limits aren't checked, and the report says so. They are checked for a conversion that's flat or that turns.
+- A table is out of order if a raw value repeats or goes down. Level stretches of a curve are no fault.
+- A field is sent only when the fields that it tests are sent too.
+- A field whose condition can never hold is reported as an impossible condition, and not as an unreachable alarm. One that's `sent never` isn't reported, but a field that tests it is.
+- A field's limits are checked only in the modes in which it's sent, and its conversion only if it's sent at all.
+- The fields that conditions test are taken to vary independently. If two of them wrongly share bits, that's reported, and overlaps that follow from it may be too.
+- A fault is one kind of problem in one field, alarm or pair of fields. Below it, satellites are listed together if their modes, explanation and cited lines are the same.
+- Stating one setting twice for the same satellite and mode is a mistake, even with the same value. So are an empty override, and input with no satellites, modes or fields. After any mistake nothing is checked.
+- Names have only ASCII letters, digits, `-` and `_`, and case matters. A field's name belongs to its packet, and a packet's fields are all in one file.
+- Raw values may be written in hex, as in `0x1F`. A number has at most 5,000 digits, and an exponent from -999 to 999.
+- A value that's shown rounded begins with "about". Nothing is rounded before it's compared.
+- A polynomial may have any degree, but the time grows with its cube or faster: degree 400 takes a few seconds.

@@ -59,3 +59,23 @@ These lines can go below a field or an override. Only `bits` is required, below 
 An override replaces just the lines that it gives. For a limit, the first of these applies: the
 satellite's for that mode, the satellite's general one, the field's for that mode, and the field's
 general one.
+
+## What's proved, and what's tested
+
+Proved, for every input:
+- Given a field's bits, curve and limits, an alarm is judged unreachable exactly when no integer that
+  fits the field sets it off, and the field is judged to have no normal range exactly when every one
+  sets off a warning. The raw values that each limit maps back to are exact.
+- Given when each field is sent, two are found to clash exactly when they share a bit and both
+  conditions can hold, and both do hold in the example that's found.
+- Looking up a setting gives the most specific line that covers that satellite and mode, and never
+  another satellite's override. A second line for the same satellite and mode is refused.
+
+Only tested: reading the files, turning coefficients and tables into curves, finding faulty
+conversions and extreme values, adding the conditions of the fields that a condition tests, grouping
+the satellites, passing each group's settings to the proved checks, and the report with its
+citations. test/reference.py compares the findings and their citations with those of a plain checker,
+which tries every value on random small fleets.
+
+test/large.py checks 5,000 satellites with 10,000 fields and 100,000 overrides, which takes about
+2 seconds and 220 MB.
