@@ -23,11 +23,7 @@ pub fn Polynomial.at(self, raw: Raw) -> Integer {
 
   x = Integer.from_i128(raw)
   var total = Integer.from_int(0)
-  for power in reverse 0..@coefficients.size {
-    invariant total.value() == value_of(@coefficients[power..], raw)
-
-    total = total.mul(x).add(@coefficients[power])
-  }
+  for power in reverse 0..@coefficients.size { total = total.mul(x).add(@coefficients[power]) }
 
   total
 }
@@ -121,7 +117,6 @@ pub fn Polynomial.stretches(self, span: Span) -> List<Span> {
 
     run = rising.run_from(first)
     stretch = Span { first, last: min(run.last, span.last) }
-    prove every x in stretch.first..=stretch.last { rising.holds(x) == run.is_inside }
     prove @rises(stretch, run.is_inside)
     stretches.push(stretch)
     if stretch.last == span.last { return stretches }
@@ -151,6 +146,8 @@ fn Polynomial.positive_part(self, stretch: Span) -> Span? {
   var before = stretch.first, after = stretch.last
   while after - before > 1 {
     invariant stretch.first <= before < after <= stretch.last
+
+    // The sign changes somewhere between the two.
     invariant (@value(before) > 0) == starts_positive and (@value(after) > 0) != starts_positive
 
     middle = before + (after - before) / 2

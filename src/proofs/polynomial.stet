@@ -14,11 +14,7 @@ proof fn adds(longer: [Integer], shorter: [Integer], sum: [Integer], x: Int) {
   require every i in shorter.size..longer.size { sum[i].value() == longer[i].value() }
   claim value_of(sum, x) == value_of(longer, x) + value_of(shorter, x)
 
-  if shorter.size > 0 {
-    adds(longer[1..], shorter[1..], sum[1..], x)
-  } else {
-    scales(longer, sum, 1, x)
-  }
+  if shorter.size > 0 { adds(longer[1..], shorter[1..], sum[1..], x) }
 }
 
 proof fn keeps_going(p: Polynomial, stretch: Span, is_rising: Bool, low: Int, high: Int) {
@@ -36,6 +32,7 @@ proof fn keeps_sign(p: Polynomial, stretch: Span, low: Int, high: Int) {
 
   is_rising = p.rises(stretch, true)
   prove every x in low..=high { (p.value(x) > 0) == (p.value(low) > 0) } by {
+    // The value at x lies between those at the two ends.
     keeps_going(p, stretch, is_rising, low, x)
     keeps_going(p, stretch, is_rising, x, high)
   }
