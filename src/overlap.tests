@@ -25,6 +25,7 @@ test "a wide field is compared with every field inside it" {
   report =
     report_on("field x\nbits 30..31 signed\nfield y\nbits 1..2 signed\nfield z\nbits 0..40 signed")
   expect report.contains("p.x overlaps p.z") and report.contains("p.y overlaps p.z")
+  expect report.contains("Both use bits 30..31,") and report.contains("Both use bits 1..2,")
   expect report.contains("2 faults")
 }
 

@@ -94,3 +94,9 @@ test "the last of 2^64 values is enough to reach an alarm" {
   expect not report_on(field + "18446744073709551614.999").contains("unreachable")
   expect report_on(field + "18446744073709551615").contains("unreachable")
 }
+
+test "each satellite's values are quoted in its own unit" {
+  report = report_on("field x\nbits 0 unsigned\nunit V\nwarn above 1\noverride p.x for b\nunit mV")
+  expect report.contains("  a, c in every mode:\n    The limit is 1 V,")
+  expect report.contains("  b in every mode:\n    The limit is 1 mV,")
+}

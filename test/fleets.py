@@ -10,7 +10,10 @@ FIELDS = 6
 SIDES = ["below", "above"]
 
 # None stands for all satellites, or all modes.
-Line = collections.namedtuple("Line", "number field setting satellites modes value")
+Line = collections.namedtuple("Line", "place words field setting satellites modes value")
+
+# `at` gives a raw value's result, or None if it has none. `knots` are a table's raw values.
+Conversion = collections.namedtuple("Conversion", "at knots")
 
 
 def some_of(rng, items):
@@ -31,17 +34,17 @@ def random_sent(rng, field):
     ]
     modes = some_of(rng, MODES) if rng.random() < 0.4 else None
     if not tests and not modes:
-        return rng.choice([("sent always", ([], MODES)), ("sent never", None)])
+        return rng.choice([("sent always", ([], None)), ("sent never", None)])
     when = " and ".join(f"f{at} {op} {values[0]} {values[1]}" for at, op, values in tests)
     text = "sent" + (f" when {when}" if tests else "") + (f" in {' '.join(modes)}" if modes else "")
-    return text, (tests, modes or MODES)
+    return text, (tests, modes)
 
 
 def random_convert(rng, _field):
     if rng.random() < 0.5:
         words = [f"{rng.randint(-9, 9)}e{-rng.randint(0, n)}" for n in range(rng.randint(1, 5))]
         polynomial = lambda raw: sum(Fraction(word) * raw**n for n, word in enumerate(words))
-        return f"convert polynomial {' '.join(words)}", polynomial
+        return f"convert polynomial {' '.join(words)}", Conversion(polynomial, [])
 
     raws = [rng.randint(-18, 33) for _ in range(rng.randint(2, 5))]
     if rng.random() < 0.9:
@@ -58,7 +61,8 @@ def random_convert(rng, _field):
         (x0, y0), (x1, y1) = next((s for s in segments if raw <= s[1][0]), segments[-1])
         return Fraction(y0) + (Fraction(y1) - Fraction(y0)) * (raw - x0) / (x1 - x0)
 
-    return f"convert table {' '.join(f'{raw}:{value}' for raw, value in points)} {ends}", table
+    words = [f"{raw}:{value}" for raw, value in points] + ends.split()
+    return f"convert table {' '.join(words)}", Conversion(table, raws)
 
 
 def random_fleet(rng):
@@ -68,9 +72,10 @@ def random_fleet(rng):
     def add_block(field, satellites, chance):
         def add(setting, modes, words, value):
             text.append(words)
-            lines.append(Line(len(text), field, setting, satellites, modes, value))
+            lines.append(Line(f"fleet:{len(text)}", words, field, setting, satellites, modes, value))
 
-        text.append(f"unit u{rng.randint(0, 1)}")
+        unit = f"u{rng.randint(0, 1)}"
+        add("unit", None, f"unit {unit}", unit)
         for setting, make in [("bits", random_bits), ("sent", random_sent), ("convert", random_convert)]:
             if rng.random() < chance or (setting == "bits" and not satellites):
                 add(setting, None, *make(rng, field))

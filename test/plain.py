@@ -3,78 +3,267 @@
 It follows README.md. It takes each satellite and mode by itself, and tries every raw value and
 every packet.
 """
+import collections
 import itertools
+import re
+from fractions import Fraction
 
-from fleets import FIELDS, MODES, SELECTORS, SIDES
+from fleets import FIELDS, MODES, SATELLITES, SELECTORS, SIDES, Conversion
 
-
-def applying(lines, satellite, field, setting, mode=None):
-    found = [
-        line
-        for line in lines
-        if (line.field, line.setting) == (field, setting)
-        and (not line.satellites or satellite in line.satellites)
-        and (not line.modes or mode in line.modes)
-    ]
-    return max(found, key=lambda line: (bool(line.satellites), bool(line.modes)), default=None)
+# Part of a text, which may be any raw value from a set, since several can tie.
+AnyOf = frozenset
 
 
-def raws_of(bits):
-    first, last, encoding = bits.value
-    count = 2 ** (last - first + 1)
-    return range(count) if encoding == "unsigned" else range(-count // 2, count // 2)
-
-
-def expected_findings(lines, satellite):
-    """Yields (headline, mode, cited lines) for each fault of one satellite."""
-    bits, sent, convert = (
-        [applying(lines, satellite, field, setting) for field in range(FIELDS)]
-        for setting in ["bits", "sent", "convert"]
+def matches(parts, text):
+    """Whether a text is made of these parts. Each is a string, a Fraction or an AnyOf."""
+    pattern = "".join(
+        re.escape(part) if isinstance(part, str) else r"((?:about )?-?\d+(?:\.\d*[1-9])?)"
+        for part in parts
     )
-    rules = [line.value if line else ([], MODES) for line in sent]
+    found = re.fullmatch(pattern, text)
+    numbers = [part for part in parts if not isinstance(part, str)]
+    return bool(found) and all(map(shows, found.groups(), numbers))
 
-    def is_sent(field, mode, values):
-        return rules[field] is not None and mode in rules[field][1] and all(
-            is_sent(at, mode, values) and (values[at] in listed) == (op == "=")
-            for at, op, listed in rules[field][0]
+
+def shows(word, number):
+    if isinstance(number, AnyOf):
+        return word in map(str, number)
+    if not word.startswith("about "):
+        return Fraction(word) == number
+    # A rounded value has at least ten significant digits.
+    return 0 < abs(Fraction(word[6:]) - number) <= abs(number) / (2 * 10**9)
+
+
+def name_span(first, last):
+    return f"{first}" if first == last else f"{first}..{last}"
+
+
+def name_modes(modes):
+    return "every mode" if list(modes) == MODES else ", ".join(modes)
+
+
+def count(number, noun):
+    return f"{number} {noun}" + ("" if number == 1 else "s")
+
+
+def cite(line):
+    words = line.words.split()
+    quote = " ".join(words[:12] + ["..."] * (len(words) > 12))
+    return f"{line.place}: {'override' if line.satellites else 'definition'}: {quote}"
+
+
+class Field:
+    """A field as it is on one satellite."""
+
+    def __init__(self, lines, satellite, position):
+        self.position, self.name = position, f"f{position}"
+        self.title = f"p.{self.name}"
+        self.lines = [
+            line
+            for line in lines
+            if line.field == position and (not line.satellites or satellite in line.satellites)
+        ]
+        self.bits, self.sent, self.convert, self.unit = map(
+            self.applying, ["bits", "sent", "convert", "unit"]
+        )
+        self.is_switched_off = bool(self.sent) and self.sent.value is None
+        self.tests, self.listed_modes = (self.sent and self.sent.value) or ([], None)
+
+        first, last, encoding = self.bits.value
+        self.used = set(range(first, last + 1))
+        size = 2 ** len(self.used)
+        self.raws = range(size) if encoding == "unsigned" else range(-size // 2, size // 2)
+        self.span = name_span(self.raws[0], self.raws[-1])
+        self.conversion = self.convert.value if self.convert else Conversion(Fraction, [])
+        self.values = {raw: self.conversion.at(raw) for raw in self.raws}
+        self.is_defined = None not in self.values.values()
+
+    def applying(self, setting, mode=None):
+        found = [
+            line
+            for line in self.lines
+            if line.setting == setting and (not line.modes or mode in line.modes)
+        ]
+        return max(found, key=lambda line: (bool(line.satellites), bool(line.modes)), default=None)
+
+    def with_unit(self, value):
+        return [value] + ([f" {self.unit.value}"] if self.unit else [])
+
+    def triggers(self, side, mode, value):
+        limit = self.applying(side, mode)
+        if not limit or limit.value is None:
+            return False
+        return value < limit.value if side == "below" else value > limit.value
+
+    def name_raws(self, test):
+        """The raw values whose results pass a test, as spans. It's empty if there are none."""
+        runs = itertools.groupby(self.values, lambda raw: test(self.values[raw]))
+        spans = [list(run) for passes, run in runs if passes]
+        return ", ".join(name_span(span[0], span[-1]) for span in spans)
+
+    def warning_raws(self, side, mode):
+        return self.name_raws(lambda value: self.triggers(side, mode, value))
+
+    def normal_raws(self, mode):
+        return self.name_raws(lambda value: not any(self.triggers(s, mode, value) for s in SIDES))
+
+
+class Packet:
+    """A packet as one satellite sends it."""
+
+    def __init__(self, lines, satellite):
+        self.fields = [Field(lines, satellite, position) for position in range(FIELDS)]
+        selectors = itertools.product(*(field.raws for field in self.fields[:SELECTORS]))
+        situations = list(itertools.product(MODES, selectors))
+        self.sent_in = {
+            field: {situation for situation in situations if self.is_sent(field, *situation)}
+            for field in self.fields
+        }
+
+    def is_sent(self, field, mode, raws):
+        return (
+            not field.is_switched_off
+            and mode in (field.listed_modes or MODES)
+            and all(
+                self.is_sent(self.fields[at], mode, raws) and (raws[at] in listed) == (op == "=")
+                for at, op, listed in field.tests
+            )
         )
 
-    def placing(field):
-        tests = rules[field][0] if rules[field] else []
-        return [bits[field], sent[field]] + [line for test in tests for line in placing(test[0])]
+    def modes_of(self, field):
+        return [mode for mode in MODES if any(sent == mode for sent, _ in self.sent_in[field])]
 
-    packets = list(itertools.product(MODES, itertools.product(*map(raws_of, bits[:SELECTORS]))))
-    sent_in = [{p for p in packets if is_sent(field, *p)} for field in range(FIELDS)]
-    used = [set(range(line.value[0], line.value[1] + 1)) for line in bits]
-    for x, y in itertools.combinations(range(FIELDS), 2):
-        if used[x] & used[y] and sent_in[x] & sent_in[y]:
-            yield f"shared bits: p.f{x} overlaps p.f{y}", None, placing(x) + placing(y)
+    def tested_by(self, fields):
+        """The fields that these test, and those that they test in turn, in the packet's order."""
+        direct = {self.fields[test[0]] for field in fields for test in field.tests}
+        tested = direct | set(direct and self.tested_by(direct))
+        return [field for field in self.fields if field in tested]
 
-    for field in range(FIELDS):
-        name = f"p.f{field}"
-        if not sent_in[field]:
-            if rules[field] is not None:
-                yield f"impossible condition: {name} is never sent", None, placing(field)
+    def placing(self, fields):
+        tested = [field for field in self.tested_by(fields) if field not in fields]
+        return [line for field in fields + tested for line in [field.bits, field.sent]]
+
+
+def explain_overlap(packet, pair, together):
+    shared = pair[0].used & pair[1].used
+    text = f"Both use {'bit' if len(shared) == 1 else 'bits'} {name_span(min(shared), max(shared))}"
+
+    # The example is the first situation in which both are sent.
+    mode, raws = min(together, key=lambda situation: (MODES.index(situation[0]), situation[1]))
+    tested = packet.tested_by(pair)
+    example = " and ".join(f"{field.name} = {raws[field.position]}" for field in tested)
+    example = example and f" when {example}"
+    if any(field.listed_modes for field in pair + tested):
+        example += f" in {mode}"
+    return [f"{text}, and are {f'sent together, for example{example}' if example else 'always sent'}."]
+
+
+def explain_impossible(packet, field):
+    tested = packet.tested_by([field])
+    for other in tested:
+        if other.is_switched_off:
+            return [f"It depends on {other.name}, which is never sent."]
+    for other in tested:
+        asked = [test for asker in [field] + tested for test in asker.tests if test[0] == other.position]
+        if not any(all((raw in listed) == (op == "=") for _, op, listed in asked) for raw in other.raws):
+            return [f"No value of {other.name}, which holds {other.span}, meets all that's asked of it."]
+    return ["There's no mode in which it and the fields that it tests are all sent."]
+
+
+def explain_conversion(field):
+    """Returns None if the conversion is sound."""
+    for earlier, later in zip(field.conversion.knots, field.conversion.knots[1:]):
+        if earlier >= later:
+            fault = f"Raw {later} follows raw {earlier} in the table, whose raw values must increase."
+            return [fault, " The limits weren't checked."]
+    if not field.is_defined:
+        undefined = field.name_raws(lambda value: value is None)
+        return [f"The table has no value for raw {undefined}. The limits weren't checked."]
+
+    levels = [(value, AnyOf(run)) for value, run in itertools.groupby(field.values, field.values.get)]
+    if len(levels) == 1:
+        return [f"Every raw value in {field.span} converts to ", *field.with_unit(levels[0][0]), "."]
+    for (before, _), (value, raws), (after, _) in zip(levels, levels[1:], levels[2:]):
+        if (before < value) != (value < after):
+            first, then = ("rises", "falls") if before < value else ("falls", "rises")
+            return [f"It {first} to ", *field.with_unit(value), " at raw ", raws, f", and then {then}."]
+    return None
+
+
+def limit_findings(field, mode):
+    cited, firing, warnings = [field.bits, field.convert], [], []
+    for rank, side in enumerate(SIDES, start=4):
+        limit = field.applying(side, mode)
+        if not limit or limit.value is None:
+            continue
+        if raws := field.warning_raws(side, mode):
+            firing.append(limit)
+            warnings += [", and raw ", f"{raws} is {side} ", *field.with_unit(limit.value)]
             continue
 
-        cited = [bits[field], convert[field]]
-        values = [convert[field].value(raw) if convert[field] else raw for raw in raws_of(bits[field])]
-        if None in values or (values == sorted(values)) == (values == sorted(values, reverse=True)):
-            yield f"faulty conversion: {name}", None, cited
-        if None in values:
-            continue
+        word, extreme = ("lowest", min) if side == "below" else ("highest", max)
+        nearest = extreme(field.values.values())
+        explanation = [
+            *["The limit is ", *field.with_unit(limit.value), f", but the {word} value is "],
+            *[*field.with_unit(nearest), ", at raw "],
+            *[AnyOf(raw for raw, value in field.values.items() if value == nearest), "."],
+        ]
+        headline = f"unreachable alarm: {field.title} can never go {side} its limit"
+        yield (rank, 0), headline, mode, explanation, cited + [limit]
 
-        for mode in {mode for mode, _ in sent_in[field]}:
-            normal, firing = set(values), []
-            for side in SIDES:
-                limit = applying(lines, satellite, field, side, mode)
-                if not limit or limit.value is None:
-                    continue
-                beyond = {v for v in values if (v < limit.value if side == "below" else v > limit.value)}
-                normal -= beyond
-                if beyond:
-                    firing.append(limit)
-                else:
-                    yield f"unreachable alarm: {name} can never go {side} its limit", mode, cited + [limit]
-            if not normal:
-                yield f"no normal range: {name} always warns", mode, cited + firing
+    if not field.normal_raws(mode):
+        headline = f"no normal range: {field.title} always warns"
+        yield (3, 0), headline, mode, ["Raw ", *warnings[1:], "."], cited + firing
+
+
+def findings(packet, field):
+    """Yields (rank in the report, headline, mode, explanation, cited lines) for each fault."""
+    for other in packet.fields[field.position + 1 :]:
+        pair, together = [field, other], packet.sent_in[field] & packet.sent_in[other]
+        if field.used & other.used and together:
+            headline = f"shared bits: {field.title} overlaps {other.title}"
+            explanation = explain_overlap(packet, pair, together)
+            yield (0, other.position), headline, None, explanation, packet.placing(pair)
+
+    if not packet.sent_in[field]:
+        if not field.is_switched_off:
+            headline = f"impossible condition: {field.title} is never sent"
+            yield (1, 0), headline, None, explain_impossible(packet, field), packet.placing([field])
+        return
+
+    if explanation := explain_conversion(field):
+        headline = f"faulty conversion: {field.title}"
+        yield (2, 0), headline, None, explanation, [field.bits, field.convert]
+    if field.is_defined:
+        for mode in packet.modes_of(field):
+            yield from limit_findings(field, mode)
+
+
+def report(lines):
+    """Returns the parts of each line that `check` should print."""
+    # For each fault, the modes in which a satellite has it for a reason.
+    faults = collections.defaultdict(lambda: collections.defaultdict(list))
+    for satellite in SATELLITES:
+        packet = Packet(lines, satellite)
+        for field in packet.fields:
+            for rank, headline, mode, explanation, cited in findings(packet, field):
+                reason = (tuple(explanation), tuple(cite(line) for line in cited if line))
+                faults[field.position, rank, headline][satellite, reason] += [mode] if mode else []
+
+    text, everyone, fleet = [], set(), count(len(SATELLITES), "satellite")
+    for (*_, headline), modes_for in sorted(faults.items()):
+        cases = collections.defaultdict(list)
+        for (satellite, reason), modes in modes_for.items():
+            cases[tuple(modes), reason].append(satellite)
+        affected = {satellite for satellite, _ in modes_for}
+        everyone |= affected
+
+        text.append([f"{headline} ({len(affected)} of {fleet})"])
+        for (modes, (explanation, citations)), satellites in cases.items():
+            who = "every satellite" if satellites == SATELLITES else ", ".join(satellites)
+            text.append([f"  {who} in {name_modes(modes)}:" if modes else f"  {who}:"])
+            text += [["    ", *explanation]] + [[f"    {citation}"] for citation in citations]
+        text.append([])
+
+    outcome = f"{count(len(faults), 'fault')} on {len(everyone)} of {fleet}" if faults else "no faults"
+    return text + [[f"Checked {count(FIELDS, 'field')}: {outcome}."]]
