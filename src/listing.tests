@@ -45,3 +45,28 @@ test "a satellite's limits are listed as raw values, mode by mode" {
 
     """
 }
+
+test "a satellite's own bits, condition and unit are the ones that are cited" {
+  text = """
+    satellites a b
+    modes day night
+    packet p
+    field x
+      bits 0..7 unsigned
+      sent never
+      unit V
+    override p.x for b
+      bits 0..3 signed
+      sent always
+      unit mV
+    """
+  expect render(reader.read_fleet([File { name: "f", text }]), Satellite(1)) == """
+    p.x (raw -8..7)
+      f:9: override: bits 0..3 signed
+      f:10: override: sent always
+      f:11: override: unit mV
+      in every mode:
+        normal: raw -8..7
+
+    """
+}

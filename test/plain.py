@@ -267,3 +267,38 @@ def report(lines):
 
     outcome = f"{count(len(faults), 'fault')} on {len(everyone)} of {fleet}" if faults else "no faults"
     return text + [[f"Checked {count(FIELDS, 'field')}: {outcome}."]]
+
+
+def list_limits(field, mode):
+    def name(raws):
+        return f"raw {raws}" if raws else "no raw value"
+
+    if not field.is_defined:
+        yield ["    unknown, because the conversion is faulty"]
+        return
+    yield [f"    normal: {name(field.normal_raws(mode))}"]
+    for side in SIDES:
+        limit = field.applying(side, mode)
+        if limit and limit.value is None:
+            yield [f"    {side}: turned off ({cite(limit)})"]
+        elif limit:
+            raws = name(field.warning_raws(side, mode))
+            yield [f"    {side} ", *field.with_unit(limit.value), f": {raws} ({cite(limit)})"]
+
+
+def listing(lines, satellite):
+    """Returns the parts of each line that `show` should print."""
+    text, packet = [], Packet(lines, satellite)
+    for field in packet.fields:
+        text += [[], [f"{field.title} (raw {field.span})"]]
+        text += [[f"  {cite(line)}"] for line in [field.bits, field.sent, field.convert, field.unit] if line]
+
+        sent_in, alike = packet.modes_of(field), collections.defaultdict(list)
+        for mode in sent_in:
+            limits = [field.applying(side, mode) for side in SIDES]
+            alike[tuple(limit and limit.place for limit in limits)].append(mode)
+        for modes in alike.values():
+            text += [[f"  in {name_modes(modes)}:"], *list_limits(field, modes[0])]
+        if silent_in := [mode for mode in MODES if mode not in sent_in]:
+            text += [[f"  in {name_modes(silent_in)}:"], ["    not sent"]]
+    return text[1:]

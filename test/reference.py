@@ -9,7 +9,7 @@ import subprocess
 import sys
 
 import plain
-from fleets import random_fleet
+from fleets import SATELLITES, random_fleet
 
 # Each of these has to come up, or the fleets have stopped trying it.
 PHRASES = [
@@ -17,6 +17,7 @@ PHRASES = [
     "It depends on", "No value of", "There's no mode",
     "follows raw", "has no value for", "converts to", "and then falls", "and then rises",
     "the lowest value", "the highest value", "always warns", ", and raw", "about ",
+    "unknown, because", "turned off", "not sent", "no raw value",
 ]  # fmt: skip
 
 
@@ -36,7 +37,9 @@ def try_fleet(rng):
     with open("fleet", "w") as file:
         file.write(text)
     report = plain.report(lines)
-    return compare(["check", "fleet"], 1 if len(report) > 1 else 0, report)
+    checked = compare(["check", "fleet"], 1 if len(report) > 1 else 0, report)
+    satellite = rng.choice(SATELLITES)
+    return checked + compare(["show", satellite, "fleet"], 0, plain.listing(lines, satellite))
 
 
 def main():
