@@ -1,54 +1,77 @@
-"""Makes random fleets for reference.py: their text, and what each line of it means."""
+"""Makes random fleets for reference.py: their files, and what each line of those means."""
 import collections
-import itertools
 from fractions import Fraction
 
 SATELLITES = ["a", "b", "c", "d"]
 MODES = ["day", "night", "safe"]
-SELECTORS = 3  # The first fields are narrow, and are the ones that conditions test.
-FIELDS = 6
+FIELD_NAMES = ["u", "v", "w", "x", "y", "z"]
+SELECTORS = 3  # A packet's first fields are narrow, and are the ones that conditions test.
 SIDES = ["below", "above"]
 
-# None stands for all satellites, or all modes.
+# `files` has each file's text, and `packets` the names of each packet's fields. Both are in order.
+Fleet = collections.namedtuple("Fleet", "files packets lines")
+
+# `field` is a packet's name and a position. None stands for all satellites, or all modes.
 Line = collections.namedtuple("Line", "place words field setting satellites modes value")
 
 # `at` gives a raw value's result, or None if it has none. `knots` are a table's raw values.
 Conversion = collections.namedtuple("Conversion", "at knots")
+NO_CONVERSION = Conversion(Fraction, [])
 
 
 def some_of(rng, items):
-    return rng.sample(items, rng.randint(1, len(items) - 1))
+    return rng.sample(items, rng.randint(1, len(items)))
 
 
-def random_bits(rng, field):
+def some_groups(rng, items):
+    """Up to two lists of the items, with none in both."""
+    chosen = some_of(rng, items)
+    cut = rng.randint(1, len(chosen))
+    return [group for group in [chosen[:cut], chosen[cut:]][: rng.randint(0, 2)] if group]
+
+
+def in_modes(modes):
+    return f" in {' '.join(modes)}" if modes else ""
+
+
+def write_raw(rng, raw):
+    return f"0x{raw:X}" if raw >= 0 and rng.random() < 0.2 else f"{raw}"
+
+
+def random_bits(rng, position):
     first = rng.randint(0, 14)
-    last = first + rng.randint(0, 1 if field < SELECTORS else 4)
+    last = first + rng.randint(0, 1 if position < SELECTORS else 4)
     encoding = rng.choice(["unsigned", "unsigned", "signed"])
-    return f"bits {first}..{last} {encoding}", (first, last, encoding)
+    span = f"{first}" if first == last and rng.random() < 0.5 else f"{first}..{last}"
+    return f"bits {span} {encoding}", (first, last, encoding)
 
 
-def random_sent(rng, field):
-    tests = [
-        (rng.randrange(min(field, SELECTORS)), rng.choice(["=", "!="]), rng.sample(range(-1, 4), 2))
-        for _ in range(rng.randint(0, 2) if field else 0)
-    ]
+def random_sent(rng, names, position):
+    tests, phrases = [], []
+    for _ in range(rng.randint(0, 2) if position else 0):
+        at, op = rng.randrange(min(position, SELECTORS)), rng.choice(["=", "!="])
+        single, first = rng.randint(-2, 4), rng.randint(-2, 3)
+        last = first + rng.randint(0, 1)
+        tests.append((at, op, {single, first, last}))
+        phrases.append(f"{names[at]} {op} {write_raw(rng, single)} {first}..{write_raw(rng, last)}")
     modes = some_of(rng, MODES) if rng.random() < 0.4 else None
     if not tests and not modes:
         return rng.choice([("sent always", ([], None)), ("sent never", None)])
-    when = " and ".join(f"f{at} {op} {values[0]} {values[1]}" for at, op, values in tests)
-    text = "sent" + (f" when {when}" if tests else "") + (f" in {' '.join(modes)}" if modes else "")
-    return text, (tests, modes)
+    when = f" when {' and '.join(phrases)}" if tests else ""
+    return f"sent{when}{in_modes(modes)}", (tests, modes)
 
 
-def random_convert(rng, _field):
+def random_convert(rng):
+    if rng.random() < 0.1:
+        return "convert none", NO_CONVERSION
     if rng.random() < 0.5:
         words = [f"{rng.randint(-9, 9)}e{-rng.randint(0, n)}" for n in range(rng.randint(1, 5))]
         polynomial = lambda raw: sum(Fraction(word) * raw**n for n, word in enumerate(words))
         return f"convert polynomial {' '.join(words)}", Conversion(polynomial, [])
 
-    raws = [rng.randint(-18, 33) for _ in range(rng.randint(2, 5))]
+    raws = [rng.randint(-18, 33) for _ in range(rng.choice([2, 2, 3, 4, 5, 11]))]
     if rng.random() < 0.9:
-        raws.sort()
+        raws = sorted(set(raws) if len(raws) > 5 else raws)
     points = [(raw, f"{rng.randint(-40, 40) / 4}") for raw in raws]
     ends = rng.choice(["", "clamp", "extend"])
 
@@ -61,35 +84,78 @@ def random_convert(rng, _field):
         (x0, y0), (x1, y1) = next((s for s in segments if raw <= s[1][0]), segments[-1])
         return Fraction(y0) + (Fraction(y1) - Fraction(y0)) * (raw - x0) / (x1 - x0)
 
-    words = [f"{raw}:{value}" for raw, value in points] + ends.split()
+    words = [f"{write_raw(rng, raw)}:{value}" for raw, value in points] + ends.split()
     return f"convert table {' '.join(words)}", Conversion(table, raws)
 
 
-def random_fleet(rng):
-    text = [f"satellites {' '.join(SATELLITES)}", f"modes {' '.join(MODES)}", "packet p"]
-    lines = []
+def random_block(rng, packet, names, position, satellites):
+    """The lines of a definition or an override, in any order. They have no places yet."""
+    chance, block = 0.3 if satellites else 0.6, []
 
-    def add_block(field, satellites, chance):
-        def add(setting, modes, words, value):
-            text.append(words)
-            lines.append(Line(f"fleet:{len(text)}", words, field, setting, satellites, modes, value))
+    def add(setting, words, value, modes=None):
+        block.append(Line(None, words, (packet, position), setting, satellites, modes, value))
 
-        unit = f"u{rng.randint(0, 1)}"
-        add("unit", None, f"unit {unit}", unit)
-        for setting, make in [("bits", random_bits), ("sent", random_sent), ("convert", random_convert)]:
-            if rng.random() < chance or (setting == "bits" and not satellites):
-                add(setting, None, *make(rng, field))
-        for side, modes in itertools.product(SIDES, [None, some_of(rng, MODES)]):
+    if not satellites or rng.random() < chance:
+        add("bits", *random_bits(rng, position))
+    if rng.random() < chance:
+        add("sent", *random_sent(rng, names, position))
+    if rng.random() < chance:
+        add("convert", *random_convert(rng))
+    for side in SIDES:
+        for modes in [None] + some_groups(rng, MODES):
             if rng.random() < chance:
                 limit = "none" if rng.random() < 0.1 else str(rng.randint(-16, 24) / 2)
-                words = f"warn {side} {limit}" + (f" in {' '.join(modes)}" if modes else "")
-                add(side, modes, words, None if limit == "none" else Fraction(limit))
+                value = None if limit == "none" else Fraction(limit)
+                add(side, f"warn {side} {limit}{in_modes(modes)}", value, modes)
+    if not block or rng.random() < chance:
+        unit = rng.choice(["V", "mA", "°C"])
+        add("unit", f"unit {unit}", unit)
+    return rng.sample(block, len(block))
 
-    for field in range(FIELDS):
-        text.append(f"field f{field}")
-        add_block(field, None, 0.6)
-        order, cut = rng.sample(SATELLITES, 3), rng.randint(1, 2)
-        for satellites in [order[:cut], order[cut:]][: rng.randint(0, 2)]:
-            text.append(f"override p.f{field} for {' '.join(satellites)}")
-            add_block(field, satellites, 0.3)
-    return "\n".join(text), lines
+
+def write_line(rng, words):
+    """A line's rows in its file, with the spacing, comments and continuations that are allowed."""
+    rows = [rng.choice(["", "  ", "\t"])]
+    for word in words.split():
+        if rows[-1].strip() and rng.random() < 0.03:
+            rows[-1] += rng.choice(["\\", "\\ # continued"])
+            rows.append("")
+        rows[-1] += word + rng.choice([" ", " ", " \t"])
+    rows[-1] += rng.choice(["", "", "# warn above 0"])
+    return rows + rng.choice([[], [], [], [""], ["# sent never"]])
+
+
+def random_fleet(rng):
+    # A section is a list of lines that stay together. Each is a Line, or just its words.
+    sections, fields_of = [], {}
+    for packet in some_of(rng, ["p", "q", "r"]):
+        names = fields_of[packet] = some_of(rng, FIELD_NAMES)
+        definitions = [f"packet {packet}"]
+        for position, name in enumerate(names):
+            definitions += [f"field {name}", *random_block(rng, packet, names, position, None)]
+            for satellites in some_groups(rng, SATELLITES):
+                head = f"override {packet}.{name} for {' '.join(satellites)}"
+                sections.append([head, *random_block(rng, packet, names, position, satellites)])
+        sections.append(definitions)
+    rng.shuffle(sections)
+
+    for keyword, names in [("satellites", SATELLITES), ("modes", MODES)]:
+        cut, at = rng.randint(1, len(names)), 0
+        for declared in filter(None, [names[:cut], names[cut:]]):
+            at = rng.randint(at, len(sections)) + 1
+            sections.insert(at - 1, [f"{keyword} {' '.join(declared)}"])
+
+    files, packets, lines, file = collections.defaultdict(list), {}, [], None
+    for section in sections:
+        if not file or rng.random() < 0.2:
+            file = f"file{len(files) + 1}"
+        if section[0].startswith("packet "):
+            packet = section[0].split()[1]
+            packets[packet] = fields_of[packet]
+        for line in section:
+            if isinstance(line, Line):
+                lines.append(line._replace(place=f"{file}:{len(files[file]) + 1}"))
+            files[file] += write_line(rng, line.words if isinstance(line, Line) else line)
+
+    texts = {file: rng.choice(["\n", "\r\n"]).join(rows) for file, rows in files.items()}
+    return Fleet(texts, packets, lines)

@@ -8,7 +8,7 @@ import itertools
 import re
 from fractions import Fraction
 
-from fleets import FIELDS, MODES, SATELLITES, SELECTORS, SIDES, Conversion
+from fleets import MODES, NO_CONVERSION, SATELLITES, SELECTORS, SIDES
 
 # Part of a text, which may be any raw value from a set, since several can tie.
 AnyOf = frozenset
@@ -55,13 +55,13 @@ def cite(line):
 class Field:
     """A field as it is on one satellite."""
 
-    def __init__(self, lines, satellite, position):
-        self.position, self.name = position, f"f{position}"
-        self.title = f"p.{self.name}"
+    def __init__(self, fleet, satellite, packet, position):
+        self.position, self.name = position, fleet.packets[packet][position]
+        self.title = f"{packet}.{self.name}"
         self.lines = [
             line
-            for line in lines
-            if line.field == position and (not line.satellites or satellite in line.satellites)
+            for line in fleet.lines
+            if line.field == (packet, position) and (not line.satellites or satellite in line.satellites)
         ]
         self.bits, self.sent, self.convert, self.unit = map(
             self.applying, ["bits", "sent", "convert", "unit"]
@@ -74,7 +74,7 @@ class Field:
         size = 2 ** len(self.used)
         self.raws = range(size) if encoding == "unsigned" else range(-size // 2, size // 2)
         self.span = name_span(self.raws[0], self.raws[-1])
-        self.conversion = self.convert.value if self.convert else Conversion(Fraction, [])
+        self.conversion = self.convert.value if self.convert else NO_CONVERSION
         self.values = {raw: self.conversion.at(raw) for raw in self.raws}
         self.is_defined = None not in self.values.values()
 
@@ -111,8 +111,8 @@ class Field:
 class Packet:
     """A packet as one satellite sends it."""
 
-    def __init__(self, lines, satellite):
-        self.fields = [Field(lines, satellite, position) for position in range(FIELDS)]
+    def __init__(self, fleet, satellite, name):
+        self.fields = [Field(fleet, satellite, name, at) for at in range(len(fleet.packets[name]))]
         selectors = itertools.product(*(field.raws for field in self.fields[:SELECTORS]))
         situations = list(itertools.product(MODES, selectors))
         self.sent_in = {
@@ -151,7 +151,7 @@ def explain_overlap(packet, pair, together):
     # The example is the first situation in which both are sent.
     mode, raws = min(together, key=lambda situation: (MODES.index(situation[0]), situation[1]))
     tested = packet.tested_by(pair)
-    example = " and ".join(f"{field.name} = {raws[field.position]}" for field in tested)
+    example = " and ".join(sorted(f"{field.name} = {raws[field.position]}" for field in tested))
     example = example and f" when {example}"
     if any(field.listed_modes for field in pair + tested):
         example += f" in {mode}"
@@ -239,18 +239,22 @@ def findings(packet, field):
             yield from limit_findings(field, mode)
 
 
-def report(lines):
+def fields_on(fleet, satellite):
+    packets = [Packet(fleet, satellite, name) for name in fleet.packets]
+    return [(packet, field) for packet in packets for field in packet.fields]
+
+
+def report(fleet):
     """Returns the parts of each line that `check` should print."""
     # For each fault, the modes in which a satellite has it for a reason.
     faults = collections.defaultdict(lambda: collections.defaultdict(list))
     for satellite in SATELLITES:
-        packet = Packet(lines, satellite)
-        for field in packet.fields:
+        for order, (packet, field) in enumerate(fields_on(fleet, satellite)):
             for rank, headline, mode, explanation, cited in findings(packet, field):
                 reason = (tuple(explanation), tuple(cite(line) for line in cited if line))
-                faults[field.position, rank, headline][satellite, reason] += [mode] if mode else []
+                faults[order, rank, headline][satellite, reason] += [mode] if mode else []
 
-    text, everyone, fleet = [], set(), count(len(SATELLITES), "satellite")
+    text, everyone, whole = [], set(), count(len(SATELLITES), "satellite")
     for (*_, headline), modes_for in sorted(faults.items()):
         cases = collections.defaultdict(list)
         for (satellite, reason), modes in modes_for.items():
@@ -258,15 +262,16 @@ def report(lines):
         affected = {satellite for satellite, _ in modes_for}
         everyone |= affected
 
-        text.append([f"{headline} ({len(affected)} of {fleet})"])
+        text.append([f"{headline} ({len(affected)} of {whole})"])
         for (modes, (explanation, citations)), satellites in cases.items():
             who = "every satellite" if satellites == SATELLITES else ", ".join(satellites)
             text.append([f"  {who} in {name_modes(modes)}:" if modes else f"  {who}:"])
             text += [["    ", *explanation]] + [[f"    {citation}"] for citation in citations]
         text.append([])
 
-    outcome = f"{count(len(faults), 'fault')} on {len(everyone)} of {fleet}" if faults else "no faults"
-    return text + [[f"Checked {count(FIELDS, 'field')}: {outcome}."]]
+    outcome = f"{count(len(faults), 'fault')} on {len(everyone)} of {whole}" if faults else "no faults"
+    fields = sum(map(len, fleet.packets.values()))
+    return text + [[f"Checked {count(fields, 'field')}: {outcome}."]]
 
 
 def list_limits(field, mode):
@@ -286,10 +291,10 @@ def list_limits(field, mode):
             yield [f"    {side} ", *field.with_unit(limit.value), f": {raws} ({cite(limit)})"]
 
 
-def listing(lines, satellite):
+def listing(fleet, satellite):
     """Returns the parts of each line that `show` should print."""
-    text, packet = [], Packet(lines, satellite)
-    for field in packet.fields:
+    text = []
+    for packet, field in fields_on(fleet, satellite):
         text += [[], [f"{field.title} (raw {field.span})"]]
         text += [[f"  {cite(line)}"] for line in [field.bits, field.sent, field.convert, field.unit] if line]
 

@@ -17,12 +17,12 @@ PHRASES = [
     "It depends on", "No value of", "There's no mode",
     "follows raw", "has no value for", "converts to", "and then falls", "and then rises",
     "the lowest value", "the highest value", "always warns", ", and raw", "about ",
-    "unknown, because", "turned off", "not sent", "no raw value",
+    "unknown, because", "turned off", "not sent", "no raw value", "no faults", " ...\n",
 ]  # fmt: skip
 
 
 def compare(arguments, exit_code, expected):
-    run = subprocess.run([os.environ["PROGRAM"], *arguments], capture_output=True, text=True)
+    run = subprocess.run([os.environ["PROGRAM"], *arguments], capture_output=True, encoding="utf-8")
     context = f"{' '.join(arguments)} gave {run.returncode}:\n{run.stdout}{run.stderr}"
     assert (run.returncode, run.stderr) == (exit_code, ""), context
     printed = run.stdout.splitlines()
@@ -33,13 +33,14 @@ def compare(arguments, exit_code, expected):
 
 
 def try_fleet(rng):
-    text, lines = random_fleet(rng)
-    with open("fleet", "w") as file:
-        file.write(text)
-    report = plain.report(lines)
-    checked = compare(["check", "fleet"], 1 if len(report) > 1 else 0, report)
+    fleet = random_fleet(rng)
+    for name, text in fleet.files.items():
+        with open(name, "wb") as file:
+            file.write(text.encode())
+    report = plain.report(fleet)
+    checked = compare(["check", *fleet.files], 1 if len(report) > 1 else 0, report)
     satellite = rng.choice(SATELLITES)
-    return checked + compare(["show", satellite, "fleet"], 0, plain.listing(lines, satellite))
+    return checked + compare(["show", satellite, *fleet.files], 0, plain.listing(fleet, satellite))
 
 
 def main():
