@@ -1,5 +1,6 @@
 """Makes random fleets for reference.py: their files, and what each line of those means."""
 import collections
+import math
 from fractions import Fraction
 
 SATELLITES = ["a", "b", "c", "d"]
@@ -14,7 +15,8 @@ Fleet = collections.namedtuple("Fleet", "files packets lines")
 # `field` is a packet's name and a position. None stands for all satellites, or all modes.
 Line = collections.namedtuple("Line", "place words field setting satellites modes value")
 
-# `at` gives a raw value's result, or None if it has none. `knots` are a table's raw values.
+# `at` gives a raw value's result, or None if it has none. `knots` are a table's raw values, or
+# the one at which a wide field's polynomial may turn. Between two of them it goes only one way.
 Conversion = collections.namedtuple("Conversion", "at knots")
 NO_CONVERSION = Conversion(Fraction, [])
 
@@ -38,9 +40,32 @@ def write_raw(rng, raw):
     return f"0x{raw:X}" if raw >= 0 and rng.random() < 0.2 else f"{raw}"
 
 
-def random_bits(rng, position):
+def write_number(number):
+    """Exact for a decimal of up to 99 places."""
+    digits, places = round(number * 10**99), 99
+    while places and digits % 10 == 0:
+        digits, places = digits // 10, places - 1
+    return f"{digits}e-{places}"
+
+
+def raws_of(bits):
+    first, last, encoding = bits
+    size = 2 ** (last - first + 1)
+    return range(size) if encoding == "unsigned" else range(-size // 2, size // 2)
+
+
+def wide_raw(rng):
+    edge = rng.choice([-1, 1, 1]) * 2 ** rng.choice([0, 15, 16, 31, 32, 53, 63, 64])
+    raw = rng.choice([edge + rng.randint(-2, 1), rng.randint(min(edge, 0), max(edge, 0))])
+    return max(-(2**63), min(raw, 2**64 - 1))
+
+
+def random_bits(rng, position, is_wide):
     first = rng.randint(0, 14)
-    last = first + rng.randint(0, 1 if position < SELECTORS else 4)
+    if is_wide:
+        last = first + rng.choice([16, 32, 63, 64, rng.randint(6, 64)]) - 1
+    else:
+        last = first + rng.randint(0, 1 if position < SELECTORS else 4)
     encoding = rng.choice(["unsigned", "unsigned", "signed"])
     span = f"{first}" if first == last and rng.random() < 0.5 else f"{first}..{last}"
     return f"bits {span} {encoding}", (first, last, encoding)
@@ -61,15 +86,28 @@ def random_sent(rng, names, position):
     return f"sent{when}{in_modes(modes)}", (tests, modes)
 
 
-def random_convert(rng):
+def wide_polynomial(rng):
+    """offset + gain × (raw - turn)^degree, multiplied out. It can only turn in one known place."""
+    offset, turn, degree = rng.randint(-9, 9), wide_raw(rng), rng.randint(1, 4)
+    gain = Fraction(rng.randint(-9, 9), 10 ** rng.randint(0, 40))
+    terms = [gain * math.comb(degree, n) * (-turn) ** (degree - n) for n in range(degree + 1)]
+    terms[0] += offset
+    conversion = Conversion(lambda raw: offset + gain * (raw - turn) ** degree, [turn])
+    return f"convert polynomial {' '.join(map(write_number, terms))}", conversion
+
+
+def random_convert(rng, is_wide):
     if rng.random() < 0.1:
         return "convert none", NO_CONVERSION
     if rng.random() < 0.5:
+        if is_wide:
+            return wide_polynomial(rng)
         words = [f"{rng.randint(-9, 9)}e{-rng.randint(0, n)}" for n in range(rng.randint(1, 5))]
         polynomial = lambda raw: sum(Fraction(word) * raw**n for n, word in enumerate(words))
         return f"convert polynomial {' '.join(words)}", Conversion(polynomial, [])
 
-    raws = [rng.randint(-18, 33) for _ in range(rng.choice([2, 2, 3, 4, 5, 11]))]
+    size = rng.choice([2, 2, 3, 4, 5, 11])
+    raws = [wide_raw(rng) if is_wide else rng.randint(-18, 33) for _ in range(size)]
     if rng.random() < 0.9:
         raws = sorted(set(raws) if len(raws) > 5 else raws)
     points = [(raw, f"{rng.randint(-40, 40) / 4}") for raw in raws]
@@ -88,7 +126,18 @@ def random_convert(rng):
     return f"convert table {' '.join(words)}", Conversion(table, raws)
 
 
-def random_block(rng, packet, names, position, satellites):
+def random_limit(rng, lines):
+    """Half of the limits are on one of the values that the lines give, or just beside it."""
+    stated = {line.setting: line.value for line in lines}
+    raws = raws_of(stated["bits"])
+    raw = rng.choice([raws[0], raws[-1], rng.randint(raws[0], raws[-1])])
+    value = stated.get("convert", NO_CONVERSION).at(raw)
+    if value is None or rng.random() < 0.5:
+        return str(rng.randint(-16, 24) / 2)
+    return write_number(value + Fraction(rng.randint(-1, 1), 10**50))
+
+
+def random_block(rng, packet, names, position, is_wide, satellites=None, definition=()):
     """The lines of a definition or an override, in any order. They have no places yet."""
     chance, block = 0.3 if satellites else 0.6, []
 
@@ -96,15 +145,15 @@ def random_block(rng, packet, names, position, satellites):
         block.append(Line(None, words, (packet, position), setting, satellites, modes, value))
 
     if not satellites or rng.random() < chance:
-        add("bits", *random_bits(rng, position))
+        add("bits", *random_bits(rng, position, is_wide))
     if rng.random() < chance:
         add("sent", *random_sent(rng, names, position))
     if rng.random() < chance:
-        add("convert", *random_convert(rng))
+        add("convert", *random_convert(rng, is_wide))
     for side in SIDES:
         for modes in [None] + some_groups(rng, MODES):
             if rng.random() < chance:
-                limit = "none" if rng.random() < 0.1 else str(rng.randint(-16, 24) / 2)
+                limit = "none" if rng.random() < 0.1 else random_limit(rng, [*definition, *block])
                 value = None if limit == "none" else Fraction(limit)
                 add(side, f"warn {side} {limit}{in_modes(modes)}", value, modes)
     if not block or rng.random() < chance:
@@ -132,10 +181,12 @@ def random_fleet(rng):
         names = fields_of[packet] = some_of(rng, FIELD_NAMES)
         definitions = [f"packet {packet}"]
         for position, name in enumerate(names):
-            definitions += [f"field {name}", *random_block(rng, packet, names, position, None)]
+            field = (packet, names, position, position >= SELECTORS and rng.random() < 0.5)
+            definition = random_block(rng, *field)
+            definitions += [f"field {name}", *definition]
             for satellites in some_groups(rng, SATELLITES):
                 head = f"override {packet}.{name} for {' '.join(satellites)}"
-                sections.append([head, *random_block(rng, packet, names, position, satellites)])
+                sections.append([head, *random_block(rng, *field, satellites, definition)])
         sections.append(definitions)
     rng.shuffle(sections)
 

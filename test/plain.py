@@ -1,14 +1,15 @@
 """A plain checker, for reference.py to compare the program with.
 
-It follows README.md. It takes each satellite and mode by itself, and tries every raw value and
-every packet.
+It follows README.md. It takes each satellite and mode by itself, and tries every packet, and
+every raw value of a narrow field. In a wide field it tries those at which something can change.
 """
 import collections
+import functools
 import itertools
 import re
 from fractions import Fraction
 
-from fleets import MODES, NO_CONVERSION, SATELLITES, SELECTORS, SIDES
+from fleets import MODES, NO_CONVERSION, SATELLITES, SELECTORS, SIDES, raws_of
 
 # Part of a text, which may be any raw value from a set, since several can tie.
 AnyOf = frozenset
@@ -63,19 +64,19 @@ class Field:
             for line in fleet.lines
             if line.field == (packet, position) and (not line.satellites or satellite in line.satellites)
         ]
+        self.applying = functools.cache(self.applying)
         self.bits, self.sent, self.convert, self.unit = map(
             self.applying, ["bits", "sent", "convert", "unit"]
         )
         self.is_switched_off = bool(self.sent) and self.sent.value is None
         self.tests, self.listed_modes = (self.sent and self.sent.value) or ([], None)
 
-        first, last, encoding = self.bits.value
+        first, last, _ = self.bits.value
         self.used = set(range(first, last + 1))
-        size = 2 ** len(self.used)
-        self.raws = range(size) if encoding == "unsigned" else range(-size // 2, size // 2)
+        self.raws = raws_of(self.bits.value)
         self.span = name_span(self.raws[0], self.raws[-1])
         self.conversion = self.convert.value if self.convert else NO_CONVERSION
-        self.values = {raw: self.conversion.at(raw) for raw in self.raws}
+        self.values = {raw: self.conversion.at(raw) for raw in self.raws_to_try()}
         self.is_defined = None not in self.values.values()
 
     def applying(self, setting, mode=None):
@@ -85,6 +86,25 @@ class Field:
             if line.setting == setting and (not line.modes or mode in line.modes)
         ]
         return max(found, key=lambda line: (bool(line.satellites), bool(line.modes)), default=None)
+
+    def raws_to_try(self):
+        if len(self.used) <= 5:
+            return self.raws
+
+        @functools.cache
+        def warnings(raw):
+            value = self.conversion.at(raw)
+            return value is not None and [self.triggers(s, m, value) for s in SIDES for m in MODES]
+
+        def crossings(low, high):
+            if high - low == 1 or warnings(low) == warnings(high):
+                return []
+            middle = (low + high) // 2
+            return crossings(low, middle) + [middle] + crossings(middle, high)
+
+        near = {knot + step for knot in self.conversion.knots for step in [-1, 0, 1]}
+        fixed = sorted(raw for raw in near | {self.raws[0], self.raws[-1]} if raw in self.raws)
+        return sorted(fixed + [raw for ends in zip(fixed, fixed[1:]) for raw in crossings(*ends)])
 
     def with_unit(self, value):
         return [value] + ([f" {self.unit.value}"] if self.unit else [])

@@ -18,6 +18,7 @@ PHRASES = [
     "follows raw", "has no value for", "converts to", "and then falls", "and then rises",
     "the lowest value", "the highest value", "always warns", ", and raw", "about ",
     "unknown, because", "turned off", "not sent", "no raw value", "no faults", " ...\n",
+    "..18446744073709551615", "-9223372036854775808..",
 ]  # fmt: skip
 
 
