@@ -1,8 +1,13 @@
 // Exact numbers, for limits, coefficients and converted values.
 import big { Integer }
+import ./ratio { Ratio }
 
 // It isn't kept in lowest terms, so use `compare` and not `==`.
 pub data Fraction { numerator: Integer, denominator: Integer } where denominator.sign() > 0
+
+pub spec fn Fraction.ratio(self) -> Ratio {
+  Ratio { numerator: @numerator.value(), denominator: @denominator.value() }
+}
 
 // This is well past a 64-bit float's range. Without it, a few characters could ask for a number
 // that fills the memory.
