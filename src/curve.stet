@@ -10,6 +10,10 @@ part proofs/curve
 // The side of its limit on which a value sets off an alarm.
 pub type Side = below | above
 
+pub spec fn Side.opposite(self) -> Side {
+  if self is :below { :above } else { :below }
+}
+
 pub data Formula { numerator: Polynomial, denominator: Integer } where denominator.sign() > 0
 
 pub spec fn lies_beyond(value: Ratio, side: Side, limit: Ratio) -> Bool {
@@ -123,6 +127,11 @@ pub type Curve { pub readonly domain: Span, pub readonly pieces: List<Piece> }
   claim every j in 0..@pieces.size {
     every i in 0..j { @pieces[i].span.last < @pieces[j].span.first }
   }
+  // The pieces follow one another, from one end of the domain to the other.
+  claim @pieces.size > 0
+    and @pieces[0].span.first == @domain.first
+    and @pieces[@pieces.size - 1].span.last == @domain.last
+  claim every i in 1..@pieces.size { @pieces[i].span.first == @pieces[i - 1].span.last + 1 }
 
 // What a raw value converts to. This means nothing outside the domain.
 pub spec fn Curve.value(self, raw: Int) -> Ratio {
@@ -304,32 +313,116 @@ pub fn Curve.beyond(self, span: Span, side: Side, limit: Fraction) -> RawSet {
   found
 }
 
+pub spec fn Curve.has(self, point: Point) -> Bool {
+  @domain.has(point.raw) and @value(point.raw) == point.value.ratio()
+}
+
+// Whether the curve goes to one side at some step on its way from `first` to `last`.
+pub spec fn Curve.moves(self, side: Side, first: Int, last: Int) -> Bool {
+  any raw in first..last { lies_beyond(@value(raw + 1), side, @value(raw)) }
+}
+
+pub spec fn Curve.goes_one_way(self, first: Int, last: Int) -> Bool {
+  first <= last and not (@moves(:below, first, last) and @moves(:above, first, last))
+}
+
+// Whether the points are on the curve and in order, and it goes only one way from each to the next.
+pub spec fn Curve.is_outlined_by(self, points: [Point], first: Int, last: Int) -> Bool {
+  points.size > 0
+    and points[0].raw == first
+    and points[points.size - 1].raw == last
+    and (every point in points { first <= point.raw <= last and @has(point) })
+    and every i in 1..points.size { @goes_one_way(points[i - 1].raw, points[i].raw) }
+}
+
 // Returns points of the curve, in order, between which it goes only one way. They include both ends
 // of the span, and so its highest and lowest values and every turn.
 pub fn Curve.landmarks(self, span: Span) -> List<Point> {
+  proved require @domain.covers(span)
+  claim @is_outlined_by(result, span.first, span.last)
+
   var landmarks = List<Point>()
-  for piece in @pieces {
-    common = piece.span.overlap(span) else continue
-    formula = piece.formula
-    starts = formula.numerator.stretches(common).map(stretch => stretch.first)
-    for raw in starts + [common.last] {
-      value = Fraction { numerator: formula.numerator.at(raw), denominator: formula.denominator }
-      landmarks.push(Point { raw, value })
+  for at, piece in @pieces {
+    invariant if at == 0 or @pieces[at - 1].span.last < span.first {
+      landmarks.is_empty()
+    } else {
+      @is_outlined_by(landmarks, span.first, min(@pieces[at - 1].span.last, span.last))
     }
+
+    common = piece.span.overlap(span) else continue
+    found = @landmarks_in(piece, common)
+    proof if not landmarks.is_empty() {
+      joins(self, landmarks, found, span.first, common.first, common.last)
+    }
+
+    landmarks.append(found)
   }
 
   landmarks
 }
 
+fn Curve.landmarks_in(self, piece: Piece, span: Span) -> List<Point> {
+  proved require @pieces.has(piece) and piece.span.covers(span)
+  claim @is_outlined_by(result, span.first, span.last)
+
+  formula = piece.formula
+  stretches = formula.numerator.stretches(span)
+  raws = stretches.map(stretch => stretch.first) + [span.last]
+  prove every i in 1..raws.size { @goes_one_way(raws[i - 1], raws[i]) } by {
+    follows_numerator(self, piece, stretches[i - 1], raws[i])
+  }
+
+  raws.map(raw => Point {
+    raw,
+    value: Fraction { numerator: formula.numerator.at(raw), denominator: formula.denominator },
+  })
+}
+
 // Returns the span's point that's furthest to one side, which is its lowest or its highest.
 pub fn Curve.extreme(self, span: Span, side: Side) -> Point {
   require @domain.covers(span)
+  claim span.has(result.raw) and @has(result)
+  claim every raw in span.first..=span.last {
+    not lies_beyond(@value(raw), side, result.value.ratio())
+  }
 
   landmarks = @landmarks(span)
   var best = 0
   for at, point in landmarks {
+    invariant 0 <= best < landmarks.size
+    invariant every i in 0..at {
+      not lies_beyond(landmarks[i].value.ratio(), side, landmarks[best].value.ratio())
+    }
+
+    prove every i in 0..at {
+      if lies_beyond(landmarks[i].value.ratio(), side, point.value.ratio()) {
+        not lies_beyond(point.value.ratio(), side, landmarks[best].value.ratio())
+      }
+    } by {
+      lies_between(
+        landmarks[i].value.ratio(),
+        side,
+        landmarks[best].value.ratio(),
+        point.value.ratio(),
+      )
+    }
+
     order = point.value.compare(landmarks[best].value)
     if order == if side is :above { 1 } else { -1 } { best = at }
+  }
+
+  prove every raw in span.first..=span.last {
+    not lies_beyond(@value(raw), side, landmarks[best].value.ratio())
+  } by {
+    stays_within_outline(
+      self,
+      landmarks,
+      span,
+      side,
+      landmarks[best].value.ratio(),
+      landmarks.size - 1,
+      raw,
+    )
   }
 
   landmarks[best]

@@ -48,6 +48,15 @@ pub fn Fraction.parse(word: Str) -> Fraction? {
 
 // Returns -1, 0 or 1, as this is less than, equal to or greater than `other`.
 pub fn Fraction.compare(self, other: Fraction) -> Int {
+  claim result
+    == if @ratio().is_below(other.ratio()) {
+      -1
+    } else if other.ratio().is_below(@ratio()) {
+      1
+    } else {
+      0
+    }
+
   @numerator.mul(other.denominator).compare(other.numerator.mul(@denominator))
 }
 

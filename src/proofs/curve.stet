@@ -81,3 +81,93 @@ proof fn passes_through(points: [Point], ends: Ends, at: Int, value: Ratio) {
 
   meets_ends(points[max(at, 1) - 1], points[max(at, 1)], value)
 }
+
+proof fn lies_between(value: Ratio, side: Side, third: Ratio, limit: Ratio) {
+  claim if lies_beyond(value, side, limit) {
+    lies_beyond(value, side, third) or lies_beyond(third, side, limit)
+  }
+
+  ratio.is_ordered(value, third, limit)
+  ratio.is_ordered(limit, third, value)
+}
+
+proof fn follows_numerator(curve: Curve, piece: Piece, stretch: Span, last: Int) {
+  require curve.pieces.has(piece), piece.formula.numerator.goes_one_way(stretch)
+  require piece.span.first <= stretch.first <= last <= min(stretch.last + 1, piece.span.last)
+  claim curve.goes_one_way(stretch.first, last)
+
+  numerator = piece.formula.numerator
+  prove every raw in stretch.first..last {
+    curve.value(raw).is_below(curve.value(raw + 1))
+      == (numerator.value(raw) < numerator.value(raw + 1))
+  } by {
+    scaling_keeps_order(
+      numerator.value(raw),
+      numerator.value(raw + 1),
+      piece.formula.denominator.value(),
+    )
+  }
+}
+
+proof fn joins(curve: Curve, left: [Point], right: [Point], first: Int, middle: Int, last: Int) {
+  require curve.is_outlined_by(left, first, middle - 1), curve.is_outlined_by(right, middle, last)
+  claim curve.is_outlined_by(left + right, first, last)
+
+  prove curve.goes_one_way(middle - 1, middle)
+}
+
+// A curve only gets to one side of where it was by moving that way.
+proof fn has_to_move(curve: Curve, side: Side, first: Int, last: Int) {
+  require first <= last, not curve.moves(side, first, last)
+  claim not lies_beyond(curve.value(last), side, curve.value(first))
+  decreases last - first
+
+  if first < last {
+    has_to_move(curve, side, first, last - 1)
+    lies_between(curve.value(last), side, curve.value(last - 1), curve.value(first))
+  }
+}
+
+proof fn stays_within_outline(
+  curve: Curve,
+  points: [Point],
+  span: Span,
+  side: Side,
+  limit: Ratio,
+  end: Int,
+  raw: Int,
+) {
+  require curve.is_outlined_by(points, span.first, span.last), 0 <= end < points.size
+  require every i in 0..points.size { not lies_beyond(points[i].value.ratio(), side, limit) }
+  require span.first <= raw <= points[end].raw
+  claim not lies_beyond(curve.value(raw), side, limit)
+  decreases end
+
+  if end > 0 and raw <= points[end - 1].raw {
+    stays_within_outline(curve, points, span, side, limit, end - 1, raw)
+  } else if end > 0 {
+    stays_within_ends(curve, points[end - 1].raw, points[end].raw, side, limit, raw)
+  }
+}
+
+proof fn stays_within_ends(
+  curve: Curve,
+  first: Int,
+  last: Int,
+  side: Side,
+  limit: Ratio,
+  raw: Int,
+) {
+  require curve.goes_one_way(first, last), first <= raw <= last
+  require not lies_beyond(curve.value(first), side, limit),
+    not lies_beyond(curve.value(last), side, limit)
+  claim not lies_beyond(curve.value(raw), side, limit)
+
+  if curve.moves(side, first, last) {
+    has_to_move(curve, side.opposite(), raw, last)
+    lies_between(curve.value(raw), side, curve.value(last), limit)
+  } else {
+    has_to_move(curve, side, first, raw)
+    lies_between(curve.value(raw), side, curve.value(first), limit)
+  }
+}
