@@ -171,3 +171,33 @@ proof fn stays_within_ends(
     lies_between(curve.value(raw), side, curve.value(first), limit)
   }
 }
+
+pub proof fn Curve.ends_show_direction(self, first: Int, last: Int) {
+  require @goes_one_way(first, last)
+  claim @moves(:above, first, last) == @value(first).is_below(@value(last))
+  claim @moves(:below, first, last) == @value(last).is_below(@value(first))
+
+  if not @moves(:above, first, last) {
+    has_to_move(self, :above, first, last)
+    if @moves(:below, first, last) { gets_there(self, :below, first, last) }
+  }
+
+  if not @moves(:below, first, last) {
+    has_to_move(self, :below, first, last)
+    if @moves(:above, first, last) { gets_there(self, :above, first, last) }
+  }
+}
+
+proof fn gets_there(curve: Curve, side: Side, first: Int, last: Int) {
+  require curve.moves(side, first, last), not curve.moves(side.opposite(), first, last)
+  claim lies_beyond(curve.value(last), side, curve.value(first))
+  decreases last - first
+
+  if lies_beyond(curve.value(last), side, curve.value(last - 1)) {
+    has_to_move(curve, side.opposite(), first, last - 1)
+    lies_between(curve.value(last), side, curve.value(first), curve.value(last - 1))
+  } else {
+    gets_there(curve, side, first, last - 1)
+    lies_between(curve.value(last - 1), side, curve.value(last), curve.value(first))
+  }
+}
