@@ -59,6 +59,31 @@ pub spec fn can_fire(layout: Layout, curve: Curve, side: Side, limit: Fraction?)
   any raw: Raw { layout.fits(raw) and triggers(raw, curve, side, limit) }
 }
 
+pub spec fn Limits.on(self, side: Side) -> Fraction? {
+  if side is :below { @below } else { @above }
+}
+
+pub spec fn is_normal(raw: Raw, layout: Layout, curve: Curve, limits: Limits) -> Bool {
+  layout.fits(raw)
+    and not triggers(raw, curve, :below, limits.below)
+    and not triggers(raw, curve, :above, limits.above)
+}
+
+// Whether all that a verdict says is true of these bits, this curve and these limits.
+pub spec fn Verdict.is_right(self, layout: Layout, curve: Curve, limits: Limits) -> Bool {
+  (every side: Side {
+    @unreachable.has(side)
+      == (limits.on(side) is not none and not can_fire(layout, curve, side, limits.on(side)))
+  })
+    and @has_normal_range == (any raw: Raw { is_normal(raw, layout, curve, limits) })
+    and every raw: Raw {
+      @mapping.below.holds(raw) == (layout.fits(raw) and triggers(raw, curve, :below, limits.below))
+        and @mapping.above.holds(raw)
+          == (layout.fits(raw) and triggers(raw, curve, :above, limits.above))
+        and @mapping.normal.holds(raw) == is_normal(raw, layout, curve, limits)
+    }
+}
+
 pub fn judge(layout: Layout, curve: Curve, limits: Limits) -> Verdict {
   proved require curve.domain.covers(layout.raws())
   claim result.unreachable.has(:below)
@@ -70,6 +95,8 @@ pub fn judge(layout: Layout, curve: Curve, limits: Limits) -> Verdict {
       and not triggers(raw, curve, :below, limits.below)
       and not triggers(raw, curve, :above, limits.above)
   }
+
+  claim result.is_right(layout, curve, limits)
 
   // Nobody is told that a field always warns when it has no alarm that could fire.
   claim if not result.has_normal_range {

@@ -5,10 +5,34 @@ import ./curve { Curve, Side }
 import ./fleet { Field }
 import ./fraction { Fraction }
 import ./layout { Layout }
-import ./raws { Span }
+import ./ratio { Ratio }
+import ./raws { Raw, Span }
 import ./setting { Mode, Satellite, Source, Stated }
 
 const no_conversion: Conversion = :curve(Curve.identity())
+
+// The claims use these three, which look up a satellite's settings without the code below.
+pub spec fn layout_of(field: Field, satellite: Satellite) -> Layout? {
+  field.layout.resolve(satellite)?.content
+}
+
+pub spec fn conversion_of(field: Field, satellite: Satellite) -> Conversion {
+  if field.conversion.resolve(satellite) is some(stated) { stated.content } else { no_conversion }
+}
+
+pub spec fn limits_of(field: Field, satellite: Satellite, mode: Mode) -> Limits {
+  Limits {
+    below: if field.below.resolve(satellite, mode) is some(stated) { stated.content } else { none },
+    above: if field.above.resolve(satellite, mode) is some(stated) { stated.content } else { none },
+  }
+}
+
+// With no conversion, the value is the raw integer.
+pub proof fn no_conversion_changes_nothing(raw: Raw) {
+  claim no_conversion is :curve(identity)
+    and identity.domain.has(raw)
+    and identity.value(raw).equals(Ratio.whole(raw))
+}
 
 pub data Resolved { field: read Field, satellite: Satellite }
 
@@ -46,6 +70,13 @@ pub fn Resolved.group_modes(self, modes: [Mode]) -> List<List<Mode>> {
 
 // Returns none if the conversion leaves some raw values undefined.
 pub fn Resolved.judge(self, mode: Mode) -> Verdict? {
+  claim layout_of(@field, @satellite) is some(bits)
+    and if conversion_of(@field, @satellite) is :curve(own) and own.domain.covers(bits.raws()) {
+      result is some(verdict) and verdict.is_right(bits, own, limits_of(@field, @satellite, mode))
+    } else {
+      result is none
+    }
+
   layout = @layout()
   curve = try @conversion().curve_over(layout.raws())
   alarms.judge(layout, curve, Limits { below: @limit(:below, mode), above: @limit(:above, mode) })
