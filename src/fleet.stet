@@ -21,6 +21,15 @@ pub data Field {
   above: Setting<Fraction?> = Setting.empty(),
 }
 
+pub spec fn Field.is_stated_before(self, line_count: Int) -> Bool {
+  @layout.is_stated_before(line_count)
+    and @sending.is_stated_before(line_count)
+    and @conversion.is_stated_before(line_count)
+    and @unit.is_stated_before(line_count)
+    and @below.is_stated_before(line_count)
+    and @above.is_stated_before(line_count)
+}
+
 pub fn Field.layout_on(self, satellite: Satellite) -> Stated<Layout> {
   @layout.resolve(satellite) else panic("the reader refuses a field with no bits")
 }

@@ -87,6 +87,10 @@ type Reader {
   packets: Names = Names { kind: "packet" },
   fields: List<Names> = [],  // One for each packet.
 }
+  // So the next line gets a source that no setting has yet.
+  claim every packet in @fleet.packets {
+    every field in packet.fields { field.is_stated_before(@fleet.citations.size) }
+  }
 
 fn Reader.blame(edit self, line: Line, invalid: Invalid) {
   @mistakes.push(Mistake { place: line.place, message: invalid.message })
@@ -196,6 +200,9 @@ fn or_all<T: Copy>(listed: [T]) -> List<T?> {
 }
 
 fn state<T: Owned>(edit setting: Setting<T>, scopes: [Scope], source: Source, take content: T) {
+  proved require Int(source) >= 0 and setting.is_stated_before(Int(source))
+  claim setting.is_stated_before(Int(source) + 1)
+
   stated = Frozen.of(Stated { content, source })
   for scope in scopes { setting.state(scope, stated) }
 }

@@ -1,0 +1,21 @@
+part of setting
+
+proof fn counts_one_group(
+  groups: Map<Source?, List<Satellite>>,
+  source: Source?,
+  satellite: Satellite,
+  count: Int,
+) {
+  require groups.has(source) or count == 0
+  require every key, group in groups {
+    group.count_of(satellite) == if key == source { count } else { 0 }
+  }
+
+  claim times_in(groups.values(), satellite) == count
+
+  entries = groups.entry_list()
+  prove every n in 0..=entries.size {
+    times_in(groups.values()[..n], satellite)
+      == if any i in 0..n { entries[i].key == source } { count } else { 0 }
+  }
+}
