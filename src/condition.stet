@@ -12,6 +12,11 @@ pub spec fn Situation.passes(self, subject: Subject, allowed: RawSet) -> Bool {
   @values.get(subject) is some(raw) and allowed.holds(raw)
 }
 
+// One that names no mode stands for any.
+pub spec fn Situation.is_in(self, mode: Int) -> Bool {
+  @values.get(:mode) is none or @values.get(:mode) is some(raw) and raw == mode
+}
+
 // It holds when every subject that it names has one of the allowed values.
 pub type Condition { pub readonly allowed: Map<Subject, RawSet> }
 
@@ -19,7 +24,14 @@ pub spec fn Condition.holds(self, situation: Situation) -> Bool {
   every subject, allowed in @allowed { situation.passes(subject, allowed) }
 }
 
+pub spec fn Condition.can_hold_in(self, mode: Int) -> Bool {
+  any situation: Situation { @holds(situation) and situation.is_in(mode) }
+}
+
+pub spec fn Condition.tests(self, field: Size) -> Bool { @allowed.has(:field(field)) }
+
 pub fn Condition.always() -> Condition {
+  claim every field: Size { not result.tests(field) }
   claim every situation: Situation { result.holds(situation) }
 
   Condition { allowed: Map() }
@@ -27,12 +39,18 @@ pub fn Condition.always() -> Condition {
 
 // In the packet's order.
 pub fn Condition.tested_fields(self) -> List<Size> {
+  claim every field: Size { result.has(field) == @tests(field) }
+
   @allowed.filter_map((subject, _) => if subject is :field(at) { at } else { none }).sorted()
 }
 
 pub fn Condition.restrict(edit self, subject: Subject, allowed: RawSet) {
   claim every situation: Situation {
     @holds(situation) == ((old self).holds(situation) and situation.passes(subject, allowed))
+  }
+
+  claim every field: Size {
+    @tests(field) == ((old self).tests(field) or subject == :field(field))
   }
 
   @allowed[subject] = if @allowed.get(subject) is some(so_far) {
@@ -47,15 +65,24 @@ pub fn Condition.and_also(self, other: Condition) -> Condition {
     result.holds(situation) == (@holds(situation) and other.holds(situation))
   }
 
+  claim every field: Size { result.tests(field) == (@tests(field) or other.tests(field)) }
+
   var both = copy self
-  for subject, allowed in other.allowed { both.restrict(subject, allowed) }
+  for subject, allowed in other.allowed {
+    invariant every field: Size {
+      both.tests(field) == (@tests(field) or (other.tests(field) and not _rest.has(:field(field))))
+    }
+
+    both.restrict(subject, allowed)
+  }
+
   both
 }
 
 // Returns a situation in which the condition holds, or none if there's no such thing.
 pub fn Condition.example(self) -> Situation? {
   claim if result is some(situation) {
-    @holds(situation)
+    @holds(situation) and situation.values.has(:mode) == @allowed.has(:mode)
   } else {
     every situation: Situation { not @holds(situation) }
   }
@@ -63,6 +90,25 @@ pub fn Condition.example(self) -> Situation? {
   var values = Map<Subject, Raw>()
   for subject, allowed in @allowed { values[subject] = try allowed.lowest() }
   Situation { values }
+}
+
+// The mode can be chosen apart from the fields' values.
+pub proof fn Condition.holds_in_allowed_modes(self, example: Situation, mode: Raw) {
+  require @holds(example), example.values.has(:mode) == @allowed.has(:mode)
+  claim @can_hold_in(mode)
+    == (@allowed.get(:mode) is none or @allowed.get(:mode) is some(modes) and modes.holds(mode))
+
+  if @allowed.get(:mode) is some(modes) and modes.holds(mode) {
+    moved = example.moved_to(mode)
+    prove @holds(moved) and moved.is_in(mode)
+  }
+}
+
+// Only that proof calls this. A spec function can't edit a Map.
+fn Situation.moved_to(self, mode: Raw) -> Situation {
+  var moved = copy self
+  if edit moved.values.get(:mode) is some(raw) { raw = mode }
+  moved
 }
 
 // Returns a situation in which both hold, or none if they're mutually exclusive.

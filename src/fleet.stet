@@ -66,10 +66,18 @@ pub data Fleet {
 }
 
 pub fn Fleet.all_satellites(self) -> List<Satellite> {
+  claim every satellite: Satellite {
+    result.has(satellite) == (0 <= Int(satellite) < @satellites.size)
+  }
+
   List.filled_by(@satellites.size, at => Satellite(at))
 }
 
-pub fn Fleet.all_modes(self) -> List<Mode> { List.filled_by(@modes.size, at => Mode(at)) }
+pub fn Fleet.all_modes(self) -> List<Mode> {
+  claim every mode: Mode { result.has(mode) == (0 <= Int(mode) < @modes.size) }
+
+  List.filled_by(@modes.size, at => Mode(at))
+}
 
 pub fn Fleet.cite(self, source: Source) -> Text { "{@citations[Int(source)]}" }
 

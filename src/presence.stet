@@ -1,39 +1,136 @@
 // When each field of a packet is sent, on one satellite.
-import ./condition { Condition }
+import ./condition { Condition, Situation }
 import ./fleet { Fleet, Packet }
 import ./raws { RawSet }
+import ./resolved { layout_of }
 import ./setting { Mode, Satellite, Source }
+
+// A field is sent when its own condition holds, and each field that this tests is sent with a value
+// that fits.
+pub spec fn is_sent(
+  packet: Packet,
+  satellite: Satellite,
+  field: Int,
+  situation: Situation,
+) -> Bool {
+  decreases field
+
+  if field < 0 or field >= packet.fields.size { return false }
+  match packet.fields[field].sending.resolve(satellite)?.content {
+    none => true
+    :switched_off => false
+    :when(own) => own.holds(situation) and every tested in 0..field {
+      if own.tests(tested) {
+        is_sent(packet, satellite, tested, situation) and fits(packet, satellite, tested, situation)
+      }
+    }
+  }
+}
+
+spec fn fits(packet: Packet, satellite: Satellite, field: Size, situation: Situation) -> Bool {
+  packet.fields.get(field) is some(tested)
+    and layout_of(tested, satellite) is some(layout)
+    and situation.values.get(:field(field)) is some(raw)
+    and layout.fits(raw)
+}
+
+// Whether a field's condition tests another, directly or through the fields that it tests.
+pub spec fn depends_on(packet: Packet, satellite: Satellite, field: Int, other: Size) -> Bool {
+  decreases field
+
+  0 <= field < packet.fields.size
+    and packet.fields[field].sending.resolve(satellite)?.content is :when(own)
+    and any tested in 0..field {
+      own.tests(tested) and (tested == other or depends_on(packet, satellite, tested, other))
+    }
+}
+
+pub spec fn is_condition_of(
+  condition: Condition,
+  packet: Packet,
+  satellite: Satellite,
+  field: Int,
+) -> Bool {
+  (every situation: Situation {
+    condition.holds(situation) == is_sent(packet, satellite, field, situation)
+  })
+    and every other: Size {
+      condition.tests(other) == depends_on(packet, satellite, field, other)
+    }
+}
 
 // Returns each field's whole condition. Beside what its own line says, every field that it tests
 // has to be sent too, with a value that fits.
 pub fn conditions(packet: Packet, satellite: Satellite) -> List<Condition> {
-  var conditions = List<Condition>()
-  for field in packet.fields {
-    var whole = Condition.always()
-    match field.sending.resolve(satellite)?.content {
-      none => {}
-      :switched_off => whole.restrict(:mode, RawSet.empty())
-      :when(own) => {
-        whole = own
-        for tested in own.tested_fields() {
-          whole = whole.and_also(conditions[tested])
-          whole.restrict(
-            :field(tested),
-            RawSet.of(packet.fields[tested].layout_on(satellite).content.raws()),
-          )
-        }
-      }
-    }
+  claim result.size == packet.fields.size
+  claim every field, condition in result { is_condition_of(condition, packet, satellite, field) }
 
-    conditions.push(whole)
+  var conditions = List<Condition>()
+  for _ in packet.fields {
+    conditions.push(next_condition(packet, satellite, conditions))
   }
 
   conditions
 }
 
+// `earlier` has the whole conditions of the fields above this one.
+fn next_condition(packet: Packet, satellite: Satellite, earlier: [Condition]) -> Condition {
+  proved require every field, condition in earlier {
+    is_condition_of(condition, packet, satellite, field)
+  }
+
+  claim is_condition_of(result, packet, satellite, earlier.size)
+
+  var whole = Condition.always()
+  match packet.fields[earlier.size].sending.resolve(satellite)?.content {
+    none => {}
+    :switched_off => whole.restrict(:mode, RawSet.empty())
+    :when(own) => {
+      whole = own
+      tested_fields = own.tested_fields()
+      for at, tested in tested_fields {
+        invariant every i in 0..at { tested_fields[i] < earlier.size }
+        invariant every situation: Situation {
+          whole.holds(situation)
+            == (own.holds(situation) and every done in tested_fields[..at] {
+              is_sent(packet, satellite, done, situation)
+                and fits(packet, satellite, done, situation)
+            })
+        }
+
+        invariant every other: Size {
+          whole.tests(other)
+            == (own.tests(other)
+              or any done in tested_fields[..at] { depends_on(packet, satellite, done, other) })
+        }
+
+        whole = whole.and_also(earlier[tested])
+        whole.restrict(
+          :field(tested),
+          RawSet.of(packet.fields[tested].layout_on(satellite).content.raws()),
+        )
+      }
+    }
+  }
+
+  whole
+}
+
 // Returns the modes in which a condition can hold.
 pub fn modes_of(fleet: Fleet, condition: Condition) -> List<Mode> {
-  if condition.example() is none { return [] }
+  claim every mode: Mode {
+    result.has(mode) == (0 <= Int(mode) < fleet.modes.size and condition.can_hold_in(Int(mode)))
+  }
+
+  example = condition.example() else return []
+  prove every mode in 0..fleet.modes.size {
+    condition.can_hold_in(mode)
+      == (condition.allowed.get(:mode) is none
+        or condition.allowed.get(:mode) is some(modes) and modes.holds(mode))
+  } by {
+    condition.holds_in_allowed_modes(example, mode)
+  }
+
   allowed = condition.allowed.get(:mode) else return fleet.all_modes()
   fleet.all_modes().filter(mode => allowed.run_from(Int(mode)).is_inside)
 }
