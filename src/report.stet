@@ -18,9 +18,45 @@ pub data Reason { explanation: Text, sources: List<Source> }
 // No modes means that the fault isn't about modes.
 data Case { reason: Reason, modes: List<Mode> }
 
-pub type Report { faults: Map<Fault, Map<Case, List<Satellite>>> }
+// For claims, one thing that a report can say: that a satellite has a fault, in a mode if the fault
+// is about modes. With a source, it also says that this line is cited for it.
+pub data Finding { fault: Fault, satellite: Satellite, mode: Mode?, source: Source? }
 
-pub fn Report.new() -> Report { Report { faults: Map() } }
+pub spec fn Reason.cites(self, source: Source?) -> Bool {
+  if source is some(line) { @sources.has(line) } else { true }
+}
+
+pub spec fn Finding.is_covered_by(
+  self,
+  reason: Reason,
+  satellites: [Satellite],
+  modes: [Mode],
+) -> Bool {
+  satellites.has(@satellite)
+    and reason.cites(@source)
+    and if @mode is some(mode) { modes.has(mode) } else { modes.size == 0 }
+}
+
+spec fn covers(cases: Map<Case, List<Satellite>>, finding: Finding) -> Bool {
+  any case, satellites in cases { finding.is_covered_by(case.reason, satellites, case.modes) }
+}
+
+pub type Report { faults: Map<Fault, Map<Case, List<Satellite>>> }
+  // No fault is listed without a satellite that has it.
+  claim every _, cases in @faults {
+    cases.size > 0 and every _, satellites in cases { satellites.size > 0 }
+  }
+
+pub spec fn Report.has(self, finding: Finding) -> Bool {
+  opaque
+  @faults.get(finding.fault) is some(cases) and covers(cases, finding)
+}
+
+pub fn Report.new() -> Report {
+  claim every finding: Finding { not result.has(finding) }
+
+  Report { faults: Map() }
+}
 
 pub fn Report.add(
   edit self,
@@ -29,11 +65,37 @@ pub fn Report.add(
   satellites: [Satellite],
   modes: [Mode] = [],
 ) {
+  proved require satellites.size > 0
+  claim every finding: Finding {
+    @has(finding)
+      == ((old self).has(finding)
+        or (finding.fault == fault and finding.is_covered_by(reason, satellites, modes)))
+  }
+
   case = Case { reason, modes: modes.sorted() }
   @faults.get_or_insert(fault, Map()).get_or_insert(case, []).extend(satellites)
 }
 
-pub fn Report.is_clean(self) -> Bool { @faults.is_empty() }
+pub fn Report.is_clean(self) -> Bool {
+  claim result == every finding: Finding { not @has(finding) }
+
+  proof if @faults.size > 0 { has_a_finding(self) }
+  @faults.is_empty()
+}
+
+proof fn has_a_finding(report: Report) {
+  require report.faults.size > 0
+  claim any finding: Finding { report.has(finding) }
+
+  fault = report.faults.entry_list()[0]
+  case = fault.value.entry_list()[0]
+  prove report.has(Finding {
+    fault: fault.key,
+    satellite: case.value[0],
+    mode: case.key.modes.first(),
+    source: none,
+  })
+}
 
 // Faults come in the order of their fields.
 pub fn Report.render(self, fleet: Fleet) -> Text {
