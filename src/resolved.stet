@@ -65,6 +65,20 @@ pub fn Resolved.limit_source(self, side: Side, mode: Mode) -> Source? {
 
 // Groups the modes in which the same limits apply.
 pub fn Resolved.group_modes(self, modes: [Mode]) -> List<List<Mode>> {
+  claim every mode: Mode {
+    modes.has(mode) == any group in result { group.has(mode) }
+  }
+
+  claim every group in result {
+    group.size > 0 and every mode in group {
+      identical(@field.below.resolve(@satellite, mode), @field.below.resolve(@satellite, group[0]))
+        and identical(
+          @field.above.resolve(@satellite, mode),
+          @field.above.resolve(@satellite, group[0]),
+        )
+    }
+  }
+
   modes.group_by(mode => (@limit_source(:below, mode), @limit_source(:above, mode))).values()
 }
 

@@ -2,40 +2,191 @@
 import ./alarms { Mapping }
 import ./curve { Side }
 import ./fleet { Field }
-import ./report { Fault, Problem, Reason, Report }
+import ./report { Fault, Finding, Problem, Reason, Report }
 import ./resolved { Resolved }
-import ./setting { Mode, Satellite, Source }
+import ./rules { decides_values, is_conversion_fault, is_limit_fault, is_value_fault, limit_line }
+import ./setting { Mode, Satellite, Source, are_together }
+
+part proofs/values
 
 // Some satellites that all send a field in the same modes.
 pub data Senders { satellites: List<Satellite>, modes: List<Mode> }
 
+pub spec fn is_about(finding: Finding, packet: Size, field: Size, satellites: [Satellite]) -> Bool {
+  finding.fault.packet == packet
+    and finding.fault.field == field
+    and satellites.has(finding.satellite)
+}
+
+// Whether the same lines give two satellites their bits, conversion and unit.
+spec fn convert_alike(field: Field, one: Satellite, other: Satellite) -> Bool {
+  field.layout.is_same_for(one, other, none)
+    and field.conversion.is_same_for(one, other, none)
+    and field.unit.is_same_for(one, other, none)
+}
+
+spec fn warn_alike(field: Field, modes: [Mode], one: Satellite, other: Satellite) -> Bool {
+  every mode in modes {
+    field.below.is_same_for(one, other, mode) and field.above.is_same_for(one, other, mode)
+  }
+}
+
 // Each group is judged by its first satellite, so it has to be split by every setting that's read.
 pub fn check(field: Field, packet: Size, position: Size, senders: Senders, edit report: Report) {
+  claim every finding: Finding {
+    report.has(finding)
+      == ((old report).has(finding)
+        or (is_about(finding, packet, position, senders.satellites)
+          and is_value_fault(field, senders.modes, finding)))
+  }
+
   var groups: List<List<Satellite>> = [senders.satellites]
   field.layout.split(edit groups)
   field.conversion.split(edit groups)
   field.unit.split(edit groups)
-  for group in groups {
-    if conversion_reason(Resolved { field, satellite: group[0] }) is some(reason) {
-      report.add(Fault { packet, field: position, problem: :faulty_conversion }, reason, group)
+  for at, group in groups {
+    invariant every finding: Finding {
+      report.has(finding)
+        == ((old report).has(finding)
+          or (is_about_any(finding, packet, position, groups[..at])
+            and finding.mode is none
+            and is_value_fault(field, senders.modes, finding)))
+    }
+
+    prove every satellite in group { are_together(groups, group[0], satellite) }
+    check_conversion(field, packet, position, group, edit report)
+  }
+
+  spec before = report
+  split_by_limits(field, senders.modes, edit groups)
+  for at, group in groups {
+    invariant every finding: Finding {
+      report.has(finding)
+        == (before.has(finding)
+          or (is_about_any(finding, packet, position, groups[..at])
+            and finding.mode is not none
+            and is_value_fault(field, senders.modes, finding)))
+    }
+
+    prove every satellite in group { are_together(groups, group[0], satellite) }
+    check_limits(field, packet, position, group, senders.modes, edit report)
+  }
+}
+
+fn split_by_limits(field: Field, modes: [Mode], edit groups: List<List<Satellite>>) {
+  claim every one: Satellite {
+    every other: Satellite {
+      are_together(groups, one, other)
+        == (are_together(old groups, one, other) and warn_alike(field, modes, one, other))
     }
   }
 
-  for mode in senders.modes {
-    for side in Side.all { field.limit(side).split(edit groups, mode) }
+  for mode in modes {
+    field.below.split(edit groups, mode)
+    field.above.split(edit groups, mode)
+  }
+}
+
+fn check_conversion(
+  field: Field,
+  packet: Size,
+  position: Size,
+  group: [Satellite],
+  edit report: Report,
+) {
+  proved require every satellite in group { convert_alike(field, group[0], satellite) }
+  claim every finding: Finding {
+    report.has(finding)
+      == ((old report).has(finding)
+        or (is_about(finding, packet, position, group)
+          and finding.mode is none
+          and finding.fault.problem is :faulty_conversion
+          and is_conversion_fault(field, finding.satellite, finding.source)))
   }
 
-  for group in groups {
-    for (problem, reason), modes in limit_faults(
-      Resolved { field, satellite: group[0] },
-      senders.modes,
-    ) {
-      report.add(Fault { packet, field: position, problem }, reason, group, modes)
+  prove every satellite in group {
+    every source: Source? {
+      is_conversion_fault(field, satellite, source) == is_conversion_fault(field, group[0], source)
+    }
+  }
+
+  if conversion_reason(Resolved { field, satellite: group[0] }) is some(reason) {
+    report.add(Fault { packet, field: position, problem: :faulty_conversion }, reason, group)
+  }
+}
+
+fn check_limits(
+  field: Field,
+  packet: Size,
+  position: Size,
+  group: [Satellite],
+  modes: [Mode],
+  edit report: Report,
+) {
+  proved require every satellite in group {
+    convert_alike(field, group[0], satellite) and warn_alike(field, modes, group[0], satellite)
+  }
+
+  claim every finding: Finding {
+    report.has(finding)
+      == ((old report).has(finding)
+        or (is_about(finding, packet, position, group)
+          and finding.mode is not none
+          and is_value_fault(field, modes, finding)))
+  }
+
+  faults = limit_faults(Resolved { field, satellite: group[0] }, modes)
+  for (problem, reason), faulty_in in faults {
+    invariant every finding: Finding {
+      report.has(finding)
+        == ((old report).has(finding)
+          or (is_about(finding, packet, position, group)
+            and finding.mode is some(mode)
+            and any fault, listed in faults {
+              not _rest.has(fault)
+                and fault.0 == finding.fault.problem
+                and fault.1.cites(finding.source)
+                and listed.has(mode)
+            }))
+    }
+
+    report.add(Fault { packet, field: position, problem }, reason, group, faulty_in)
+  }
+
+  prove every finding: Finding {
+    report.has(finding)
+      == ((old report).has(finding)
+        or (is_about(finding, packet, position, group)
+          and finding.mode is some(mode)
+          and lists_in(faults, mode, finding.fault.problem, finding.source)))
+  }
+
+  prove every finding: Finding {
+    if group.has(finding.satellite) and finding.mode is some(mode) and modes.has(mode) {
+      is_limit_fault(field, finding.satellite, mode, finding.fault.problem, finding.source)
+        == is_limit_fault(field, group[0], mode, finding.fault.problem, finding.source)
+    }
+  } by {
+    if finding.mode is some(mode) {
+      has_same_limit_faults(
+        field,
+        group[0],
+        mode,
+        finding.satellite,
+        mode,
+        finding.fault.problem,
+        finding.source,
+      )
     }
   }
 }
 
 fn conversion_reason(field: Resolved) -> Reason? {
+  claim every source: Source? {
+    (result is some(reason) and reason.cites(source))
+      == is_conversion_fault(field.field, field.satellite, source)
+  }
+
   explanation = match try field.conversion().fault(field.raws()) {
     :out_of_order(points) => "Raw {points.later} follows raw {points.earlier} in the table, whose raw values must increase. The limits weren't checked."
     :undefined(raws) => "The table has no value for raw {raws}. The limits weren't checked."
@@ -50,22 +201,95 @@ fn conversion_reason(field: Resolved) -> Reason? {
 
 // Returns each fault of the field's limits, with the modes that have it.
 fn limit_faults(field: Resolved, modes: [Mode]) -> Map<(Problem, Reason), List<Mode>> {
-  var found = Map<(Problem, Reason), List<Mode>>()
-  for alike in field.group_modes(modes) {
-    mode = alike[0]
-    verdict = field.judge(mode) else break  // That's reported as a faulty conversion.
-    for side in verdict.unreachable {
-      found.get_or_insert((:unreachable(side), unreachable_reason(field, mode, side)), [])
-        .extend(alike)
-    }
-
-    if not verdict.has_normal_range {
-      found.get_or_insert((:no_normal_range, never_normal_reason(field, mode, verdict.mapping)), [])
-        .extend(alike)
+  claim every _, faulty_in in result { faulty_in.size > 0 }
+  claim every mode: Mode {
+    every problem: Problem {
+      every source: Source? {
+        lists_in(result, mode, problem, source)
+          == (modes.has(mode)
+            and is_limit_fault(field.field, field.satellite, mode, problem, source))
+      }
     }
   }
 
+  var found = Map<(Problem, Reason), List<Mode>>()
+  groups = field.group_modes(modes)
+  for at, alike in groups {
+    invariant every _, faulty_in in found { faulty_in.size > 0 }
+    invariant every mode: Mode {
+      every problem: Problem {
+        every source: Source? {
+          lists_in(found, mode, problem, source)
+            == ((any done in groups[..at] { done.has(mode) })
+              and is_limit_fault(field.field, field.satellite, mode, problem, source))
+        }
+      }
+    }
+
+    prove every mode in alike {
+      every problem: Problem {
+        every source: Source? {
+          is_limit_fault(field.field, field.satellite, mode, problem, source)
+            == is_limit_fault(field.field, field.satellite, alike[0], problem, source)
+        }
+      }
+    } by {
+      has_same_limit_faults(
+        field.field,
+        field.satellite,
+        alike[0],
+        field.satellite,
+        mode,
+        problem,
+        source,
+      )
+    }
+
+    add_modes(edit found, faults_in(field, alike[0]), alike)
+  }
+
   found
+}
+
+fn add_modes(
+  edit found: Map<(Problem, Reason), List<Mode>>,
+  faults: [(Problem, Reason)],
+  modes: [Mode],
+) {
+  proved require modes.size > 0 and every _, faulty_in in found { faulty_in.size > 0 }
+  claim every _, faulty_in in found { faulty_in.size > 0 }
+  claim every mode: Mode {
+    every problem: Problem {
+      every source: Source? {
+        lists_in(found, mode, problem, source)
+          == (lists_in(old found, mode, problem, source)
+            or (modes.has(mode) and lists(faults, problem, source)))
+      }
+    }
+  }
+
+  for fault in faults { found.get_or_insert(fault, []).extend(modes) }
+}
+
+fn faults_in(field: Resolved, mode: Mode) -> List<(Problem, Reason)> {
+  claim every problem: Problem {
+    every source: Source? {
+      lists(result, problem, source)
+        == is_limit_fault(field.field, field.satellite, mode, problem, source)
+    }
+  }
+
+  verdict = field.judge(mode) else return []  // That's reported as a faulty conversion.
+  var faults = List<(Problem, Reason)>()
+  for side in verdict.unreachable {
+    faults.push((:unreachable(side), unreachable_reason(field, mode, side)))
+  }
+
+  if not verdict.has_normal_range {
+    faults.push((:no_normal_range, never_normal_reason(field, mode, verdict.mapping)))
+  }
+
+  faults
 }
 
 fn cited_limit(field: Resolved, mode: Mode, side: Side) -> (Text, Source) {
@@ -75,6 +299,12 @@ fn cited_limit(field: Resolved, mode: Mode, side: Side) -> (Text, Source) {
 }
 
 fn unreachable_reason(field: Resolved, mode: Mode, side: Side) -> Reason {
+  claim every line: Source? {
+    result.cites(line)
+      == (decides_values(field.field, field.satellite, line)
+        or line == limit_line(field.field, field.satellite, mode, side))
+  }
+
   curve = field.conversion().curve_over(field.raws()) else panic("its limits were judged")
   nearest = curve.extreme(field.raws(), side)
   (limit, source) = cited_limit(field, mode, side)
@@ -87,6 +317,14 @@ fn unreachable_reason(field: Resolved, mode: Mode, side: Side) -> Reason {
 
 // A limit that nothing sets off plays no part, so it isn't cited.
 fn never_normal_reason(field: Resolved, mode: Mode, mapping: Mapping) -> Reason {
+  claim every line: Source? {
+    result.cites(line)
+      == (decides_values(field.field, field.satellite, line) or any side: Side {
+        not mapping.warning(side).is_empty()
+          and line == limit_line(field.field, field.satellite, mode, side)
+      })
+  }
+
   var parts = List<Text>(), sources = field.value_sources()
   for side in Side.all {
     raws = mapping.warning(side)

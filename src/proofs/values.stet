@@ -1,0 +1,44 @@
+part of values
+
+spec fn is_about_any(
+  finding: Finding,
+  packet: Size,
+  field: Size,
+  groups: [List<Satellite>],
+) -> Bool {
+  finding.fault.packet == packet
+    and finding.fault.field == field
+    and are_together(groups, finding.satellite, finding.satellite)
+}
+
+spec fn lists(faults: [(Problem, Reason)], problem: Problem, source: Source?) -> Bool {
+  any fault in faults { fault.0 == problem and fault.1.cites(source) }
+}
+
+spec fn lists_in(
+  faults: Map<(Problem, Reason), List<Mode>>,
+  mode: Mode,
+  problem: Problem,
+  source: Source?,
+) -> Bool {
+  any fault, modes in faults {
+    fault.0 == problem and fault.1.cites(source) and modes.has(mode)
+  }
+}
+
+proof fn has_same_limit_faults(
+  field: Field,
+  one: Satellite,
+  mode: Mode,
+  other: Satellite,
+  other_mode: Mode,
+  problem: Problem,
+  source: Source?,
+) {
+  claim if convert_alike(field, one, other)
+      and identical(field.below.resolve(one, mode), field.below.resolve(other, other_mode))
+      and identical(field.above.resolve(one, mode), field.above.resolve(other, other_mode)) {
+    is_limit_fault(field, one, mode, problem, source)
+      == is_limit_fault(field, other, other_mode, problem, source)
+  }
+}

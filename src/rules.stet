@@ -1,0 +1,65 @@
+// What `check` has to report, said of one satellite at a time. None of this runs.
+import ./alarms { can_fire, is_normal }
+import ./curve { Side }
+import ./fleet { Field }
+import ./raws { Raw }
+import ./report { Finding, Problem }
+import ./resolved { conversion_of, layout_of, limits_of }
+import ./setting { Mode, Satellite, Source }
+
+// Whether a finding about a field's conversion or limits is true, if it's sent in these modes.
+pub spec fn is_value_fault(field: Field, modes: [Mode], finding: Finding) -> Bool {
+  if finding.mode is some(mode) {
+    modes.has(mode)
+      and is_limit_fault(field, finding.satellite, mode, finding.fault.problem, finding.source)
+  } else {
+    finding.fault.problem is :faulty_conversion
+      and is_conversion_fault(field, finding.satellite, finding.source)
+  }
+}
+
+pub spec fn is_conversion_fault(field: Field, satellite: Satellite, source: Source?) -> Bool {
+  opaque
+  layout_of(field, satellite) is some(layout)
+    and not conversion_of(field, satellite).is_sound(layout.raws())
+    and decides_values(field, satellite, source)
+}
+
+pub spec fn is_limit_fault(
+  field: Field,
+  satellite: Satellite,
+  mode: Mode,
+  problem: Problem,
+  source: Source?,
+) -> Bool {
+  opaque
+  layout = layout_of(field, satellite) else return false
+  :curve(curve) = conversion_of(field, satellite) else return false
+  limits = limits_of(field, satellite, mode)
+  curve.domain.covers(layout.raws()) and match problem {
+    :unreachable(side) => limits.on(side) is not none
+      and not can_fire(layout, curve, side, limits.on(side))
+      and (decides_values(field, satellite, source)
+        or source == limit_line(field, satellite, mode, side))
+    :no_normal_range => (every raw: Raw { not is_normal(raw, layout, curve, limits) })
+      and (decides_values(field, satellite, source) or any side: Side {
+        can_fire(layout, curve, side, limits.on(side))
+          and source == limit_line(field, satellite, mode, side)
+      })
+    :shared_bits(_) | :never_sent | :faulty_conversion => false
+  }
+}
+
+// A finding with no source only says that there's a fault, so any test of its source passes.
+pub spec fn decides_values(field: Field, satellite: Satellite, source: Source?) -> Bool {
+  source is none
+    or source == field.layout.resolve(satellite)?.source
+    or source == field.conversion.resolve(satellite)?.source
+}
+
+pub spec fn limit_line(field: Field, satellite: Satellite, mode: Mode, side: Side) -> Source? {
+  match side {
+    :below => field.below.resolve(satellite, mode)?.source
+    :above => field.above.resolve(satellite, mode)?.source
+  }
+}
