@@ -65,10 +65,10 @@ pub data Fleet {
   citations: List<Citation> = [],
 }
 
+pub spec fn Fleet.has(self, satellite: Satellite) -> Bool { 0 <= Int(satellite) < @satellites.size }
+
 pub fn Fleet.all_satellites(self) -> List<Satellite> {
-  claim every satellite: Satellite {
-    result.has(satellite) == (0 <= Int(satellite) < @satellites.size)
-  }
+  claim every satellite: Satellite { result.has(satellite) == @has(satellite) }
 
   List.filled_by(@satellites.size, at => Satellite(at))
 }

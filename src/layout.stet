@@ -28,3 +28,13 @@ pub fn Layout.raws(self) -> Span {
     :signed => Span { first: -half, last: half - 1 }
   }
 }
+
+pub spec fn Layout.uses(self, bit: Int) -> Bool { @first <= bit <= @last }
+
+pub fn Layout.shared_with(self, other: Layout) -> Span? {
+  claim every bit: Bit {
+    (result is some(shared) and shared.has(bit)) == (@uses(bit) and other.uses(bit))
+  }
+
+  Span { first: @first, last: @last }.overlap(Span { first: other.first, last: other.last })
+}

@@ -10,3 +10,15 @@ test raws_of {
   64, :unsigned => "0..18446744073709551615"
   64, :signed   => "-9223372036854775808..9223372036854775807"
 }
+
+fn shared(first: Int, last: Int) -> Text? {
+  layout = Layout { first: 8, last: 15, encoding: :signed }
+  (try layout.shared_with(Layout { first, last, encoding: :signed })).text()
+}
+
+test shared {
+  0, 7   => none
+  0, 8   => "8"
+  9, 10  => "9..10"
+  12, 20 => "12..15"
+}

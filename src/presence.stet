@@ -5,6 +5,15 @@ import ./raws { RawSet }
 import ./resolved { layout_of }
 import ./setting { Mode, Satellite, Source }
 
+part proofs/presence
+
+// Whether the same lines say where and when each field is sent, on two satellites.
+pub spec fn lay_out_alike(packet: Packet, one: Satellite, other: Satellite) -> Bool {
+  every field in packet.fields {
+    field.layout.is_same_for(one, other, none) and field.sending.is_same_for(one, other, none)
+  }
+}
+
 // A field is sent when its own condition holds, and each field that this tests is sent with a value
 // that fits.
 pub spec fn is_sent(
@@ -135,8 +144,19 @@ pub fn modes_of(fleet: Fleet, condition: Condition) -> List<Mode> {
   fleet.all_modes().filter(mode => allowed.run_from(Int(mode)).is_inside)
 }
 
+// Whether this is the line that gives a field its bits, or the one that says when it's sent.
+pub spec fn places(packet: Packet, satellite: Satellite, field: Size, source: Source) -> Bool {
+  packet.fields.get(field) is some(placed)
+    and (placed.layout.resolve(satellite)?.source == source
+      or placed.sending.resolve(satellite)?.source == source)
+}
+
 // The lines that say where and when some fields are sent.
 pub fn sources(packet: Packet, satellite: Satellite, fields: [Size]) -> List<Source> {
+  claim every source: Source {
+    result.has(source) == any field in fields { places(packet, satellite, field, source) }
+  }
+
   var sources = List<Source>()
   for position in fields {
     field = packet.fields[position]

@@ -1,11 +1,46 @@
 // What `check` has to report, said of one satellite at a time. None of this runs.
 import ./alarms { can_fire, is_normal }
+import ./condition { Situation }
 import ./curve { Side }
-import ./fleet { Field }
+import ./fleet { Field, Packet }
+import ./presence { depends_on, is_sent, places }
 import ./raws { Raw }
 import ./report { Finding, Problem }
 import ./resolved { conversion_of, layout_of, limits_of }
 import ./setting { Mode, Satellite, Source }
+
+// Whether a finding about shared bits is true. It's made under the earlier of the two fields.
+pub spec fn is_overlap(packet: Packet, finding: Finding) -> Bool {
+  finding.mode is none
+    and finding.fault.problem is :shared_bits(other)
+    and finding.fault.field < other
+    and collide(packet, finding.satellite, finding.fault.field, other)
+    and (decides_sending(packet, finding.satellite, finding.fault.field, finding.source)
+      or decides_sending(packet, finding.satellite, other, finding.source))
+}
+
+pub spec fn collide(packet: Packet, satellite: Satellite, one: Size, other: Size) -> Bool {
+  one < packet.fields.size
+    and other < packet.fields.size
+    and layout_of(packet.fields[one], satellite) is some(left)
+    and layout_of(packet.fields[other], satellite) is some(right)
+    and max(left.first, right.first) <= min(left.last, right.last)
+    and any situation: Situation {
+      is_sent(packet, satellite, one, situation) and is_sent(packet, satellite, other, situation)
+    }
+}
+
+pub spec fn decides_sending(
+  packet: Packet,
+  satellite: Satellite,
+  field: Size,
+  source: Source?,
+) -> Bool {
+  line = source else return true
+  places(packet, satellite, field, line) or any tested: Size {
+    depends_on(packet, satellite, field, tested) and places(packet, satellite, tested, line)
+  }
+}
 
 // Whether a finding about a field's conversion or limits is true, if it's sent in these modes.
 pub spec fn is_value_fault(field: Field, modes: [Mode], finding: Finding) -> Bool {

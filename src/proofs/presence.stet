@@ -1,0 +1,25 @@
+part of presence
+
+pub proof fn is_sent_alike(packet: Packet, one: Satellite, other: Satellite, field: Int) {
+  require lay_out_alike(packet, one, other)
+  claim every situation: Situation {
+    is_sent(packet, one, field, situation) == is_sent(packet, other, field, situation)
+  }
+
+  claim every tested: Size {
+    depends_on(packet, one, field, tested) == depends_on(packet, other, field, tested)
+  }
+
+  decreases field
+
+  prove every earlier in 0..field {
+    (every situation: Situation {
+      is_sent(packet, one, earlier, situation) == is_sent(packet, other, earlier, situation)
+    })
+      and every tested: Size {
+        depends_on(packet, one, earlier, tested) == depends_on(packet, other, earlier, tested)
+      }
+  } by {
+    is_sent_alike(packet, one, other, earlier)
+  }
+}
