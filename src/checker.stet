@@ -1,51 +1,207 @@
 // Runs every check on every satellite.
 import ./condition { Condition, Situation }
-import ./fleet { Fleet, Packet }
+import ./fleet { Field, Fleet, Packet }
 import ./overlap { Clash, Slot }
 import ./presence { depends_on, is_condition_of, lay_out_alike }
 import ./report { Fault, Finding, Reason, Report }
 import ./resolved { layout_of }
-import ./rules { collide, decides_sending, is_overlap }
+import ./rules {
+  collide, decides_sending, is_impossible, is_overlap, is_sent_in, is_sent_wrongly, is_true,
+  is_value_fault,
+}
 import ./setting { Mode, Satellite, Source, are_together }
-import ./values { Senders }
+import ./values { Senders, is_about }
 
 part proofs/checker
 
+// Who sends a field in which modes.
+type SendersByModes = Map<List<Mode>, List<Satellite>>
+
 pub fn check(fleet: Fleet) -> Report {
+  // Each satellite is listed under just the faults that it has, with just the lines behind them.
+  claim every finding: Finding { result.has(finding) == is_true(fleet, finding) }
+
   var report = Report.new()
-  for at in 0..fleet.packets.size { check_packet(fleet, at, edit report) }
+  for at in 0..fleet.packets.size {
+    invariant every finding: Finding {
+      report.has(finding) == (finding.fault.packet < at and is_true(fleet, finding))
+    }
+
+    check_packet(fleet, at, edit report)
+  }
+
   report
 }
 
 fn check_packet(fleet: Fleet, at: Size, edit report: Report) {
+  claim every finding: Finding {
+    report.has(finding)
+      == ((old report).has(finding) or (finding.fault.packet == at and is_true(fleet, finding)))
+  }
+
   packet = fleet.packets[at]
-
   groups = group_by_layout(fleet, packet)
-
-  // For each field, who sends it in which modes.
   var senders = List.filled(packet.fields.size, Map<List<Mode>, List<Satellite>>())
-  for group in groups {
-    satellite = group[0]
-    prove every other in group { are_together(groups, satellite, other) }
-    conditions = presence.conditions(packet, satellite)
-    check_bits(fleet, at, group, conditions, edit report)
-    for position, condition in conditions {
-      modes = presence.modes_of(fleet, condition)
-      if not modes.is_empty() {
-        senders[position].get_or_insert(modes, []).extend(group)
-      } else if not packet.fields[position].is_switched_off(satellite) {
-        reason = Reason {
-          explanation: presence.explain_impossible(packet, satellite, condition),
-          sources: presence.sources(packet, satellite, [position] + condition.tested_fields()),
-        }
-
-        report.add(Fault { packet: at, field: position, problem: :never_sent }, reason, group)
-      }
+  for done, group in groups {
+    invariant senders.size == packet.fields.size
+    invariant every finding: Finding {
+      report.has(finding)
+        == ((old report).has(finding)
+          or (finding.fault.packet == at
+            and are_together(groups[..done], finding.satellite, finding.satellite)
+            and (is_overlap(packet, finding) or is_impossible(fleet, packet, finding))))
     }
+
+    invariant every finding: Finding {
+      is_due(packet, senders, finding)
+        == (are_together(groups[..done], finding.satellite, finding.satellite)
+          and is_sent_wrongly(fleet, packet, finding))
+    }
+
+    prove every other in group { are_together(groups, group[0], other) }
+    conditions = presence.conditions(packet, group[0])
+    check_bits(fleet, at, group, conditions, edit report)
+    check_sending(fleet, at, group, conditions, edit senders, edit report)
+  }
+
+  check_values(packet, at, senders, edit report)
+}
+
+// Reports the fields that a group can never send, and adds it to the senders of the rest.
+fn check_sending(
+  fleet: Fleet,
+  at: Size,
+  group: [Satellite],
+  conditions: [Condition],
+  edit senders: List<SendersByModes>,
+  edit report: Report,
+) {
+  proved require at < fleet.packets.size and senders.size == conditions.size
+  proved require are_conditions_of(conditions, fleet.packets[at], group)
+  claim senders.size == old senders.size
+  claim every finding: Finding {
+    report.has(finding)
+      == ((old report).has(finding)
+        or (finding.fault.packet == at
+          and group.has(finding.satellite)
+          and is_impossible(fleet, fleet.packets[at], finding)))
+  }
+
+  claim every finding: Finding {
+    is_due(fleet.packets[at], senders, finding)
+      == (is_due(fleet.packets[at], old senders, finding)
+        or (group.has(finding.satellite) and is_sent_wrongly(fleet, fleet.packets[at], finding)))
+  }
+
+  packet = fleet.packets[at]
+  satellite = group[0]
+  for position, condition in conditions {
+    invariant senders.size == old senders.size
+    invariant every finding: Finding {
+      report.has(finding)
+        == ((old report).has(finding)
+          or (finding.fault.packet == at
+            and finding.fault.field < position
+            and group.has(finding.satellite)
+            and is_impossible(fleet, packet, finding)))
+    }
+
+    invariant every finding: Finding {
+      is_due(packet, senders, finding)
+        == (is_due(packet, old senders, finding)
+          or (finding.fault.field < position
+            and group.has(finding.satellite)
+            and is_sent_wrongly(fleet, packet, finding)))
+    }
+
+    modes = presence.modes_of(fleet, condition)
+    prove every finding: Finding {
+      if finding.fault.field == position and group.has(finding.satellite) {
+        follows_modes(fleet, packet, satellite, modes, finding)
+      }
+    } by {
+      modes_decide(fleet, packet, satellite, condition, modes, finding)
+    }
+
+    if not modes.is_empty() {
+      add_senders(packet, position, modes, group, edit senders)
+    } else if not packet.fields[position].is_switched_off(satellite) {
+      reason = impossible_reason(packet, satellite, position, condition)
+      report.add(Fault { packet: at, field: position, problem: :never_sent }, reason, group)
+    }
+  }
+}
+
+fn add_senders(
+  packet: Packet,
+  position: Size,
+  modes: List<Mode>,
+  group: [Satellite],
+  edit senders: List<SendersByModes>,
+) {
+  proved require position < packet.fields.size
+  claim senders.size == old senders.size
+  claim every finding: Finding {
+    is_due(packet, senders, finding)
+      == (is_due(packet, old senders, finding)
+        or (finding.fault.field == position
+          and group.has(finding.satellite)
+          and is_value_fault(packet.fields[position], modes, finding)))
+  }
+
+  senders[position].get_or_insert(modes, []).extend(group)
+}
+
+fn impossible_reason(
+  packet: Packet,
+  satellite: Satellite,
+  position: Size,
+  condition: Condition,
+) -> Reason {
+  proved require is_condition_of(condition, packet, satellite, position)
+  claim every source: Source? {
+    result.cites(source) == decides_sending(packet, satellite, position, source)
+  }
+
+  cited = [position] + condition.tested_fields()
+  prove every field: Size {
+    cited.has(field) == (field == position or depends_on(packet, satellite, position, field))
+  }
+
+  Reason {
+    explanation: presence.explain_impossible(packet, satellite, condition),
+    sources: presence.sources(packet, satellite, cited),
+  }
+}
+
+fn check_values(packet: Packet, at: Size, senders: [SendersByModes], edit report: Report) {
+  claim every finding: Finding {
+    report.has(finding)
+      == ((old report).has(finding)
+        or (finding.fault.packet == at and is_due(packet, senders, finding)))
   }
 
   for position, field in packet.fields {
-    for modes, satellites in senders[position] {
+    invariant every finding: Finding {
+      report.has(finding)
+        == ((old report).has(finding)
+          or (finding.fault.packet == at
+            and finding.fault.field < position
+            and is_due(packet, senders, finding)))
+    }
+
+    spec before = report
+    by_modes = senders[position]
+    for modes, satellites in by_modes {
+      invariant every finding: Finding {
+        report.has(finding)
+          == (before.has(finding) or any done, listed in by_modes {
+            not _rest.has(done)
+              and is_about(finding, at, position, listed)
+              and is_value_fault(field, done, finding)
+          })
+      }
+
       values.check(field, at, position, Senders { satellites, modes }, edit report)
     }
   }

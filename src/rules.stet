@@ -2,12 +2,60 @@
 import ./alarms { can_fire, is_normal }
 import ./condition { Situation }
 import ./curve { Side }
-import ./fleet { Field, Packet }
+import ./fleet { Field, Fleet, Packet }
 import ./presence { depends_on, is_sent, places }
 import ./raws { Raw }
 import ./report { Finding, Problem }
 import ./resolved { conversion_of, layout_of, limits_of }
 import ./setting { Mode, Satellite, Source }
+
+pub spec fn is_true(fleet: Fleet, finding: Finding) -> Bool {
+  fleet.has(finding.satellite)
+    and fleet.packets.get(finding.fault.packet) is some(packet)
+    and (is_overlap(packet, finding)
+      or is_impossible(fleet, packet, finding)
+      or is_sent_wrongly(fleet, packet, finding))
+}
+
+pub spec fn is_sent_in(
+  fleet: Fleet,
+  packet: Packet,
+  satellite: Satellite,
+  field: Size,
+  mode: Mode,
+) -> Bool {
+  0 <= Int(mode) < fleet.modes.size and any situation: Situation {
+    situation.is_in(Int(mode)) and is_sent(packet, satellite, field, situation)
+  }
+}
+
+pub spec fn is_ever_sent(fleet: Fleet, packet: Packet, satellite: Satellite, field: Size) -> Bool {
+  any mode: Mode { is_sent_in(fleet, packet, satellite, field, mode) }
+}
+
+// Whether a finding about an impossible condition is true.
+pub spec fn is_impossible(fleet: Fleet, packet: Packet, finding: Finding) -> Bool {
+  finding.mode is none
+    and finding.fault.problem is :never_sent
+    and packet.fields.get(finding.fault.field) is some(field)
+    and field.sending.resolve(finding.satellite)?.content is not :switched_off
+    and not is_ever_sent(fleet, packet, finding.satellite, finding.fault.field)
+    and decides_sending(packet, finding.satellite, finding.fault.field, finding.source)
+}
+
+// A field's limits count in the modes in which it's sent, and its conversion if it's sent at all.
+pub spec fn is_sent_wrongly(fleet: Fleet, packet: Packet, finding: Finding) -> Bool {
+  (satellite, position, problem) = (finding.satellite, finding.fault.field, finding.fault.problem)
+  packet.fields.get(position) is some(field)
+    and if finding.mode is some(mode) {
+      is_sent_in(fleet, packet, satellite, position, mode)
+        and is_limit_fault(field, satellite, mode, problem, finding.source)
+    } else {
+      problem is :faulty_conversion
+        and is_ever_sent(fleet, packet, satellite, position)
+        and is_conversion_fault(field, satellite, finding.source)
+    }
+}
 
 // Whether a finding about shared bits is true. It's made under the earlier of the two fields.
 pub spec fn is_overlap(packet: Packet, finding: Finding) -> Bool {

@@ -127,3 +127,62 @@ proof fn decides_alike(
 
   presence.is_sent_alike(packet, one, other, field)
 }
+
+// Whether checking the senders' conversions and limits will give this finding.
+spec fn is_due(packet: Packet, senders: [SendersByModes], finding: Finding) -> Bool {
+  packet.fields.get(finding.fault.field) is some(field)
+    and senders.get(finding.fault.field) is some(by_modes)
+    and any modes, satellites in by_modes {
+      satellites.has(finding.satellite) and is_value_fault(field, modes, finding)
+    }
+}
+
+// Whether a finding can be settled from the modes in which another satellite sends its field.
+spec fn follows_modes(
+  fleet: Fleet,
+  packet: Packet,
+  satellite: Satellite,
+  modes: [Mode],
+  finding: Finding,
+) -> Bool {
+  packet.fields.get(finding.fault.field) is some(field)
+    and is_sent_wrongly(fleet, packet, finding)
+      == (modes.size > 0 and is_value_fault(field, modes, finding))
+    and is_impossible(fleet, packet, finding)
+      == (modes.size == 0
+        and not field.is_switched_off(satellite)
+        and finding.mode is none
+        and finding.fault.problem is :never_sent
+        and decides_sending(packet, satellite, finding.fault.field, finding.source))
+}
+
+proof fn modes_decide(
+  fleet: Fleet,
+  packet: Packet,
+  satellite: Satellite,
+  condition: Condition,
+  modes: [Mode],
+  finding: Finding,
+) {
+  require finding.fault.field < packet.fields.size
+  require is_condition_of(condition, packet, satellite, finding.fault.field)
+  require lay_out_alike(packet, satellite, finding.satellite)
+  require every mode: Mode {
+    modes.has(mode) == (0 <= Int(mode) < fleet.modes.size and condition.can_hold_in(Int(mode)))
+  }
+
+  claim follows_modes(fleet, packet, satellite, modes, finding)
+
+  field = finding.fault.field
+  presence.is_sent_alike(packet, satellite, finding.satellite, field)
+  decides_alike(packet, satellite, finding.satellite, field, finding.source)
+  prove every mode: Mode {
+    modes.has(mode) == is_sent_in(fleet, packet, finding.satellite, field, mode)
+  }
+
+  prove if modes.size > 0 {
+    is_sent_in(fleet, packet, finding.satellite, field, modes[0])
+  }
+
+  prove (modes.size > 0) == rules.is_ever_sent(fleet, packet, finding.satellite, field)
+}
