@@ -21,6 +21,17 @@ pub fn check(fleet: Fleet) -> Report {
   // Each satellite is listed under just the faults that it has, with just the lines behind them.
   claim every finding: Finding { result.has(finding) == is_true(fleet, finding) }
 
+  // Nobody is sent to edit a line that's only for other satellites, or only for other modes.
+  claim every finding: Finding {
+    if result.has(finding) and finding.source is some(source) {
+      any field in fleet.packets[finding.fault.packet].fields {
+        field.has_line_for(finding.satellite, finding.mode, source)
+      }
+    }
+  } by {
+    if is_true(fleet, finding) { cites_own_line(fleet, finding) }
+  }
+
   var report = Report.new()
   for at in 0..fleet.packets.size {
     invariant every finding: Finding {

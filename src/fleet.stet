@@ -30,6 +30,14 @@ pub spec fn Field.is_stated_before(self, line_count: Int) -> Bool {
     and @above.is_stated_before(line_count)
 }
 
+pub spec fn Field.has_line_for(self, satellite: Satellite, mode: Mode?, source: Source) -> Bool {
+  @layout.has_line_for(satellite, mode, source)
+    or @sending.has_line_for(satellite, mode, source)
+    or @conversion.has_line_for(satellite, mode, source)
+    or @below.has_line_for(satellite, mode, source)
+    or @above.has_line_for(satellite, mode, source)
+}
+
 pub fn Field.layout_on(self, satellite: Satellite) -> Stated<Layout> {
   @layout.resolve(satellite) else panic("the reader refuses a field with no bits")
 }

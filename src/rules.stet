@@ -1,9 +1,10 @@
 // What `check` has to report, said of one satellite at a time. None of this runs.
 import ./alarms { can_fire, is_normal }
 import ./condition { Situation }
-import ./curve { Side }
+import ./curve { Side, lies_beyond }
 import ./fleet { Field, Fleet, Packet }
 import ./presence { depends_on, is_sent, places }
+import ./ratio { Ratio }
 import ./raws { Raw }
 import ./report { Finding, Problem }
 import ./resolved { conversion_of, layout_of, limits_of }
@@ -144,5 +145,31 @@ pub spec fn limit_line(field: Field, satellite: Satellite, mode: Mode, side: Sid
   match side {
     :below => field.below.resolve(satellite, mode)?.source
     :above => field.above.resolve(satellite, mode)?.source
+  }
+}
+
+// Nobody is told to give up on an alarm that works. `value` is the raw value's result, however it's
+// written, such as by curve.polynomial_value.
+pub proof fn spares_working_alarms(fleet: Fleet, finding: Finding, raw: Raw, value: Ratio) {
+  require fleet.packets.get(finding.fault.packet) is some(packet)
+    and packet.fields.get(finding.fault.field) is some(field)
+    and finding.fault.problem is :unreachable(side)
+    and finding.mode is some(mode)
+    and layout_of(field, finding.satellite) is some(layout)
+    and layout.fits(raw)
+    and conversion_of(field, finding.satellite) is :curve(own)
+    and own.value(raw).equals(value)
+    and limits_of(field, finding.satellite, mode).on(side) is some(limit)
+    and lies_beyond(value, side, limit.ratio())
+  claim not is_true(fleet, finding)
+
+  field = fleet.packets[finding.fault.packet].fields[finding.fault.field]
+  if finding.fault.problem is :unreachable(side)
+      and finding.mode is some(mode)
+      and conversion_of(field, finding.satellite) is :curve(own)
+      and limits_of(field, finding.satellite, mode).on(side) is some(limit) {
+    curve.lies_between(value, side, own.value(raw), limit.ratio())
+    prove if own.domain.has(raw) { own.is_beyond(raw, side, limit) }
+    prove not is_limit_fault(field, finding.satellite, mode, finding.fault.problem, finding.source)
   }
 }

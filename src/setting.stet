@@ -41,6 +41,10 @@ pub spec fn Setting.is_stated_before(self, line_count: Int) -> Bool {
   every _, stated in @statements { 0 <= Int(stated.source) < line_count }
 }
 
+pub spec fn Setting.has_line_for(self, satellite: Satellite, mode: Mode?, source: Source) -> Bool {
+  any scope, stated in @statements { stated.source == source and scope.covers(satellite, mode) }
+}
+
 pub data Conflict { earlier: Source }
 
 pub fn Setting.empty() -> Setting<T> { Setting { statements: Map(), is_overridden: false } }

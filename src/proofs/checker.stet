@@ -186,3 +186,25 @@ proof fn modes_decide(
 
   prove (modes.size > 0) == rules.is_ever_sent(fleet, packet, finding.satellite, field)
 }
+
+proof fn cites_own_line(fleet: Fleet, finding: Finding) {
+  require is_true(fleet, finding)
+  claim if finding.source is some(source) {
+    any field in fleet.packets[finding.fault.packet].fields {
+      field.has_line_for(finding.satellite, finding.mode, source)
+    }
+  }
+
+  packet = fleet.packets[finding.fault.packet]
+  if finding.source is some(source) {
+    prove every at, field in packet.fields {
+      if presence.places(packet, finding.satellite, at, source) {
+        field.has_line_for(finding.satellite, finding.mode, source)
+      }
+    }
+
+    if is_sent_wrongly(fleet, packet, finding) {
+      prove packet.fields[finding.fault.field].has_line_for(finding.satellite, finding.mode, source)
+    }
+  }
+}

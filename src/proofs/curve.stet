@@ -82,7 +82,7 @@ proof fn passes_through(points: [Point], ends: Ends, at: Int, value: Ratio) {
   meets_ends(points[max(at, 1) - 1], points[max(at, 1)], value)
 }
 
-proof fn lies_between(value: Ratio, side: Side, third: Ratio, limit: Ratio) {
+pub proof fn lies_between(value: Ratio, side: Side, third: Ratio, limit: Ratio) {
   claim if lies_beyond(value, side, limit) {
     lies_beyond(value, side, third) or lies_beyond(third, side, limit)
   }
