@@ -7,6 +7,8 @@ import ./fleet { Fleet }
 import ./lines { File, Mistake }
 import ./listing
 import ./reader { Unusable }
+import ./report { Finding }
+import ./rules
 import ./setting { Satellite }
 
 // Checks a satellite fleet's telemetry definitions.
@@ -39,11 +41,19 @@ fn load(files: [cli.File]) -> Fleet {
 }
 
 fn run(command: Command) -> (Text, Outcome) {
+  // A check is clean only if all of the definitions were read, and no satellite has any fault.
+  claim if succeeds { io.read_text never failed and reader.read_fleet never failed }
+  claim if succeeds and command is :check(_) {
+    any reader.read_fleet(_) returned fleet {
+      (result.1 is :clean) == every finding: Finding { not rules.is_true(fleet, finding) }
+    }
+  }
+
   match command {
     :check(files) => {
       fleet = load(files)
-      report = checker.check(fleet)
-      (report.render(fleet), if report.is_clean() { :clean } else { :faults_found })
+      found = checker.check(fleet)
+      (found.render(fleet), if found.is_clean() { :clean } else { :faults_found })
     }
     :show(name, files) => {
       fleet = load(files)
@@ -54,6 +64,10 @@ fn run(command: Command) -> (Text, Outcome) {
 }
 
 fn main() -> u8 {
+  claim if run called and result == 0 {
+    any run(_) returned ran { ran.1 is :clean }
+  }
+
   options = cli.read<Options>("alarms") catch e { return cli.report(e) }
   (text, outcome) = run(options.command) catch failure {
     for mistake in failure.mistakes { io.print_error("alarms: {mistake}") }

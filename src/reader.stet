@@ -11,6 +11,10 @@ pub data Unusable { mistakes: List<Mistake> }
 // Each stage lists all of its mistakes. The next one doesn't run after any, since it would only
 // find what follows from them.
 pub fn read_fleet(files: [File]) -> Fleet {
+  // No mistake is swallowed on the way.
+  claim if succeeds { syntax.parse never failed and Reader.declare never failed }
+  claim if succeeds { Reader.apply_block never failed and is_all_applied() }
+
   var mistakes = List<Mistake>()
   blocks = files.flat_map(file => parse_blocks(file, edit mistakes))
   if not mistakes.is_empty() { fail Unusable { mistakes } }
@@ -31,6 +35,8 @@ pub fn read_fleet(files: [File]) -> Fleet {
   if not reader.mistakes.is_empty() { fail Unusable { mistakes: reader.mistakes } }
   take reader.fleet
 }
+
+spec fn is_all_applied() -> Bool { Reader.apply never failed and Setting.state never failed }
 
 // A line that starts something, with the packet above it and the clauses below it.
 data Block { line: Line, head: Statement, packet: Str?, clauses: List<(Line, Clause)> = [] }
@@ -148,6 +154,8 @@ fn Reader.check_complete(edit self) {
 data Target { packet: Size, field: Size, satellites: List<Satellite> }
 
 fn Reader.apply_block(edit self, block: Block) {
+  claim if @mistakes.is_empty() { (old @mistakes).is_empty() and is_all_applied() }
+
   (packet, field_name, satellite_names) = match block.head {
     :field(name) => (@packet_of(block), name, List<Str>())
     :override(target) => (@packets.find(target.packet), target.field, copy target.satellites)
@@ -171,6 +179,9 @@ fn Reader.apply_block(edit self, block: Block) {
 }
 
 fn Reader.apply(edit self, target: Target, line: Line, clause: Clause) {
+  claim @mistakes.size == old @mistakes.size
+  claim if succeeds { Setting.state never failed }
+
   source = Source(@fleet.citations.size)
   is_override = not target.satellites.is_empty()
   @fleet.citations.push(Citation { place: line.place, is_override, quote: quote(line) })

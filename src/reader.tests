@@ -55,6 +55,12 @@ test "every line that can't be read is listed, and no others" {
     == "f1:2: a line can't begin with 'feild'; f1:4: expected unit WORD"
 }
 
+test "a line that can't be split into words is never just left out" {
+  expect after_header("warn above 300\u{7}") == "f1:6: this line has a control character"
+  expect after_header("warn above 300 \\")
+    == "f1:6: this line is continued past the end of the file"
+}
+
 test "having nothing to check is a mistake" {
   expect mistakes_in(["modes day"]) == "no file has a 'satellites' line; no file has a 'field' line"
 }

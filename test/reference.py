@@ -22,15 +22,32 @@ PHRASES = [
 ]  # fmt: skip
 
 
-def compare(arguments, exit_code, expected):
+def compare(arguments, exit_code, expected, complaint=""):
     run = subprocess.run([os.environ["PROGRAM"], *arguments], capture_output=True, encoding="utf-8")
     context = f"{' '.join(arguments)} gave {run.returncode}:\n{run.stdout}{run.stderr}"
-    assert (run.returncode, run.stderr) == (exit_code, ""), context
+    assert (run.returncode, run.stderr) == (exit_code, complaint), context
     printed = run.stdout.splitlines()
     for number, (parts, line) in enumerate(zip(expected, printed), start=1):
         assert plain.matches(parts, line), f"{context}\nexpected line {number} to be {parts}"
     assert len(printed) == len(expected), f"{context}\nexpected {len(expected)} lines"
     return run.stdout
+
+
+def try_restating(rng, fleet):
+    """Repeats a line of an override for one of its satellites, in a file that's read at any point."""
+    overrides = [line for line in fleet.lines if line.satellites]
+    if not overrides:
+        return
+    line = rng.choice(overrides)
+    packet, position = line.field
+    with open("again", "wb") as file:
+        target = f"{packet}.{fleet.packets[packet][position]} for {rng.choice(line.satellites)}"
+        file.write(f"override {target}\n{line.words}".encode())
+
+    files = list(fleet.files)
+    files.insert(rng.randint(0, len(files)), "again")
+    earlier, later = sorted([line.place, "again:2"], key=lambda place: files.index(place.split(":")[0]))
+    compare(["check", *files], 2, [], f"alarms: {later}: this is already set at {earlier}\n")
 
 
 def try_fleet(rng):
@@ -41,7 +58,9 @@ def try_fleet(rng):
     report = plain.report(fleet)
     checked = compare(["check", *fleet.files], 1 if len(report) > 1 else 0, report)
     satellite = rng.choice(SATELLITES)
-    return checked + compare(["show", satellite, *fleet.files], 0, plain.listing(fleet, satellite))
+    shown = compare(["show", satellite, *fleet.files], 0, plain.listing(fleet, satellite))
+    try_restating(rng, fleet)
+    return checked + shown
 
 
 def main():
