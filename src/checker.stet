@@ -54,7 +54,6 @@ fn check_packet(fleet: Fleet, at: Size, edit report: Report) {
   groups = group_by_layout(fleet, packet)
   var senders = List.filled(packet.fields.size, Map<List<Mode>, List<Satellite>>())
   for done, group in groups {
-    invariant senders.size == packet.fields.size
     invariant every finding: Finding {
       report.has(finding)
         == ((old report).has(finding)
@@ -107,7 +106,6 @@ fn check_sending(
   packet = fleet.packets[at]
   satellite = group[0]
   for position, condition in conditions {
-    invariant senders.size == old senders.size
     invariant every finding: Finding {
       report.has(finding)
         == ((old report).has(finding)

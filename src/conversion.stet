@@ -107,7 +107,6 @@ fn fault_of_shape(curve: Curve, raws: Span) -> Fault? {
     furthest = at
   }
 
-  proof splits(curve, raws.first, landmarks[furthest].raw, raws.last)
   prove every raw in raws.first..=raws.last {
     if direction == 0 { curve.value(raw).equals(curve.value(raws.first)) }
   } by {

@@ -96,7 +96,6 @@ fn Formula.line(start: Point, end: Point) -> Formula {
 
   prove every raw: Raw { is_on_line(start, end, raw, line.value(raw)) } by {
     linear_value(line.numerator.coefficients, raw)
-    prove line.value(raw) == line_value(start, end, raw)
     line_value_is_on_line(start, end, raw)
   }
 
@@ -255,7 +254,7 @@ pub fn Curve.table(points: [Point], ends: Ends) -> Curve {
     if earlier >= later { fail OutOfOrder { earlier, later } }
   }
 
-  prove is_increasing(points) by { increases(points) }
+  prove is_increasing(points)
   (start, end) = (points[0], points[points.size - 1])
   lead_in = Span { first: if ends is :undefined { start.raw } else { lowest_raw }, last: start.raw }
   var curve = Curve.of(
@@ -274,7 +273,6 @@ pub fn Curve.table(points: [Point], ends: Ends) -> Curve {
       table_gives(points, ends, raw, curve.value(raw))
     } by {
       prove points[0].raw <= points[at - 1].raw and points[at].raw <= end.raw
-      cases raw <= points[at - 1].raw
     }
   }
 
@@ -389,22 +387,9 @@ pub fn Curve.extreme(self, span: Span, side: Side) -> Point {
   landmarks = @landmarks(span)
   var best = 0
   for at, point in landmarks {
-    invariant 0 <= best < landmarks.size
+    // No earlier landmark is beyond the best.
     invariant every i in 0..at {
       not lies_beyond(landmarks[i].value.ratio(), side, landmarks[best].value.ratio())
-    }
-
-    prove every i in 0..at {
-      if lies_beyond(landmarks[i].value.ratio(), side, point.value.ratio()) {
-        not lies_beyond(point.value.ratio(), side, landmarks[best].value.ratio())
-      }
-    } by {
-      lies_between(
-        landmarks[i].value.ratio(),
-        side,
-        landmarks[best].value.ratio(),
-        point.value.ratio(),
-      )
     }
 
     order = point.value.compare(landmarks[best].value)

@@ -30,18 +30,6 @@ pub spec fn Ratio.equals(self, other: Ratio) -> Bool {
   not @is_below(other) and not other.is_below(self)
 }
 
-// If one ratio is below another, any third is above the first or below the second.
-pub proof fn is_ordered(low: Ratio, third: Ratio, high: Ratio) {
-  claim if low.is_below(high) { low.is_below(third) or third.is_below(high) }
-}
-
-pub proof fn equals_in_turn(first: Ratio, second: Ratio, third: Ratio) {
-  claim if first.equals(second) and second.equals(third) { first.equals(third) }
-
-  is_ordered(first, second, third)
-  is_ordered(third, second, first)
-}
-
 pub proof fn cancels(reduced: Ratio, scaled: Ratio, factor: Int) {
   require scaled.numerator == reduced.numerator * factor
   require scaled.denominator == reduced.denominator * factor

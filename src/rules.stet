@@ -170,6 +170,5 @@ pub proof fn spares_working_alarms(fleet: Fleet, finding: Finding, raw: Raw, val
       and limits_of(field, finding.satellite, mode).on(side) is some(limit) {
     curve.lies_between(value, side, own.value(raw), limit.ratio())
     prove if own.domain.has(raw) { own.is_beyond(raw, side, limit) }
-    prove not is_limit_fault(field, finding.satellite, mode, finding.fault.problem, finding.source)
   }
 }

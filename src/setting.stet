@@ -121,20 +121,7 @@ pub fn Setting.split(self, edit groups: List<List<Satellite>>, mode: Mode? = non
   if not @is_overridden { return }
 
   var parts = List<List<Satellite>>()
-  for at, group in groups {
-    invariant every one: Satellite {
-      every other: Satellite {
-        are_together(parts, one, other)
-          == (are_together(groups[..at], one, other) and @is_same_for(one, other, mode))
-      }
-    }
-
-    invariant every satellite: Satellite {
-      times_in(parts, satellite) == times_in(groups[..at], satellite)
-    }
-
-    parts.append(@split_group(group, mode))
-  }
+  for group in groups { parts.append(@split_group(group, mode)) }
 
   groups = parts
 }

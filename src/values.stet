@@ -137,19 +137,6 @@ fn check_limits(
 
   faults = limit_faults(Resolved { field, satellite: group[0] }, modes)
   for (problem, reason), faulty_in in faults {
-    invariant every finding: Finding {
-      report.has(finding)
-        == ((old report).has(finding)
-          or (is_about(finding, packet, position, group)
-            and finding.mode is some(mode)
-            and any fault, listed in faults {
-              not _rest.has(fault)
-                and fault.0 == finding.fault.problem
-                and fault.1.cites(finding.source)
-                and listed.has(mode)
-            }))
-    }
-
     report.add(Fault { packet, field: position, problem }, reason, group, faulty_in)
   }
 
@@ -215,7 +202,6 @@ fn limit_faults(field: Resolved, modes: [Mode]) -> Map<(Problem, Reason), List<M
   var found = Map<(Problem, Reason), List<Mode>>()
   groups = field.group_modes(modes)
   for at, alike in groups {
-    invariant every _, faulty_in in found { faulty_in.size > 0 }
     invariant every mode: Mode {
       every problem: Problem {
         every source: Source? {

@@ -70,6 +70,8 @@ proof fn lists_overlaps(
     field = finding.fault.field
     pairs_up_collisions(packet, satellite, slots, clashes, field, other)
     collides_alike(packet, satellite, finding.satellite, field, other)
+
+    // Both fields' lines are cited.
     decides_alike(packet, satellite, finding.satellite, field, finding.source)
     decides_alike(packet, satellite, finding.satellite, other, finding.source)
   }
@@ -201,10 +203,6 @@ proof fn cites_own_line(fleet: Fleet, finding: Finding) {
       if presence.places(packet, finding.satellite, at, source) {
         field.has_line_for(finding.satellite, finding.mode, source)
       }
-    }
-
-    if is_sent_wrongly(fleet, packet, finding) {
-      prove packet.fields[finding.fault.field].has_line_for(finding.satellite, finding.mode, source)
     }
   }
 }

@@ -40,24 +40,12 @@ spec fn line_value(start: Point, end: Point, raw: Int) -> Ratio {
 proof fn line_value_is_on_line(start: Point, end: Point, raw: Int) {
   require start.raw < end.raw
   claim is_on_line(start, end, raw, line_value(start, end, raw))
-
-  value = line_value(start, end, raw)
-  rise = end.value.ratio().plus(start.value.ratio().times(-1))
-  written = start.value.ratio().plus(rise.times(raw - start.raw).over(end.raw - start.raw))
-  prove written.numerator == value.numerator * start.value.ratio().denominator
-  prove written.denominator == value.denominator * start.value.ratio().denominator
-  ratio.cancels(value, written, start.value.ratio().denominator)
 }
 
 spec fn is_increasing(points: [Point]) -> Bool {
   every j in 0..points.size {
     every i in 0..j { points[i].raw < points[j].raw }
   }
-}
-
-proof fn increases(points: [Point]) {
-  require every at in 1..points.size { points[at - 1].raw < points[at].raw }
-  claim is_increasing(points)
 }
 
 proof fn meets_ends(start: Point, end: Point, value: Ratio) {
@@ -69,8 +57,6 @@ proof fn meets_ends(start: Point, end: Point, value: Ratio) {
     rise = y1.plus(y0.times(-1))
     ratio.cancels(y0, y0.plus(rise.times(0).over(run)), rise.denominator * run)
     ratio.cancels(y1, y0.plus(rise.times(run).over(run)), y0.denominator * y0.denominator * run)
-    ratio.equals_in_turn(value, y0.plus(rise.times(0).over(run)), y0)
-    ratio.equals_in_turn(value, y0.plus(rise.times(run).over(run)), y1)
   }
 }
 
@@ -86,9 +72,6 @@ pub proof fn lies_between(value: Ratio, side: Side, third: Ratio, limit: Ratio) 
   claim if lies_beyond(value, side, limit) {
     lies_beyond(value, side, third) or lies_beyond(third, side, limit)
   }
-
-  ratio.is_ordered(value, third, limit)
-  ratio.is_ordered(limit, third, value)
 }
 
 proof fn follows_numerator(curve: Curve, piece: Piece, stretch: Span, last: Int) {
@@ -112,8 +95,6 @@ proof fn follows_numerator(curve: Curve, piece: Piece, stretch: Span, last: Int)
 proof fn joins(curve: Curve, left: [Point], right: [Point], first: Int, middle: Int, last: Int) {
   require curve.is_outlined_by(left, first, middle - 1), curve.is_outlined_by(right, middle, last)
   claim curve.is_outlined_by(left + right, first, last)
-
-  prove curve.goes_one_way(middle - 1, middle)
 }
 
 // A curve only gets to one side of where it was by moving that way.
@@ -122,10 +103,7 @@ proof fn has_to_move(curve: Curve, side: Side, first: Int, last: Int) {
   claim not lies_beyond(curve.value(last), side, curve.value(first))
   decreases last - first
 
-  if first < last {
-    has_to_move(curve, side, first, last - 1)
-    lies_between(curve.value(last), side, curve.value(last - 1), curve.value(first))
-  }
+  if first < last { has_to_move(curve, side, first, last - 1) }
 }
 
 proof fn stays_within_outline(
@@ -167,7 +145,6 @@ proof fn stays_within_ends(
     has_to_move(curve, side.opposite(), raw, last)
     lies_between(curve.value(raw), side, curve.value(last), limit)
   } else {
-    has_to_move(curve, side, first, raw)
     lies_between(curve.value(raw), side, curve.value(first), limit)
   }
 }
@@ -182,6 +159,7 @@ pub proof fn Curve.ends_show_direction(self, first: Int, last: Int) {
     if @moves(:below, first, last) { gets_there(self, :below, first, last) }
   }
 
+  // The same again, the other way up.
   if not @moves(:below, first, last) {
     has_to_move(self, :below, first, last)
     if @moves(:above, first, last) { gets_there(self, :above, first, last) }
@@ -198,6 +176,5 @@ proof fn gets_there(curve: Curve, side: Side, first: Int, last: Int) {
     lies_between(curve.value(last), side, curve.value(first), curve.value(last - 1))
   } else {
     gets_there(curve, side, first, last - 1)
-    lies_between(curve.value(last - 1), side, curve.value(last), curve.value(first))
   }
 }

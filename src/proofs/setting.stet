@@ -12,10 +12,4 @@ proof fn counts_one_group(
   }
 
   claim times_in(groups.values(), satellite) == count
-
-  entries = groups.entry_list()
-  prove every n in 0..=entries.size {
-    times_in(groups.values()[..n], satellite)
-      == if any i in 0..n { entries[i].key == source } { count } else { 0 }
-  }
 }
