@@ -6,7 +6,7 @@ import ./presence { depends_on, is_condition_of, lay_out_alike }
 import ./report { Fault, Finding, Reason, Report }
 import ./resolved { layout_of }
 import ./rules {
-  collide, decides_sending, is_impossible, is_overlap, is_sent_in, is_sent_wrongly, is_true,
+  collide, decides_sending, is_impossible, is_overlap, is_sent_in, has_faulty_values, is_true,
   is_value_fault,
 }
 import ./setting { Mode, Satellite, Source, are_together }
@@ -65,7 +65,7 @@ fn check_packet(fleet: Fleet, at: Size, edit report: Report) {
     invariant every finding: Finding {
       is_due(packet, senders, finding)
         == (are_together(groups[..done], finding.satellite, finding.satellite)
-          and is_sent_wrongly(fleet, packet, finding))
+          and has_faulty_values(fleet, packet, finding))
     }
 
     prove every other in group { are_together(groups, group[0], other) }
@@ -100,7 +100,7 @@ fn check_sending(
   claim every finding: Finding {
     is_due(fleet.packets[at], senders, finding)
       == (is_due(fleet.packets[at], old senders, finding)
-        or (group.has(finding.satellite) and is_sent_wrongly(fleet, fleet.packets[at], finding)))
+        or (group.has(finding.satellite) and has_faulty_values(fleet, fleet.packets[at], finding)))
   }
 
   packet = fleet.packets[at]
@@ -120,7 +120,7 @@ fn check_sending(
         == (is_due(packet, old senders, finding)
           or (finding.fault.field < position
             and group.has(finding.satellite)
-            and is_sent_wrongly(fleet, packet, finding)))
+            and has_faulty_values(fleet, packet, finding)))
     }
 
     modes = presence.modes_of(fleet, condition)

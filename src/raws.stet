@@ -13,7 +13,11 @@ pub const every_raw = Span { first: lowest_raw, last: highest_raw }
 
 pub fn Span.has(self, raw: Raw) -> Bool { @first <= raw <= @last }
 
-pub fn Span.covers(self, other: Span) -> Bool { @first <= other.first and other.last <= @last }
+pub fn Span.covers(self, other: Span) -> Bool {
+  claim result == every raw: Raw { @has(raw) or not other.has(raw) }
+
+  @first <= other.first and other.last <= @last
+}
 
 pub fn Span.overlap(self, other: Span) -> Span? {
   claim every raw: Raw {

@@ -10,12 +10,13 @@ import ./report { Finding, Problem }
 import ./resolved { conversion_of, layout_of, limits_of }
 import ./setting { Mode, Satellite, Source }
 
+// checker.check is proved to give exactly the findings for which this holds.
 pub spec fn is_true(fleet: Fleet, finding: Finding) -> Bool {
   fleet.has(finding.satellite)
     and fleet.packets.get(finding.fault.packet) is some(packet)
     and (is_overlap(packet, finding)
       or is_impossible(fleet, packet, finding)
-      or is_sent_wrongly(fleet, packet, finding))
+      or has_faulty_values(fleet, packet, finding))
 }
 
 pub spec fn is_sent_in(
@@ -45,7 +46,7 @@ pub spec fn is_impossible(fleet: Fleet, packet: Packet, finding: Finding) -> Boo
 }
 
 // A field's limits count in the modes in which it's sent, and its conversion if it's sent at all.
-pub spec fn is_sent_wrongly(fleet: Fleet, packet: Packet, finding: Finding) -> Bool {
+pub spec fn has_faulty_values(fleet: Fleet, packet: Packet, finding: Finding) -> Bool {
   (satellite, position, problem) = (finding.satellite, finding.fault.field, finding.fault.problem)
   packet.fields.get(position) is some(field)
     and if finding.mode is some(mode) {
@@ -79,6 +80,7 @@ pub spec fn collide(packet: Packet, satellite: Satellite, one: Size, other: Size
     }
 }
 
+// Whether a line gives the bits or the condition of this field, or of one that it depends on.
 pub spec fn decides_sending(
   packet: Packet,
   satellite: Satellite,

@@ -148,7 +148,7 @@ spec fn follows_modes(
   finding: Finding,
 ) -> Bool {
   packet.fields.get(finding.fault.field) is some(field)
-    and is_sent_wrongly(fleet, packet, finding)
+    and has_faulty_values(fleet, packet, finding)
       == (modes.size > 0 and is_value_fault(field, modes, finding))
     and is_impossible(fleet, packet, finding)
       == (modes.size == 0
