@@ -22,6 +22,8 @@
 - A field's limits are checked only in the modes in which it's sent, and its conversion only if it's sent at all.
 - The fields that conditions test are taken to vary independently. If two of them wrongly share bits, that's reported, and overlaps that follow from it may be too.
 - A fault is one kind of problem in one field, alarm or pair of fields. Below it, satellites are listed together if their modes, explanation and cited lines are the same.
+- If several raw values tie for the highest or lowest value, or at a turn, any one of them may be quoted.
+- A citation quotes the first 12 words of its line. A finding shows the satellite's unit, but only `show` cites the `unit` line.
 - Stating one setting twice for the same satellite and mode is a mistake, even with the same value. So are an empty override, and input with no satellites, modes or fields. After any mistake nothing is checked.
 - Names have only ASCII letters, digits, `-` and `_`, and case matters. A field's name belongs to its packet, and a packet's fields are all in one file.
 - Raw values may be written in hex, as in `0x1F`. A number has at most 5,000 digits, and an exponent from -999 to 999.

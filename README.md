@@ -62,20 +62,50 @@ general one.
 
 ## What's proved, and what's tested
 
-Proved, for every input:
-- Given a field's bits, curve and limits, an alarm is judged unreachable exactly when no integer that
-  fits the field sets it off, and the field is judged to have no normal range exactly when every one
-  sets off a warning. The raw values that each limit maps back to are exact.
-- Given when each field is sent, two are found to clash exactly when they share a bit and both
-  conditions can hold, and both do hold in the example that's found.
+The proofs start from the definitions once they've been read, and end at the findings, before those
+are put into words. They're about runs that finish, so they don't rule out a panic.
+
+Proved, for every fleet:
+- A satellite has a finding exactly when its own definitions and overrides give it that fault, and
+  for a limit, in just the modes that have it. src/rules.stet states each fault:
+  - An alarm is unreachable when no integer that fits its field sets it off, and a mode has no normal
+    range when every one sets off a warning. Both count in the modes in which the field is sent, if
+    the conversion covers all of its raw values.
+  - Two fields clash when they share a bit and can be sent together. A field is sent only when those
+    that it tests are, with values that fit them.
+  - A condition is impossible when the field isn't switched off, but is sent in no mode.
+  - The conversion of a field that's sent is faulty when it's out of order, leaves a raw value
+    undefined, is flat, or both rises and falls.
+- Each finding cites exactly the lines behind it that apply to that satellite, and never one that's
+  only for other satellites or modes.
 - Looking up a setting gives the most specific line that covers that satellite and mode, and never
   another satellite's override. A second line for the same satellite and mode is refused.
+- Satellites are checked as one only if the same lines apply to them, and splitting them into groups
+  loses none and repeats none.
+- A curve gives exactly the values of the coefficients or the points that it's made from, and passes
+  through each of a table's points. A table is out of order exactly when a raw value doesn't increase.
+- The functions that work out an explanation's numbers are right: the raw values that a limit maps
+  back to, the highest and lowest values, where a curve turns or has no value, the bits that two
+  fields share, and an example in which both conditions hold.
+- `check` gives exit code 0 only if the fleet that it read has no fault, and no file, statement or
+  setting was refused on the way.
 
-Only tested: reading the files, turning coefficients and tables into curves, finding faulty
-conversions and extreme values, adding the conditions of the fields that a condition tests, grouping
-the satellites, passing each group's settings to the proved checks, and the report with its
-citations. test/reference.py compares the findings and their citations with those of a plain checker,
-which tries every value on random small fleets.
+Only tested:
+- Reading the files: splitting them into lines, reading numbers and conditions, noticing mistakes,
+  looking up names, and storing each line for the right field, satellites and modes, with its file
+  and line number. The proofs take a condition's modes to be ones that the fleet has.
+- The report's text: putting the right numbers and units into an explanation, rounding them, saying
+  why a condition is impossible, listing satellites with the same reason together and only once,
+  and the order and the counts.
+- What `show` prints, though its raw values and modes come from the proved functions.
+
+Checked at run time: that every field has bits, and that a condition tests only earlier fields. The
+reader refuses input that breaks either, and the checker would panic rather than answer.
+
+test/reference.py compares every line that `check` and `show` print with what a plain checker expects,
+on 500 random fleets. They have several files and packets, and fields of up to 64 bits. The plain
+checker tries every value of a narrow field. A wide one only gets curves whose turns are known, and
+conditions only test fields of one or two bits.
 
 test/large.py checks 5,000 satellites with 10,000 fields and 100,000 overrides, which takes about
 2 seconds and 220 MB.
