@@ -9,6 +9,11 @@ test "a condition has tests, and then modes" {
   expect modes == ["a", "b"]
 }
 
+test "the sign of a raw value goes before its 0x" {
+  expect parse_raw("-0x1F") == -31
+  expect parse_raw(each("0x-5", "0x+5", "-0x-5")) fails Invalid { .. }
+}
+
 test "a field may have one bit, or 64" {
   expect parse_line("bits 5 unsigned") is :clause(:bits(Layout { first: 5, last: 5, .. }))
   expect parse_line("bits 1..64 signed")
