@@ -26,6 +26,6 @@
 - A citation quotes the first 12 words of its line. A finding shows the satellite's unit, but only `show` cites the `unit` line.
 - Stating one setting twice for the same satellite and mode is a mistake, even with the same value. So are an empty override, and input with no satellites, modes or fields. After any mistake nothing is checked.
 - Names have only ASCII letters, digits, `-` and `_`, and case matters. A field's name belongs to its packet, and a packet's fields are all in one file.
-- Raw values may be written in hex, as in `0x1F`. A number has at most 5,000 digits, and an exponent from -999 to 999.
+- Raw values may be written in hex, as in `0x1F` or `-0x1F`. A number has at most 5,000 digits, and an exponent from -999 to 999.
 - A value that's shown rounded begins with "about". Nothing is rounded before it's compared.
 - A polynomial may have any degree, but the time grows with its cube or faster: degree 400 takes a few seconds.

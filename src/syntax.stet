@@ -120,8 +120,15 @@ fn parse_number(word: Str) -> Fraction {
 }
 
 fn whole_number(word: Str) -> i128? {
-  (digits, radix) = if word.strip_prefix("0x") is some(hex) { (hex, 16) } else { (word, 10) }
-  (try big.Integer.parse_radix(digits, radix, big.max_decimal_digits)).to_i128()
+  unsigned = word.strip_prefix("-") else word.trim_prefix("+")
+  (digits, radix) = if unsigned.strip_prefix("0x") is some(hex) {
+    (hex, 16)
+  } else {
+    (unsigned, 10)
+  }
+
+  magnitude = try big.Nat.parse_radix(digits, radix, big.max_decimal_digits)
+  big.Integer.from_sign_and_magnitude(word.starts_with("-"), magnitude).to_i128()
 }
 
 fn parse_raw(word: Str) -> Raw {
