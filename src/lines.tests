@@ -12,5 +12,6 @@ test lines_of {
   "a \\ # why\n# more\n b\\\nc\nd" => "f:1 a|b|c; f:5 d"
   "a \\\n"                         => "f:1 a; f:1: this line is continued past the end of the file"
   "a\u{1b}[2J"                     => "f:1: this line has a control character"
+  "# title\u{85}a\u{85}b"          => "f:1: this line has a control character"
   "# title\ra\rb"                  => "f:1: this line has a control character"
 }
