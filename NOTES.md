@@ -25,6 +25,7 @@
 - If several raw values tie for the highest or lowest value, or at a turn, any one of them may be quoted.
 - A citation quotes the first 12 words of its line. A finding shows the satellite's unit, but only `show` cites the `unit` line.
 - Stating one setting twice for the same satellite and mode is a mistake, even with the same value. So are an empty override, and input with no satellites, modes or fields. After any mistake nothing is checked.
+- Files are UTF-8, and lines end with LF or CR LF. Any other line break is a mistake, even in a comment. Outside comments, so is any control character but a tab.
 - Names have only ASCII letters, digits, `-` and `_`, and case matters. A field's name belongs to its packet, and a packet's fields are all in one file.
 - Raw values may be written in hex, as in `0x1F` or `-0x1F`. A number has at most 5,000 digits, and an exponent from -999 to 999.
 - A value that's shown rounded begins with "about". Nothing is rounded before it's compared.

@@ -20,6 +20,10 @@ pub Mistake is Shown {
 // A line that's continued has the place of its first part.
 pub data Line { place: Place, words: List<Str> }
 
+fn is_line_break(char: Char) -> Bool { char is '\n'..='\r' | '\u{85}' | '\u{2028}' | '\u{2029}' }
+
+fn is_control(char: Char) -> Bool { char != '\t' and char.is_unsafe_to_print() }
+
 // Leaves out comments and blank lines, and joins a line that ends with a backslash to the next.
 pub fn split(file: File, edit mistakes: List<Mistake>) -> List<Line> {
   var lines = List<Line>(), is_continued = false
@@ -27,8 +31,8 @@ pub fn split(file: File, edit mistakes: List<Mistake>) -> List<Line> {
     place = Place { file: file.name, line: index + 1 }
     (uncommented, _) = text.cut('#')
 
-    // If lines ended with a CR alone, the first comment would hide the rest of the file.
-    if text.has('\r') or uncommented.chars.any(char => char != '\t' and char.is_unsafe_to_print()) {
+    // If lines ended some other way, the first comment would hide the rest of the file.
+    if text.chars.any(is_line_break) or uncommented.chars.any(is_control) {
       mistakes.push(Mistake { place, message: "this line has a control character" })
       continue
     }
