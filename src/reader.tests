@@ -61,6 +61,11 @@ test "a line that can't be split into words is never just left out" {
     == "f1:6: this line is continued past the end of the file"
 }
 
+test "a stray backslash doesn't swallow the statement after a blank line" {
+  expect after_header("satellites c \\\n# d\n\npacket q\nfield y\nbits 0 unsigned")
+    == "f1:6: this line is continued onto a blank line"
+}
+
 test "having nothing to check is a mistake" {
   expect mistakes_in(["modes day"]) == "no file has a 'satellites' line; no file has a 'field' line"
 }
