@@ -37,3 +37,24 @@ test "a comment takes any character, except those that Unicode says end a line" 
 
   expect misread == []
 }
+
+// Each line's words, or none if the text is refused.
+fn words_in(text: Str) -> List<Text>? {
+  file = File { name: "f", text }
+  var mistakes = List<Mistake>()
+  lines = split(file, edit mistakes).map(line => line.words.join(" "))
+  if mistakes.is_empty() { lines } else { none }
+}
+
+const rows: List<Text> = ["a", "b \\", "c\\ # why", "\\", "# why", "# why \\", ""]
+
+test "what's above a blank line and what's below it are read as each would be alone" {
+  (above, below) = ("{each(rows)}\n{each(rows)}", "{each(rows)}\n{each(rows)}")
+  apart: List<Text>? = if (words_in(above), words_in(below)) is (some(first), some(second)) {
+    first + second
+  } else {
+    none
+  }
+
+  for blank in ["", " \t"] { expect words_in("{above}\n{blank}\n{below}") == apart }
+}
