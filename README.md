@@ -42,8 +42,9 @@ the output couldn't be written, and otherwise 0.
     override power.battery for aurora-2
       convert polynomial 0 0.008
 
-The files can come in any order. Indentation is free, `#` starts a comment, and `\` continues a line.
-These lines can go below a field or an override. Only `bits` is required, below a field.
+The files can come in any order. Indentation is free, `#` starts a comment, and `\` continues a line,
+past any comments but not past a blank line. These lines can go below a field or an override. Only
+`bits` is required, below a field.
 
 | Line | Meaning |
 |-|-|

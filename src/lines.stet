@@ -37,6 +37,12 @@ pub fn split(file: File, edit mistakes: List<Mistake>) -> List<Line> {
       continue
     }
 
+    if is_continued and text.trim().is_empty() {
+      message = "this line is continued onto a blank line"
+      mistakes.push(Mistake { place: lines[lines.size - 1].place, message })
+      is_continued = false
+    }
+
     content = uncommented.trim()
     words = content.trim_suffix("\\").words().list()
     if words.is_empty() { continue }
