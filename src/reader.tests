@@ -53,6 +53,8 @@ test "neither a packet nor a field carries on into the next file" {
 test "every line that can't be read is listed, and no others" {
   expect mistakes_in(["packet p\nfeild x\nbits 0 signed\nunit"])
     == "f1:2: a line can't begin with 'feild'; f1:4: expected unit WORD"
+  expect mistakes_in(["packet p\nfield x\u{7}\nbits 0 signed"])
+    == "f1:2: this line has a control character"
 }
 
 test "a line that can't be split into words is never just left out" {
