@@ -71,3 +71,13 @@ test "a stray backslash doesn't swallow the statement after a blank line" {
 test "having nothing to check is a mistake" {
   expect mistakes_in(["modes day"]) == "no file has a 'satellites' line; no file has a 'field' line"
 }
+
+const sample_fleet: [u8] = embed "../sample/fleet.tlm"
+
+test "whichever line is damaged, it's the only one that's blamed" {
+  rows = (sample_fleet.utf8() else panic("the sample is text")).lines()
+  at = each(0..rows.size)
+  damaged =
+    List.filled_by(rows.size, row => if row == at { "\u{7}{rows[row]}" } else { "{rows[row]}" })
+  expect mistakes_in([damaged.join("\n")]) == "f1:{at + 1}: this line has a control character"
+}
