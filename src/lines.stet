@@ -17,6 +17,8 @@ pub Mistake is Shown {
   }
 }
 
+pub data Unusable { mistakes: List<Mistake> } where mistakes.size > 0
+
 // A line that's continued has the place of its first part.
 pub data Line { place: Place, words: List<Str> }
 
@@ -25,8 +27,8 @@ fn is_line_break(char: Char) -> Bool { char is '\n'..='\r' | '\u{85}' | '\u{2028
 fn is_control(char: Char) -> Bool { char != '\t' and char.is_unsafe_to_print() }
 
 // Leaves out comments and blank lines, and joins a line that ends with a backslash to the next.
-pub fn split(file: File, edit mistakes: List<Mistake>) -> List<Line> {
-  var lines = List<Line>(), is_continued = false
+pub fn split(file: File) -> List<Line> {
+  var lines = List<Line>(), mistakes = List<Mistake>(), is_continued = false
   for index, text in file.text.lines() {
     place = Place { file: file.name, line: index + 1 }
     (uncommented, _) = text.cut('#')
@@ -34,6 +36,7 @@ pub fn split(file: File, edit mistakes: List<Mistake>) -> List<Line> {
     // If lines ended some other way, the first comment would hide the rest of the file.
     if text.chars.any(is_line_break) or uncommented.chars.any(is_control) {
       mistakes.push(Mistake { place, message: "this line has a control character" })
+      is_continued = false
       continue
     }
 
@@ -61,5 +64,6 @@ pub fn split(file: File, edit mistakes: List<Mistake>) -> List<Line> {
     mistakes.push(Mistake { place: lines[lines.size - 1].place, message })
   }
 
+  if not mistakes.is_empty() { fail Unusable { mistakes } }
   lines
 }

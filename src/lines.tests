@@ -2,9 +2,11 @@ import extra/ucd/breaks
 
 fn lines_of(text: Str) -> Text {
   file = File { name: "f", text }
-  var mistakes = List<Mistake>()
-  lines = split(file, edit mistakes).map(line => "{line.place} {line.words.join("|")}")
-  (lines + mistakes.map(mistake => mistake.text())).join("; ")
+  lines = split(file) catch unusable {
+    return unusable.mistakes.map(mistake => mistake.text()).join("; ")
+  }
+
+  lines.map(line => "{line.place} {line.words.join("|")}").join("; ")
 }
 
 test lines_of {
@@ -12,7 +14,8 @@ test lines_of {
   "# title\n\n  a\tb # why\r\nc"   => "f:3 a|b; f:4 c"
   "\u{feff}a"                      => "f:1 a"
   "a \\ # why\n# more\n b\\\nc\nd" => "f:1 a|b|c; f:5 d"
-  "a \\\n"                         => "f:1 a; f:1: this line is continued past the end of the file"
+  "a \\\n"                         => "f:1: this line is continued past the end of the file"
+  "a \\\nb\u{7}"                   => "f:2: this line has a control character"
   "a\u{1b}[2J"                     => "f:1: this line has a control character"
   "# title\u{85}a\u{85}b"          => "f:1: this line has a control character"
   "# title\ra\rb"                  => "f:1: this line has a control character"
@@ -41,9 +44,8 @@ test "a comment takes any character, except those that Unicode says end a line" 
 // Each line's words, or none if the text is refused.
 fn words_in(text: Str) -> List<Text>? {
   file = File { name: "f", text }
-  var mistakes = List<Mistake>()
-  lines = split(file, edit mistakes).map(line => line.words.join(" "))
-  if mistakes.is_empty() { lines } else { none }
+  lines = split(file) catch _ { return none }
+  lines.map(line => line.words.join(" "))
 }
 
 const rows: List<Text> = ["a", "b \\", "c\\ # why", "\\", "# why", "# why \\", ""]

@@ -4,9 +4,9 @@ import io
 import printf
 import ./checker
 import ./fleet { Fleet }
-import ./lines { File, Mistake }
+import ./lines { File, Mistake, Unusable }
 import ./listing
-import ./reader { Unusable }
+import ./reader
 import ./report { Finding }
 import ./rules
 import ./setting { Satellite }

@@ -1,12 +1,10 @@
 // Puts the definitions files together into a Fleet, or says what's wrong with them.
 import ./condition { Condition }
 import ./fleet { Citation, Field, Fleet, Packet, Sending }
-import ./lines { File, Line, Mistake, Place }
+import ./lines { File, Line, Mistake, Place, Unusable }
 import ./raws { RawSet, Span }
 import ./setting { Conflict, Mode, Satellite, Scope, Setting, Source, Stated }
 import ./syntax { Clause, Invalid, Statement, Test }
-
-pub data Unusable { mistakes: List<Mistake> }
 
 // Each stage lists all of its mistakes. The next one doesn't run after any, since it would only
 // find what follows from them.
@@ -42,8 +40,13 @@ spec fn is_all_applied() -> Bool { Reader.apply never failed and Setting.state n
 data Block { line: Line, head: Statement, packet: Str?, clauses: List<(Line, Clause)> = [] }
 
 fn parse_blocks(file: File, edit mistakes: List<Mistake>) -> List<Block> {
+  file_lines = lines.split(file) catch unusable {
+    mistakes.append(unusable.mistakes)
+    return []
+  }
+
   var blocks = List<Block>(), packet: Str? = none, is_damaged = false
-  for line in take lines.split(file, edit mistakes) {
+  for line in take file_lines {
     statement = syntax.parse(line.words) catch invalid {
       mistakes.push(Mistake { place: line.place, message: invalid.message })
       is_damaged = true
