@@ -10,6 +10,7 @@ import ./syntax { Clause, Invalid, Statement, Test }
 // find what follows from them.
 pub fn read_fleet(files: [File]) -> Fleet {
   // No mistake is swallowed on the way.
+  claim if succeeds { lines.split never failed }
   claim if succeeds { syntax.parse never failed and Reader.declare never failed }
   claim if succeeds { Reader.apply_block never failed and is_all_applied() }
 
