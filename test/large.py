@@ -5,19 +5,32 @@ import subprocess
 import time
 
 
-def constellation():
-    """5,000 satellites and 10,000 fields. Each satellite has 20 calibrations of its own."""
+def large_fleet(more_modes=""):
+    """5,000 satellites and 10,000 fields."""
     yield "satellites " + " ".join(f"s{n}" for n in range(5000))
-    yield "modes launch nominal eclipse safe"
+    yield f"modes launch nominal eclipse safe {more_modes}"
     for packet in range(100):
         yield f"packet p{packet}"
         for field in range(100):
             yield f"field f{field}\nbits {field * 16}..{field * 16 + 15} unsigned"
             yield "convert polynomial -50 2e-3 1e-9 1e-15\nwarn below -20\nwarn above 60\nwarn above 70 in safe"
+
+
+def constellation():
+    """Each satellite has 20 calibrations of its own, for the same 20 fields."""
+    yield from large_fleet()
     for n in range(5000):
         for packet in range(20):
             gain = "1e-3" if n % 1000 == packet == 0 else f"2.{n:04}e-3"
             yield f"override p{packet}.f7 for s{n}\nconvert polynomial -50 {gain} 1e-9 1e-15"
+
+
+def scattered_limits():
+    """Each satellite has its own limits for 20 fields, and between them they cover every field."""
+    yield from large_fleet("a b c d e f g h")
+    for n in range(100_000):
+        yield f"override p{n // 100 % 100}.f{n % 100} for s{n // 20}"
+        yield f"warn below -21\nwarn above {99 if n % 20_000 == 0 else 61}"
 
 
 def multiplexed():
@@ -49,14 +62,21 @@ def run(*arguments):
     return done
 
 
+seconds = {}
 for make, satellite, summary in [
     (constellation, "s0", "Checked 10,000 fields: 1 fault on 5 of 5,000 satellites."),
+    (scattered_limits, "s0", "Checked 10,000 fields: 1 fault on 5 of 5,000 satellites."),
     (multiplexed, "s0", "Checked 4,097 fields: 20 faults on 20 of 50 satellites."),
     (hard_curves, "s", "Checked 2 fields: 4 faults on 1 of 1 satellite."),
 ]:
     with open(make.__name__, "w") as file:
         file.write("\n".join(make()))
+    before = os.times().children_user
     checked = run("check", make.__name__)
+    seconds[make] = os.times().children_user - before
     assert checked.returncode == 1, checked.stderr
     assert checked.stdout.splitlines()[-1] == summary, checked.stdout[-2000:]
     assert run("show", satellite, make.__name__).returncode == 0
+
+# These are CPU times, and one is the measure of the other, so a slow or busy machine passes too.
+assert seconds[scattered_limits] < 8 * seconds[constellation], list(seconds.values())
