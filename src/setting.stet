@@ -25,9 +25,11 @@ pub spec fn Scope.rank(self) -> Int {
 
 pub type Setting<T: Owned> {
   pub readonly statements: Map<Scope, Frozen<Stated<T>>>,
-  is_overridden: Bool,
+  overridden: Set<Satellite>,
 }
-  claim @is_overridden or every scope, _ in @statements { scope.satellite is none }
+  claim every scope, _ in @statements {
+    if scope.satellite is some(satellite) { @overridden.has(satellite) }
+  }
   // A line says one thing, so satellites that have the same source have the same setting.
   claim every _, stated in @statements { @agrees_with(stated.value) }
 
@@ -47,7 +49,7 @@ pub spec fn Setting.has_line_for(self, satellite: Satellite, mode: Mode?, source
 
 pub data Conflict { earlier: Source }
 
-pub fn Setting.empty() -> Setting<T> { Setting { statements: Map(), is_overridden: false } }
+pub fn Setting.empty() -> Setting<T> { Setting { statements: Map(), overridden: Set() } }
 
 // A second statement for one scope is refused, so the order of the files never decides anything.
 pub fn Setting.state(edit self, scope: Scope, take stated: Frozen<Stated<T>>) {
@@ -62,7 +64,7 @@ pub fn Setting.state(edit self, scope: Scope, take stated: Frozen<Stated<T>>) {
 
   if @statements.get(scope) is some(earlier) { fail Conflict { earlier: earlier.source } }
   @statements[scope] = stated
-  if scope.satellite is not none { @is_overridden = true }
+  if scope.satellite is some(satellite) { @overridden.add(satellite) }
 }
 
 // Returns the statement that applies to a satellite. Only limits are stated for a mode.
@@ -86,7 +88,11 @@ pub fn Setting.resolve(self, satellite: Satellite, mode: Mode? = none) -> read S
 
   @statements.get(Scope { satellite, mode })
     else @statements.get(Scope { satellite, mode: none })
-    else @statements.get(Scope { satellite: none, mode })
+    else @definition(mode)
+}
+
+fn Setting.definition(self, mode: Mode?) -> read Stated<T>? {
+  @statements.get(Scope { satellite: none, mode })
     else @statements.get(Scope { satellite: none, mode: none })
 }
 
@@ -103,13 +109,17 @@ pub spec fn Setting.is_same_for(self, one: Satellite, other: Satellite, mode: Mo
   identical(@resolve(one, mode), @resolve(other, mode))
 }
 
-// Splits groups of satellites until the same statement applies to all of a group. A large fleet is
-// then checked once for each group, and not once for each satellite.
-pub fn Setting.split(self, edit groups: List<List<Satellite>>, mode: Mode? = none) {
+pub spec fn Setting.is_same_in(self, modes: [Mode?], one: Satellite, other: Satellite) -> Bool {
+  every mode in modes { @is_same_for(one, other, mode) }
+}
+
+// Splits groups of satellites until, in each mode, the same statement applies to all of a group. A
+// large fleet is then checked once for each group, and not once for each satellite.
+pub fn Setting.split(self, edit groups: List<List<Satellite>>, modes: [Mode?] = [none]) {
   claim every one: Satellite {
     every other: Satellite {
       are_together(groups, one, other)
-        == (are_together(old groups, one, other) and @is_same_for(one, other, mode))
+        == (are_together(old groups, one, other) and @is_same_in(modes, one, other))
     }
   }
 
@@ -118,35 +128,58 @@ pub fn Setting.split(self, edit groups: List<List<Satellite>>, mode: Mode? = non
     times_in(groups, satellite) == times_in(old groups, satellite)
   }
 
-  if not @is_overridden { return }
+  if @overridden.is_empty() { return }
 
   var parts = List<List<Satellite>>()
-  for group in groups { parts.append(@split_group(group, mode)) }
+  for group in groups { parts.append(@split_group(group, modes)) }
 
   groups = parts
 }
 
-fn Setting.split_group(self, group: [Satellite], mode: Mode?) -> List<List<Satellite>> {
+fn Setting.split_group(self, group: [Satellite], modes: [Mode?]) -> List<List<Satellite>> {
   claim every one: Satellite {
     every other: Satellite {
       are_together(result, one, other)
-        == (group.has(one) and group.has(other) and @is_same_for(one, other, mode))
+        == (group.has(one) and group.has(other) and @is_same_in(modes, one, other))
     }
   }
 
   claim every satellite: Satellite { times_in(result, satellite) == group.count_of(satellite) }
 
-  by_source = group.group_by(satellite => @resolve(satellite, mode)?.source)
-  prove every counted: Satellite {
-    times_in(by_source.values(), counted) == group.count_of(counted)
-  } by {
-    source = @resolve(counted, mode)?.source
-    prove every key, members in by_source {
-      members.count_of(counted) == if key == source { group.count_of(counted) } else { 0 }
+  by_sources = group.group_by(satellite => @own_sources(satellite, modes))
+  prove every one in group {
+    every other in group {
+      (@own_sources(one, modes) == @own_sources(other, modes)) == @is_same_in(modes, one, other)
     }
-
-    counts_one_group(by_source, source, counted, group.count_of(counted))
+  } by {
+    sources_decide(self, modes, one, other)
   }
 
-  by_source.values()
+  prove every counted: Satellite {
+    times_in(by_sources.values(), counted) == group.count_of(counted)
+  } by {
+    sources = @own_sources(counted, modes)
+    prove every key, members in by_sources {
+      members.count_of(counted) == if key == sources { group.count_of(counted) } else { 0 }
+    }
+
+    counts_one_group(by_sources, sources, counted, group.count_of(counted))
+  }
+
+  by_sources.values()
+}
+
+// Returns the line that applies in each mode, or none if those are all the definition's. That's so
+// for most of a large fleet, and takes one lookup however many modes there are.
+fn Setting.own_sources(self, satellite: Satellite, modes: [Mode?]) -> List<Source?>? {
+  claim (result is none) == every mode in modes {
+    @resolve(satellite, mode)?.source == @definition(mode)?.source
+  }
+
+  claim if result is some(own) { own == modes.map(mode => @resolve(satellite, mode)?.source) }
+
+  if not @overridden.has(satellite) { return none }
+
+  sources = modes.map(mode => @resolve(satellite, mode)?.source)
+  if sources == modes.map(mode => @definition(mode)?.source) { none } else { sources }
 }

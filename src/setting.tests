@@ -41,6 +41,12 @@ test "two statements for one scope conflict" {
 
 test "satellites stay together unless different statements apply to them" {
   var groups: List<List<Satellite>> = [[alpha, beta, gamma]]
-  setting_of(layered).split(edit groups, safe)
+  setting_of(layered).split(edit groups, [safe])
   expect groups == [[alpha, gamma], [beta]]
+}
+
+test "satellites that differ in just one of the modes are split" {
+  var groups: List<List<Satellite>> = [[alpha, beta, gamma]]
+  setting_of(layered).split(edit groups, [safe, nominal])
+  expect groups == [[alpha], [beta], [gamma]]
 }

@@ -81,10 +81,9 @@ fn split_by_limits(field: Field, modes: [Mode], edit groups: List<List<Satellite
     }
   }
 
-  for mode in modes {
-    field.below.split(edit groups, mode)
-    field.above.split(edit groups, mode)
-  }
+  each_mode = modes.map(mode => some(mode))
+  field.below.split(edit groups, each_mode)
+  field.above.split(edit groups, each_mode)
 }
 
 fn check_conversion(
