@@ -95,6 +95,8 @@ fn fault_of_shape(curve: Curve, raws: Span) -> Fault? {
     invariant curve.moves(:below, raws.first, landmarks[furthest].raw) == (direction < 0)
 
     proof splits(curve, raws.first, landmarks[furthest].raw, point.raw)
+
+    // The curve is level as far as `reached`, so any move since the furthest point comes after it.
     proof splits(curve, landmarks[furthest].raw, reached, point.raw)
     proof curve.ends_show_direction(landmarks[furthest].raw, point.raw)
     step = point.value.compare(landmarks[furthest].value)

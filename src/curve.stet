@@ -271,8 +271,6 @@ pub fn Curve.table(points: [Point], ends: Ends) -> Curve {
     curve.continue_to(points[at].raw, Formula.line(points[at - 1], points[at]))
     prove every raw in curve.domain.first..=curve.domain.last {
       table_gives(points, ends, raw, curve.value(raw))
-    } by {
-      prove points[0].raw <= points[at - 1].raw and points[at].raw <= end.raw
     }
   }
 

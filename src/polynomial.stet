@@ -145,6 +145,7 @@ fn Polynomial.positive_part(self, stretch: Span) -> Span? {
 
   var before = stretch.first, after = stretch.last
   while after - before > 1 {
+    // The search stays inside the stretch, where the sign changes only once.
     invariant stretch.first <= before < after <= stretch.last
 
     // The sign changes somewhere between the two.

@@ -173,7 +173,6 @@ proof fn gets_there(curve: Curve, side: Side, first: Int, last: Int) {
 
   if lies_beyond(curve.value(last), side, curve.value(last - 1)) {
     has_to_move(curve, side.opposite(), first, last - 1)
-    lies_between(curve.value(last), side, curve.value(first), curve.value(last - 1))
   } else {
     gets_there(curve, side, first, last - 1)
   }
