@@ -67,3 +67,9 @@ test "a condition that stops short is refused" {
   )
   expect complaint(text).starts_with("expected sent always|never")
 }
+
+test "a polynomial's degree may be 500, and no more" {
+  expect complaint("convert polynomial{" 1".repeat(501)}") == "accepted"
+  expect complaint("convert polynomial{" 1".repeat(502)}")
+    == "a polynomial's degree can't be above 500"
+}
