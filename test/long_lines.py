@@ -1,0 +1,39 @@
+#!/usr/bin/env python3
+"""Gives the built program, $PROGRAM, each kind of line that holds a list, with 100,000 items.
+
+It has to answer or refuse in good time, and never crash.
+"""
+import os
+import subprocess
+
+COUNT = 100_000
+
+
+def items(form):
+    return " ".join(form.format(n=n, even=2 * n) for n in range(COUNT))
+
+
+FIELDS = "satellites a\nmodes day\npacket p\nfield id\nbits 0..31 unsigned\nfield x\nbits 32..47 unsigned\n"
+
+failures = []
+for lines, exit_code in [
+    (f"satellites {items('s{n}')}\noverride p.x for {items('s{n}')}\nwarn above 1e9", 1),
+    (f"modes {items('m{n}')}\noverride p.x for a\nwarn above 1e9 in {items('m{n}')}", 1),
+    (f"modes {items('m{n}')}\noverride p.x for a\nsent in {items('m{n}')}", 0),
+    (f"sent when id = {items('{even}')}", 0),
+    (f"sent when id != {items('{even}')}", 0),
+    (f"sent when {items('id != {even} and')} id != 1", 0),
+    (f"convert table {items('{n}:{even}')}\nwarn above 9", 0),
+    (f"convert polynomial {items('{n}')}\nwarn above 9", 2),
+]:
+    with open("long", "w") as file:
+        file.write(FIELDS + lines)
+    for command, expected in [(["check"], exit_code), (["show", "a"], 2 if exit_code == 2 else 0)]:
+        try:
+            done = subprocess.run([os.environ["PROGRAM"], *command, "long"], capture_output=True, timeout=60)
+        except subprocess.TimeoutExpired:
+            failures.append(f"{command[0]} hangs on {lines[:30]!r}")
+            break
+        if done.returncode != expected:
+            failures.append(f"{command[0]} gives {done.returncode} for {lines[:30]!r}")
+assert not failures, failures
