@@ -29,4 +29,4 @@
 - Names have only ASCII letters, digits, `-` and `_`, and case matters. A field's name belongs to its packet, and a packet's fields are all in one file.
 - Raw values may be written in hex, as in `0x1F` or `-0x1F`. A number has at most 5,000 digits, and an exponent from -999 to 999.
 - A value that's shown rounded begins with "about". Nothing is rounded before it's compared.
-- A polynomial may have any degree, but the time grows with its cube or faster: degree 400 takes a few seconds.
+- A polynomial's degree is at most 500, counting any zeros at its end.

@@ -183,7 +183,15 @@ fn parse_test(words: [Str]) -> Test {
   Test { field, allowed }
 }
 
+// This is far above any calibration's. The time to check a polynomial grows with the cube of its
+// degree or faster, so without a limit, one line could keep the checker busy for hours.
+const max_degree = 500
+
 fn parse_polynomial(words: [Str]) -> Conversion {
+  if words.size - 1 > max_degree {
+    fail Invalid { message: "a polynomial's degree can't be above {max_degree}" }
+  }
+
   :curve(Curve.polynomial(words.map(word => parse_number(word))))
 }
 

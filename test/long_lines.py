@@ -25,6 +25,7 @@ for lines, exit_code in [
     (f"sent when {items('id != {even} and')} id != 1", 0),
     (f"convert table {items('{n}:{even}')}\nwarn above 9", 0),
     (f"convert polynomial {items('{n}')}\nwarn above 9", 2),
+    ("convert polynomial" + " 1" * 501, 0),  # The longest that's allowed.
 ]:
     with open("long", "w") as file:
         file.write(FIELDS + lines)
