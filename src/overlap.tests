@@ -81,3 +81,8 @@ test "an override of the field that two others test is cited for their overlap" 
   expect report.contains("(1 of 3 satellites)\n  b:\n")
   expect report.contains("f:11: override: bits 0..1 unsigned")
 }
+
+test "all the tests of one field have to hold" {
+  expect clash_of("when page != 1 and flag = 1 and page != 0 and page != 2", "always")
+    == "sent together, for example when flag = 1 and page = 3."
+}

@@ -189,6 +189,20 @@ pub fn RawSet.intersection(self, other: RawSet) -> RawSet {
   combine(self, other, :intersection)
 }
 
+// It goes by halves, since taking the sets in turn would copy a growing result for each of them.
+pub fn RawSet.intersection_of(sets: [RawSet]) -> RawSet {
+  claim every raw: Raw {
+    result.holds(raw) == every set in sets { set.holds(raw) }
+  }
+
+  half = sets.size / 2
+  match sets {
+    [] => RawSet.of(every_raw)
+    [set] => set
+    else => RawSet.intersection_of(sets[..half]).intersection(RawSet.intersection_of(sets[half..]))
+  }
+}
+
 pub fn RawSet.difference(self, other: RawSet) -> RawSet {
   claim every raw: Raw { result.holds(raw) == (@holds(raw) and not other.holds(raw)) }
 

@@ -223,7 +223,7 @@ fn state<T: Owned>(edit setting: Setting<T>, scopes: [Scope], source: Source, ta
 }
 
 fn Reader.condition(self, target: Target, tests: [Test], mode_names: [Str]) -> Condition {
-  var condition = Condition.always()
+  var asked = Map<Size, List<RawSet>>()
   for test in tests {
     field = @fields[target.packet].find(test.field)
     if field >= target.field {
@@ -232,7 +232,12 @@ fn Reader.condition(self, target: Target, tests: [Test], mode_names: [Str]) -> C
       }
     }
 
-    condition.restrict(:field(field), test.allowed)
+    asked.get_or_insert(field, []).push(test.allowed)
+  }
+
+  var condition = Condition.always()
+  for field, sets in asked {
+    condition.restrict(:field(field), RawSet.intersection_of(sets))
   }
 
   var modes = RawSet.empty()
