@@ -5,9 +5,12 @@
 - **Does a value that equals its limit warn?** Taken as no. A limit that equals the field's highest value is therefore unreachable.
 - **What is a faulty conversion?** Taken as one that gives every raw value the same result, one that both rises and falls within the field's range, a table whose raw values don't increase, and a table that leaves part of the range undefined.
 - **Does a satellite's general limit beat the fleet's limit for one mode?** Taken as yes: the override wins.
+- **Should a limit be reported in a mode in which its field isn't sent?** Taken as no, so `warn above 30 in safe` on a field that's `sent in nominal` passes as clean, though it can never fire. The spec only lets an alarm be called unreachable if no integer can trigger it, so this would be a new kind of fault.
+- **May a field that conditions test share bits with another, as a flag that's the low bit of an id?** Taken as no. That's reported, and the two are then taken to vary independently, so fields that are sent for `id = 2` and for `flag = 1` are said to overlap too. The alternative is to work out conditions bit by bit.
+- **How large can a fleet be?** The spec gives no sizes. A polynomial above degree 500 is refused, and README.md lists the shapes that are slow.
 
 ## Rules that must always hold
-1. An alarm is called unreachable only if no integer that fits its field can trigger it, and every such alarm is reported.
+1. An alarm is called unreachable only if no integer that fits its field can trigger it, and every such alarm is reported, in the modes in which its field is sent, unless the conversion is reported for leaving values undefined or being out of order.
 2. A mode is said to have no normal range exactly when every integer that fits the field sets off a warning.
 3. Two fields that share bits are reported, unless they can never be sent together.
 4. Every finding cites the definition or override that actually applies to that satellite.
@@ -20,7 +23,6 @@
 - A field is sent only when the fields that it tests are sent too.
 - A field whose condition can never hold is reported as an impossible condition, and not as an unreachable alarm. One that's `sent never` isn't reported, but a field that tests it is.
 - A field's limits are checked only in the modes in which it's sent, and its conversion only if it's sent at all.
-- The fields that conditions test are taken to vary independently. If two of them wrongly share bits, that's reported, and overlaps that follow from it may be too.
 - A fault is one kind of problem in one field, alarm or pair of fields. Below it, satellites are listed together if their modes, explanation and cited lines are the same.
 - If several raw values tie for the highest or lowest value, or at a turn, any one of them may be quoted.
 - A citation quotes the first 12 words of its line. A finding shows the satellite's unit, but only `show` cites the `unit` line.

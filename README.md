@@ -20,7 +20,7 @@ be reached, modes with no normal range, fields that share bits and faulty conver
 `show` lists one satellite's definitions, with the raw values that are normal and those that warn.
 
 The exit code is 1 if `check` found faults, 2 if the input or the command line can't be used, 3 if
-the output couldn't be written, and otherwise 0.
+the output couldn't be written, 141 if its reader went away, as after `| head`, and otherwise 0.
 
 ## Writing definitions
 
@@ -88,13 +88,14 @@ Proved, for every fleet:
 - The functions that work out an explanation's numbers are right: the raw values that a limit maps
   back to, the highest and lowest values, where a curve turns or has no value, the bits that two
   fields share, and an example in which both conditions hold.
-- `check` gives exit code 0 only if the fleet that it read has no fault, and no file, statement or
+- `check` gives exit code 0 only if the fleet that it read has no fault, and no file, line or
   setting was refused on the way.
 
 Only tested:
-- Reading the files: splitting them into lines, reading numbers and conditions, noticing mistakes,
-  looking up names, and storing each line for the right field, satellites and modes, with its file
-  and line number. The proofs take a condition's modes to be ones that the fleet has.
+- Reading the files: opening every one that's named, splitting them into lines, reading numbers and
+  conditions, noticing mistakes, looking up names, and storing each line for the right field,
+  satellites and modes, with its file and line number. The proofs take a condition's modes to be ones
+  that the fleet has.
 - The report's text: putting the right numbers and units into an explanation, rounding them, saying
   why a condition is impossible, listing satellites with the same reason together and only once,
   and the order and the counts.
@@ -108,5 +109,19 @@ on 500 random fleets. They have several files and packets, and fields of up to 6
 checker tries every value of a narrow field. A wide one only gets curves whose turns are known, and
 conditions only test fields of one or two bits.
 
+test/numerals.py tries every short word that looks like a number against Python's reading of it.
+
+## Speed
+
 test/large.py checks 5,000 satellites with 10,000 fields and 100,000 overrides, which takes about
-2 seconds and 220 MB.
+3 seconds and 230 MB. test/scaling.py checks that it matters little which fields the overrides are
+for, and test/long_lines.py that no line of 100,000 items hangs or crashes.
+
+These shapes cost far more than their size:
+
+| Shape | Grows with | Example |
+|-|-|-|
+| Many fields take turns in the same bits, and satellites differ in `bits` or `sent` | fields² × layouts | 4,096 fields and 200 layouts: 17 s |
+| Satellites have their own limits on a long table | points × limits | 4,096 points and 5,000 satellites: 17 s |
+| Each field's condition tests the one before | fields² | 4,000 fields: 1.7 GB |
+| A polynomial of high degree | degree³ or more | degree 500: 4 s for each limit |
