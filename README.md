@@ -124,4 +124,4 @@ These shapes cost far more than their size:
 | Many fields take turns in the same bits, and satellites differ in `bits` or `sent` | fields² × layouts | 4,096 fields and 200 layouts: 17 s |
 | Satellites have their own limits on a long table | points × limits | 4,096 points and 5,000 satellites: 17 s |
 | Each field's condition tests the one before | fields² | 4,000 fields: 1.7 GB |
-| A polynomial of high degree | degree³ or more | degree 500: 4 s for each limit |
+| A polynomial of high degree | degree³ or more | degree 500: 4 s |

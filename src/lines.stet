@@ -22,7 +22,9 @@ pub data Unusable { mistakes: List<Mistake> } where mistakes.size > 0
 // A line that's continued has the place of its first part.
 pub data Line { place: Place, words: List<Str> }
 
-fn is_line_break(char: Char) -> Bool { char is '\n'..='\r' | '\u{85}' | '\u{2028}' | '\u{2029}' }
+fn is_line_break(char: Char) -> Bool {
+  char is '\n'..='\r' | '\u{1c}'..='\u{1e}' | '\u{85}' | '\u{2028}' | '\u{2029}'
+}
 
 fn is_control(char: Char) -> Bool { char != '\t' and char.is_unsafe_to_print() }
 

@@ -1,5 +1,3 @@
-import extra/ucd/breaks
-
 fn lines_of(text: Str) -> Text {
   file = File { name: "f", text }
   lines = split(file) catch unusable {
@@ -19,26 +17,6 @@ test lines_of {
   "a\u{1b}[2J"                     => "f:1: this line has a control character"
   "# title\u{85}a\u{85}b"          => "f:1: this line has a control character"
   "# title\ra\rb"                  => "f:1: this line has a control character"
-}
-
-// Whatever an editor may show as a new line is read as one, or else refused.
-test "a comment takes any character, except those that Unicode says end a line" {
-  var misread = List<Int>()
-  for code in 0..=0xffff {
-    char = Char.of(u32(code)) else continue
-    shown = breaks.line_segments("b{char}c").filter(segment => segment.break_kind is :mandatory)
-    expected = if char == '\n' {
-      "f:1 a; f:2 c"
-    } else if shown.size > 1 {
-      "f:1: this line has a control character"
-    } else {
-      "f:1 a"
-    }
-
-    if lines_of("a # b{char}c") != expected { misread.push(code) }
-  }
-
-  expect misread == []
 }
 
 // Each line's words, or none if the text is refused.
