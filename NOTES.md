@@ -1,13 +1,7 @@
 # Notes
 
 ## Open questions about the spec
-- **Does the ground software round?** The spec doesn't say how it computes, so the checker is exact, and 0.1 × 3 equals 0.3. Software that uses floats may differ where a converted value lies within a rounding error of its limit.
-- **Does a value that equals its limit warn?** Taken as no. A limit that equals the field's highest value is therefore unreachable.
-- **What is a faulty conversion?** Taken as one that gives every raw value the same result, one that both rises and falls within the field's range, a table whose raw values don't increase, and a table that leaves part of the range undefined.
-- **Does a satellite's general limit beat the fleet's limit for one mode?** Taken as yes: the override wins.
 - **Should a limit be reported in a mode in which its field isn't sent?** Taken as no, so `warn above 30 in safe` on a field that's `sent in nominal` passes as clean, though it can never fire. The spec only lets an alarm be called unreachable if no integer can trigger it, so this would be a new kind of fault.
-- **May a field that conditions test share bits with another, as a flag that's the low bit of an id?** Taken as no. That's reported, and the two are then taken to vary independently, so fields that are sent for `id = 2` and for `flag = 1` are said to overlap too. The alternative is to work out conditions bit by bit.
-- **How large can a fleet be?** The spec gives no sizes. A polynomial above degree 500 is refused, and README.md lists the shapes that are slow.
 
 ## Rules that must always hold
 1. An alarm is called unreachable only if no integer that fits its field can trigger it, and every such alarm is reported, in the modes in which its field is sent, unless the conversion is reported for leaving values undefined or being out of order.
@@ -18,6 +12,11 @@
 6. Definitions that can't be read, or that contradict each other, are never passed as clean.
 
 ## Other rules that a user would notice
+- Arithmetic is exact, so 0.1 × 3 equals 0.3, however the ground software rounds.
+- A value that equals its limit doesn't warn. A limit that equals the field's highest value is therefore unreachable.
+- A satellite's general limit beats the fleet's limit for one mode.
+- Fields that conditions test are taken to vary independently, even if they share bits, which is reported anyway.
+- There are four kinds of faulty conversion: one that gives every raw value the same result, one that both rises and falls within the field's range, a table whose raw values don't increase, and a table that leaves part of the range undefined.
 - If a table is out of order, or leaves some of the field's raw values undefined, that field's limits aren't checked, and the report says so. They are checked for a conversion that's flat or that turns.
 - A table is out of order if a raw value repeats or goes down. Level stretches of a curve are no fault.
 - A field is sent only when the fields that it tests are sent too.
@@ -32,3 +31,4 @@
 - Raw values may be written in hex, as in `0x1F` or `-0x1F`. A number has at most 5,000 digits, and an exponent from -999 to 999.
 - A value that's shown rounded begins with "about". Nothing is rounded before it's compared.
 - A polynomial's degree is at most 500, counting any zeros at its end.
+- The shapes that README.md lists as slow may stay slow.

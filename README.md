@@ -22,6 +22,13 @@ be reached, modes with no normal range, fields that share bits and faulty conver
 The exit code is 1 if `check` found faults, 2 if the input or the command line can't be used, 3 if
 the output couldn't be written, 141 if its reader went away, as after `| head`, and otherwise 0.
 
+Two things to know when you read a report:
+- The checker's arithmetic is exact. Ground software that rounds may differ where a value lies within
+  a rounding error of its limit. With a gain of 0.1, raw 3 isn't above 0.3 here, but in floats it is.
+- Fields that conditions test are taken to vary independently, even if they share bits, as when a flag
+  is the low bit of an id. That overlap is reported, and until it's mended further overlaps can be
+  too, such as between fields that are sent for `id = 2` and for `flag = 1`.
+
 ## Writing definitions
 
     satellites aurora-1 aurora-2
