@@ -31,6 +31,37 @@ test "a clean fleet exits with 0, and a faulty one with 1" with scenarios {
   })
 }
 
+test "a limit for a mode in which its field isn't sent is a fault" with scenarios {
+  with_tool(() => {
+    write_file(
+      "f.tlm",
+      """
+        satellites a b
+        modes nominal safe
+        packet p
+          field t
+            bits 0..7 unsigned
+            sent in nominal
+            warn above 30 in safe
+        """,
+    )
+    expect run_command("check f.tlm") == CommandResult {
+      exit_code: 1,
+      stdout: """
+        idle alarm: p.t has an upper limit but isn't sent (2 of 2 satellites)
+          every satellite in safe:
+            It's sent only in nominal.
+            f.tlm:5: definition: bits 0..7 unsigned
+            f.tlm:6: definition: sent in nominal
+            f.tlm:7: definition: warn above 30 in safe
+
+        Checked 1 field: 1 fault on 2 of 2 satellites.
+
+        """,
+    }
+  })
+}
+
 test "input that can't be used exits with 2, and gives no report" with scenarios {
   with_tool(() => {
     expect run_command("check fleet typos") == CommandResult {
