@@ -6,7 +6,7 @@ import ./fleet { Field, Fleet, Packet }
 import ./presence { depends_on, is_sent, places }
 import ./ratio { Ratio }
 import ./raws { Raw }
-import ./report { Finding, Problem }
+import ./report { Fault, Finding, Problem }
 import ./resolved { conversion_of, layout_of, limits_of }
 import ./setting { Mode, Satellite, Source }
 
@@ -173,4 +173,44 @@ pub proof fn spares_working_alarms(fleet: Fleet, finding: Finding, raw: Raw, val
     curve.lies_between(value, side, own.value(raw), limit.ratio())
     prove if own.domain.has(raw) { own.is_beyond(raw, side, limit) }
   }
+}
+
+// Nobody is left to believe that a mode is watched when it isn't. In a fleet that passes as clean,
+// a limit that's written for a mode can fire there, unless its field is switched off.
+pub proof fn passes_only_working_alarms(
+  fleet: Fleet,
+  at: Size,
+  position: Size,
+  satellite: Satellite,
+  mode: Mode,
+  side: Side,
+) {
+  require every finding: Finding { not is_true(fleet, finding) }
+  require fleet.has(satellite)
+    and fleet.packets.get(at) is some(packet)
+    and packet.fields.get(position) is some(field)
+    and layout_of(field, satellite) is not none
+    and not field.is_switched_off(satellite)
+    and field.limit(side).is_written_for(satellite, mode)
+    and limits_of(field, satellite, mode).on(side) is not none
+  claim is_sent_in(fleet, fleet.packets[at], satellite, position, mode)
+  claim fleet.packets[at].fields.get(position) is some(field)
+    and layout_of(field, satellite) is some(layout)
+    and conversion_of(field, satellite) is :curve(own)
+    and can_fire(layout, own, side, limits_of(field, satellite, mode).on(side))
+
+  prove not has_fault(fleet, at, position, :never_sent, satellite, none)
+  prove not has_fault(fleet, at, position, :faulty_conversion, satellite, none)
+  prove not has_fault(fleet, at, position, :unreachable(side), satellite, mode)
+}
+
+spec fn has_fault(
+  fleet: Fleet,
+  packet: Size,
+  field: Size,
+  problem: Problem,
+  satellite: Satellite,
+  mode: Mode?,
+) -> Bool {
+  is_true(fleet, Finding { fault: Fault { packet, field, problem }, satellite, mode, source: none })
 }

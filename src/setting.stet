@@ -47,6 +47,15 @@ pub spec fn Setting.has_line_for(self, satellite: Satellite, mode: Mode?, source
   any scope, stated in @statements { stated.source == source and scope.covers(satellite, mode) }
 }
 
+// Whether the statement that applies to a satellite in a mode is one that names that mode.
+pub spec fn Setting.is_written_for(self, satellite: Satellite, mode: Mode) -> Bool {
+  any scope, _ in @statements {
+    scope.mode == mode and scope.covers(satellite, mode) and every other, _ in @statements {
+      if other.covers(satellite, mode) { other.rank() <= scope.rank() }
+    }
+  }
+}
+
 pub data Conflict { earlier: Source }
 
 pub fn Setting.empty() -> Setting<T> { Setting { statements: Map(), overridden: Set() } }

@@ -236,6 +236,17 @@ def limit_findings(field, mode):
         yield (3, 0), headline, mode, ["Raw ", *warnings[1:], "."], cited + firing
 
 
+def idle_findings(packet, field):
+    sent_in = packet.modes_of(field)
+    for mode, (rank, side) in itertools.product(MODES, enumerate(SIDES, start=6)):
+        limit = field.applying(side, mode)
+        if limit and limit.modes and limit.value is not None and sent_in and mode not in sent_in:
+            kind = "a lower" if side == "below" else "an upper"
+            headline = f"idle alarm: {field.title} has {kind} limit but isn't sent"
+            explanation = [f"It's sent only in {', '.join(sent_in)}."]
+            yield (rank, 0), headline, mode, explanation, packet.placing([field]) + [limit]
+
+
 def findings(packet, field):
     """Yields (rank in the report, headline, mode, explanation, cited lines) for each fault."""
     for other in packet.fields[field.position + 1 :]:
@@ -257,6 +268,7 @@ def findings(packet, field):
     if field.is_defined:
         for mode in packet.modes_of(field):
             yield from limit_findings(field, mode)
+    yield from idle_findings(packet, field)
 
 
 def fields_on(fleet, satellite):

@@ -17,6 +17,7 @@ PHRASES = [
     "It depends on", "No value of", "There's no mode",
     "follows raw", "has no value for", "converts to", "and then falls", "and then rises",
     "the lowest value", "the highest value", "always warns", ", and raw", "about ",
+    "a lower limit but", "an upper limit but",
     "unknown, because", "turned off", "not sent", "no raw value", "no faults", " ...\n",
     "..18446744073709551615", "-9223372036854775808..",
 ]  # fmt: skip
