@@ -1,7 +1,7 @@
 # Notes
 
 ## Open questions about the spec
-- **Should a limit be reported in a mode in which its field isn't sent?** Taken as no, so `warn above 30 in safe` on a field that's `sent in nominal` passes as clean, though it can never fire. The spec only lets an alarm be called unreachable if no integer can trigger it, so this would be a new kind of fault.
+None.
 
 ## Rules that must always hold
 1. An alarm is called unreachable only if no integer that fits its field can trigger it, and every such alarm is reported, in the modes in which its field is sent, unless the conversion is reported for leaving values undefined or being out of order.
@@ -10,6 +10,8 @@
 4. Every finding cites the definition or override that actually applies to that satellite.
 5. A satellite is listed under a fault only if it has that fault, and satellites with the same fault are listed together.
 6. Definitions that can't be read, or that contradict each other, are never passed as clean.
+7. A limit that's written for a mode, and can't fire there because its field is sent only in other modes, is never passed as clean.
+8. An alarm is called idle only on satellites, and in modes, where its field can't be sent, and the lines cited are those that apply there.
 
 ## Other rules that a user would notice
 - Arithmetic is exact, so 0.1 × 3 equals 0.3, however the ground software rounds.
@@ -17,11 +19,13 @@
 - A satellite's general limit beats the fleet's limit for one mode.
 - Fields that conditions test are taken to vary independently, even if they share bits, which is reported anyway.
 - There are four kinds of faulty conversion: one that gives every raw value the same result, one that both rises and falls within the field's range, a table whose raw values don't increase, and a table that leaves part of the range undefined.
-- If a table is out of order, or leaves some of the field's raw values undefined, that field's limits aren't checked, and the report says so. They are checked for a conversion that's flat or that turns.
+- If a table is out of order, or leaves some of the field's raw values undefined, that field's limits aren't checked against its values, and the report says so. They are for a conversion that's flat or that turns.
 - A table is out of order if a raw value repeats or goes down. Level stretches of a curve are no fault.
 - A field is sent only when the fields that it tests are sent too.
-- A field whose condition can never hold is reported as an impossible condition, and not as an unreachable alarm. One that's `sent never` isn't reported, but a field that tests it is.
-- A field's limits are checked only in the modes in which it's sent, and its conversion only if it's sent at all.
+- A field whose condition can never hold is reported as an impossible condition, and not as an unreachable or idle alarm. One that's `sent never` isn't reported, but a field that tests it is.
+- A field's limits are checked against its values only in the modes in which it's sent, and its conversion only if it's sent at all.
+- An idle alarm lists the modes in which the satellite can send the field, in the fleet's order. It cites the lines that an impossible condition of that field would, and then the limit's.
+- A field's idle alarms follow its other faults, the lower first. Each side is one fault.
 - A fault is one kind of problem in one field, alarm or pair of fields. Below it, satellites are listed together if their modes, explanation and cited lines are the same.
 - If several raw values tie for the highest or lowest value, or at a turn, any one of them may be quoted.
 - A citation quotes the first 12 words of its line. A finding shows the satellite's unit, but only `show` cites the `unit` line.

@@ -2,7 +2,8 @@
 
 Checks a satellite fleet's telemetry definitions. It works out which definitions and overrides apply
 to each satellite, maps the warning limits back onto the raw integers, and reports alarms that can't
-be reached, modes with no normal range, fields that share bits and faulty conversions.
+be reached, limits for modes in which their field isn't sent, modes with no normal range, fields that
+share bits and faulty conversions.
 
     stet build -o tmp/alarms
     tmp/alarms check sample/fleet.tlm sample/overrides.tlm
@@ -16,6 +17,17 @@ be reached, modes with no normal range, fields that share bits and faulty conver
         sample/fleet.tlm:10: definition: bits 4..15 unsigned
         sample/overrides.tlm:2: override: convert polynomial 0 0.008
         sample/fleet.tlm:15: definition: warn above 33.6
+
+An alarm is *idle* in a mode if the limit that applies there names that mode after `in`, but the
+satellite can only send the field in other modes. The limit's number and the conversion don't matter.
+A general limit is never idle, and nor is `none`, or a limit on a field that's never sent.
+
+    idle alarm: power.heater has an upper limit but isn't sent (1 of 2 satellites)
+      b in safe:
+        It's sent only in nominal, eclipse.
+        fleet.tlm:5: definition: bits 0..7 unsigned
+        overrides.tlm:2: override: sent in nominal eclipse
+        fleet.tlm:6: definition: warn above 200 in safe
 
 `show` lists one satellite's definitions, with the raw values that are normal and those that warn.
 
@@ -79,11 +91,15 @@ Proved, for every fleet:
   - An alarm is unreachable when no integer that fits its field sets it off, and a mode has no normal
     range when every one sets off a warning. Both count in the modes in which the field is sent, if
     the conversion covers all of its raw values.
+  - An alarm is idle in a mode when the limit that applies is written for that mode and isn't `none`,
+    and the field is sent in some other mode but not in that one.
   - Two fields clash when they share a bit and can be sent together. A field is sent only when those
     that it tests are, with values that fit them.
   - A condition is impossible when the field isn't switched off, but is sent in no mode.
   - The conversion of a field that's sent is faulty when it's out of order, leaves a raw value
     undefined, is flat, or both rises and falls.
+- In a fleet with no faults, a limit that's written for a mode and applies to a satellite can fire in
+  that mode, unless it's `none` or its field is switched off.
 - Each finding cites exactly the lines behind it that apply to that satellite, and never one that's
   only for other satellites or modes.
 - Looking up a setting gives the most specific line that covers that satellite and mode, and never
@@ -93,8 +109,8 @@ Proved, for every fleet:
 - A curve gives exactly the values of the coefficients or the points that it's made from, and passes
   through each of a table's points. A table is out of order exactly when a raw value doesn't increase.
 - The functions that work out an explanation's numbers are right: the raw values that a limit maps
-  back to, the highest and lowest values, where a curve turns or has no value, the bits that two
-  fields share, and an example in which both conditions hold.
+  back to, the highest and lowest values, where a curve turns or has no value, the modes in which
+  a field is sent, the bits that two fields share, and an example in which both conditions hold.
 - `check` gives exit code 0 only if the fleet that it read has no fault, and no file, line or
   setting was refused on the way.
 
@@ -103,9 +119,9 @@ Only tested:
   conditions, noticing mistakes, looking up names, and storing each line for the right field,
   satellites and modes, with its file and line number. The proofs take a condition's modes to be ones
   that the fleet has.
-- The report's text: putting the right numbers and units into an explanation, rounding them, saying
-  why a condition is impossible, listing satellites with the same reason together and only once,
-  and the order and the counts.
+- The report's text: putting the right numbers, units and modes into an explanation, rounding them,
+  saying why a condition is impossible, listing satellites with the same reason together and only
+  once, and the order and the counts.
 - What `show` prints, though its raw values and modes come from the proved functions.
 
 Checked at run time: that every field has bits, and that a condition tests only earlier fields. The

@@ -1,13 +1,14 @@
 // Runs every check on every satellite.
 import ./condition { Condition, Situation }
 import ./fleet { Field, Fleet, Packet }
+import ./idle { is_idle_outside }
 import ./overlap { Clash, Slot }
 import ./presence { depends_on, is_condition_of, lay_out_alike }
 import ./report { Fault, Finding, Reason, Report }
 import ./resolved { layout_of }
 import ./rules {
-  collide, decides_sending, is_impossible, is_overlap, is_sent_in, has_faulty_values, is_true,
-  is_value_fault,
+  collide, decides_sending, is_idle, is_impossible, is_overlap, is_sent_in, has_faulty_values,
+  is_true, is_value_fault,
 }
 import ./setting { Mode, Satellite, Source, are_together }
 import ./values { Senders, is_about }
@@ -59,7 +60,7 @@ fn check_packet(fleet: Fleet, at: Size, edit report: Report) {
         == ((old report).has(finding)
           or (finding.fault.packet == at
             and are_together(groups[..done], finding.satellite, finding.satellite)
-            and (is_overlap(packet, finding) or is_impossible(fleet, packet, finding))))
+            and (is_overlap(packet, finding) or has_faulty_sending(fleet, packet, finding))))
     }
 
     invariant every finding: Finding {
@@ -77,7 +78,8 @@ fn check_packet(fleet: Fleet, at: Size, edit report: Report) {
   check_values(packet, at, senders, edit report)
 }
 
-// Reports the fields that a group can never send, and adds it to the senders of the rest.
+// Reports the fields that a group can never send. For the rest, it reports the group's idle alarms,
+// and adds it to their senders.
 fn check_sending(
   fleet: Fleet,
   at: Size,
@@ -94,7 +96,7 @@ fn check_sending(
       == ((old report).has(finding)
         or (finding.fault.packet == at
           and group.has(finding.satellite)
-          and is_impossible(fleet, fleet.packets[at], finding)))
+          and has_faulty_sending(fleet, fleet.packets[at], finding)))
   }
 
   claim every finding: Finding {
@@ -112,7 +114,7 @@ fn check_sending(
           or (finding.fault.packet == at
             and finding.fault.field < position
             and group.has(finding.satellite)
-            and is_impossible(fleet, packet, finding)))
+            and has_faulty_sending(fleet, packet, finding)))
     }
 
     invariant every finding: Finding {
@@ -134,6 +136,7 @@ fn check_sending(
 
     if not modes.is_empty() {
       add_senders(packet, position, modes, group, edit senders)
+      idle.check(fleet, at, position, group, condition, modes, edit report)
     } else if not packet.fields[position].is_switched_off(satellite) {
       reason = impossible_reason(packet, satellite, position, condition)
       report.add(Fault { packet: at, field: position, problem: :never_sent }, reason, group)
@@ -172,14 +175,9 @@ fn impossible_reason(
     result.cites(source) == decides_sending(packet, satellite, position, source)
   }
 
-  cited = [position] + condition.tested_fields()
-  prove every field: Size {
-    cited.has(field) == (field == position or depends_on(packet, satellite, position, field))
-  }
-
   Reason {
     explanation: presence.explain_impossible(packet, satellite, condition),
-    sources: presence.sources(packet, satellite, cited),
+    sources: presence.deciding_sources(packet, satellite, position, condition),
   }
 }
 

@@ -83,6 +83,7 @@ pub fn Fleet.all_satellites(self) -> List<Satellite> {
 
 pub fn Fleet.all_modes(self) -> List<Mode> {
   claim every mode: Mode { result.has(mode) == (0 <= Int(mode) < @modes.size) }
+  claim result.is_sorted()
 
   List.filled_by(@modes.size, at => Mode(at))
 }

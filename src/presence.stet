@@ -3,6 +3,7 @@ import ./condition { Condition, Situation }
 import ./fleet { Fleet, Packet }
 import ./raws { RawSet }
 import ./resolved { layout_of }
+import ./rules { decides_sending }
 import ./setting { Mode, Satellite, Source }
 
 part proofs/presence
@@ -131,6 +132,8 @@ pub fn modes_of(fleet: Fleet, condition: Condition) -> List<Mode> {
     result.has(mode) == (0 <= Int(mode) < fleet.modes.size and condition.can_hold_in(Int(mode)))
   }
 
+  claim result.is_sorted()
+
   example = condition.example() else return []
   prove every mode in 0..fleet.modes.size {
     condition.can_hold_in(mode)
@@ -165,6 +168,26 @@ pub fn sources(packet: Packet, satellite: Satellite, fields: [Size]) -> List<Sou
   }
 
   sources
+}
+
+// The lines that say where and when a field is sent, and then those of the fields that it tests.
+pub fn deciding_sources(
+  packet: Packet,
+  satellite: Satellite,
+  position: Size,
+  condition: Condition,
+) -> List<Source> {
+  proved require is_condition_of(condition, packet, satellite, position)
+  claim every source: Source {
+    result.has(source) == decides_sending(packet, satellite, position, source)
+  }
+
+  cited = [position] + condition.tested_fields()
+  prove every field: Size {
+    cited.has(field) == (field == position or depends_on(packet, satellite, position, field))
+  }
+
+  sources(packet, satellite, cited)
 }
 
 // Says why a condition can't hold.

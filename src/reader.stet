@@ -216,6 +216,7 @@ fn or_all<T: Copy>(listed: [T]) -> List<T?> {
 
 fn state<T: Owned>(edit setting: Setting<T>, scopes: [Scope], source: Source, take content: T) {
   proved require Int(source) >= 0 and setting.is_stated_before(Int(source))
+  proved require every scope in scopes { (scope.mode is none) == (scopes[0].mode is none) }
   claim setting.is_stated_before(Int(source) + 1)
 
   stated = Frozen.of(Stated { content, source })

@@ -9,6 +9,7 @@ pub type Problem =
   | faulty_conversion
   | no_normal_range
   | unreachable(Side)
+  | idle(Side)
 
 pub data Fault { packet: Size, field: Size, problem: Problem }
 
@@ -129,6 +130,7 @@ fn Problem.order(self) -> (Int, Int) {
     :faulty_conversion => (2, 0)
     :no_normal_range => (3, 0)
     :unreachable(side) => (4, Int(side))
+    :idle(side) => (5, Int(side))
   }
 }
 
@@ -141,6 +143,8 @@ fn headline(fleet: Fleet, fault: Fault) -> Text {
     :faulty_conversion => "faulty conversion: {name}"
     :no_normal_range => "no normal range: {name} always warns"
     :unreachable(side) => "unreachable alarm: {name} can never go {side.name} its limit"
+    :idle(:below) => "idle alarm: {name} has a lower limit but isn't sent"
+    :idle(:above) => "idle alarm: {name} has an upper limit but isn't sent"
   }
 }
 

@@ -16,7 +16,8 @@ pub spec fn is_true(fleet: Fleet, finding: Finding) -> Bool {
     and fleet.packets.get(finding.fault.packet) is some(packet)
     and (is_overlap(packet, finding)
       or is_impossible(fleet, packet, finding)
-      or has_faulty_values(fleet, packet, finding))
+      or has_faulty_values(fleet, packet, finding)
+      or is_idle(fleet, packet, finding))
 }
 
 pub spec fn is_sent_in(
@@ -57,6 +58,27 @@ pub spec fn has_faulty_values(fleet: Fleet, packet: Packet, finding: Finding) ->
         and is_ever_sent(fleet, packet, satellite, position)
         and is_conversion_fault(field, satellite, finding.source)
     }
+}
+
+// Whether a finding about an idle alarm is true.
+pub spec fn is_idle(fleet: Fleet, packet: Packet, finding: Finding) -> Bool {
+  (satellite, position) = (finding.satellite, finding.fault.field)
+  packet.fields.get(position) is some(field)
+    and finding.fault.problem is :idle(side)
+    and finding.mode is some(mode)
+    and has_limit_for(field, satellite, mode, side)
+    and not is_sent_in(fleet, packet, satellite, position, mode)
+    and is_ever_sent(fleet, packet, satellite, position)
+    and (decides_sending(packet, satellite, position, finding.source)
+      or finding.source == limit_line(field, satellite, mode, side))
+}
+
+// Whether the limit that applies in a mode comes from a line that names it, and isn't turned off.
+pub spec fn has_limit_for(field: Field, satellite: Satellite, mode: Mode, side: Side) -> Bool {
+  limits_of(field, satellite, mode).on(side) is not none and match side {
+    :below => field.below.is_written_for(satellite, mode)
+    :above => field.above.is_written_for(satellite, mode)
+  }
 }
 
 // Whether a finding about shared bits is true. It's made under the earlier of the two fields.
@@ -132,7 +154,7 @@ pub spec fn is_limit_fault(
         can_fire(layout, curve, side, limits.on(side))
           and source == limit_line(field, satellite, mode, side)
       })
-    :shared_bits(_) | :never_sent | :faulty_conversion => false
+    :shared_bits(_) | :never_sent | :faulty_conversion | :idle(_) => false
   }
 }
 
@@ -175,6 +197,17 @@ pub proof fn spares_working_alarms(fleet: Fleet, finding: Finding, raw: Raw, val
   }
 }
 
+// Nobody is told that an alarm is idle in a mode in which their satellite can send its field.
+pub proof fn spares_sent_alarms(fleet: Fleet, finding: Finding, situation: Situation) {
+  require fleet.packets.get(finding.fault.packet) is some(packet)
+    and finding.fault.problem is :idle(_)
+    and finding.mode is some(mode)
+    and 0 <= Int(mode) < fleet.modes.size
+    and situation.is_in(Int(mode))
+    and is_sent(packet, finding.satellite, finding.fault.field, situation)
+  claim not is_true(fleet, finding)
+}
+
 // Nobody is left to believe that a mode is watched when it isn't. In a fleet that passes as clean,
 // a limit that's written for a mode can fire there, unless its field is switched off.
 pub proof fn passes_only_working_alarms(
@@ -191,8 +224,7 @@ pub proof fn passes_only_working_alarms(
     and packet.fields.get(position) is some(field)
     and layout_of(field, satellite) is not none
     and not field.is_switched_off(satellite)
-    and field.limit(side).is_written_for(satellite, mode)
-    and limits_of(field, satellite, mode).on(side) is not none
+    and has_limit_for(field, satellite, mode, side)
   claim is_sent_in(fleet, fleet.packets[at], satellite, position, mode)
   claim fleet.packets[at].fields.get(position) is some(field)
     and layout_of(field, satellite) is some(layout)
@@ -202,6 +234,7 @@ pub proof fn passes_only_working_alarms(
   prove not has_fault(fleet, at, position, :never_sent, satellite, none)
   prove not has_fault(fleet, at, position, :faulty_conversion, satellite, none)
   prove not has_fault(fleet, at, position, :unreachable(side), satellite, mode)
+  prove not has_fault(fleet, at, position, :idle(side), satellite, mode)
 }
 
 spec fn has_fault(

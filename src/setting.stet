@@ -25,17 +25,23 @@ pub spec fn Scope.rank(self) -> Int {
 
 pub type Setting<T: Owned> {
   pub readonly statements: Map<Scope, Frozen<Stated<T>>>,
+  pub readonly named_modes: Set<Mode>,
   overridden: Set<Satellite>,
 }
   claim every scope, _ in @statements {
     if scope.satellite is some(satellite) { @overridden.has(satellite) }
   }
-  // A line says one thing, so satellites that have the same source have the same setting.
-  claim every _, stated in @statements { @agrees_with(stated.value) }
+  claim every scope, _ in @statements {
+    if scope.mode is some(mode) { @named_modes.has(mode) }
+  }
+  // A line says one thing, and either names its modes or doesn't. So satellites that have the same
+  // source have the same setting.
+  claim every scope, stated in @statements { @agrees_with(scope, stated.value) }
 
-pub spec fn Setting.agrees_with(self, stated: Stated<T>) -> Bool {
-  every _, other in @statements {
-    other.source != stated.source or identical(other.value, stated)
+pub spec fn Setting.agrees_with(self, scope: Scope, stated: Stated<T>) -> Bool {
+  every other_scope, other in @statements {
+    other.source != stated.source
+      or (identical(other.value, stated) and (other_scope.mode is none) == (scope.mode is none))
   }
 }
 
@@ -58,11 +64,13 @@ pub spec fn Setting.is_written_for(self, satellite: Satellite, mode: Mode) -> Bo
 
 pub data Conflict { earlier: Source }
 
-pub fn Setting.empty() -> Setting<T> { Setting { statements: Map(), overridden: Set() } }
+pub fn Setting.empty() -> Setting<T> {
+  Setting { statements: Map(), named_modes: Set(), overridden: Set() }
+}
 
 // A second statement for one scope is refused, so the order of the files never decides anything.
 pub fn Setting.state(edit self, scope: Scope, take stated: Frozen<Stated<T>>) {
-  proved require @agrees_with(stated.value)
+  proved require @agrees_with(scope, stated.value)
   claim fails == (old @statements).has(scope)
   claim if succeeds { identical(@statements.get(scope), some(old stated)) }
   claim every other: Scope {
@@ -74,6 +82,7 @@ pub fn Setting.state(edit self, scope: Scope, take stated: Frozen<Stated<T>>) {
   if @statements.get(scope) is some(earlier) { fail Conflict { earlier: earlier.source } }
   @statements[scope] = stated
   if scope.satellite is some(satellite) { @overridden.add(satellite) }
+  if scope.mode is some(mode) { @named_modes.add(mode) }
 }
 
 // Returns the statement that applies to a satellite. Only limits are stated for a mode.
@@ -103,6 +112,14 @@ pub fn Setting.resolve(self, satellite: Satellite, mode: Mode? = none) -> read S
 fn Setting.definition(self, mode: Mode?) -> read Stated<T>? {
   @statements.get(Scope { satellite: none, mode })
     else @statements.get(Scope { satellite: none, mode: none })
+}
+
+pub fn Setting.names_mode(self, satellite: Satellite, mode: Mode) -> Bool {
+  claim result == @is_written_for(satellite, mode)
+
+  @statements.has(Scope { satellite, mode })
+    or (not @statements.has(Scope { satellite, mode: none })
+      and @statements.has(Scope { satellite: none, mode }))
 }
 
 // With one satellite for both, this says whether it's in any group.

@@ -139,6 +139,10 @@ spec fn is_due(packet: Packet, senders: [SendersByModes], finding: Finding) -> B
     }
 }
 
+spec fn has_faulty_sending(fleet: Fleet, packet: Packet, finding: Finding) -> Bool {
+  is_impossible(fleet, packet, finding) or is_idle(fleet, packet, finding)
+}
+
 // Whether a finding can be settled from the modes in which another satellite sends its field.
 spec fn follows_modes(
   fleet: Fleet,
@@ -150,6 +154,8 @@ spec fn follows_modes(
   packet.fields.get(finding.fault.field) is some(field)
     and has_faulty_values(fleet, packet, finding)
       == (modes.size > 0 and is_value_fault(field, modes, finding))
+    and is_idle(fleet, packet, finding)
+      == (modes.size > 0 and is_idle_outside(packet, satellite, modes, finding))
     and is_impossible(fleet, packet, finding)
       == (modes.size == 0
         and not field.is_switched_off(satellite)
