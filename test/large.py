@@ -33,6 +33,14 @@ def scattered_limits():
         yield f"warn below -21\nwarn above {99 if n % 20_000 == 0 else 61}"
 
 
+def scattered_silence():
+    """Each satellite has 20 fields that it doesn't send in safe mode, which has a limit of its own."""
+    yield from large_fleet("a b c d e f g h")
+    for n in range(100_000):
+        yield f"override p{n // 100 % 100}.f{n % 100} for s{n // 20}"
+        yield "sent in nominal eclipse" + ("" if n % 20_000 == 0 else "\nwarn above none in safe")
+
+
 def multiplexed():
     """4,096 fields take turns in the same bits, and 20 satellites each move one of them."""
     yield "satellites " + " ".join(f"s{n}" for n in range(50))
@@ -66,6 +74,7 @@ seconds = {}
 for make, satellite, summary in [
     (constellation, "s0", "Checked 10,000 fields: 1 fault on 5 of 5,000 satellites."),
     (scattered_limits, "s0", "Checked 10,000 fields: 1 fault on 5 of 5,000 satellites."),
+    (scattered_silence, "s0", "Checked 10,000 fields: 1 fault on 5 of 5,000 satellites."),
     (multiplexed, "s0", "Checked 4,097 fields: 20 faults on 20 of 50 satellites."),
     (hard_curves, "s", "Checked 2 fields: 4 faults on 1 of 1 satellite."),
 ]:
@@ -80,3 +89,4 @@ for make, satellite, summary in [
 
 # These are CPU times, and one is the measure of the other, so a slow or busy machine passes too.
 assert seconds[scattered_limits] < 8 * seconds[constellation], list(seconds.values())
+assert seconds[scattered_silence] < 8 * seconds[constellation], list(seconds.values())
