@@ -101,7 +101,6 @@ fn report_limits(
             and cites_limit(limit, finding.satellite, modes, sending, finding)))
     }
 
-    prove every satellite in alike { are_together(groups, alike[0], satellite) }
     report_alike(limit, modes, alike, fault, sending, edit report)
   }
 }

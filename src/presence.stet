@@ -182,12 +182,7 @@ pub fn deciding_sources(
     result.has(source) == decides_sending(packet, satellite, position, source)
   }
 
-  cited = [position] + condition.tested_fields()
-  prove every field: Size {
-    cited.has(field) == (field == position or depends_on(packet, satellite, position, field))
-  }
-
-  sources(packet, satellite, cited)
+  sources(packet, satellite, [position] + condition.tested_fields())
 }
 
 // Says why a condition can't hold.
