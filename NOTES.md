@@ -4,19 +4,23 @@
 None.
 
 ## Rules that must always hold
+An alarm, or a limit, is a warning or a critical one, and these rules hold for both alike.
+
 1. An alarm is called unreachable only if no integer that fits its field can trigger it, and every such alarm is reported, in the modes in which its field is sent, unless the conversion is reported for leaving values undefined or being out of order.
-2. A mode is said to have no normal range exactly when every integer that fits the field sets off a warning.
+2. A mode is said to have no normal range exactly when every integer that fits the field sets off at least one of its four limits.
 3. Two fields that share bits are reported, unless they can never be sent together.
 4. Every finding cites the definition or override that actually applies to that satellite.
 5. A satellite is listed under a fault only if it has that fault, and satellites with the same fault are listed together.
 6. Definitions that can't be read, or that contradict each other, are never passed as clean.
 7. A limit that's written for a mode, and can't fire there because its field is sent only in other modes, is never passed as clean.
 8. An alarm is called idle only on satellites, and in modes, where its field can't be sent, and the lines cited are those that apply there.
+9. A warning is called masked exactly when it can fire, but no integer that fits its field sets it off without the critical limit on that side. That's checked wherever rule 1 is.
+10. A `warn` line never replaces, turns off or conflicts with a `critical` one, nor the reverse. Definitions with no `critical` line are judged by their warnings alone.
 
 ## Other rules that a user would notice
 - Arithmetic is exact, so 0.1 × 3 equals 0.3, however the ground software rounds.
-- A value that equals its limit doesn't warn. A limit that equals the field's highest value is therefore unreachable.
-- A satellite's general limit beats the fleet's limit for one mode.
+- A value that equals its limit doesn't set it off. A limit that equals the field's highest value is therefore unreachable.
+- A satellite's general limit beats the fleet's limit for one mode, of the same level and side.
 - Fields that conditions test are taken to vary independently, even if they share bits, which is reported anyway.
 - There are four kinds of faulty conversion: one that gives every raw value the same result, one that both rises and falls within the field's range, a table whose raw values don't increase, and a table that leaves part of the range undefined.
 - If a table is out of order, or leaves some of the field's raw values undefined, that field's limits aren't checked against its values, and the report says so. They are for a conversion that's flat or that turns.
@@ -25,7 +29,10 @@ None.
 - A field whose condition can never hold is reported as an impossible condition, and not as an unreachable or idle alarm. One that's `sent never` isn't reported, but a field that tests it is.
 - A field's limits are checked against its values only in the modes in which it's sent, and its conversion only if it's sent at all.
 - An idle alarm lists the modes in which the satellite can send the field, in the fleet's order. It cites the lines that an impossible condition of that field would, and then the limit's.
-- A field's idle alarms follow its other faults, the lower first. Each side is one fault.
+- On each side, "no normal range" quotes and cites only the limit that more raw values set off, or the warning if they tie. A side on which nothing fires is left out. It says "always warns", even if only critical limits fire.
+- A masked warning quotes all the raw values that set off the warning. It cites the bits, any conversion line, the warning and then the critical limit. It's reported even if the mode has no normal range. An unreachable warning isn't masked too.
+- A field's faults come in this order: shared bits, impossible condition, faulty conversion, no normal range, unreachable alarms, idle alarms, masked warnings. Within a kind, warnings come before critical limits, and then lower before upper. Each side of each level is one fault.
+- `show` lists limits in that order too. A warning's row has every raw value past its limit, critical or not. Modes are listed together only if the same lines of both levels apply.
 - A fault is one kind of problem in one field, alarm or pair of fields. Below it, satellites are listed together if their modes, explanation and cited lines are the same.
 - If several raw values tie for the highest or lowest value, or at a turn, any one of them may be quoted.
 - A citation quotes the first 12 words of its line. A finding shows the satellite's unit, but only `show` cites the `unit` line.
