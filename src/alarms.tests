@@ -4,7 +4,7 @@ fn verdict(below: Str, above: Str) -> Text {
   limits = Limits { below: Fraction.parse(below), above: Fraction.parse(above) }
   found = judge(Layout { first: 0, last: 7, encoding: :unsigned }, halves, limits)
   normal = if found.has_normal_range { "normal {found.mapping.normal}" } else { "never normal" }
-  ([normal] + found.unreachable.map(side => "never {side.name}")).join(", ")
+  ([normal] + found.unreachable.map(alarm => "never {alarm.side().name}")).join(", ")
 }
 
 test verdict {

@@ -1,7 +1,7 @@
 // A fleet's telemetry definitions, with every name looked up.
+import ./alarms { Alarm }
 import ./condition { Condition }
 import ./conversion { Conversion }
-import ./curve { Side }
 import ./fraction { Fraction }
 import ./layout { Layout }
 import ./lines { Place }
@@ -46,10 +46,10 @@ pub fn Field.is_switched_off(self, satellite: Satellite) -> Bool {
   @sending.resolve(satellite)?.content is :switched_off
 }
 
-pub fn Field.limit(self, side: Side) -> edit Setting<Fraction?> {
-  match side {
-    :below => @below
-    :above => @above
+pub fn Field.limit(self, alarm: Alarm) -> edit Setting<Fraction?> {
+  match alarm {
+    :warning(:below) => @below
+    :warning(:above) => @above
   }
 }
 

@@ -1,6 +1,6 @@
 // Finds the limits that are written for a mode in which their field isn't sent.
+import ./alarms { all_alarms }
 import ./condition { Condition }
-import ./curve { Side }
 import ./fleet { Fleet, Packet }
 import ./fraction { Fraction }
 import ./presence { is_condition_of }
@@ -32,17 +32,17 @@ pub fn check(
   }
 
   packet = fleet.packets[at]
-  for done, side in Side.all {
+  for done, alarm in all_alarms {
     invariant every finding: Finding {
       report.has(finding)
         == ((old report).has(finding)
           or (is_about(finding, at, position, group)
             and finding.fault.problem is :idle(checked)
-            and Int(checked) < done
+            and all_alarms[..done].has(checked)
             and is_idle_outside(packet, group[0], sent_in, finding)))
     }
 
-    limit = packet.fields[position].limit(side)
+    limit = packet.fields[position].limit(alarm)
     silent_in = silent_modes(limit, sent_in)
     if silent_in.is_empty() { continue }
 
@@ -51,7 +51,7 @@ pub fn check(
       sources: presence.deciding_sources(packet, group[0], position, condition),
     }
 
-    fault = Fault { packet: at, field: position, problem: :idle(side) }
+    fault = Fault { packet: at, field: position, problem: :idle(alarm) }
     report_limits(limit, silent_in, group, fault, sending, edit report)
   }
 }

@@ -1,6 +1,6 @@
 // Lists one satellite's definitions, with its limits mapped back onto the raw values.
+import ./alarms { all_alarms }
 import ./condition { Condition }
-import ./curve { Side }
 import ./fleet { Fleet }
 import ./presence
 import ./raws { RawSet }
@@ -53,15 +53,16 @@ fn render_modes(fleet: Fleet, field: Resolved, condition: Condition) -> Text {
 fn render_limits(fleet: Fleet, field: Resolved, mode: Mode) -> Text {
   verdict = field.judge(mode) else return "    unknown, because the conversion is faulty\n"
   var text = "    normal: {name_raws(verdict.mapping.normal)}\n"
-  for side in Side.all {
-    source = field.limit_source(side, mode) else continue
-    alarm = if field.limit(side, mode) is some(limit) {
-      "{side.name} {field.with_unit(limit)}: {name_raws(verdict.mapping.warning(side))}"
+  for alarm in all_alarms {
+    source = field.limit_source(alarm, mode) else continue
+    name = alarm.side().name
+    row = if field.limit(alarm, mode) is some(limit) {
+      "{name} {field.with_unit(limit)}: {name_raws(verdict.mapping.firing(alarm))}"
     } else {
-      "{side.name}: turned off"
+      "{name}: turned off"
     }
 
-    text.add("    {alarm} ({fleet.cite(source)})\n")
+    text.add("    {row} ({fleet.cite(source)})\n")
   }
 
   text

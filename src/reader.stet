@@ -190,7 +190,12 @@ fn Reader.apply(edit self, target: Target, line: Line, clause: Clause) {
   is_override = not target.satellites.is_empty()
   @fleet.citations.push(Citation { place: line.place, is_override, quote: quote(line) })
 
-  modes = if clause is :warn(_, _, names) { names.map(name => Mode(@modes.find(name))) } else { [] }
+  modes = if clause is :limit(_, _, names) {
+    names.map(name => Mode(@modes.find(name)))
+  } else {
+    []
+  }
+
   scopes = or_all(target.satellites)
     .flat_map(satellite => or_all(modes).map(mode => Scope { satellite, mode }))
   sending: Sending = if clause is :sent(tests, names) {
@@ -205,7 +210,7 @@ fn Reader.apply(edit self, target: Target, line: Line, clause: Clause) {
     :sent(..) | :sent_never => state(edit field.sending, scopes, source, sending)
     :convert(conversion) => state(edit field.conversion, scopes, source, conversion)
     :unit(unit) => state(edit field.unit, scopes, source, unit)
-    :warn(side, limit, _) => state(edit field.limit(side), scopes, source, limit)
+    :limit(alarm, limit, _) => state(edit field.limit(alarm), scopes, source, limit)
   }
 }
 

@@ -1,5 +1,5 @@
 // Collects findings, groups the satellites that have the same fault, and words the report.
-import ./curve { Side }
+import ./alarms { Alarm }
 import ./fleet { Fleet }
 import ./setting { Mode, Satellite, Source }
 
@@ -8,8 +8,8 @@ pub type Problem =
   | never_sent
   | faulty_conversion
   | no_normal_range
-  | unreachable(Side)
-  | idle(Side)
+  | unreachable(Alarm)
+  | idle(Alarm)
 
 pub data Fault { packet: Size, field: Size, problem: Problem }
 
@@ -129,8 +129,8 @@ fn Problem.order(self) -> (Int, Int) {
     :never_sent => (1, 0)
     :faulty_conversion => (2, 0)
     :no_normal_range => (3, 0)
-    :unreachable(side) => (4, Int(side))
-    :idle(side) => (5, Int(side))
+    :unreachable(:warning(side)) => (4, Int(side))
+    :idle(:warning(side)) => (5, Int(side))
   }
 }
 
@@ -142,9 +142,9 @@ fn headline(fleet: Fleet, fault: Fault) -> Text {
     :never_sent => "impossible condition: {name} is never sent"
     :faulty_conversion => "faulty conversion: {name}"
     :no_normal_range => "no normal range: {name} always warns"
-    :unreachable(side) => "unreachable alarm: {name} can never go {side.name} its limit"
-    :idle(:below) => "idle alarm: {name} has a lower limit but isn't sent"
-    :idle(:above) => "idle alarm: {name} has an upper limit but isn't sent"
+    :unreachable(:warning(side)) => "unreachable alarm: {name} can never go {side.name} its limit"
+    :idle(:warning(:below)) => "idle alarm: {name} has a lower limit but isn't sent"
+    :idle(:warning(:above)) => "idle alarm: {name} has an upper limit but isn't sent"
   }
 }
 

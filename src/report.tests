@@ -14,7 +14,7 @@ test "a clean report says how much was checked" {
 test "satellites are grouped by fault, and then by reason, whatever order they're found in" {
   (a, b, c) = (Satellite(0), Satellite(1), Satellite(2))
   (day, night) = (Mode(0), Mode(1))
-  high = Fault { packet: 0, field: 1, problem: :unreachable(:above) }
+  high = Fault { packet: 0, field: 1, problem: :unreachable(:warning(:above)) }
   shared = Reason { explanation: "One reason.", sources: [Source(1)] }
 
   var report = Report.new()

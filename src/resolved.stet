@@ -1,23 +1,30 @@
 // A field as it is on one satellite, once the overrides are applied.
-import ./alarms { Limits, Verdict }
+import ./alarms { Alarm, Limits, Verdict }
 import ./conversion { Conversion }
-import ./curve { Curve, Side }
+import ./curve { Curve }
 import ./fleet { Field }
 import ./fraction { Fraction }
 import ./layout { Layout }
 import ./ratio { Ratio }
 import ./raws { Raw, Span }
-import ./setting { Mode, Satellite, Source, Stated }
+import ./setting { Mode, Satellite, Setting, Source, Stated }
 
 const no_conversion: Conversion = :curve(Curve.identity())
 
-// The claims use these three, which look up a satellite's settings without the code below.
+// The claims use these four, which look up a satellite's settings without the code below.
 pub spec fn layout_of(field: Field, satellite: Satellite) -> Layout? {
   field.layout.resolve(satellite)?.content
 }
 
 pub spec fn conversion_of(field: Field, satellite: Satellite) -> Conversion {
   if field.conversion.resolve(satellite) is some(stated) { stated.content } else { no_conversion }
+}
+
+pub spec fn setting_of(field: Field, alarm: Alarm) -> Setting<Fraction?> {
+  match alarm {
+    :warning(:below) => field.below
+    :warning(:above) => field.above
+  }
 }
 
 pub spec fn limits_of(field: Field, satellite: Satellite, mode: Mode) -> Limits {
@@ -55,12 +62,12 @@ pub fn Resolved.with_unit(self, value: Fraction) -> Text {
   if @field.unit.resolve(@satellite) is some(unit) { "{value} {unit.content}" } else { "{value}" }
 }
 
-pub fn Resolved.limit(self, side: Side, mode: Mode) -> Fraction? {
-  (try @field.limit(side).resolve(@satellite, mode)).content
+pub fn Resolved.limit(self, alarm: Alarm, mode: Mode) -> Fraction? {
+  (try @field.limit(alarm).resolve(@satellite, mode)).content
 }
 
-pub fn Resolved.limit_source(self, side: Side, mode: Mode) -> Source? {
-  @field.limit(side).resolve(@satellite, mode)?.source
+pub fn Resolved.limit_source(self, alarm: Alarm, mode: Mode) -> Source? {
+  @field.limit(alarm).resolve(@satellite, mode)?.source
 }
 
 // Groups the modes in which the same limits apply.
@@ -71,15 +78,20 @@ pub fn Resolved.group_modes(self, modes: [Mode]) -> List<List<Mode>> {
 
   claim every group in result {
     group.size > 0 and every mode in group {
-      identical(@field.below.resolve(@satellite, mode), @field.below.resolve(@satellite, group[0]))
-        and identical(
-          @field.above.resolve(@satellite, mode),
-          @field.above.resolve(@satellite, group[0]),
+      every alarm: Alarm {
+        identical(
+          setting_of(@field, alarm).resolve(@satellite, mode),
+          setting_of(@field, alarm).resolve(@satellite, group[0]),
         )
+      }
     }
   }
 
-  modes.group_by(mode => (@limit_source(:below, mode), @limit_source(:above, mode))).values()
+  modes
+    .group_by(
+      mode => (@limit_source(:warning(:below), mode), @limit_source(:warning(:above), mode))
+    )
+    .values()
 }
 
 // Returns none if the conversion leaves some raw values undefined.
@@ -93,5 +105,8 @@ pub fn Resolved.judge(self, mode: Mode) -> Verdict? {
 
   layout = @layout()
   curve = try @conversion().curve_over(layout.raws())
-  alarms.judge(layout, curve, Limits { below: @limit(:below, mode), above: @limit(:above, mode) })
+  alarms.judge(layout, curve, Limits {
+    below: @limit(:warning(:below), mode),
+    above: @limit(:warning(:above), mode),
+  })
 }

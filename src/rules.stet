@@ -1,13 +1,13 @@
 // What `check` has to report, said of one satellite at a time. None of this runs.
-import ./alarms { can_fire, is_normal }
+import ./alarms { Alarm, can_fire, is_normal }
 import ./condition { Situation }
-import ./curve { Side, lies_beyond }
+import ./curve { lies_beyond }
 import ./fleet { Field, Fleet, Packet }
 import ./presence { depends_on, is_sent, places }
 import ./ratio { Ratio }
 import ./raws { Raw }
 import ./report { Fault, Finding, Problem }
-import ./resolved { conversion_of, layout_of, limits_of }
+import ./resolved { conversion_of, layout_of, limits_of, setting_of }
 import ./setting { Mode, Satellite, Source }
 
 // checker.check is proved to give exactly the findings for which this holds.
@@ -64,21 +64,19 @@ pub spec fn has_faulty_values(fleet: Fleet, packet: Packet, finding: Finding) ->
 pub spec fn is_idle(fleet: Fleet, packet: Packet, finding: Finding) -> Bool {
   (satellite, position) = (finding.satellite, finding.fault.field)
   packet.fields.get(position) is some(field)
-    and finding.fault.problem is :idle(side)
+    and finding.fault.problem is :idle(alarm)
     and finding.mode is some(mode)
-    and has_limit_for(field, satellite, mode, side)
+    and has_limit_for(field, satellite, mode, alarm)
     and not is_sent_in(fleet, packet, satellite, position, mode)
     and is_ever_sent(fleet, packet, satellite, position)
     and (decides_sending(packet, satellite, position, finding.source)
-      or finding.source == limit_line(field, satellite, mode, side))
+      or finding.source == limit_line(field, satellite, mode, alarm))
 }
 
 // Whether the limit that applies in a mode comes from a line that names it, and isn't turned off.
-pub spec fn has_limit_for(field: Field, satellite: Satellite, mode: Mode, side: Side) -> Bool {
-  limits_of(field, satellite, mode).on(side) is not none and match side {
-    :below => field.below.is_written_for(satellite, mode)
-    :above => field.above.is_written_for(satellite, mode)
-  }
+pub spec fn has_limit_for(field: Field, satellite: Satellite, mode: Mode, alarm: Alarm) -> Bool {
+  limits_of(field, satellite, mode).on(alarm) is not none
+    and setting_of(field, alarm).is_written_for(satellite, mode)
 }
 
 // Whether a finding about shared bits is true. It's made under the earlier of the two fields.
@@ -145,14 +143,14 @@ pub spec fn is_limit_fault(
   :curve(curve) = conversion_of(field, satellite) else return false
   limits = limits_of(field, satellite, mode)
   curve.domain.covers(layout.raws()) and match problem {
-    :unreachable(side) => limits.on(side) is not none
-      and not can_fire(layout, curve, side, limits.on(side))
+    :unreachable(alarm) => limits.on(alarm) is not none
+      and not can_fire(layout, curve, limits, alarm)
       and (decides_values(field, satellite, source)
-        or source == limit_line(field, satellite, mode, side))
+        or source == limit_line(field, satellite, mode, alarm))
     :no_normal_range => (every raw: Raw { not is_normal(raw, layout, curve, limits) })
-      and (decides_values(field, satellite, source) or any side: Side {
-        can_fire(layout, curve, side, limits.on(side))
-          and source == limit_line(field, satellite, mode, side)
+      and (decides_values(field, satellite, source) or any alarm: Alarm {
+        can_fire(layout, curve, limits, alarm)
+          and source == limit_line(field, satellite, mode, alarm)
       })
     :shared_bits(_) | :never_sent | :faulty_conversion | :idle(_) => false
   }
@@ -165,11 +163,8 @@ pub spec fn decides_values(field: Field, satellite: Satellite, source: Source?) 
     or source == field.conversion.resolve(satellite)?.source
 }
 
-pub spec fn limit_line(field: Field, satellite: Satellite, mode: Mode, side: Side) -> Source? {
-  match side {
-    :below => field.below.resolve(satellite, mode)?.source
-    :above => field.above.resolve(satellite, mode)?.source
-  }
+pub spec fn limit_line(field: Field, satellite: Satellite, mode: Mode, alarm: Alarm) -> Source? {
+  setting_of(field, alarm).resolve(satellite, mode)?.source
 }
 
 // Nobody is told to give up on an alarm that works. `value` is the raw value's result, however it's
@@ -177,23 +172,23 @@ pub spec fn limit_line(field: Field, satellite: Satellite, mode: Mode, side: Sid
 pub proof fn spares_working_alarms(fleet: Fleet, finding: Finding, raw: Raw, value: Ratio) {
   require fleet.packets.get(finding.fault.packet) is some(packet)
     and packet.fields.get(finding.fault.field) is some(field)
-    and finding.fault.problem is :unreachable(side)
+    and finding.fault.problem is :unreachable(alarm)
     and finding.mode is some(mode)
     and layout_of(field, finding.satellite) is some(layout)
     and layout.fits(raw)
     and conversion_of(field, finding.satellite) is :curve(own)
     and own.value(raw).equals(value)
-    and limits_of(field, finding.satellite, mode).on(side) is some(limit)
-    and lies_beyond(value, side, limit.ratio())
+    and limits_of(field, finding.satellite, mode).on(alarm) is some(limit)
+    and lies_beyond(value, alarm.side(), limit.ratio())
   claim not is_true(fleet, finding)
 
   field = fleet.packets[finding.fault.packet].fields[finding.fault.field]
-  if finding.fault.problem is :unreachable(side)
+  if finding.fault.problem is :unreachable(alarm)
       and finding.mode is some(mode)
       and conversion_of(field, finding.satellite) is :curve(own)
-      and limits_of(field, finding.satellite, mode).on(side) is some(limit) {
-    curve.lies_between(value, side, own.value(raw), limit.ratio())
-    prove if own.domain.has(raw) { own.is_beyond(raw, side, limit) }
+      and limits_of(field, finding.satellite, mode).on(alarm) is some(limit) {
+    curve.lies_between(value, alarm.side(), own.value(raw), limit.ratio())
+    prove if own.domain.has(raw) { own.is_beyond(raw, alarm.side(), limit) }
   }
 }
 
@@ -216,7 +211,7 @@ pub proof fn passes_only_working_alarms(
   position: Size,
   satellite: Satellite,
   mode: Mode,
-  side: Side,
+  alarm: Alarm,
 ) {
   require every finding: Finding { not is_true(fleet, finding) }
   require fleet.has(satellite)
@@ -224,17 +219,17 @@ pub proof fn passes_only_working_alarms(
     and packet.fields.get(position) is some(field)
     and layout_of(field, satellite) is not none
     and not field.is_switched_off(satellite)
-    and has_limit_for(field, satellite, mode, side)
+    and has_limit_for(field, satellite, mode, alarm)
   claim is_sent_in(fleet, fleet.packets[at], satellite, position, mode)
   claim fleet.packets[at].fields.get(position) is some(field)
     and layout_of(field, satellite) is some(layout)
     and conversion_of(field, satellite) is :curve(own)
-    and can_fire(layout, own, side, limits_of(field, satellite, mode).on(side))
+    and can_fire(layout, own, limits_of(field, satellite, mode), alarm)
 
   prove not has_fault(fleet, at, position, :never_sent, satellite, none)
   prove not has_fault(fleet, at, position, :faulty_conversion, satellite, none)
-  prove not has_fault(fleet, at, position, :unreachable(side), satellite, mode)
-  prove not has_fault(fleet, at, position, :idle(side), satellite, mode)
+  prove not has_fault(fleet, at, position, :unreachable(alarm), satellite, mode)
+  prove not has_fault(fleet, at, position, :idle(alarm), satellite, mode)
 }
 
 spec fn has_fault(

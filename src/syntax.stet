@@ -1,5 +1,6 @@
 // Reads one line of a definitions file. The names in it are looked up later.
 import big
+import ./alarms { Alarm }
 import ./conversion { Conversion }
 import ./curve { Curve, Ends, Point, Side }
 import ./fraction { Fraction }
@@ -23,7 +24,7 @@ pub type Clause =
   | sent_never
   | convert(Conversion)
   | unit(Str)
-  | warn(Side, limit: Fraction?, modes: List<Str>)
+  | limit(Alarm, number: Fraction?, modes: List<Str>)
 
 pub data Test { field: Str, allowed: RawSet }
 
@@ -83,7 +84,7 @@ fn parse_clause(words: [Str]) -> Clause {
     ["warn", side_name, limit, ..] => {
       side = Side.from_name(side_name) else fail expected("below or above", side_name)
       number: Fraction? = if limit == "none" { none } else { parse_number(limit) }
-      :warn(side, number, parse_modes("warn", words[3..]))
+      :limit(:warning(side), number, parse_modes("warn", words[3..]))
     }
     else => fail misuse(words[0])
   }

@@ -21,7 +21,7 @@ test "a field may have one bit, or 64" {
 }
 
 test "a limit can be turned off" {
-  expect parse_line("warn above none in safe") is :clause(:warn(:above, none, ["safe"]))
+  expect parse_line("warn above none in safe") is :clause(:limit(:warning(:above), none, ["safe"]))
 }
 
 test "a table that's out of order is a faulty conversion, and not a mistake in the file" {

@@ -1,9 +1,8 @@
 // Checks a field's conversion and its limits, and explains what's wrong with them.
-import ./alarms { Mapping }
-import ./curve { Side }
+import ./alarms { Alarm, Mapping, all_alarms }
 import ./fleet { Field }
 import ./report { Fault, Finding, Problem, Reason, Report }
-import ./resolved { Resolved }
+import ./resolved { Resolved, setting_of }
 import ./rules { decides_values, is_conversion_fault, is_limit_fault, is_value_fault, limit_line }
 import ./setting { Mode, Satellite, Source, are_together }
 
@@ -25,9 +24,9 @@ spec fn convert_alike(field: Field, one: Satellite, other: Satellite) -> Bool {
     and field.unit.is_same_for(one, other, none)
 }
 
-spec fn warn_alike(field: Field, modes: [Mode], one: Satellite, other: Satellite) -> Bool {
+spec fn limit_alike(field: Field, modes: [Mode], one: Satellite, other: Satellite) -> Bool {
   every mode in modes {
-    field.below.is_same_for(one, other, mode) and field.above.is_same_for(one, other, mode)
+    every alarm: Alarm { setting_of(field, alarm).is_same_for(one, other, mode) }
   }
 }
 
@@ -77,7 +76,7 @@ fn split_by_limits(field: Field, modes: [Mode], edit groups: List<List<Satellite
   claim every one: Satellite {
     every other: Satellite {
       are_together(groups, one, other)
-        == (are_together(old groups, one, other) and warn_alike(field, modes, one, other))
+        == (are_together(old groups, one, other) and limit_alike(field, modes, one, other))
     }
   }
 
@@ -123,7 +122,7 @@ fn check_limits(
   edit report: Report,
 ) {
   proved require every satellite in group {
-    convert_alike(field, group[0], satellite) and warn_alike(field, modes, group[0], satellite)
+    convert_alike(field, group[0], satellite) and limit_alike(field, modes, group[0], satellite)
   }
 
   claim every finding: Finding {
@@ -266,8 +265,8 @@ fn faults_in(field: Resolved, mode: Mode) -> List<(Problem, Reason)> {
 
   verdict = field.judge(mode) else return []  // That's reported as a faulty conversion.
   var faults = List<(Problem, Reason)>()
-  for side in verdict.unreachable {
-    faults.push((:unreachable(side), unreachable_reason(field, mode, side)))
+  for alarm in verdict.unreachable {
+    faults.push((:unreachable(alarm), unreachable_reason(field, mode, alarm)))
   }
 
   if not verdict.has_normal_range {
@@ -277,23 +276,23 @@ fn faults_in(field: Resolved, mode: Mode) -> List<(Problem, Reason)> {
   faults
 }
 
-fn cited_limit(field: Resolved, mode: Mode, side: Side) -> (Text, Source) {
-  (some(limit), some(source)) = (field.limit(side, mode), field.limit_source(side, mode))
+fn cited_limit(field: Resolved, mode: Mode, alarm: Alarm) -> (Text, Source) {
+  (some(limit), some(source)) = (field.limit(alarm, mode), field.limit_source(alarm, mode))
     else panic("only an alarm that has a limit is reported")
   (field.with_unit(limit), source)
 }
 
-fn unreachable_reason(field: Resolved, mode: Mode, side: Side) -> Reason {
+fn unreachable_reason(field: Resolved, mode: Mode, alarm: Alarm) -> Reason {
   claim every line: Source? {
     result.cites(line)
       == (decides_values(field.field, field.satellite, line)
-        or line == limit_line(field.field, field.satellite, mode, side))
+        or line == limit_line(field.field, field.satellite, mode, alarm))
   }
 
   curve = field.conversion().curve_over(field.raws()) else panic("its limits were judged")
-  nearest = curve.extreme(field.raws(), side)
-  (limit, source) = cited_limit(field, mode, side)
-  extreme = if side is :above { "highest" } else { "lowest" }
+  nearest = curve.extreme(field.raws(), alarm.side())
+  (limit, source) = cited_limit(field, mode, alarm)
+  extreme = if alarm.side() is :above { "highest" } else { "lowest" }
   Reason {
     explanation: "The limit is {limit}, but the {extreme} value is {field.with_unit(nearest.value)}, at raw {nearest.raw}.",
     sources: field.value_sources() + [source],
@@ -304,19 +303,19 @@ fn unreachable_reason(field: Resolved, mode: Mode, side: Side) -> Reason {
 fn never_normal_reason(field: Resolved, mode: Mode, mapping: Mapping) -> Reason {
   claim every line: Source? {
     result.cites(line)
-      == (decides_values(field.field, field.satellite, line) or any side: Side {
-        not mapping.warning(side).is_empty()
-          and line == limit_line(field.field, field.satellite, mode, side)
+      == (decides_values(field.field, field.satellite, line) or any alarm: Alarm {
+        not mapping.firing(alarm).is_empty()
+          and line == limit_line(field.field, field.satellite, mode, alarm)
       })
   }
 
   var parts = List<Text>(), sources = field.value_sources()
-  for side in Side.all {
-    raws = mapping.warning(side)
+  for alarm in all_alarms {
+    raws = mapping.firing(alarm)
     if raws.is_empty() { continue }
 
-    (limit, source) = cited_limit(field, mode, side)
-    parts.push("{raws} is {side.name} {limit}")
+    (limit, source) = cited_limit(field, mode, alarm)
+    parts.push("{raws} is {alarm.side().name} {limit}")
     sources.push(source)
   }
 

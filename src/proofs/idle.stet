@@ -9,12 +9,12 @@ pub spec fn is_idle_outside(
   finding: Finding,
 ) -> Bool {
   packet.fields.get(finding.fault.field) is some(field)
-    and finding.fault.problem is :idle(side)
+    and finding.fault.problem is :idle(alarm)
     and finding.mode is some(mode)
     and not sent_in.has(mode)
-    and has_limit_for(field, finding.satellite, mode, side)
+    and has_limit_for(field, finding.satellite, mode, alarm)
     and (decides_sending(packet, other, finding.fault.field, finding.source)
-      or finding.source == limit_line(field, finding.satellite, mode, side))
+      or finding.source == limit_line(field, finding.satellite, mode, alarm))
 }
 
 spec fn cites_limit(

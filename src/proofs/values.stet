@@ -36,8 +36,12 @@ proof fn has_same_limit_faults(
   source: Source?,
 ) {
   claim if convert_alike(field, one, other)
-      and identical(field.below.resolve(one, mode), field.below.resolve(other, other_mode))
-      and identical(field.above.resolve(one, mode), field.above.resolve(other, other_mode)) {
+      and (every alarm: Alarm {
+        identical(
+          setting_of(field, alarm).resolve(one, mode),
+          setting_of(field, alarm).resolve(other, other_mode),
+        )
+      }) {
     is_limit_fault(field, one, mode, problem, source)
       == is_limit_fault(field, other, other_mode, problem, source)
   }
