@@ -1,31 +1,54 @@
-// Maps a field's warning limits back onto its raw values, and judges them.
+// Maps a field's limits back onto its raw values, and judges them.
 import ./curve { Curve, Side }
 import ./fraction { Fraction }
 import ./layout { Layout }
 import ./raws { Raw, RawSet }
 
-// One of the limits that a field can have.
-pub type Alarm = | warning(Side)
+// One of the limits that a field can have. A warning is yellow, and a critical limit is red.
+pub type Alarm = warning(Side) | critical(Side)
 
 // In the order in which they're reported.
-pub const all_alarms: List<Alarm> = [:warning(:below), :warning(:above)]
+pub const all_alarms: List<Alarm> = [
+  :warning(:below),
+  :warning(:above),
+  :critical(:below),
+  :critical(:above),
+]
 
 pub fn Alarm.side(self) -> Side {
   match self {
-    :warning(side) => side
+    :warning(side) | :critical(side) => side
   }
 }
 
+// What goes before a limit's name. A warning is just "the limit".
+pub fn Alarm.qualifier(self) -> Str {
+  if self is :critical(_) { "critical " } else { "" }
+}
+
 // One field's limits in one mode. Where there's no limit, there's no alarm.
-pub data Limits { below: Fraction?, above: Fraction? }
+pub data Limits {
+  below: Fraction?,
+  above: Fraction?,
+  critical_below: Fraction?,
+  critical_above: Fraction?,
+}
 
 // The raw values that set off each alarm, and those that set off none.
-pub data Mapping { below: RawSet, above: RawSet, normal: RawSet }
+pub data Mapping {
+  below: RawSet,
+  above: RawSet,
+  critical_below: RawSet,
+  critical_above: RawSet,
+  normal: RawSet,
+}
 
 pub fn Limits.on(self, alarm: Alarm) -> read Fraction? {
   match alarm {
     :warning(:below) => @below
     :warning(:above) => @above
+    :critical(:below) => @critical_below
+    :critical(:above) => @critical_above
   }
 }
 
@@ -33,6 +56,8 @@ pub fn Mapping.firing(self, alarm: Alarm) -> read RawSet {
   match alarm {
     :warning(:below) => @below
     :warning(:above) => @above
+    :critical(:below) => @critical_below
+    :critical(:above) => @critical_above
   }
 }
 
@@ -60,8 +85,11 @@ pub fn map_limits(layout: Layout, curve: Curve, limits: Limits) -> Mapping {
 
   below = triggering(layout, curve, :below, limits.below)
   above = triggering(layout, curve, :above, limits.above)
-  normal = RawSet.of(layout.raws()).difference(below.union(above))
-  Mapping { below, above, normal }
+  critical_below = triggering(layout, curve, :below, limits.critical_below)
+  critical_above = triggering(layout, curve, :above, limits.critical_above)
+  abnormal = below.union(above).union(critical_below.union(critical_above))
+  normal = RawSet.of(layout.raws()).difference(abnormal)
+  Mapping { below, above, critical_below, critical_above, normal }
 }
 
 pub spec fn is_normal(raw: Raw, layout: Layout, curve: Curve, limits: Limits) -> Bool {
@@ -74,6 +102,22 @@ pub spec fn Mapping.is_right(self, layout: Layout, curve: Curve, limits: Limits)
       @firing(alarm).holds(raw) == sets_off(raw, layout, curve, limits, alarm)
     }
   }) and every raw: Raw { @normal.holds(raw) == is_normal(raw, layout, curve, limits) }
+}
+
+// Of one side's two alarms, the one that more raw values set off, or the warning if they tie. One's
+// raw values always include the other's, so there's no need to count them.
+pub spec fn wider_alarm(layout: Layout, curve: Curve, limits: Limits, side: Side) -> Alarm {
+  is_critical_wider = any raw: Raw {
+    sets_off(raw, layout, curve, limits, :critical(side))
+      and not sets_off(raw, layout, curve, limits, :warning(side))
+  }
+
+  if is_critical_wider { :critical(side) } else { :warning(side) }
+}
+
+pub fn Mapping.wider(self, side: Side) -> Alarm {
+  only_critical = @firing(:critical(side)).difference(@firing(:warning(side)))
+  if only_critical.is_empty() { :warning(side) } else { :critical(side) }
 }
 
 pub data Verdict { mapping: Mapping, unreachable: List<Alarm>, has_normal_range: Bool }

@@ -1,7 +1,13 @@
 // Judges a byte that counts half volts, from 0 to 127.5.
 fn verdict(below: Str, above: Str) -> Text {
   halves = Curve.polynomial([Fraction.whole(0), Fraction.parse("0.5") else panic("a number")])
-  limits = Limits { below: Fraction.parse(below), above: Fraction.parse(above) }
+  limits = Limits {
+    below: Fraction.parse(below),
+    above: Fraction.parse(above),
+    critical_below: none,
+    critical_above: none,
+  }
+
   found = judge(Layout { first: 0, last: 7, encoding: :unsigned }, halves, limits)
   normal = if found.has_normal_range { "normal {found.mapping.normal}" } else { "never normal" }
   ([normal] + found.unreachable.map(alarm => "never {alarm.side().name}")).join(", ")

@@ -19,6 +19,8 @@ pub data Field {
   unit: Setting<Text> = Setting.empty(),
   below: Setting<Fraction?> = Setting.empty(),
   above: Setting<Fraction?> = Setting.empty(),
+  critical_below: Setting<Fraction?> = Setting.empty(),
+  critical_above: Setting<Fraction?> = Setting.empty(),
 }
 
 pub spec fn Field.is_stated_before(self, line_count: Int) -> Bool {
@@ -28,6 +30,8 @@ pub spec fn Field.is_stated_before(self, line_count: Int) -> Bool {
     and @unit.is_stated_before(line_count)
     and @below.is_stated_before(line_count)
     and @above.is_stated_before(line_count)
+    and @critical_below.is_stated_before(line_count)
+    and @critical_above.is_stated_before(line_count)
 }
 
 pub spec fn Field.has_line_for(self, satellite: Satellite, mode: Mode?, source: Source) -> Bool {
@@ -36,6 +40,8 @@ pub spec fn Field.has_line_for(self, satellite: Satellite, mode: Mode?, source: 
     or @conversion.has_line_for(satellite, mode, source)
     or @below.has_line_for(satellite, mode, source)
     or @above.has_line_for(satellite, mode, source)
+    or @critical_below.has_line_for(satellite, mode, source)
+    or @critical_above.has_line_for(satellite, mode, source)
 }
 
 pub fn Field.layout_on(self, satellite: Satellite) -> Stated<Layout> {
@@ -50,6 +56,8 @@ pub fn Field.limit(self, alarm: Alarm) -> edit Setting<Fraction?> {
   match alarm {
     :warning(:below) => @below
     :warning(:above) => @above
+    :critical(:below) => @critical_below
+    :critical(:above) => @critical_above
   }
 }
 

@@ -55,7 +55,7 @@ fn render_limits(fleet: Fleet, field: Resolved, mode: Mode) -> Text {
   var text = "    normal: {name_raws(verdict.mapping.normal)}\n"
   for alarm in all_alarms {
     source = field.limit_source(alarm, mode) else continue
-    name = alarm.side().name
+    name = "{alarm.qualifier()}{alarm.side().name}"
     row = if field.limit(alarm, mode) is some(limit) {
       "{name} {field.with_unit(limit)}: {name_raws(verdict.mapping.firing(alarm))}"
     } else {

@@ -130,7 +130,9 @@ fn Problem.order(self) -> (Int, Int) {
     :faulty_conversion => (2, 0)
     :no_normal_range => (3, 0)
     :unreachable(:warning(side)) => (4, Int(side))
-    :idle(:warning(side)) => (5, Int(side))
+    :unreachable(:critical(side)) => (5, Int(side))
+    :idle(:warning(side)) => (6, Int(side))
+    :idle(:critical(side)) => (7, Int(side))
   }
 }
 
@@ -142,9 +144,12 @@ fn headline(fleet: Fleet, fault: Fault) -> Text {
     :never_sent => "impossible condition: {name} is never sent"
     :faulty_conversion => "faulty conversion: {name}"
     :no_normal_range => "no normal range: {name} always warns"
-    :unreachable(:warning(side)) => "unreachable alarm: {name} can never go {side.name} its limit"
-    :idle(:warning(:below)) => "idle alarm: {name} has a lower limit but isn't sent"
-    :idle(:warning(:above)) => "idle alarm: {name} has an upper limit but isn't sent"
+    :unreachable(alarm) =>
+      "unreachable alarm: {name} can never go {alarm.side().name} its {alarm.qualifier()}limit"
+    :idle(alarm) => {
+      which = if alarm.side() is :below { "a lower" } else { "an upper" }
+      "idle alarm: {name} has {which} {alarm.qualifier()}limit but isn't sent"
+    }
   }
 }
 

@@ -11,7 +11,7 @@ import ./setting { Mode, Satellite, Setting, Source, Stated }
 
 const no_conversion: Conversion = :curve(Curve.identity())
 
-// The claims use these four, which look up a satellite's settings without the code below.
+// The claims use these, which look up a satellite's settings without the code below.
 pub spec fn layout_of(field: Field, satellite: Satellite) -> Layout? {
   field.layout.resolve(satellite)?.content
 }
@@ -24,14 +24,22 @@ pub spec fn setting_of(field: Field, alarm: Alarm) -> Setting<Fraction?> {
   match alarm {
     :warning(:below) => field.below
     :warning(:above) => field.above
+    :critical(:below) => field.critical_below
+    :critical(:above) => field.critical_above
   }
 }
 
 pub spec fn limits_of(field: Field, satellite: Satellite, mode: Mode) -> Limits {
   Limits {
-    below: if field.below.resolve(satellite, mode) is some(stated) { stated.content } else { none },
-    above: if field.above.resolve(satellite, mode) is some(stated) { stated.content } else { none },
+    below: number_of(field.below, satellite, mode),
+    above: number_of(field.above, satellite, mode),
+    critical_below: number_of(field.critical_below, satellite, mode),
+    critical_above: number_of(field.critical_above, satellite, mode),
   }
+}
+
+spec fn number_of(limit: Setting<Fraction?>, satellite: Satellite, mode: Mode) -> Fraction? {
+  if limit.resolve(satellite, mode) is some(stated) { stated.content } else { none }
 }
 
 // With no conversion, the value is the raw integer.
@@ -89,7 +97,12 @@ pub fn Resolved.group_modes(self, modes: [Mode]) -> List<List<Mode>> {
 
   modes
     .group_by(
-      mode => (@limit_source(:warning(:below), mode), @limit_source(:warning(:above), mode))
+      mode => (
+        @limit_source(:warning(:below), mode),
+        @limit_source(:warning(:above), mode),
+        @limit_source(:critical(:below), mode),
+        @limit_source(:critical(:above), mode),
+      )
     )
     .values()
 }
@@ -105,8 +118,12 @@ pub fn Resolved.judge(self, mode: Mode) -> Verdict? {
 
   layout = @layout()
   curve = try @conversion().curve_over(layout.raws())
-  alarms.judge(layout, curve, Limits {
+  limits = Limits {
     below: @limit(:warning(:below), mode),
     above: @limit(:warning(:above), mode),
-  })
+    critical_below: @limit(:critical(:below), mode),
+    critical_above: @limit(:critical(:above), mode),
+  }
+
+  alarms.judge(layout, curve, limits)
 }

@@ -1,7 +1,7 @@
 // What `check` has to report, said of one satellite at a time. None of this runs.
-import ./alarms { Alarm, can_fire, is_normal }
+import ./alarms { Alarm, can_fire, is_normal, wider_alarm }
 import ./condition { Situation }
-import ./curve { lies_beyond }
+import ./curve { Side, lies_beyond }
 import ./fleet { Field, Fleet, Packet }
 import ./presence { depends_on, is_sent, places }
 import ./ratio { Ratio }
@@ -148,7 +148,8 @@ pub spec fn is_limit_fault(
       and (decides_values(field, satellite, source)
         or source == limit_line(field, satellite, mode, alarm))
     :no_normal_range => (every raw: Raw { not is_normal(raw, layout, curve, limits) })
-      and (decides_values(field, satellite, source) or any alarm: Alarm {
+      and (decides_values(field, satellite, source) or any side: Side {
+        alarm = wider_alarm(layout, curve, limits, side)
         can_fire(layout, curve, limits, alarm)
           and source == limit_line(field, satellite, mode, alarm)
       })

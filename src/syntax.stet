@@ -46,6 +46,7 @@ table usage(keyword: Str) -> Str? {
   "convert"    => "convert none, convert polynomial C0 C1... or convert table RAW:VALUE... [clamp|extend]"
   "unit"       => "unit WORD"
   "warn"       => "warn below|above NUMBER|none [in MODE...]"
+  "critical"   => "critical below|above NUMBER|none [in MODE...]"
   else         => none
 }
 
@@ -81,10 +82,11 @@ fn parse_clause(words: [Str]) -> Clause {
     ["convert", "polynomial", _, ..] => :convert(parse_polynomial(words[2..]))
     ["convert", "table", _, ..] => :convert(parse_table(words[2..]))
     ["unit", unit] => :unit(unit)
-    ["warn", side_name, limit, ..] => {
+    ["warn" | "critical", side_name, limit, ..] => {
       side = Side.from_name(side_name) else fail expected("below or above", side_name)
       number: Fraction? = if limit == "none" { none } else { parse_number(limit) }
-      :limit(:warning(side), number, parse_modes("warn", words[3..]))
+      alarm: Alarm = if words[0] == "warn" { :warning(side) } else { :critical(side) }
+      :limit(alarm, number, parse_modes(words[0], words[3..]))
     }
     else => fail misuse(words[0])
   }

@@ -22,6 +22,7 @@ test "a field may have one bit, or 64" {
 
 test "a limit can be turned off" {
   expect parse_line("warn above none in safe") is :clause(:limit(:warning(:above), none, ["safe"]))
+  expect parse_line("critical below none") is :clause(:limit(:critical(:below), none, []))
 }
 
 test "a table that's out of order is a faulty conversion, and not a mistake in the file" {
@@ -53,6 +54,9 @@ test complaint {
   "convert table 0:1 5"               => "expected a point such as 512:-10.5, not '5'"
   "warn over 3"                       => "expected below or above, not 'over'"
   "warn above 3 V"                    => "expected warn below|above NUMBER|none [in MODE...]"
+  "critical over 3"                   => "expected below or above, not 'over'"
+  "critical above"                    => "expected critical below|above NUMBER|none [in MODE...]"
+  "critical above 3 in"               => "expected critical below|above NUMBER|none [in MODE...]"
 }
 
 test "a condition that stops short is refused" {

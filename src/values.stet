@@ -1,5 +1,6 @@
 // Checks a field's conversion and its limits, and explains what's wrong with them.
-import ./alarms { Alarm, Mapping, all_alarms }
+import ./alarms { Alarm, Mapping }
+import ./curve { Side }
 import ./fleet { Field }
 import ./report { Fault, Finding, Problem, Reason, Report }
 import ./resolved { Resolved, setting_of }
@@ -83,6 +84,8 @@ fn split_by_limits(field: Field, modes: [Mode], edit groups: List<List<Satellite
   each_mode = modes.map(mode => some(mode))
   field.below.split(edit groups, each_mode)
   field.above.split(edit groups, each_mode)
+  field.critical_below.split(edit groups, each_mode)
+  field.critical_above.split(edit groups, each_mode)
 }
 
 fn check_conversion(
@@ -299,23 +302,26 @@ fn unreachable_reason(field: Resolved, mode: Mode, alarm: Alarm) -> Reason {
   }
 }
 
-// A limit that nothing sets off plays no part, so it isn't cited.
+// A limit that nothing sets off plays no part, so it isn't cited. Nor is the narrower of a side's
+// two.
 fn never_normal_reason(field: Resolved, mode: Mode, mapping: Mapping) -> Reason {
   claim every line: Source? {
     result.cites(line)
-      == (decides_values(field.field, field.satellite, line) or any alarm: Alarm {
+      == (decides_values(field.field, field.satellite, line) or any side: Side {
+        alarm = mapping.wider(side)
         not mapping.firing(alarm).is_empty()
           and line == limit_line(field.field, field.satellite, mode, alarm)
       })
   }
 
   var parts = List<Text>(), sources = field.value_sources()
-  for alarm in all_alarms {
+  for side in Side.all {
+    alarm = mapping.wider(side)
     raws = mapping.firing(alarm)
     if raws.is_empty() { continue }
 
     (limit, source) = cited_limit(field, mode, alarm)
-    parts.push("{raws} is {alarm.side().name} {limit}")
+    parts.push("{raws} is {side.name} {limit}")
     sources.push(source)
   }
 

@@ -100,3 +100,21 @@ test "each satellite's values are quoted in its own unit" {
   expect report.contains("  a, c in every mode:\n    The limit is 1 V,")
   expect report.contains("  b in every mode:\n    The limit is 1 mV,")
 }
+
+// Returns why the field is never normal, with the limits that are cited.
+fn never_normal(limits: Str) -> Text {
+  rows = report_on("field x\nbits 0..3 unsigned\n{limits}").lines()
+  at = rows.find_where(row => row.starts_with("no normal range")) else return "normal"
+  reason = rows[at + 2..].split_where(row => row.is_empty())[0]
+  reason.filter(row => not row.contains("bits")).map(row => row.trim()).join(" ")
+}
+
+test never_normal {
+  "critical below 8\ncritical above 8" => "normal"
+  "critical above -1"                  => "Raw 0..15 is above -1. f:4: definition: critical above -1"
+  "warn below 0\ncritical above -1"    => "Raw 0..15 is above -1. f:5: definition: critical above -1"
+  "warn above 0\ncritical above -1"    => "Raw 0..15 is above -1. f:5: definition: critical above -1"
+  "warn above -1\ncritical above 0"    => "Raw 0..15 is above -1. f:4: definition: warn above -1"
+  // The critical limit is further in, but the same raw values set off both.
+  "warn above -1\ncritical above -2"   => "Raw 0..15 is above -1. f:4: definition: warn above -1"
+}

@@ -8,6 +8,7 @@ MODES = ["day", "night", "safe"]
 FIELD_NAMES = ["u", "v", "w", "x", "y", "z"]
 SELECTORS = 3  # A packet's first fields are narrow, and are the ones that conditions test.
 SIDES = ["below", "above"]
+ALARMS = [(level, side) for level in ["warn", "critical"] for side in SIDES]
 
 # `files` has each file's text, and `packets` the names of each packet's fields. Both are in order.
 Fleet = collections.namedtuple("Fleet", "files packets lines")
@@ -150,12 +151,12 @@ def random_block(rng, packet, names, position, is_wide, satellites=None, definit
         add("sent", *random_sent(rng, names, position))
     if rng.random() < chance:
         add("convert", *random_convert(rng, is_wide))
-    for side in SIDES:
+    for alarm in ALARMS if rng.random() < 0.7 else ALARMS[:2]:
         for modes in [None] + some_groups(rng, MODES):
             if rng.random() < chance:
                 limit = "none" if rng.random() < 0.1 else random_limit(rng, [*definition, *block])
                 value = None if limit == "none" else Fraction(limit)
-                add(side, f"warn {side} {limit}{in_modes(modes)}", value, modes)
+                add(alarm, f"{' '.join(alarm)} {limit}{in_modes(modes)}", value, modes)
     if not block or rng.random() < chance:
         unit = rng.choice(["V", "mA", "°C"])
         add("unit", f"unit {unit}", unit)

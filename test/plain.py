@@ -9,7 +9,7 @@ import itertools
 import re
 from fractions import Fraction
 
-from fleets import MODES, NO_CONVERSION, SATELLITES, SELECTORS, SIDES, raws_of
+from fleets import ALARMS, MODES, NO_CONVERSION, SATELLITES, SELECTORS, SIDES, raws_of
 
 # Part of a text, which may be any raw value from a set, since several can tie.
 AnyOf = frozenset
@@ -41,6 +41,10 @@ def name_span(first, last):
 
 def name_modes(modes):
     return "every mode" if list(modes) == MODES else ", ".join(modes)
+
+
+def qualifier(level):
+    return "critical " if level == "critical" else ""
 
 
 def count(number, noun):
@@ -94,7 +98,7 @@ class Field:
         @functools.cache
         def warnings(raw):
             value = self.conversion.at(raw)
-            return value is not None and [self.triggers(s, m, value) for s in SIDES for m in MODES]
+            return value is not None and [self.triggers(a, m, value) for a in ALARMS for m in MODES]
 
         def crossings(low, high):
             if high - low == 1 or warnings(low) == warnings(high):
@@ -109,23 +113,30 @@ class Field:
     def with_unit(self, value):
         return [value] + ([f" {self.unit.value}"] if self.unit else [])
 
-    def triggers(self, side, mode, value):
-        limit = self.applying(side, mode)
+    def triggers(self, alarm, mode, value):
+        limit = self.applying(alarm, mode)
         if not limit or limit.value is None:
             return False
-        return value < limit.value if side == "below" else value > limit.value
+        return value < limit.value if alarm[1] == "below" else value > limit.value
+
+    def spans(self, test):
+        """The raw values whose results pass a test, as the first and last of each span."""
+        runs = itertools.groupby(self.values, lambda raw: test(self.values[raw]))
+        return [(span[0], span[-1]) for span in (list(run) for passes, run in runs if passes)]
 
     def name_raws(self, test):
-        """The raw values whose results pass a test, as spans. It's empty if there are none."""
-        runs = itertools.groupby(self.values, lambda raw: test(self.values[raw]))
-        spans = [list(run) for passes, run in runs if passes]
-        return ", ".join(name_span(span[0], span[-1]) for span in spans)
+        """It's empty if there are none."""
+        return ", ".join(name_span(*span) for span in self.spans(test))
 
-    def warning_raws(self, side, mode):
-        return self.name_raws(lambda value: self.triggers(side, mode, value))
+    def firing_raws(self, alarm, mode):
+        return self.name_raws(lambda value: self.triggers(alarm, mode, value))
+
+    def firing_count(self, alarm, mode):
+        spans = self.spans(lambda value: self.triggers(alarm, mode, value))
+        return sum(last - first + 1 for first, last in spans)
 
     def normal_raws(self, mode):
-        return self.name_raws(lambda value: not any(self.triggers(s, mode, value) for s in SIDES))
+        return self.name_raws(lambda value: not any(self.triggers(a, mode, value) for a in ALARMS))
 
 
 class Packet:
@@ -211,14 +222,10 @@ def explain_conversion(field):
 
 
 def limit_findings(field, mode):
-    cited, firing, warnings = [field.bits, field.convert], [], []
-    for rank, side in enumerate(SIDES, start=4):
-        limit = field.applying(side, mode)
-        if not limit or limit.value is None:
-            continue
-        if raws := field.warning_raws(side, mode):
-            firing.append(limit)
-            warnings += [", and raw ", f"{raws} is {side} ", *field.with_unit(limit.value)]
+    cited = [field.bits, field.convert]
+    for rank, (level, side) in enumerate(ALARMS):
+        limit = field.applying((level, side), mode)
+        if not limit or limit.value is None or field.firing_raws((level, side), mode):
             continue
 
         word, extreme = ("lowest", min) if side == "below" else ("highest", max)
@@ -228,23 +235,30 @@ def limit_findings(field, mode):
             *[*field.with_unit(nearest), ", at raw "],
             *[AnyOf(raw for raw, value in field.values.items() if value == nearest), "."],
         ]
-        headline = f"unreachable alarm: {field.title} can never go {side} its limit"
-        yield (rank, 0), headline, mode, explanation, cited + [limit]
+        headline = f"unreachable alarm: {field.title} can never go {side} its {qualifier(level)}limit"
+        yield (4, rank), headline, mode, explanation, cited + [limit]
 
     if not field.normal_raws(mode):
         headline = f"no normal range: {field.title} always warns"
+        firing, warnings = [], []
+        for side in SIDES:
+            # Of two that tie, max gives the first.
+            alarm = max([("warn", side), ("critical", side)], key=lambda a: field.firing_count(a, mode))
+            if raws := field.firing_raws(alarm, mode):
+                firing.append(field.applying(alarm, mode))
+                warnings += [", and raw ", f"{raws} is {side} ", *field.with_unit(firing[-1].value)]
         yield (3, 0), headline, mode, ["Raw ", *warnings[1:], "."], cited + firing
 
 
 def idle_findings(packet, field):
     sent_in = packet.modes_of(field)
-    for mode, (rank, side) in itertools.product(MODES, enumerate(SIDES, start=6)):
-        limit = field.applying(side, mode)
+    for mode, (rank, (level, side)) in itertools.product(MODES, enumerate(ALARMS)):
+        limit = field.applying((level, side), mode)
         if limit and limit.modes and limit.value is not None and sent_in and mode not in sent_in:
             kind = "a lower" if side == "below" else "an upper"
-            headline = f"idle alarm: {field.title} has {kind} limit but isn't sent"
+            headline = f"idle alarm: {field.title} has {kind} {qualifier(level)}limit but isn't sent"
             explanation = [f"It's sent only in {', '.join(sent_in)}."]
-            yield (rank, 0), headline, mode, explanation, packet.placing([field]) + [limit]
+            yield (5, rank), headline, mode, explanation, packet.placing([field]) + [limit]
 
 
 def findings(packet, field):
@@ -314,13 +328,13 @@ def list_limits(field, mode):
         yield ["    unknown, because the conversion is faulty"]
         return
     yield [f"    normal: {name(field.normal_raws(mode))}"]
-    for side in SIDES:
-        limit = field.applying(side, mode)
+    for level, side in ALARMS:
+        limit, row = field.applying((level, side), mode), f"    {qualifier(level)}{side}"
         if limit and limit.value is None:
-            yield [f"    {side}: turned off ({cite(limit)})"]
+            yield [f"{row}: turned off ({cite(limit)})"]
         elif limit:
-            raws = name(field.warning_raws(side, mode))
-            yield [f"    {side} ", *field.with_unit(limit.value), f": {raws} ({cite(limit)})"]
+            raws = name(field.firing_raws((level, side), mode))
+            yield [f"{row} ", *field.with_unit(limit.value), f": {raws} ({cite(limit)})"]
 
 
 def listing(fleet, satellite):
@@ -332,7 +346,7 @@ def listing(fleet, satellite):
 
         sent_in, alike = packet.modes_of(field), collections.defaultdict(list)
         for mode in sent_in:
-            limits = [field.applying(side, mode) for side in SIDES]
+            limits = [field.applying(alarm, mode) for alarm in ALARMS]
             alike[tuple(limit and limit.place for limit in limits)].append(mode)
         for modes in alike.values():
             text += [[f"  in {name_modes(modes)}:"], *list_limits(field, modes[0])]

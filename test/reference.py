@@ -17,7 +17,8 @@ PHRASES = [
     "It depends on", "No value of", "There's no mode",
     "follows raw", "has no value for", "converts to", "and then falls", "and then rises",
     "the lowest value", "the highest value", "always warns", ", and raw", "about ",
-    "a lower limit but", "an upper limit but",
+    "a lower limit but", "an upper limit but", "a lower critical limit", "an upper critical limit",
+    "below its critical limit", "above its critical limit", "critical above: turned off",
     "unknown, because", "turned off", "not sent", "no raw value", "no faults", " ...\n",
     "..18446744073709551615", "-9223372036854775808..",
 ]  # fmt: skip

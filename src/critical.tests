@@ -1,0 +1,204 @@
+// Runs the real main on fleets that have critical limits.
+import server/scenarios { CommandResult, run_command }
+import ./main
+
+fn with_files(fleet: Str, overrides: Str, scene: fn()) {
+  files = [("fleet.tlm", fleet.bytes), ("overrides.tlm", overrides.bytes)]
+  scenarios.run(main.main, autostart: false, files: files, scene)
+}
+
+test "critical limits can be given with warnings, or without" with scenarios {
+  fleet = """
+    satellites a b
+    modes nominal safe
+    packet p
+      field t
+        bits 0..7 unsigned
+        convert polynomial 0 0.5
+        unit V
+        warn below 24
+        critical below 22
+        warn above 40
+        critical above 40.5
+      field errors
+        bits 8..11 unsigned
+        critical above 14
+    """
+  with_files(fleet, "", () => {
+    expect run_command("check fleet.tlm")
+      == CommandResult { stdout: "Checked 2 fields: no faults.\n" }
+  })
+}
+
+test "a critical limit is unreachable as a warning is, and only a critical line replaces it"
+    with scenarios {
+  fleet = """
+    satellites a b c
+    modes nominal eclipse safe
+    packet power
+      field battery
+        bits 0..11 unsigned
+        convert polynomial 0 0.0085
+        unit V
+        warn above 32
+        critical above 33.6
+        critical below 0 in safe
+    """
+  overrides = """
+    override power.battery for b c
+      convert polynomial 0 0.008
+    override power.battery for c
+      warn above 31
+      critical above none in eclipse
+      critical below 20
+    """
+  with_files(fleet, overrides, () => {
+    expect run_command("check fleet.tlm overrides.tlm") == CommandResult {
+      exit_code: 1,
+      stdout: """
+        unreachable alarm: power.battery can never go below its critical limit (2 of 3 satellites)
+          a in safe:
+            The limit is 0 V, but the lowest value is 0 V, at raw 0.
+            fleet.tlm:5: definition: bits 0..11 unsigned
+            fleet.tlm:6: definition: convert polynomial 0 0.0085
+            fleet.tlm:10: definition: critical below 0 in safe
+          b in safe:
+            The limit is 0 V, but the lowest value is 0 V, at raw 0.
+            fleet.tlm:5: definition: bits 0..11 unsigned
+            overrides.tlm:2: override: convert polynomial 0 0.008
+            fleet.tlm:10: definition: critical below 0 in safe
+
+        unreachable alarm: power.battery can never go above its critical limit (2 of 3 satellites)
+          b in every mode:
+            The limit is 33.6 V, but the highest value is 32.76 V, at raw 4095.
+            fleet.tlm:5: definition: bits 0..11 unsigned
+            overrides.tlm:2: override: convert polynomial 0 0.008
+            fleet.tlm:9: definition: critical above 33.6
+          c in nominal, safe:
+            The limit is 33.6 V, but the highest value is 32.76 V, at raw 4095.
+            fleet.tlm:5: definition: bits 0..11 unsigned
+            overrides.tlm:2: override: convert polynomial 0 0.008
+            fleet.tlm:9: definition: critical above 33.6
+
+        Checked 1 field: 2 faults on 3 of 3 satellites.
+
+        """,
+    }
+  })
+}
+
+test "within a kind of fault, warnings come before critical limits" with scenarios {
+  fleet = """
+    satellites a b
+    modes nominal safe
+    packet p
+      field t
+        bits 0..7 unsigned
+        sent in nominal
+        warn above 300
+        critical above 200
+        critical below 0
+        warn above 220 in safe
+        critical below 10 in safe
+    """
+  overrides = """
+    override p.t for b
+      warn above 100
+      warn below 20
+    """
+  with_files(fleet, overrides, () => {
+    expect run_command("check fleet.tlm overrides.tlm") == CommandResult {
+      exit_code: 1,
+      stdout: """
+        unreachable alarm: p.t can never go above its limit (1 of 2 satellites)
+          a in nominal:
+            The limit is 300, but the highest value is 255, at raw 255.
+            fleet.tlm:5: definition: bits 0..7 unsigned
+            fleet.tlm:7: definition: warn above 300
+
+        unreachable alarm: p.t can never go below its critical limit (2 of 2 satellites)
+          every satellite in nominal:
+            The limit is 0, but the lowest value is 0, at raw 0.
+            fleet.tlm:5: definition: bits 0..7 unsigned
+            fleet.tlm:9: definition: critical below 0
+
+        idle alarm: p.t has an upper limit but isn't sent (1 of 2 satellites)
+          a in safe:
+            It's sent only in nominal.
+            fleet.tlm:5: definition: bits 0..7 unsigned
+            fleet.tlm:6: definition: sent in nominal
+            fleet.tlm:10: definition: warn above 220 in safe
+
+        idle alarm: p.t has a lower critical limit but isn't sent (2 of 2 satellites)
+          every satellite in safe:
+            It's sent only in nominal.
+            fleet.tlm:5: definition: bits 0..7 unsigned
+            fleet.tlm:6: definition: sent in nominal
+            fleet.tlm:11: definition: critical below 10 in safe
+
+        Checked 1 field: 4 faults on 2 of 2 satellites.
+
+        """,
+    }
+  })
+}
+
+test "show lists critical limits after the warnings" with scenarios {
+  fleet = """
+    satellites a b
+    modes nominal eclipse safe
+    packet p
+      field t
+        bits 0..7 unsigned
+        convert polynomial 0 0.5
+        unit V
+        critical above 45
+        warn above 40
+        critical below 22
+    """
+  overrides = """
+    override p.t for b
+      critical above 200 in eclipse
+      critical below none in eclipse
+    """
+  with_files(fleet, overrides, () => {
+    expect run_command("show b fleet.tlm overrides.tlm") == CommandResult {
+      stdout: """
+        p.t (raw 0..255)
+          fleet.tlm:5: definition: bits 0..7 unsigned
+          fleet.tlm:6: definition: convert polynomial 0 0.5
+          fleet.tlm:7: definition: unit V
+          in nominal, safe:
+            normal: raw 44..80
+            above 40 V: raw 81..255 (fleet.tlm:9: definition: warn above 40)
+            critical below 22 V: raw 0..43 (fleet.tlm:10: definition: critical below 22)
+            critical above 45 V: raw 91..255 (fleet.tlm:8: definition: critical above 45)
+          in eclipse:
+            normal: raw 0..80
+            above 40 V: raw 81..255 (fleet.tlm:9: definition: warn above 40)
+            critical below: turned off (overrides.tlm:3: override: critical below none in eclipse)
+            critical above 200 V: no raw value (overrides.tlm:2: override: critical above 200 in eclipse)
+
+        """,
+    }
+  })
+}
+
+test "a critical line conflicts with another, and not with a warning" with scenarios {
+  fleet = """
+    satellites a
+    modes nominal safe
+    packet p
+      field t
+        bits 0..7 unsigned
+        warn above 100 in safe
+        critical above 200 in safe
+        critical above 210 in nominal safe
+    """
+  with_files(fleet, "", () => {
+    expect run_command("check fleet.tlm") == CommandResult {
+      exit_code: 2,
+      stderr: "alarms: fleet.tlm:8: this is already set at fleet.tlm:7\n",
+    }
+  })
+}
