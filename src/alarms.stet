@@ -120,10 +120,29 @@ pub fn Mapping.wider(self, side: Side) -> Alarm {
   if only_critical.is_empty() { :warning(side) } else { :critical(side) }
 }
 
-pub data Verdict { mapping: Mapping, unreachable: List<Alarm>, has_normal_range: Bool }
+fn Mapping.masks(self, side: Side) -> Bool {
+  (warning, critical) = (@firing(:warning(side)), @firing(:critical(side)))
+  not warning.is_empty() and warning.difference(critical).is_empty()
+}
+
+pub data Verdict {
+  mapping: Mapping,
+  unreachable: List<Alarm>,
+  masked: List<Side>,
+  has_normal_range: Bool,
+}
 
 pub spec fn can_fire(layout: Layout, curve: Curve, limits: Limits, alarm: Alarm) -> Bool {
   any raw: Raw { sets_off(raw, layout, curve, limits, alarm) }
+}
+
+// Whether a side's warning can fire, but never without its critical limit.
+pub spec fn is_masked(layout: Layout, curve: Curve, limits: Limits, side: Side) -> Bool {
+  can_fire(layout, curve, limits, :warning(side)) and every raw: Raw {
+    if sets_off(raw, layout, curve, limits, :warning(side)) {
+      sets_off(raw, layout, curve, limits, :critical(side))
+    }
+  }
 }
 
 // Whether all that a verdict says is true of these bits, this curve and these limits.
@@ -132,6 +151,7 @@ pub spec fn Verdict.is_right(self, layout: Layout, curve: Curve, limits: Limits)
     @unreachable.has(alarm)
       == (limits.on(alarm) is not none and not can_fire(layout, curve, limits, alarm))
   })
+    and (every side: Side { @masked.has(side) == is_masked(layout, curve, limits, side) })
     and @has_normal_range == (any raw: Raw { is_normal(raw, layout, curve, limits) })
     and @mapping.is_right(layout, curve, limits)
 }
@@ -148,6 +168,7 @@ pub fn judge(layout: Layout, curve: Curve, limits: Limits) -> Verdict {
   mapping = map_limits(layout, curve, limits)
   unreachable =
     all_alarms.filter(alarm => limits.on(alarm) is not none and mapping.firing(alarm).is_empty())
+  masked = Side.all.filter(side => mapping.masks(side))
   has_normal_range = not mapping.normal.is_empty()
-  Verdict { mapping, unreachable, has_normal_range }
+  Verdict { mapping, unreachable, masked, has_normal_range }
 }

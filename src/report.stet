@@ -1,5 +1,6 @@
 // Collects findings, groups the satellites that have the same fault, and words the report.
 import ./alarms { Alarm }
+import ./curve { Side }
 import ./fleet { Fleet }
 import ./setting { Mode, Satellite, Source }
 
@@ -10,6 +11,7 @@ pub type Problem =
   | no_normal_range
   | unreachable(Alarm)
   | idle(Alarm)
+  | masked(Side)
 
 pub data Fault { packet: Size, field: Size, problem: Problem }
 
@@ -133,6 +135,7 @@ fn Problem.order(self) -> (Int, Int) {
     :unreachable(:critical(side)) => (5, Int(side))
     :idle(:warning(side)) => (6, Int(side))
     :idle(:critical(side)) => (7, Int(side))
+    :masked(side) => (8, Int(side))
   }
 }
 
@@ -150,6 +153,7 @@ fn headline(fleet: Fleet, fault: Fault) -> Text {
       which = if alarm.side() is :below { "a lower" } else { "an upper" }
       "idle alarm: {name} has {which} {alarm.qualifier()}limit but isn't sent"
     }
+    :masked(side) => "masked warning: {name} is critical whenever it's {side.name} its limit"
   }
 }
 

@@ -1,5 +1,5 @@
 // What `check` has to report, said of one satellite at a time. None of this runs.
-import ./alarms { Alarm, can_fire, is_normal, wider_alarm }
+import ./alarms { Alarm, can_fire, is_masked, is_normal, wider_alarm }
 import ./condition { Situation }
 import ./curve { Side, lies_beyond }
 import ./fleet { Field, Fleet, Packet }
@@ -153,6 +153,10 @@ pub spec fn is_limit_fault(
         can_fire(layout, curve, limits, alarm)
           and source == limit_line(field, satellite, mode, alarm)
       })
+    :masked(side) => is_masked(layout, curve, limits, side)
+      and (decides_values(field, satellite, source)
+        or source == limit_line(field, satellite, mode, :warning(side))
+        or source == limit_line(field, satellite, mode, :critical(side)))
     :shared_bits(_) | :never_sent | :faulty_conversion | :idle(_) => false
   }
 }

@@ -276,6 +276,10 @@ fn faults_in(field: Resolved, mode: Mode) -> List<(Problem, Reason)> {
     faults.push((:no_normal_range, never_normal_reason(field, mode, verdict.mapping)))
   }
 
+  for side in verdict.masked {
+    faults.push((:masked(side), masked_reason(field, mode, side, verdict.mapping)))
+  }
+
   faults
 }
 
@@ -326,4 +330,21 @@ fn never_normal_reason(field: Resolved, mode: Mode, mapping: Mapping) -> Reason 
   }
 
   Reason { explanation: "Raw {parts.join(", and raw ")}.", sources }
+}
+
+fn masked_reason(field: Resolved, mode: Mode, side: Side, mapping: Mapping) -> Reason {
+  claim every line: Source? {
+    result.cites(line)
+      == (decides_values(field.field, field.satellite, line)
+        or line == limit_line(field.field, field.satellite, mode, :warning(side))
+        or line == limit_line(field.field, field.satellite, mode, :critical(side)))
+  }
+
+  raws = mapping.firing(:warning(side))
+  (warning, warning_source) = cited_limit(field, mode, :warning(side))
+  (critical, critical_source) = cited_limit(field, mode, :critical(side))
+  Reason {
+    explanation: "Raw {raws} is {side.name} {warning}, and also {side.name} the critical limit of {critical}.",
+    sources: field.value_sources() + [warning_source, critical_source],
+  }
 }

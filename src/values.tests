@@ -118,3 +118,20 @@ test never_normal {
   // The critical limit is further in, but the same raw values set off both.
   "warn above -1\ncritical above -2"   => "Raw 0..15 is above -1. f:4: definition: warn above -1"
 }
+
+fn is_called_masked(lines: Str) -> Bool {
+  report_on("field x\nbits 0..3 unsigned\n{lines}").contains("masked warning")
+}
+
+test is_called_masked {
+  "warn above 9\ncritical above 9.9"                             => true
+  "warn above 9\ncritical above 10"                              => false
+  "warn above 15\ncritical above 9"                              => false
+  "warn above 9\ncritical above 15"                              => false
+  "warn above 9\ncritical above none"                            => false
+  "warn above 9\ncritical below 99"                              => false
+  "warn above 9\ncritical above 5 in night"                      => true
+  "warn above 9\ncritical above 5 in night\nsent in day"         => false
+  "warn above 9\ncritical above 5\nconvert polynomial 12"        => true
+  "warn above 9\ncritical above 5\nconvert table 9:0 0:20 clamp" => false
+}

@@ -250,6 +250,20 @@ def limit_findings(field, mode):
         yield (3, 0), headline, mode, ["Raw ", *warnings[1:], "."], cited + firing
 
 
+def masked_findings(field, mode):
+    for rank, side in enumerate(SIDES):
+        alarms = [("warn", side), ("critical", side)]
+        yellow = [value for value in field.values.values() if field.triggers(alarms[0], mode, value)]
+        if yellow and all(field.triggers(alarms[1], mode, value) for value in yellow):
+            warning, critical = (field.applying(alarm, mode) for alarm in alarms)
+            explanation = [
+                *[f"Raw {field.firing_raws(alarms[0], mode)} is {side} ", *field.with_unit(warning.value)],
+                *[f", and also {side} the critical limit of ", *field.with_unit(critical.value), "."],
+            ]
+            headline = f"masked warning: {field.title} is critical whenever it's {side} its limit"
+            yield (6, rank), headline, mode, explanation, [field.bits, field.convert, warning, critical]
+
+
 def idle_findings(packet, field):
     sent_in = packet.modes_of(field)
     for mode, (rank, (level, side)) in itertools.product(MODES, enumerate(ALARMS)):
@@ -282,6 +296,7 @@ def findings(packet, field):
     if field.is_defined:
         for mode in packet.modes_of(field):
             yield from limit_findings(field, mode)
+            yield from masked_findings(field, mode)
     yield from idle_findings(packet, field)
 
 

@@ -19,6 +19,7 @@ PHRASES = [
     "the lowest value", "the highest value", "always warns", ", and raw", "about ",
     "a lower limit but", "an upper limit but", "a lower critical limit", "an upper critical limit",
     "below its critical limit", "above its critical limit", "critical above: turned off",
+    "whenever it's below", "whenever it's above",
     "unknown, because", "turned off", "not sent", "no raw value", "no faults", " ...\n",
     "..18446744073709551615", "-9223372036854775808..",
 ]  # fmt: skip
