@@ -41,6 +41,15 @@ def scattered_silence():
         yield "sent in nominal eclipse" + ("" if n % 20_000 == 0 else "\nwarn above none in safe")
 
 
+def scattered_critical_limits():
+    """Every field has both levels, and each satellite has its own critical limits for 20 of them."""
+    for lines in large_fleet("a b c d e f g h"):
+        yield lines + ("\ncritical below -30\ncritical above 75" if lines.startswith("convert") else "")
+    for n in range(100_000):
+        yield f"override p{n // 100 % 100}.f{n % 100} for s{n // 20}"
+        yield f"critical below -31\ncritical above {65 if n % 20_000 == 0 else 76}"
+
+
 def multiplexed():
     """4,096 fields take turns in the same bits, and 20 satellites each move one of them."""
     yield "satellites " + " ".join(f"s{n}" for n in range(50))
@@ -75,6 +84,7 @@ for make, satellite, summary in [
     (constellation, "s0", "Checked 10,000 fields: 1 fault on 5 of 5,000 satellites."),
     (scattered_limits, "s0", "Checked 10,000 fields: 1 fault on 5 of 5,000 satellites."),
     (scattered_silence, "s0", "Checked 10,000 fields: 1 fault on 5 of 5,000 satellites."),
+    (scattered_critical_limits, "s0", "Checked 10,000 fields: 1 fault on 5 of 5,000 satellites."),
     (multiplexed, "s0", "Checked 4,097 fields: 20 faults on 20 of 50 satellites."),
     (hard_curves, "s", "Checked 2 fields: 4 faults on 1 of 1 satellite."),
 ]:
@@ -90,3 +100,4 @@ for make, satellite, summary in [
 # These are CPU times, and one is the measure of the other, so a slow or busy machine passes too.
 assert seconds[scattered_limits] < 8 * seconds[constellation], list(seconds.values())
 assert seconds[scattered_silence] < 8 * seconds[constellation], list(seconds.values())
+assert seconds[scattered_critical_limits] < 8 * seconds[scattered_limits], list(seconds.values())

@@ -22,6 +22,8 @@ for lines, exit_code in [
     (f"modes {items('m{n}')}\noverride p.x for a\nsent in {items('m{n}')}", 0),
     (f"modes {items('m{n}')}\noverride p.x for a\nsent in day\nwarn above 9 in {items('m{n}')}", 1),
     (f"modes {items('m{n}')}\noverride p.x for a\nsent in {items('m{n}')}\nwarn above 9 in day {items('m{n}')}", 1),
+    (f"modes {items('m{n}')}\noverride p.x for a\nwarn above 9\ncritical above 9 in {items('m{n}')}", 1),
+    (f"modes {items('m{n}')}\noverride p.x for a\nsent in day\ncritical above 9 in {items('m{n}')}", 1),
     (f"sent when id = {items('{even}')}", 0),
     (f"sent when id != {items('{even}')}", 0),
     (f"sent when {items('id != {even} and')} id != 1", 0),

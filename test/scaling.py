@@ -18,6 +18,8 @@ LINES = [
     "warn above 9",
     "warn below 1 in m{mode}",
     "warn above 9 in m{mode}",
+    "critical below 1",
+    "critical above 9 in m{mode}",
 ]
 
 
