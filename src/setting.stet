@@ -104,6 +104,9 @@ pub fn Setting.resolve(self, satellite: Satellite, mode: Mode? = none) -> read S
     any scope, stated in @statements { scope.satellite is none and identical(stated.value, found) }
   }
 
+  // Many fields have no critical limits, and those are looked up for every mode.
+  if @statements.is_empty() { return none }
+
   @statements.get(Scope { satellite, mode })
     else @statements.get(Scope { satellite, mode: none })
     else @definition(mode)
