@@ -4,6 +4,8 @@ import ./fraction { Fraction }
 import ./layout { Layout }
 import ./raws { Raw, RawSet }
 
+part proofs/alarms
+
 // One of the limits that a field can have. A warning is yellow, and a critical limit is red.
 pub type Alarm = warning(Side) | critical(Side)
 
@@ -63,6 +65,7 @@ pub fn Mapping.firing(self, alarm: Alarm) -> read RawSet {
 
 // Whether an integer fits the field, and sets off this alarm.
 pub spec fn sets_off(raw: Raw, layout: Layout, curve: Curve, limits: Limits, alarm: Alarm) -> Bool {
+  opaque
   layout.fits(raw) and triggers(raw, curve, alarm.side(), limits.on(alarm))
 }
 
@@ -93,7 +96,11 @@ pub fn map_limits(layout: Layout, curve: Curve, limits: Limits) -> Mapping {
 }
 
 pub spec fn is_normal(raw: Raw, layout: Layout, curve: Curve, limits: Limits) -> Bool {
-  layout.fits(raw) and every alarm: Alarm { not sets_off(raw, layout, curve, limits, alarm) }
+  layout.fits(raw)
+    and not sets_off(raw, layout, curve, limits, :warning(:below))
+    and not sets_off(raw, layout, curve, limits, :warning(:above))
+    and not sets_off(raw, layout, curve, limits, :critical(:below))
+    and not sets_off(raw, layout, curve, limits, :critical(:above))
 }
 
 pub spec fn Mapping.is_right(self, layout: Layout, curve: Curve, limits: Limits) -> Bool {
@@ -116,11 +123,21 @@ pub spec fn wider_alarm(layout: Layout, curve: Curve, limits: Limits, side: Side
 }
 
 pub fn Mapping.wider(self, side: Side) -> Alarm {
+  claim result.side() == side
+  claim (result is :critical(_)) == any raw: Raw {
+    @firing(:critical(side)).holds(raw) and not @firing(:warning(side)).holds(raw)
+  }
+
   only_critical = @firing(:critical(side)).difference(@firing(:warning(side)))
   if only_critical.is_empty() { :warning(side) } else { :critical(side) }
 }
 
 fn Mapping.masks(self, side: Side) -> Bool {
+  claim result
+    == (not @firing(:warning(side)).is_empty() and every raw: Raw {
+      if @firing(:warning(side)).holds(raw) { @firing(:critical(side)).holds(raw) }
+    })
+
   (warning, critical) = (@firing(:warning(side)), @firing(:critical(side)))
   not warning.is_empty() and warning.difference(critical).is_empty()
 }
@@ -168,6 +185,8 @@ pub fn judge(layout: Layout, curve: Curve, limits: Limits) -> Verdict {
   mapping = map_limits(layout, curve, limits)
   unreachable =
     all_alarms.filter(alarm => limits.on(alarm) is not none and mapping.firing(alarm).is_empty())
+  proof mapping_decides(mapping, layout, curve, limits, :below)
+  proof mapping_decides(mapping, layout, curve, limits, :above)
   masked = Side.all.filter(side => mapping.masks(side))
   has_normal_range = not mapping.normal.is_empty()
   Verdict { mapping, unreachable, masked, has_normal_range }

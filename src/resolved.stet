@@ -42,6 +42,26 @@ spec fn number_of(limit: Setting<Fraction?>, satellite: Satellite, mode: Mode) -
   if limit.resolve(satellite, mode) is some(stated) { stated.content } else { none }
 }
 
+// Whether the same lines give the limits of one satellite in one mode, and of another in another.
+pub spec fn have_same_limits(
+  field: Field,
+  one: Satellite,
+  mode: Mode,
+  other: Satellite,
+  other_mode: Mode,
+) -> Bool {
+  identical(field.below.resolve(one, mode), field.below.resolve(other, other_mode))
+    and identical(field.above.resolve(one, mode), field.above.resolve(other, other_mode))
+    and identical(
+      field.critical_below.resolve(one, mode),
+      field.critical_below.resolve(other, other_mode),
+    )
+    and identical(
+      field.critical_above.resolve(one, mode),
+      field.critical_above.resolve(other, other_mode),
+    )
+}
+
 // With no conversion, the value is the raw integer.
 pub proof fn no_conversion_changes_nothing(raw: Raw) {
   claim no_conversion is :curve(identity)
@@ -86,12 +106,7 @@ pub fn Resolved.group_modes(self, modes: [Mode]) -> List<List<Mode>> {
 
   claim every group in result {
     group.size > 0 and every mode in group {
-      every alarm: Alarm {
-        identical(
-          setting_of(@field, alarm).resolve(@satellite, mode),
-          setting_of(@field, alarm).resolve(@satellite, group[0]),
-        )
-      }
+      have_same_limits(@field, @satellite, mode, @satellite, group[0])
     }
   }
 

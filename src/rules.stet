@@ -148,17 +148,29 @@ pub spec fn is_limit_fault(
       and (decides_values(field, satellite, source)
         or source == limit_line(field, satellite, mode, alarm))
     :no_normal_range => (every raw: Raw { not is_normal(raw, layout, curve, limits) })
-      and (decides_values(field, satellite, source) or any side: Side {
-        alarm = wider_alarm(layout, curve, limits, side)
-        can_fire(layout, curve, limits, alarm)
-          and source == limit_line(field, satellite, mode, alarm)
-      })
+      and (decides_values(field, satellite, source)
+        or any side: Side { is_widest_line(field, satellite, mode, side, source) })
     :masked(side) => is_masked(layout, curve, limits, side)
       and (decides_values(field, satellite, source)
         or source == limit_line(field, satellite, mode, :warning(side))
         or source == limit_line(field, satellite, mode, :critical(side)))
     :shared_bits(_) | :never_sent | :faulty_conversion | :idle(_) => false
   }
+}
+
+// Whether a line gives the limit that most raw values set off on one side, if any do.
+pub spec fn is_widest_line(
+  field: Field,
+  satellite: Satellite,
+  mode: Mode,
+  side: Side,
+  source: Source?,
+) -> Bool {
+  layout = layout_of(field, satellite) else return false
+  :curve(curve) = conversion_of(field, satellite) else return false
+  limits = limits_of(field, satellite, mode)
+  alarm = wider_alarm(layout, curve, limits, side)
+  can_fire(layout, curve, limits, alarm) and source == limit_line(field, satellite, mode, alarm)
 }
 
 // A finding with no source only says that there's a fault, so any test of its source passes.

@@ -3,8 +3,10 @@ import ./alarms { Alarm, Mapping }
 import ./curve { Side }
 import ./fleet { Field }
 import ./report { Fault, Finding, Problem, Reason, Report }
-import ./resolved { Resolved, setting_of }
-import ./rules { decides_values, is_conversion_fault, is_limit_fault, is_value_fault, limit_line }
+import ./resolved { Resolved, conversion_of, have_same_limits, layout_of, limits_of }
+import ./rules {
+  decides_values, is_conversion_fault, is_limit_fault, is_value_fault, is_widest_line, limit_line,
+}
 import ./setting { Mode, Satellite, Source, are_together }
 
 part proofs/values
@@ -26,9 +28,7 @@ spec fn convert_alike(field: Field, one: Satellite, other: Satellite) -> Bool {
 }
 
 spec fn limit_alike(field: Field, modes: [Mode], one: Satellite, other: Satellite) -> Bool {
-  every mode in modes {
-    every alarm: Alarm { setting_of(field, alarm).is_same_for(one, other, mode) }
-  }
+  every mode in modes { have_same_limits(field, one, mode, other, mode) }
 }
 
 // Each group is judged by its first satellite, so it has to be split by every setting that's read.
@@ -268,16 +268,45 @@ fn faults_in(field: Resolved, mode: Mode) -> List<(Problem, Reason)> {
 
   verdict = field.judge(mode) else return []  // That's reported as a faulty conversion.
   var faults = List<(Problem, Reason)>()
-  for alarm in verdict.unreachable {
+  for at, alarm in verdict.unreachable {
+    invariant every problem: Problem {
+      every source: Source? {
+        lists(faults, problem, source)
+          == (problem is :unreachable(done)
+            and verdict.unreachable[..at].has(done)
+            and is_limit_fault(field.field, field.satellite, mode, problem, source))
+      }
+    }
+
     faults.push((:unreachable(alarm), unreachable_reason(field, mode, alarm)))
   }
 
   if not verdict.has_normal_range {
-    faults.push((:no_normal_range, never_normal_reason(field, mode, verdict.mapping)))
+    reason = never_normal_reason(field, mode, verdict.mapping)
+    prove every source: Source? {
+      reason.cites(source)
+        == is_limit_fault(field.field, field.satellite, mode, :no_normal_range, source)
+    }
+
+    faults.push((:no_normal_range, reason))
   }
 
-  for side in verdict.masked {
-    faults.push((:masked(side), masked_reason(field, mode, side, verdict.mapping)))
+  for at, side in verdict.masked {
+    invariant every problem: Problem {
+      every source: Source? {
+        lists(faults, problem, source)
+          == ((if problem is :masked(done) { verdict.masked[..at].has(done) } else { true })
+            and is_limit_fault(field.field, field.satellite, mode, problem, source))
+      }
+    }
+
+    reason = masked_reason(field, mode, side, verdict.mapping)
+    prove every source: Source? {
+      reason.cites(source)
+        == is_limit_fault(field.field, field.satellite, mode, :masked(side), source)
+    }
+
+    faults.push((:masked(side), reason))
   }
 
   faults
@@ -309,17 +338,27 @@ fn unreachable_reason(field: Resolved, mode: Mode, alarm: Alarm) -> Reason {
 // A limit that nothing sets off plays no part, so it isn't cited. Nor is the narrower of a side's
 // two.
 fn never_normal_reason(field: Resolved, mode: Mode, mapping: Mapping) -> Reason {
+  proved require is_mapping_of(mapping, field.field, field.satellite, mode)
   claim every line: Source? {
     result.cites(line)
       == (decides_values(field.field, field.satellite, line) or any side: Side {
-        alarm = mapping.wider(side)
-        not mapping.firing(alarm).is_empty()
-          and line == limit_line(field.field, field.satellite, mode, alarm)
+        is_widest_line(field.field, field.satellite, mode, side, line)
       })
   }
 
   var parts = List<Text>(), sources = field.value_sources()
   for side in Side.all {
+    proof if layout_of(field.field, field.satellite) is some(layout)
+        and conversion_of(field.field, field.satellite) is :curve(own) {
+      alarms.mapping_decides(
+        mapping,
+        layout,
+        own,
+        limits_of(field.field, field.satellite, mode),
+        side,
+      )
+    }
+
     alarm = mapping.wider(side)
     raws = mapping.firing(alarm)
     if raws.is_empty() { continue }

@@ -36,13 +36,14 @@ proof fn has_same_limit_faults(
   source: Source?,
 ) {
   claim if convert_alike(field, one, other)
-      and (every alarm: Alarm {
-        identical(
-          setting_of(field, alarm).resolve(one, mode),
-          setting_of(field, alarm).resolve(other, other_mode),
-        )
-      }) {
+      and have_same_limits(field, one, mode, other, other_mode) {
     is_limit_fault(field, one, mode, problem, source)
       == is_limit_fault(field, other, other_mode, problem, source)
   }
+}
+
+spec fn is_mapping_of(mapping: Mapping, field: Field, satellite: Satellite, mode: Mode) -> Bool {
+  layout_of(field, satellite) is some(layout)
+    and conversion_of(field, satellite) is :curve(own)
+    and mapping.is_right(layout, own, limits_of(field, satellite, mode))
 }
