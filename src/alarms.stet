@@ -1,5 +1,5 @@
 // Maps a field's limits back onto its raw values, and judges them.
-import ./curve { Curve, Side }
+import ./curve { Curve, Side, lies_between, lies_beyond }
 import ./fraction { Fraction }
 import ./layout { Layout }
 import ./raws { Raw, RawSet }
@@ -120,6 +120,27 @@ pub spec fn wider_alarm(layout: Layout, curve: Curve, limits: Limits, side: Side
   }
 
   if is_critical_wider { :critical(side) } else { :warning(side) }
+}
+
+// A critical limit that's called wider has all of the warning's raw values, and so has more.
+pub proof fn alarms_nest(layout: Layout, curve: Curve, limits: Limits, side: Side, raw: Raw) {
+  require wider_alarm(layout, curve, limits, side) is :critical(_)
+  require sets_off(raw, layout, curve, limits, :warning(side))
+  claim sets_off(raw, layout, curve, limits, :critical(side))
+
+  if limits.on(:warning(side)) is some(warning) and limits.on(:critical(side)) is some(critical) {
+    prove every other: Raw {
+      if curve.is_beyond(other, side, critical) {
+        curve.is_beyond(other, side, warning)
+          or lies_beyond(warning.ratio(), side, critical.ratio())
+      }
+    } by {
+      lies_between(curve.value(other), side, warning.ratio(), critical.ratio())
+    }
+
+    lies_between(curve.value(raw), side, critical.ratio(), warning.ratio())
+    lies_between(warning.ratio(), side, curve.value(raw), critical.ratio())
+  }
 }
 
 pub fn Mapping.wider(self, side: Side) -> Alarm {

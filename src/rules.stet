@@ -1,5 +1,5 @@
 // What `check` has to report, said of one satellite at a time. None of this runs.
-import ./alarms { Alarm, can_fire, is_masked, is_normal, wider_alarm }
+import ./alarms { Alarm, can_fire, is_masked, is_normal, sets_off, wider_alarm }
 import ./condition { Situation }
 import ./curve { Side, lies_beyond }
 import ./fleet { Field, Fleet, Packet }
@@ -247,6 +247,75 @@ pub proof fn passes_only_working_alarms(
   prove not has_fault(fleet, at, position, :faulty_conversion, satellite, none)
   prove not has_fault(fleet, at, position, :unreachable(alarm), satellite, mode)
   prove not has_fault(fleet, at, position, :idle(alarm), satellite, mode)
+}
+
+// Nobody is told that a warning is masked when an operator could see it by itself.
+pub proof fn spares_useful_warnings(fleet: Fleet, finding: Finding, raw: Raw) {
+  require fleet.packets.get(finding.fault.packet) is some(packet)
+    and packet.fields.get(finding.fault.field) is some(field)
+    and finding.fault.problem is :masked(side)
+    and finding.mode is some(mode)
+    and is_only_yellow(field, finding.satellite, mode, side, raw)
+  claim not is_true(fleet, finding)
+
+  field = fleet.packets[finding.fault.packet].fields[finding.fault.field]
+  if finding.fault.problem is :masked(side)
+      and finding.mode is some(mode)
+      and layout_of(field, finding.satellite) is some(layout)
+      and conversion_of(field, finding.satellite) is :curve(own) {
+    limits = limits_of(field, finding.satellite, mode)
+    prove sets_off(raw, layout, own, limits, :warning(side))
+    prove not sets_off(raw, layout, own, limits, :critical(side))
+  }
+}
+
+// In a fleet that passes as clean, red leaves room for yellow, wherever a field with a warning is
+// sent.
+pub proof fn passes_only_useful_warnings(
+  fleet: Fleet,
+  at: Size,
+  position: Size,
+  satellite: Satellite,
+  mode: Mode,
+  side: Side,
+) {
+  require every finding: Finding { not is_true(fleet, finding) }
+  require fleet.has(satellite)
+    and fleet.packets.get(at) is some(packet)
+    and packet.fields.get(position) is some(field)
+    and layout_of(field, satellite) is not none
+    and is_sent_in(fleet, packet, satellite, position, mode)
+    and limits_of(field, satellite, mode).on(:warning(side)) is not none
+  claim any raw: Raw {
+    is_only_yellow(fleet.packets[at].fields[position], satellite, mode, side, raw)
+  }
+
+  prove not has_fault(fleet, at, position, :faulty_conversion, satellite, none)
+  prove not has_fault(fleet, at, position, :unreachable(:warning(side)), satellite, mode)
+  prove not has_fault(fleet, at, position, :masked(side), satellite, mode)
+}
+
+// Whether an integer fits the field, and converts to past one side's warning but not past its
+// critical limit.
+spec fn is_only_yellow(
+  field: Field,
+  satellite: Satellite,
+  mode: Mode,
+  side: Side,
+  raw: Raw,
+) -> Bool {
+  limits = limits_of(field, satellite, mode)
+  (warning, critical) = match side {
+    :below => (limits.below, limits.critical_below)
+    :above => (limits.above, limits.critical_above)
+  }
+
+  layout_of(field, satellite) is some(layout)
+    and layout.fits(raw)
+    and conversion_of(field, satellite) is :curve(own)
+    and warning is some(yellow)
+    and own.is_beyond(raw, side, yellow)
+    and not (critical is some(red) and own.is_beyond(raw, side, red))
 }
 
 spec fn has_fault(
