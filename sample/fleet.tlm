@@ -13,6 +13,7 @@ packet power
     warn below 24
     warn below 22 in eclipse
     warn above 33.6
+    critical below 21
 
   # These two take turns in the same bits.
   field panel_current
@@ -34,3 +35,5 @@ packet thermal
     unit °C
     warn below 5
     warn above 40
+    critical below -5
+    critical above 50

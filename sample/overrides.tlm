@@ -9,3 +9,6 @@ override thermal.tank for aurora-1
 
 override thermal.tank for aurora-3
   warn below 45 in safe
+
+override thermal.tank for aurora-4
+  warn above 55 in safe

@@ -110,7 +110,8 @@ test "the sample has one fault of each main kind" with scenarios {
       "shared bits: power.panel_current overlaps power.heater_duty (1 of 4 satellites)",
       "faulty conversion: thermal.tank (1 of 4 satellites)",
       "no normal range: thermal.tank always warns (1 of 4 satellites)",
-      "Checked 5 fields: 4 faults on 4 of 4 satellites.",
+      "masked warning: thermal.tank is critical whenever it's above its limit (1 of 4 satellites)",
+      "Checked 5 fields: 5 faults on 4 of 4 satellites.",
     ]
     expect run_command("check overrides.tlm fleet.tlm").stdout == report
     expect run_command("show aurora-3 fleet.tlm overrides.tlm").stdout
