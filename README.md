@@ -1,9 +1,9 @@
 # Alarms That Can Never Fire
 
 Checks a satellite fleet's telemetry definitions. It works out which definitions and overrides apply
-to each satellite, maps the warning limits back onto the raw integers, and reports alarms that can't
-be reached, limits for modes in which their field isn't sent, modes with no normal range, fields that
-share bits and faulty conversions.
+to each satellite, maps the warning and critical limits back onto the raw integers, and reports alarms
+that can't be reached, limits for modes in which their field isn't sent, warnings that a critical limit
+masks, modes with no normal range, fields that share bits and faulty conversions.
 
     stet build -o tmp/alarms
     tmp/alarms check sample/fleet.tlm sample/overrides.tlm
@@ -29,7 +29,22 @@ A general limit is never idle, and nor is `none`, or a limit on a field that's n
         overrides.tlm:2: override: sent in nominal eclipse
         fleet.tlm:6: definition: warn above 200 in safe
 
-`show` lists one satellite's definitions, with the raw values that are normal and those that warn.
+A limit is a *warning* (yellow, to watch) or *critical* (red, to act). A critical limit is unreachable
+or idle by the same rules as a warning, and a raw value is normal only if it sets off none of the four
+limits. A warning is *masked* in a mode if it can fire, but every raw value that sets it off also sets
+off the critical limit on the same side, so the operator goes from green straight to red. That happens
+when the limits are swapped or equal, or when no raw value falls between them.
+
+    masked warning: p.t is critical whenever it's above its limit (1 of 2 satellites)
+      b in safe:
+        Raw 81..255 is above 40 V, and also above the critical limit of 40.4 V.
+        fleet.tlm:5: definition: bits 0..7 unsigned
+        fleet.tlm:6: definition: convert polynomial 0 0.5
+        fleet.tlm:8: definition: warn above 40
+        overrides.tlm:2: override: critical above 40.4 in safe
+
+`show` lists one satellite's definitions, with the raw values that are normal, and those past each
+warning and then each critical limit.
 
 The exit code is 1 if `check` found faults, 2 if the input or the command line can't be used, 3 if
 the output couldn't be written, 141 if its reader went away, as after `| head`, and otherwise 0.
@@ -57,6 +72,7 @@ Two things to know when you read a report:
         warn below 24
         warn below 22 in eclipse
         warn above 33.6
+        critical below 21
 
     override power.battery for aurora-2
       convert polynomial 0 0.008
@@ -74,23 +90,26 @@ past any comments but not past a blank line. These lines can go below a field or
 | `convert table 0:95 500:18 1023:-55` | Straight lines between RAW:VALUE points. If they don't cover the field, end with `clamp` or `extend`. |
 | `convert none` | The default: the value is the raw integer. |
 | `unit V` | Shown beside values. |
-| `warn below 24`, `warn above 40 in eclipse safe` | A limit, for all modes or those listed. `none` in place of the number turns it off. |
+| `warn below 24`, `warn above 40 in eclipse safe` | A warning, for all modes or those listed. `none` in place of the number turns it off. |
+| `critical below 21`, `critical above 45 in safe` | A critical limit, with the same forms. Either level can be given without the other. |
 
 An override replaces just the lines that it gives. For a limit, the first of these applies: the
 satellite's for that mode, the satellite's general one, the field's for that mode, and the field's
-general one.
+general one. The levels are looked up separately, so a `warn` line never replaces, turns off or
+conflicts with a `critical` one, nor the reverse.
 
 ## What's proved, and what's tested
 
 The proofs start from the definitions once they've been read, and end at the findings, before those
 are put into words. They're about runs that finish, so they don't rule out a panic.
 
-Proved, for every fleet:
+Proved, for every fleet, and for warnings and critical limits alike:
 - A satellite has a finding exactly when its own definitions and overrides give it that fault, and
   for a limit, in just the modes that have it. src/rules.stet states each fault:
   - An alarm is unreachable when no integer that fits its field sets it off, and a mode has no normal
-    range when every one sets off a warning. Both count in the modes in which the field is sent, if
-    the conversion covers all of its raw values.
+    range when every one sets off some limit. A warning is masked when one sets it off, but none does
+    without the critical limit on that side. All three count in the modes in which the field is sent,
+    if the conversion covers all of its raw values.
   - An alarm is idle in a mode when the limit that applies is written for that mode and isn't `none`,
     and the field is sent in some other mode but not in that one.
   - Two fields clash when they share a bit and can be sent together. A field is sent only when those
@@ -99,9 +118,11 @@ Proved, for every fleet:
   - The conversion of a field that's sent is faulty when it's out of order, leaves a raw value
     undefined, is flat, or both rises and falls.
 - In a fleet with no faults, a limit that's written for a mode and applies to a satellite can fire in
-  that mode, unless it's `none` or its field is switched off.
+  that mode, unless it's `none` or its field is switched off. And wherever a field is sent, each of its
+  warnings has a raw value that sets it off without the critical limit on that side.
 - Each finding cites exactly the lines behind it that apply to that satellite, and never one that's
-  only for other satellites or modes.
+  only for other satellites or modes. For no normal range, that's each side's limit whose raw values
+  include the other's, or the warning if they're the same.
 - Looking up a setting gives the most specific line that covers that satellite and mode, and never
   another satellite's override. A second line for the same satellite and mode is refused.
 - Satellites are checked as one only if the same lines apply to them, and splitting them into groups
@@ -117,8 +138,8 @@ Proved, for every fleet:
 Only tested:
 - Reading the files: opening every one that's named, splitting them into lines, reading numbers and
   conditions, noticing mistakes, looking up names, and storing each line for the right field,
-  satellites and modes, with its file and line number. The proofs take a condition's modes to be ones
-  that the fleet has.
+  level, side, satellites and modes, with its file and line number. The proofs take a condition's
+  modes to be ones that the fleet has.
 - The report's text: putting the right numbers, units and modes into an explanation, rounding them,
   saying why a condition is impossible, listing satellites with the same reason together and only
   once, and the order and the counts.
@@ -137,8 +158,9 @@ test/numerals.py tries every short word that looks like a number against Python'
 ## Speed
 
 test/large.py checks 5,000 satellites with 10,000 fields and 100,000 overrides, which takes about
-3 seconds and 230 MB. test/scaling.py checks that it matters little which fields the overrides are
-for, and test/long_lines.py that no line of 100,000 items hangs or crashes.
+2 seconds and 240 MB, or 4 seconds and 270 MB if every field has both levels. test/scaling.py checks
+that it matters little which fields the overrides are for, and test/long_lines.py that no line
+of 100,000 items hangs or crashes.
 
 These shapes cost far more than their size:
 
