@@ -134,12 +134,9 @@ pub proof fn alarms_nest(layout: Layout, curve: Curve, limits: Limits, side: Sid
         curve.is_beyond(other, side, warning)
           or lies_beyond(warning.ratio(), side, critical.ratio())
       }
-    } by {
-      lies_between(curve.value(other), side, warning.ratio(), critical.ratio())
     }
 
     lies_between(curve.value(raw), side, critical.ratio(), warning.ratio())
-    lies_between(warning.ratio(), side, curve.value(raw), critical.ratio())
   }
 }
 

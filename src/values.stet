@@ -282,13 +282,7 @@ fn faults_in(field: Resolved, mode: Mode) -> List<(Problem, Reason)> {
   }
 
   if not verdict.has_normal_range {
-    reason = never_normal_reason(field, mode, verdict.mapping)
-    prove every source: Source? {
-      reason.cites(source)
-        == is_limit_fault(field.field, field.satellite, mode, :no_normal_range, source)
-    }
-
-    faults.push((:no_normal_range, reason))
+    faults.push((:no_normal_range, never_normal_reason(field, mode, verdict.mapping)))
   }
 
   for at, side in verdict.masked {
@@ -300,13 +294,7 @@ fn faults_in(field: Resolved, mode: Mode) -> List<(Problem, Reason)> {
       }
     }
 
-    reason = masked_reason(field, mode, side, verdict.mapping)
-    prove every source: Source? {
-      reason.cites(source)
-        == is_limit_fault(field.field, field.satellite, mode, :masked(side), source)
-    }
-
-    faults.push((:masked(side), reason))
+    faults.push((:masked(side), masked_reason(field, mode, side, verdict.mapping)))
   }
 
   faults
