@@ -45,12 +45,23 @@ pub data Mapping {
   normal: RawSet,
 }
 
-pub fn Limits.on(self, alarm: Alarm) -> read Fraction? {
+pub spec fn Limits.on(self, alarm: Alarm) -> Fraction? {
   match alarm {
     :warning(:below) => @below
     :warning(:above) => @above
     :critical(:below) => @critical_below
     :critical(:above) => @critical_above
+  }
+}
+
+fn Limits.has(self, alarm: Alarm) -> Bool {
+  claim result == (@on(alarm) is not none)
+
+  match alarm {
+    :warning(:below) => @below is not none
+    :warning(:above) => @above is not none
+    :critical(:below) => @critical_below is not none
+    :critical(:above) => @critical_above is not none
   }
 }
 
@@ -201,8 +212,7 @@ pub fn judge(layout: Layout, curve: Curve, limits: Limits) -> Verdict {
   }
 
   mapping = map_limits(layout, curve, limits)
-  unreachable =
-    all_alarms.filter(alarm => limits.on(alarm) is not none and mapping.firing(alarm).is_empty())
+  unreachable = all_alarms.filter(alarm => limits.has(alarm) and mapping.firing(alarm).is_empty())
   proof mapping_decides(mapping, layout, curve, limits, :below)
   proof mapping_decides(mapping, layout, curve, limits, :above)
   masked = Side.all.filter(side => mapping.masks(side))
