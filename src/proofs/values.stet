@@ -40,6 +40,14 @@ proof fn has_same_limit_faults(
     is_limit_fault(field, one, mode, problem, source)
       == is_limit_fault(field, other, other_mode, problem, source)
   }
+
+  // The same lines give the same limits, and so the same alarms. Only the citations are left.
+  if have_same_limits(field, one, mode, other, other_mode) {
+    prove identical(limits_of(field, one, mode), limits_of(field, other, other_mode))
+    prove every alarm: Alarm {
+      limit_line(field, one, mode, alarm) == limit_line(field, other, other_mode, alarm)
+    }
+  }
 }
 
 spec fn is_mapping_of(mapping: Mapping, field: Field, satellite: Satellite, mode: Mode) -> Bool {
