@@ -1,7 +1,7 @@
 # Notes
 
 ## Open questions about the spec
-None.
+- Should `accepted` silence a table that's out of order, or leaves raw values undefined, even when that would hide a fault in the field's limits? The ticket makes no exception, but rules 1, 2 and 9 outrank it: such a table's limits aren't reported on, so an alarm that can never fire would pass as clean. For now it's still reported in just that case (rule 13).
 
 ## Rules that must always hold
 An alarm, or a limit, is a warning or a critical one, and these rules hold for both alike.
@@ -16,6 +16,9 @@ An alarm, or a limit, is a warning or a critical one, and these rules hold for b
 8. An alarm is called idle only on satellites, and in modes, where its field can't be sent, and the lines cited are those that apply there.
 9. A warning is called masked exactly when it can fire, but no integer that fits its field sets it off without the critical limit on that side. That's checked wherever rule 1 is.
 10. A `warn` line never replaces, turns off or conflicts with a `critical` one, nor the reverse. Definitions with no `critical` line are judged by their warnings alone.
+11. Accepting a conversion never changes the findings of a satellite to which that line doesn't apply. It changes no converted value, and no other kind of fault.
+12. Definitions that accept nothing get the same answers as they did before there was an `accepted`.
+13. An accepted conversion isn't reported as faulty, unless it may hide a fault in the limits. That's when it's out of order or leaves raw values undefined, a limit applies in a mode in which the field is sent, and the values that it does give don't show that each of that mode's limits can fire, that no warning is masked and that some raw value is normal.
 
 ## Other rules that a user would notice
 - Arithmetic is exact, so 0.1 × 3 equals 0.3, however the ground software rounds.
@@ -23,7 +26,9 @@ An alarm, or a limit, is a warning or a critical one, and these rules hold for b
 - A satellite's general limit beats the fleet's limit for one mode, of the same level and side.
 - Fields that conditions test are taken to vary independently, even if they share bits, which is reported anyway.
 - There are four kinds of faulty conversion: one that gives every raw value the same result, one that both rises and falls within the field's range, a table whose raw values don't increase, and a table that leaves part of the range undefined.
-- If a table is out of order, or leaves some of the field's raw values undefined, that field's limits aren't checked against its values, and the report says so. They are for a conversion that's flat or that turns.
+- If a table is out of order, or leaves some of the field's raw values undefined, no fault is reported from that field's limits and values. The report says that they weren't checked, unless the table is accepted and hides nothing, and `show` calls them unknown either way. They are checked for a conversion that's flat or that turns.
+- A table that's out of order gives no values at all. An accepted table that's still reported is worded and counted like any other.
+- `accepted` is special only in a `convert` line, so it can still be a unit or a name. The usage that's quoted for a malformed `convert` line leaves it out, because of rule 12.
 - A table is out of order if a raw value repeats or goes down. Level stretches of a curve are no fault.
 - A field is sent only when the fields that it tests are sent too.
 - A field whose condition can never hold is reported as an impossible condition, and not as an unreachable or idle alarm. One that's `sent never` isn't reported, but a field that tests it is.
