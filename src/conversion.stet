@@ -9,6 +9,9 @@ part proofs/conversion
 // named.
 pub type Conversion = curve(Curve) | out_of_order(OutOfOrder)
 
+// What a `convert` line says. It's accepted if its owners have reviewed it, faults and all.
+pub data Calibration { conversion: Conversion, is_accepted: Bool }
+
 pub type Fault =
   | out_of_order(OutOfOrder)
   | undefined(RawSet)

@@ -1,7 +1,7 @@
 // A fleet's telemetry definitions, with every name looked up.
 import ./alarms { Alarm }
 import ./condition { Condition }
-import ./conversion { Conversion }
+import ./conversion { Calibration }
 import ./fraction { Fraction }
 import ./layout { Layout }
 import ./lines { Place }
@@ -15,7 +15,7 @@ pub data Field {
   name: Text,
   layout: Setting<Layout> = Setting.empty(),
   sending: Setting<Sending> = Setting.empty(),
-  conversion: Setting<Conversion> = Setting.empty(),
+  conversion: Setting<Calibration> = Setting.empty(),
   unit: Setting<Text> = Setting.empty(),
   below: Setting<Fraction?> = Setting.empty(),
   above: Setting<Fraction?> = Setting.empty(),

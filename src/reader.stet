@@ -208,7 +208,7 @@ fn Reader.apply(edit self, target: Target, line: Line, clause: Clause) {
   match clause {
     :bits(layout) => state(edit field.layout, scopes, source, layout)
     :sent(..) | :sent_never => state(edit field.sending, scopes, source, sending)
-    :convert(conversion) => state(edit field.conversion, scopes, source, conversion)
+    :convert(calibration) => state(edit field.conversion, scopes, source, calibration)
     :unit(unit) => state(edit field.unit, scopes, source, unit)
     :limit(alarm, limit, _) => state(edit field.limit(alarm), scopes, source, limit)
   }

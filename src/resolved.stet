@@ -17,7 +17,11 @@ pub spec fn layout_of(field: Field, satellite: Satellite) -> Layout? {
 }
 
 pub spec fn conversion_of(field: Field, satellite: Satellite) -> Conversion {
-  if field.conversion.resolve(satellite) is some(stated) { stated.content } else { no_conversion }
+  if field.conversion.resolve(satellite) is some(stated) {
+    stated.content.conversion
+  } else {
+    no_conversion
+  }
 }
 
 pub spec fn setting_of(field: Field, alarm: Alarm) -> Setting<Fraction?> {
@@ -76,7 +80,11 @@ pub fn Resolved.layout(self) -> Layout { @field.layout_on(@satellite).content }
 pub fn Resolved.raws(self) -> Span { @layout().raws() }
 
 pub fn Resolved.conversion(self) -> read Conversion {
-  if @field.conversion.resolve(@satellite) is some(stated) { stated.content } else { no_conversion }
+  if @field.conversion.resolve(@satellite) is some(stated) {
+    stated.content.conversion
+  } else {
+    no_conversion
+  }
 }
 
 // The lines that decide which values the field can have.

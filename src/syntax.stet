@@ -1,7 +1,7 @@
 // Reads one line of a definitions file. The names in it are looked up later.
 import big
 import ./alarms { Alarm }
-import ./conversion { Conversion }
+import ./conversion { Calibration, Conversion }
 import ./curve { Curve, Ends, Point, Side }
 import ./fraction { Fraction }
 import ./layout { Encoding, Layout }
@@ -22,7 +22,7 @@ pub type Clause =
   | bits(Layout)
   | sent(tests: List<Test>, modes: List<Str>)
   | sent_never
-  | convert(Conversion)
+  | convert(Calibration)
   | unit(Str)
   | limit(Alarm, number: Fraction?, modes: List<Str>)
 
@@ -78,9 +78,7 @@ fn parse_clause(words: [Str]) -> Clause {
     ["sent", "never"] => :sent_never
     ["sent", "in", ..] => :sent([], parse_modes("sent", words[1..]))
     ["sent", "when", ..] => parse_condition(words[2..])
-    ["convert", "none"] => :convert(:curve(Curve.identity()))
-    ["convert", "polynomial", _, ..] => :convert(parse_polynomial(words[2..]))
-    ["convert", "table", _, ..] => :convert(parse_table(words[2..]))
+    ["convert", ..] => :convert(parse_calibration(words[1..]))
     ["unit", unit] => :unit(unit)
     ["warn" | "critical", side_name, limit, ..] => {
       side = Side.from_name(side_name) else fail expected("below or above", side_name)
@@ -184,6 +182,23 @@ fn parse_test(words: [Str]) -> Test {
   listed = RawSet.union_of(words[2..].map(word => parse_span(word)))
   allowed = if words[1] == "=" { listed } else { RawSet.of(raws.every_raw).difference(listed) }
   Test { field, allowed }
+}
+
+fn parse_calibration(words: [Str]) -> Calibration {
+  is_accepted = words is [.., "accepted"]
+  rest = if is_accepted { words[..words.size - 1] } else { words }
+  if rest.has("accepted") {
+    fail Invalid { message: "'accepted' can only come once, at the end of the line" }
+  }
+
+  conversion: Conversion = match rest {
+    ["none"] => :curve(Curve.identity())
+    ["polynomial", _, ..] => parse_polynomial(rest[1..])
+    ["table", _, ..] => parse_table(rest[1..])
+    else => fail misuse("convert")
+  }
+
+  Calibration { conversion, is_accepted }
 }
 
 // This is far above any calibration's. The time to check a polynomial grows with the cube of its

@@ -26,7 +26,30 @@ test "a limit can be turned off" {
 }
 
 test "a table that's out of order is a faulty conversion, and not a mistake in the file" {
-  expect parse_line("convert table 5:0 1:1") is :clause(:convert(:out_of_order(_)))
+  expect parse_line("convert table 5:0 1:1")
+    is :clause(:convert(Calibration { conversion: :out_of_order(_), .. }))
+}
+
+test "any convert line may end with accepted" {
+  form = each(
+    "none",
+    "polynomial 0",
+    "table 0:1 5:2",
+    "table 0:1 5:2 clamp",
+    "table 0:1 5:2 extend",
+    "table 5:0 1:1",
+  )
+  (:clause(:convert(plain)), :clause(:convert(marked))) = (
+    parse_line("convert {form}"),
+    parse_line("convert {form} accepted"),
+  ) else panic("not a conversion")
+  expect marked.is_accepted and not plain.is_accepted
+  expect marked.conversion == plain.conversion
+}
+
+test "accepted is still a unit or a name like any other" {
+  expect parse_line("unit accepted") is :clause(:unit("accepted"))
+  expect parse_line("sent in accepted") is :clause(:sent([], ["accepted"]))
 }
 
 fn complaint(text: Str) -> Text {
@@ -59,6 +82,26 @@ test complaint {
   "critical above 3 in"               => "expected critical below|above NUMBER|none [in MODE...]"
 }
 
+test "accepted comes once, and last" {
+  rest = each(
+    "accepted none",
+    "none accepted accepted",
+    "polynomial 1 accepted 2",
+    "polynomial accepted 1 accepted",
+    "table 0:1 5:2 accepted clamp",
+  )
+  expect complaint("convert {rest}") == "'accepted' can only come once, at the end of the line"
+}
+
+test "accepted makes no line complete, and other lines don't take it" {
+  start = each("convert", "convert polynomial", "convert table", "convert table 0:1 clamp")
+  expect parse_line("{start} accepted") fails Invalid { .. }
+  expect complaint("{start} accepted") == complaint(start)
+
+  other = each("bits 0..7 signed", "sent never", "unit V", "warn above 3", "critical below none")
+  expect parse_line("{other} accepted") fails Invalid { .. }
+}
+
 test "a condition that stops short is refused" {
   text = each(
     "sent",
@@ -74,6 +117,7 @@ test "a condition that stops short is refused" {
 
 test "a polynomial's degree may be 500, and no more" {
   expect complaint("convert polynomial{" 1".repeat(501)}") == "accepted"
+  expect parse_line("convert polynomial{" 1".repeat(501)} accepted") is :clause(:convert(_))
   expect complaint("convert polynomial{" 1".repeat(502)}")
     == "a polynomial's degree can't be above 500"
 }
