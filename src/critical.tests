@@ -1,11 +1,6 @@
 // Runs the real main on fleets that have critical limits.
 import server/scenarios { CommandResult, run_command }
-import ./main
-
-fn with_files(fleet: Str, overrides: Str, scene: fn()) {
-  files = [("fleet.tlm", fleet.bytes), ("overrides.tlm", overrides.bytes)]
-  scenarios.run(main.main, autostart: false, files: files, scene)
-}
+import ./helpers { with_files }
 
 test "critical limits can be given with warnings, or without" with scenarios {
   fleet = """

@@ -1,5 +1,7 @@
+import server/scenarios
 import ./checker
 import ./lines { File }
+import ./main
 import ./reader
 
 // The report on one packet, p, of a fleet with satellites a, b and c, and modes day and night. The
@@ -10,4 +12,10 @@ pub fn report_on(packet: Str) -> Text {
     File { name: "f", text: "packet p\n{packet}" },
   ])
   checker.check(fleet).render(fleet)
+}
+
+// Runs a scene on a simulated machine that has the real main, fleet.tlm and overrides.tlm.
+pub fn with_files(fleet: Str, overrides: Str, scene: fn()) {
+  files = [("fleet.tlm", fleet.bytes), ("overrides.tlm", overrides.bytes)]
+  scenarios.run(main.main, autostart: false, files: files, scene)
 }

@@ -87,6 +87,10 @@ pub fn Resolved.conversion(self) -> read Conversion {
   }
 }
 
+pub fn Resolved.is_accepted(self) -> Bool {
+  @field.conversion.resolve(@satellite) is some(stated) and stated.content.is_accepted
+}
+
 // The lines that decide which values the field can have.
 pub fn Resolved.value_sources(self) -> List<Source> {
   var sources: List<Source> = [@field.layout_on(@satellite).source]

@@ -111,7 +111,12 @@ fn check_conversion(
     }
   }
 
-  if conversion_reason(Resolved { field, satellite: group[0] }) is some(reason) {
+  resolved = Resolved { field, satellite: group[0] }
+  if resolved.is_accepted() and resolved.conversion().curve_over(resolved.raws()) is not none {
+    return
+  }
+
+  if conversion_reason(resolved) is some(reason) {
     report.add(Fault { packet, field: position, problem: :faulty_conversion }, reason, group)
   }
 }
