@@ -1,6 +1,6 @@
 // Tries fleets that accept some of their conversions.
 import server/scenarios { CommandResult, run_command }
-import ./helpers { with_files }
+import ./helpers { report_on, with_files }
 
 test "an accepted conversion isn't a fault" with scenarios {
   fleet = """
@@ -179,4 +179,80 @@ test "accepted isn't a coefficient" with scenarios {
       stderr: "alarms: fleet.tlm:6: expected convert none, convert polynomial C0 C1... or convert table RAW:VALUE... [clamp|extend]\n",
     }
   })
+}
+
+test "a turn, a flat line, a gap and a sound conversion can all be accepted" with scenarios {
+  fleet = """
+    satellites a b
+    modes nominal safe
+    packet p
+    field t
+    bits 0..7 unsigned
+    convert table 0:10 100:50 200:40 clamp accepted
+    warn above 45
+    field spare
+    bits 8..15 unsigned
+    convert polynomial 0 accepted
+    field gauge
+    bits 16..23 unsigned
+    convert table 0:0 200:100 accepted
+    field count
+    bits 24..31 unsigned
+    convert none accepted
+    """
+  with_files(fleet, "", () => {
+    expect run_command("check fleet.tlm")
+      == CommandResult { stdout: "Checked 4 fields: no faults.\n" }
+  })
+}
+
+// Returns the kinds of fault in a byte whose table is accepted.
+fn faults_with(points: Str, lines: Str) -> Text {
+  report = report_on("field x\nbits 0..7 unsigned\nconvert table {points} accepted\n{lines}")
+  headlines = report.lines().filter(row => row.contains(": p.x"))
+  headlines.map(row => row.cut(':').0).join(", ")
+}
+
+test faults_with {
+  // With no limit to check, there's nothing to hide.
+  "9:0 0:9", ""                                       => ""
+  "300:0 400:9", ""                                   => ""
+  "9:0 0:9", "warn above none"                        => ""
+  "9:0 0:9", "warn above 5\nsent never"               => ""
+  "9:0 0:9", "warn above 5 in night\nsent in day"     => "idle alarm"
+  // The values that the table gives show that the limits work.
+  "0:0 200:100", "warn below 0.1\nwarn above 99\ncritical above 99.5" => ""
+  "0:0 200:100", "warn above 0"                       => ""
+  // They don't.
+  "0:0 200:100", "warn above 100"                     => "faulty conversion"
+  "0:0 200:100", "warn above 50\ncritical below 0 in night" => "faulty conversion"
+  "0:0 200:100", "warn above 50\ncritical above 50.4" => "faulty conversion"
+  "0:0 200:100", "warn above -1"                      => "faulty conversion"
+  "300:0 400:9", "warn above 5"                       => "faulty conversion"
+  "9:0 0:9 clamp", "critical above 5"                 => "faulty conversion"
+  // A table that covers the field hides nothing, so the limit's own fault is reported.
+  "0:0 100:100 200:0 clamp", "warn above 100"         => "unreachable alarm"
+}
+
+test "an accepted table is reported only on the satellites where it may hide a fault" {
+  expect report_on("""
+    field x
+      bits 0..7 unsigned
+      convert table 0:0 200:100 accepted
+      warn above 150
+    override p.x for a
+      warn above none
+    override p.x for b
+      warn above 90
+    """)
+    == """
+      faulty conversion: p.x (1 of 3 satellites)
+        c:
+          The table has no value for raw 201..255. The limits weren't checked.
+          f:3: definition: bits 0..7 unsigned
+          f:4: definition: convert table 0:0 200:100 accepted
+
+      Checked 1 field: 1 fault on 1 of 3 satellites.
+
+      """
 }

@@ -93,21 +93,28 @@ fn triggering(layout: Layout, curve: Curve, side: Side, limit: Fraction?) -> Raw
 }
 
 pub fn map_limits(layout: Layout, curve: Curve, limits: Limits) -> Mapping {
-  // A raw value that has no conversion mustn't pass for one that sets off nothing.
-  proved require curve.domain.covers(layout.raws())
   claim result.is_right(layout, curve, limits)
+
+  // A raw value that has no conversion mustn't pass for one that sets off nothing.
+  claim every raw: Raw { curve.domain.has(raw) or not result.normal.holds(raw) }
 
   below = triggering(layout, curve, :below, limits.below)
   above = triggering(layout, curve, :above, limits.above)
   critical_below = triggering(layout, curve, :below, limits.critical_below)
   critical_above = triggering(layout, curve, :above, limits.critical_above)
   abnormal = below.union(above).union(critical_below.union(critical_above))
-  normal = RawSet.of(layout.raws()).difference(abnormal)
+  normal = if layout.raws().overlap(curve.domain) is some(converted) {
+    RawSet.of(converted).difference(abnormal)
+  } else {
+    RawSet.empty()
+  }
+
   Mapping { below, above, critical_below, critical_above, normal }
 }
 
 pub spec fn is_normal(raw: Raw, layout: Layout, curve: Curve, limits: Limits) -> Bool {
   layout.fits(raw)
+    and curve.domain.has(raw)
     and not sets_off(raw, layout, curve, limits, :warning(:below))
     and not sets_off(raw, layout, curve, limits, :warning(:above))
     and not sets_off(raw, layout, curve, limits, :critical(:below))
@@ -202,12 +209,17 @@ pub spec fn Verdict.is_right(self, layout: Layout, curve: Curve, limits: Limits)
     and @mapping.is_right(layout, curve, limits)
 }
 
+pub fn Verdict.is_clean(self) -> Bool {
+  @unreachable.is_empty() and @masked.is_empty() and @has_normal_range
+}
+
+// Only the raw values that the curve covers count. If it leaves some out, a clean verdict holds
+// whatever they convert to, but a fault may not.
 pub fn judge(layout: Layout, curve: Curve, limits: Limits) -> Verdict {
-  proved require curve.domain.covers(layout.raws())
   claim result.is_right(layout, curve, limits)
 
   // Nobody is told that a field always warns when it has no alarm that could fire.
-  claim if not result.has_normal_range {
+  claim if curve.domain.covers(layout.raws()) and not result.has_normal_range {
     any alarm: Alarm { can_fire(layout, curve, limits, alarm) }
   }
 

@@ -1,5 +1,5 @@
 // A field as it is on one satellite, once the overrides are applied.
-import ./alarms { Alarm, Limits, Verdict }
+import ./alarms { Alarm, Limits, Verdict, all_alarms }
 import ./conversion { Conversion }
 import ./curve { Curve }
 import ./fleet { Field }
@@ -106,6 +106,15 @@ pub fn Resolved.limit(self, alarm: Alarm, mode: Mode) -> Fraction? {
   (try @field.limit(alarm).resolve(@satellite, mode)).content
 }
 
+fn Resolved.limits(self, mode: Mode) -> Limits {
+  Limits {
+    below: @limit(:warning(:below), mode),
+    above: @limit(:warning(:above), mode),
+    critical_below: @limit(:critical(:below), mode),
+    critical_above: @limit(:critical(:above), mode),
+  }
+}
+
 pub fn Resolved.limit_source(self, alarm: Alarm, mode: Mode) -> Source? {
   @field.limit(alarm).resolve(@satellite, mode)?.source
 }
@@ -145,12 +154,17 @@ pub fn Resolved.judge(self, mode: Mode) -> Verdict? {
 
   layout = @layout()
   curve = try @conversion().curve_over(layout.raws())
-  limits = Limits {
-    below: @limit(:warning(:below), mode),
-    above: @limit(:warning(:above), mode),
-    critical_below: @limit(:critical(:below), mode),
-    critical_above: @limit(:critical(:above), mode),
-  }
+  alarms.judge(layout, curve, @limits(mode))
+}
 
-  alarms.judge(layout, curve, limits)
+// Whether the limits may have a fault that can't be reported, because raw values are undefined.
+pub fn Resolved.may_hide_fault(self, mode: Mode) -> Bool {
+  if all_alarms.all(alarm => @limit(alarm, mode) is none) { return false }
+
+  layout = @layout()
+  match @conversion() {
+    :out_of_order(_) => true
+    :curve(curve) => not curve.domain.covers(layout.raws())
+      and not alarms.judge(layout, curve, @limits(mode)).is_clean()
+  }
 }

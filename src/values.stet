@@ -54,7 +54,10 @@ pub fn check(field: Field, packet: Size, position: Size, senders: Senders, edit 
     }
 
     prove every satellite in group { are_together(groups, group[0], satellite) }
-    check_conversion(field, packet, position, group, edit report)
+    resolved = Resolved { field, satellite: group[0] }
+    if not resolved.is_accepted() {
+      check_conversion(field, packet, position, group, edit report)
+    }
   }
 
   spec before = report
@@ -70,6 +73,9 @@ pub fn check(field: Field, packet: Size, position: Size, senders: Senders, edit 
 
     prove every satellite in group { are_together(groups, group[0], satellite) }
     check_limits(field, packet, position, group, senders.modes, edit report)
+    if is_reported_anyway(Resolved { field, satellite: group[0] }, senders.modes) {
+      check_conversion(field, packet, position, group, edit report)
+    }
   }
 }
 
@@ -111,14 +117,14 @@ fn check_conversion(
     }
   }
 
-  resolved = Resolved { field, satellite: group[0] }
-  if resolved.is_accepted() and resolved.conversion().curve_over(resolved.raws()) is not none {
-    return
-  }
-
-  if conversion_reason(resolved) is some(reason) {
+  if conversion_reason(Resolved { field, satellite: group[0] }) is some(reason) {
     report.add(Fault { packet, field: position, problem: :faulty_conversion }, reason, group)
   }
+}
+
+// Accepting a conversion mustn't let a faulty limit pass as clean.
+fn is_reported_anyway(field: Resolved, modes: [Mode]) -> Bool {
+  field.is_accepted() and field.group_modes(modes).any(alike => field.may_hide_fault(alike[0]))
 }
 
 fn check_limits(
@@ -271,7 +277,8 @@ fn faults_in(field: Resolved, mode: Mode) -> List<(Problem, Reason)> {
     }
   }
 
-  verdict = field.judge(mode) else return []  // That's reported as a faulty conversion.
+  // Any fault that this could hide is reported as a faulty conversion.
+  verdict = field.judge(mode) else return []
   var faults = List<(Problem, Reason)>()
   for at, alarm in verdict.unreachable {
     invariant every problem: Problem {
