@@ -256,3 +256,14 @@ test "an accepted table is reported only on the satellites where it may hide a f
 
       """
 }
+
+test "a table with a gap passes just when it would on a field that ends where it does" {
+  var limits = ""
+  for alarm in ["warn below", "warn above", "critical below", "critical above"] {
+    limits.add("{alarm} {each("none", "0", "2", "5", "8")}\n")
+  }
+
+  rest = "convert table 0:1 2:8 3:0 accepted\n{limits}"
+  expect report_on("field x\nbits 0..2 unsigned\n{rest}").contains("no faults")
+    == report_on("field x\nbits 0..1 unsigned\n{rest}").contains("no faults")
+}

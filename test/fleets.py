@@ -18,7 +18,7 @@ Line = collections.namedtuple("Line", "place words field setting satellites mode
 
 # `at` gives a raw value's result, or None if it has none. `knots` are a table's raw values, or
 # the one at which a wide field's polynomial may turn. Between two of them it goes only one way.
-Conversion = collections.namedtuple("Conversion", "at knots")
+Conversion = collections.namedtuple("Conversion", "at knots is_accepted", defaults=[False])
 NO_CONVERSION = Conversion(Fraction, [])
 
 
@@ -150,7 +150,10 @@ def random_block(rng, packet, names, position, is_wide, satellites=None, definit
     if rng.random() < chance:
         add("sent", *random_sent(rng, names, position))
     if rng.random() < chance:
-        add("convert", *random_convert(rng, is_wide))
+        words, conversion = random_convert(rng, is_wide)
+        if rng.random() < 0.3:
+            words, conversion = f"{words} accepted", conversion._replace(is_accepted=True)
+        add("convert", words, conversion)
     for alarm in ALARMS if rng.random() < 0.7 else ALARMS[:2]:
         for modes in [None] + some_groups(rng, MODES):
             if rng.random() < chance:

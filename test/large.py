@@ -50,6 +50,12 @@ def scattered_critical_limits():
         yield f"critical below -31\ncritical above {65 if n % 20_000 == 0 else 76}"
 
 
+def accepted_tables():
+    """Every field's table stops short and is accepted, and each satellite has its own limits for 20."""
+    for lines in scattered_limits():
+        yield lines.replace("polynomial -50 2e-3 1e-9 1e-15", "table 0:-50 30000:10 60000:75 accepted")
+
+
 def multiplexed():
     """4,096 fields take turns in the same bits, and 20 satellites each move one of them."""
     yield "satellites " + " ".join(f"s{n}" for n in range(50))
@@ -85,6 +91,7 @@ for make, satellite, summary in [
     (scattered_limits, "s0", "Checked 10,000 fields: 1 fault on 5 of 5,000 satellites."),
     (scattered_silence, "s0", "Checked 10,000 fields: 1 fault on 5 of 5,000 satellites."),
     (scattered_critical_limits, "s0", "Checked 10,000 fields: 1 fault on 5 of 5,000 satellites."),
+    (accepted_tables, "s0", "Checked 10,000 fields: 1 fault on 5 of 5,000 satellites."),
     (multiplexed, "s0", "Checked 4,097 fields: 20 faults on 20 of 50 satellites."),
     (hard_curves, "s", "Checked 2 fields: 4 faults on 1 of 1 satellite."),
 ]:
@@ -101,3 +108,4 @@ for make, satellite, summary in [
 assert seconds[scattered_limits] < 8 * seconds[constellation], list(seconds.values())
 assert seconds[scattered_silence] < 8 * seconds[constellation], list(seconds.values())
 assert seconds[scattered_critical_limits] < 8 * seconds[scattered_limits], list(seconds.values())
+assert seconds[accepted_tables] < 8 * seconds[scattered_limits], list(seconds.values())

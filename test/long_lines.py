@@ -28,6 +28,9 @@ for lines, exit_code in [
     (f"sent when id != {items('{even}')}", 0),
     (f"sent when {items('id != {even} and')} id != 1", 0),
     (f"convert table {items('{n}:{even}')}\nwarn above 9", 0),
+    (f"convert table 1:0 {items('{n}:{even}')} accepted", 0),
+    (f"convert table 1:0 {items('{n}:{even}')} accepted\nwarn above 9", 1),
+    (f"convert table {items('{n}:{even}')} accepted\nwarn above 9\noverride p.x for a\nbits 32..63 signed", 0),
     (f"convert polynomial {items('{n}')}\nwarn above 9", 2),
     ("convert polynomial" + " 1" * 501, 0),  # The longest that's allowed.
 ]:

@@ -221,6 +221,20 @@ def explain_conversion(field):
     return None
 
 
+def may_hide_fault(field, mode):
+    """Whether some values are undefined, and the rest don't show that the mode's limits work."""
+    limited = [a for a in ALARMS if (limit := field.applying(a, mode)) and limit.value is not None]
+    if field.is_defined or not limited:
+        return False
+
+    known = [value for value in field.values.values() if value is not None]
+    seen = [{alarm for alarm in limited if field.triggers(alarm, mode, value)} for value in known]
+    return set() not in seen or not all(
+        any((level, side) in fired and (level == "critical" or ("critical", side) not in fired) for fired in seen)
+        for level, side in limited
+    )
+
+
 def limit_findings(field, mode):
     cited = [field.bits, field.convert]
     for rank, (level, side) in enumerate(ALARMS):
@@ -290,7 +304,8 @@ def findings(packet, field):
             yield (1, 0), headline, None, explain_impossible(packet, field), packet.placing([field])
         return
 
-    if explanation := explain_conversion(field):
+    is_hiding = any(may_hide_fault(field, mode) for mode in packet.modes_of(field))
+    if (is_hiding or not field.conversion.is_accepted) and (explanation := explain_conversion(field)):
         headline = f"faulty conversion: {field.title}"
         yield (2, 0), headline, None, explanation, [field.bits, field.convert]
     if field.is_defined:
