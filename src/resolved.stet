@@ -1,5 +1,5 @@
 // A field as it is on one satellite, once the overrides are applied.
-import ./alarms { Alarm, Limits, Verdict, all_alarms }
+import ./alarms { Alarm, Limits, Verdict, all_alarms, are_faultless }
 import ./conversion { Conversion }
 import ./curve { Curve }
 import ./fleet { Field }
@@ -21,6 +21,21 @@ pub spec fn conversion_of(field: Field, satellite: Satellite) -> Conversion {
     stated.content.conversion
   } else {
     no_conversion
+  }
+}
+
+pub spec fn accepts_conversion(field: Field, satellite: Satellite) -> Bool {
+  field.conversion.resolve(satellite)?.content.is_accepted == true
+}
+
+// Whether some raw values have no conversion, and the rest don't show that a mode's limits work.
+pub spec fn is_in_doubt(field: Field, satellite: Satellite, mode: Mode) -> Bool {
+  opaque
+  layout = layout_of(field, satellite) else return false
+  limits = limits_of(field, satellite, mode)
+  (any alarm: Alarm { limits.on(alarm) is not none }) and match conversion_of(field, satellite) {
+    :out_of_order(_) => true
+    :curve(own) => not own.domain.covers(layout.raws()) and not are_faultless(layout, own, limits)
   }
 }
 
@@ -107,6 +122,8 @@ pub fn Resolved.limit(self, alarm: Alarm, mode: Mode) -> Fraction? {
 }
 
 fn Resolved.limits(self, mode: Mode) -> Limits {
+  claim identical(result, limits_of(@field, @satellite, mode))
+
   Limits {
     below: @limit(:warning(:below), mode),
     above: @limit(:warning(:above), mode),
@@ -159,12 +176,15 @@ pub fn Resolved.judge(self, mode: Mode) -> Verdict? {
 
 // Whether the limits may have a fault that can't be reported, because raw values are undefined.
 pub fn Resolved.may_hide_fault(self, mode: Mode) -> Bool {
-  if all_alarms.all(alarm => @limit(alarm, mode) is none) { return false }
+  claim result == is_in_doubt(@field, @satellite, mode)
+
+  limits = @limits(mode)
+  if not all_alarms.any(alarm => limits.has(alarm)) { return false }
 
   layout = @layout()
   match @conversion() {
     :out_of_order(_) => true
-    :curve(curve) => not curve.domain.covers(layout.raws())
-      and not alarms.judge(layout, curve, @limits(mode)).is_clean()
+    :curve(curve) =>
+      not curve.domain.covers(layout.raws()) and not alarms.finds_no_fault(layout, curve, limits)
   }
 }

@@ -7,7 +7,9 @@ import ./presence { depends_on, is_sent, places }
 import ./ratio { Ratio }
 import ./raws { Raw }
 import ./report { Fault, Finding, Problem }
-import ./resolved { conversion_of, layout_of, limits_of, setting_of }
+import ./resolved {
+  accepts_conversion, conversion_of, is_in_doubt, layout_of, limits_of, setting_of,
+}
 import ./setting { Mode, Satellite, Source }
 
 // checker.check is proved to give exactly the findings for which this holds.
@@ -47,6 +49,7 @@ pub spec fn is_impossible(fleet: Fleet, packet: Packet, finding: Finding) -> Boo
 }
 
 // A field's limits count in the modes in which it's sent, and its conversion if it's sent at all.
+// An accepted conversion only counts if it leaves the limits of one of those modes in doubt.
 pub spec fn has_faulty_values(fleet: Fleet, packet: Packet, finding: Finding) -> Bool {
   (satellite, position, problem) = (finding.satellite, finding.fault.field, finding.fault.problem)
   packet.fields.get(position) is some(field)
@@ -57,6 +60,10 @@ pub spec fn has_faulty_values(fleet: Fleet, packet: Packet, finding: Finding) ->
       problem is :faulty_conversion
         and is_ever_sent(fleet, packet, satellite, position)
         and is_conversion_fault(field, satellite, finding.source)
+        and (not accepts_conversion(field, satellite) or any mode: Mode {
+          is_sent_in(fleet, packet, satellite, position, mode)
+            and is_in_doubt(field, satellite, mode)
+        })
     }
 }
 
@@ -121,7 +128,13 @@ pub spec fn is_value_fault(field: Field, modes: [Mode], finding: Finding) -> Boo
   } else {
     finding.fault.problem is :faulty_conversion
       and is_conversion_fault(field, finding.satellite, finding.source)
+      and (not accepts_conversion(field, finding.satellite)
+        or has_doubt_in(field, finding.satellite, modes))
   }
+}
+
+pub spec fn has_doubt_in(field: Field, satellite: Satellite, modes: [Mode]) -> Bool {
+  any mode in modes { is_in_doubt(field, satellite, mode) }
 }
 
 pub spec fn is_conversion_fault(field: Field, satellite: Satellite, source: Source?) -> Bool {

@@ -3,9 +3,12 @@ import ./alarms { Alarm, Mapping }
 import ./curve { Side }
 import ./fleet { Field }
 import ./report { Fault, Finding, Problem, Reason, Report }
-import ./resolved { Resolved, conversion_of, have_same_limits, layout_of, limits_of }
+import ./resolved {
+  Resolved, accepts_conversion, conversion_of, have_same_limits, is_in_doubt, layout_of, limits_of,
+}
 import ./rules {
-  decides_values, is_conversion_fault, is_limit_fault, is_value_fault, is_widest_line, limit_line,
+  decides_values, has_doubt_in, is_conversion_fault, is_limit_fault, is_value_fault, is_widest_line,
+  limit_line,
 }
 import ./setting { Mode, Satellite, Source, are_together }
 
@@ -50,6 +53,7 @@ pub fn check(field: Field, packet: Size, position: Size, senders: Senders, edit 
         == ((old report).has(finding)
           or (is_about_any(finding, packet, position, groups[..at])
             and finding.mode is none
+            and not accepts_conversion(field, finding.satellite)
             and is_value_fault(field, senders.modes, finding)))
     }
 
@@ -67,12 +71,13 @@ pub fn check(field: Field, packet: Size, position: Size, senders: Senders, edit 
       report.has(finding)
         == (before.has(finding)
           or (is_about_any(finding, packet, position, groups[..at])
-            and finding.mode is not none
+            and (finding.mode is not none or accepts_conversion(field, finding.satellite))
             and is_value_fault(field, senders.modes, finding)))
     }
 
     prove every satellite in group { are_together(groups, group[0], satellite) }
     check_limits(field, packet, position, group, senders.modes, edit report)
+    proof shares_doubt(field, group, senders.modes)
     if is_reported_anyway(Resolved { field, satellite: group[0] }, senders.modes) {
       check_conversion(field, packet, position, group, edit report)
     }
@@ -124,7 +129,24 @@ fn check_conversion(
 
 // Accepting a conversion mustn't let a faulty limit pass as clean.
 fn is_reported_anyway(field: Resolved, modes: [Mode]) -> Bool {
-  field.is_accepted() and field.group_modes(modes).any(alike => field.may_hide_fault(alike[0]))
+  claim result
+    == (accepts_conversion(field.field, field.satellite)
+      and has_doubt_in(field.field, field.satellite, modes))
+
+  if not field.is_accepted() { return false }
+
+  groups = field.group_modes(modes)
+  prove every alike in groups {
+    every mode in alike {
+      is_in_doubt(field.field, field.satellite, mode)
+        == is_in_doubt(field.field, field.satellite, alike[0])
+    }
+  } by {
+    has_same_doubt(field.field, field.satellite, alike[0], field.satellite, mode)
+  }
+
+  prove every alike in groups { alike.has(alike[0]) and modes.has(alike[0]) }
+  groups.any(alike => field.may_hide_fault(alike[0]))
 }
 
 fn check_limits(
