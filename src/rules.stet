@@ -12,6 +12,8 @@ import ./resolved {
 }
 import ./setting { Mode, Satellite, Source }
 
+part proofs/rules
+
 // checker.check is proved to give exactly the findings for which this holds.
 pub spec fn is_true(fleet: Fleet, finding: Finding) -> Bool {
   fleet.has(finding.satellite)
@@ -329,6 +331,100 @@ spec fn is_only_yellow(
     and warning is some(yellow)
     and own.is_beyond(raw, side, yellow)
     and not (critical is some(red) and own.is_beyond(raw, side, red))
+}
+
+// Accepting a conversion lets no broken limit through. In a fleet that passes as clean, wherever a
+// field is sent, each of its limits is set off by a raw value whose result is known, and another
+// sets off none.
+pub proof fn passes_only_checked_limits(
+  fleet: Fleet,
+  at: Size,
+  position: Size,
+  satellite: Satellite,
+  mode: Mode,
+  alarm: Alarm,
+) {
+  require every finding: Finding { not is_true(fleet, finding) }
+  require fleet.has(satellite)
+    and fleet.packets.get(at) is some(packet)
+    and packet.fields.get(position) is some(field)
+    and layout_of(field, satellite) is not none
+    and is_sent_in(fleet, packet, satellite, position, mode)
+    and limits_of(field, satellite, mode).on(alarm) is not none
+  claim fleet.packets[at].fields.get(position) is some(field)
+    and layout_of(field, satellite) is some(layout)
+    and conversion_of(field, satellite) is :curve(own)
+    and (any raw: Raw {
+      own.domain.has(raw) and sets_off(raw, layout, own, limits_of(field, satellite, mode), alarm)
+    })
+    and any raw: Raw {
+      own.domain.has(raw) and is_normal(raw, layout, own, limits_of(field, satellite, mode))
+    }
+
+  prove not has_fault(fleet, at, position, :faulty_conversion, satellite, none)
+  prove not has_fault(fleet, at, position, :unreachable(alarm), satellite, mode)
+  prove not has_fault(fleet, at, position, :no_normal_range, satellite, mode)
+}
+
+// Adding `accepted` to some lines, or taking it away, changes no finding of a satellite that they
+// don't apply to, and no other kind of fault on any satellite.
+pub proof fn accepting_changes_nothing_else(before: Fleet, after: Fleet, finding: Finding) {
+  require before.satellites == after.satellites and before.modes == after.modes
+  require before.packets.get(finding.fault.packet) is some(one)
+    and after.packets.get(finding.fault.packet) is some(other)
+    and match_but_for_accepting(one, other, finding.satellite)
+    and if finding.fault.problem is :faulty_conversion {
+      finding.fault.field < one.fields.size
+        and accepts_conversion(one.fields[finding.fault.field], finding.satellite)
+          == accepts_conversion(other.fields[finding.fault.field], finding.satellite)
+    }
+
+  claim is_true(before, finding) == is_true(after, finding)
+
+  (one, other) = (before.packets[finding.fault.packet], after.packets[finding.fault.packet])
+  (satellite, position) = (finding.satellite, finding.fault.field)
+  sends_alike(one, other, satellite, position)
+  cites_alike(one, other, satellite, position, finding.source)
+  if finding.fault.problem is :shared_bits(second) {
+    sends_alike(one, other, satellite, second)
+    cites_alike(one, other, satellite, second, finding.source)
+  }
+
+  prove is_overlap(one, finding) == is_overlap(other, finding)
+  prove every mode: Mode {
+    is_sent_in(before, one, satellite, position, mode)
+      == is_sent_in(after, other, satellite, position, mode)
+  }
+
+  prove is_ever_sent(before, one, satellite, position)
+    == is_ever_sent(after, other, satellite, position)
+  prove is_impossible(before, one, finding) == is_impossible(after, other, finding)
+  prove is_idle(before, one, finding) == is_idle(after, other, finding)
+  if position < one.fields.size {
+    prove every mode: Mode {
+      is_in_doubt(one.fields[position], satellite, mode)
+        == is_in_doubt(other.fields[position], satellite, mode)
+    } by {
+      judges_alike(one.fields[position], other.fields[position], mode, finding)
+    }
+
+    judges_alike(one.fields[position], other.fields[position], finding.mode else Mode(0), finding)
+  }
+
+  prove has_faulty_values(before, one, finding) == has_faulty_values(after, other, finding)
+}
+
+spec fn match_but_for_accepting(one: Packet, other: Packet, satellite: Satellite) -> Bool {
+  one.fields.size == other.fields.size and every at, field in one.fields {
+    is_same_but_for_accepting(field, other.fields[at], satellite)
+  }
+}
+
+// Whether a satellite gets the same conversion from the same line, and all else is the same too.
+spec fn is_same_but_for_accepting(one: Field, other: Field, satellite: Satellite) -> Bool {
+  identical(one, Field { ..other, conversion: one.conversion })
+    and identical(conversion_of(one, satellite), conversion_of(other, satellite))
+    and one.conversion.resolve(satellite)?.source == other.conversion.resolve(satellite)?.source
 }
 
 spec fn has_fault(

@@ -1,0 +1,54 @@
+part of rules
+
+proof fn sends_alike(one: Packet, other: Packet, satellite: Satellite, field: Int) {
+  require match_but_for_accepting(one, other, satellite)
+  claim every situation: Situation {
+    is_sent(one, satellite, field, situation) == is_sent(other, satellite, field, situation)
+  }
+
+  claim every tested: Size {
+    depends_on(one, satellite, field, tested) == depends_on(other, satellite, field, tested)
+  }
+
+  decreases field
+
+  prove every earlier in 0..field {
+    (every situation: Situation {
+      is_sent(one, satellite, earlier, situation) == is_sent(other, satellite, earlier, situation)
+    })
+      and every tested: Size {
+        depends_on(one, satellite, earlier, tested) == depends_on(other, satellite, earlier, tested)
+      }
+  } by {
+    sends_alike(one, other, satellite, earlier)
+  }
+}
+
+proof fn cites_alike(
+  one: Packet,
+  other: Packet,
+  satellite: Satellite,
+  field: Size,
+  source: Source?,
+) {
+  require match_but_for_accepting(one, other, satellite)
+  claim decides_sending(one, satellite, field, source)
+    == decides_sending(other, satellite, field, source)
+
+  sends_alike(one, other, satellite, field)
+}
+
+proof fn judges_alike(one: Field, other: Field, mode: Mode, finding: Finding) {
+  require is_same_but_for_accepting(one, other, finding.satellite)
+  claim is_in_doubt(one, finding.satellite, mode) == is_in_doubt(other, finding.satellite, mode)
+  claim is_conversion_fault(one, finding.satellite, finding.source)
+    == is_conversion_fault(other, finding.satellite, finding.source)
+  claim is_limit_fault(one, finding.satellite, mode, finding.fault.problem, finding.source)
+    == is_limit_fault(other, finding.satellite, mode, finding.fault.problem, finding.source)
+
+  satellite = finding.satellite
+  prove identical(limits_of(one, satellite, mode), limits_of(other, satellite, mode))
+  prove every alarm: Alarm {
+    limit_line(one, satellite, mode, alarm) == limit_line(other, satellite, mode, alarm)
+  }
+}
