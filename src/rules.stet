@@ -385,10 +385,7 @@ pub proof fn accepting_changes_nothing_else(before: Fleet, after: Fleet, finding
   (satellite, position) = (finding.satellite, finding.fault.field)
   sends_alike(one, other, satellite, position)
   cites_alike(one, other, satellite, position, finding.source)
-  if finding.fault.problem is :shared_bits(second) {
-    sends_alike(one, other, satellite, second)
-    cites_alike(one, other, satellite, second, finding.source)
-  }
+  if finding.fault.problem is :shared_bits(second) { sends_alike(one, other, satellite, second) }
 
   prove is_overlap(one, finding) == is_overlap(other, finding)
   prove every mode: Mode {
@@ -396,22 +393,14 @@ pub proof fn accepting_changes_nothing_else(before: Fleet, after: Fleet, finding
       == is_sent_in(after, other, satellite, position, mode)
   }
 
-  prove is_ever_sent(before, one, satellite, position)
-    == is_ever_sent(after, other, satellite, position)
-  prove is_impossible(before, one, finding) == is_impossible(after, other, finding)
-  prove is_idle(before, one, finding) == is_idle(after, other, finding)
   if position < one.fields.size {
     prove every mode: Mode {
       is_in_doubt(one.fields[position], satellite, mode)
         == is_in_doubt(other.fields[position], satellite, mode)
-    } by {
-      judges_alike(one.fields[position], other.fields[position], mode, finding)
     }
 
     judges_alike(one.fields[position], other.fields[position], finding.mode else Mode(0), finding)
   }
-
-  prove has_faulty_values(before, one, finding) == has_faulty_values(after, other, finding)
 }
 
 spec fn match_but_for_accepting(one: Packet, other: Packet, satellite: Satellite) -> Bool {

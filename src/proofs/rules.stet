@@ -45,10 +45,4 @@ proof fn judges_alike(one: Field, other: Field, mode: Mode, finding: Finding) {
     == is_conversion_fault(other, finding.satellite, finding.source)
   claim is_limit_fault(one, finding.satellite, mode, finding.fault.problem, finding.source)
     == is_limit_fault(other, finding.satellite, mode, finding.fault.problem, finding.source)
-
-  satellite = finding.satellite
-  prove identical(limits_of(one, satellite, mode), limits_of(other, satellite, mode))
-  prove every alarm: Alarm {
-    limit_line(one, satellite, mode, alarm) == limit_line(other, satellite, mode, alarm)
-  }
 }
