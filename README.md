@@ -89,6 +89,7 @@ past any comments but not past a blank line. These lines can go below a field or
 | `convert polynomial C0 C1 C2 ...` | C0 + C1 × raw + C2 × raw² ... |
 | `convert table 0:95 500:18 1023:-55` | Straight lines between RAW:VALUE points. If they don't cover the field, end with `clamp` or `extend`. |
 | `convert none` | The default: the value is the raw integer. |
+| `convert polynomial 96 -0.26 1.4e-4 accepted` | Any `convert` line can end with `accepted`, after any `clamp` or `extend`. See below. |
 | `unit V` | Shown beside values. |
 | `warn below 24`, `warn above 40 in eclipse safe` | A warning, for all modes or those listed. `none` in place of the number turns it off. |
 | `critical below 21`, `critical above 45 in safe` | A critical limit, with the same forms. Either level can be given without the other. |
@@ -97,6 +98,25 @@ An override replaces just the lines that it gives. For a limit, the first of the
 satellite's for that mode, the satellite's general one, the field's for that mode, and the field's
 general one. The levels are looked up separately, so a `warn` line never replaces, turns off or
 conflicts with a `critical` one, nor the reverse.
+
+### Accepting a conversion
+
+If you've reviewed a conversion that's odd on purpose, end its line with `accepted`. On the satellites
+to which that line applies, `check` then doesn't report it as faulty, or count it in the totals or the
+exit code. The word changes no value and no other kind of fault, and on a sound conversion it does
+nothing. It belongs to its line: an override with its own `convert` line has to say it again, and one
+without keeps the field's.
+
+There's one exception, so that an alarm that can never fire isn't passed as clean. No fault is reported
+from the limits of a table that leaves raw values undefined or is out of order, so such a table is
+still reported wherever it may hide one. It's accepted only if, in each mode in which the field is sent,
+either no limit applies, or the values that it does give show that every limit can fire, no warning is
+masked and some raw value is normal. A table that's out of order gives no values. So on a byte,
+
+    convert table 0:0 200:100 accepted
+
+passes with no limits, or with `warn above 90`, but is still reported with `warn above 150`. Mend the
+limit, or say what the other raw values convert to with `clamp` or `extend`.
 
 ## What's proved, and what's tested
 
@@ -116,10 +136,15 @@ Proved, for every fleet, and for warnings and critical limits alike:
     that it tests are, with values that fit them.
   - A condition is impossible when the field isn't switched off, but is sent in no mode.
   - The conversion of a field that's sent is faulty when it's out of order, leaves a raw value
-    undefined, is flat, or both rises and falls.
+    undefined, is flat, or both rises and falls. If it's accepted, it's reported only in the exception
+    that's described above.
 - In a fleet with no faults, a limit that's written for a mode and applies to a satellite can fire in
   that mode, unless it's `none` or its field is switched off. And wherever a field is sent, each of its
   warnings has a raw value that sets it off without the critical limit on that side.
+- In a fleet with no faults, whatever it accepts, wherever a field is sent with a limit, a raw value
+  that the conversion covers sets that limit off, and another is normal.
+- Accepting a conversion changes no finding of a satellite to which that line doesn't apply, and no
+  other kind of fault on any satellite.
 - Each finding cites exactly the lines behind it that apply to that satellite, and never one that's
   only for other satellites or modes. For no normal range, that's each side's limit whose raw values
   include the other's, or the warning if they're the same.
@@ -137,9 +162,9 @@ Proved, for every fleet, and for warnings and critical limits alike:
 
 Only tested:
 - Reading the files: opening every one that's named, splitting them into lines, reading numbers and
-  conditions, noticing mistakes, looking up names, and storing each line for the right field,
-  level, side, satellites and modes, with its file and line number. The proofs take a condition's
-  modes to be ones that the fleet has.
+  conditions and the word `accepted`, noticing mistakes, looking up names, and storing each line for
+  the right field, level, side, satellites and modes, with its file and line number. The proofs take a
+  condition's modes to be ones that the fleet has.
 - The report's text: putting the right numbers, units and modes into an explanation, rounding them,
   saying why a condition is impossible, listing satellites with the same reason together and only
   once, and the order and the counts.
