@@ -121,7 +121,8 @@ limit, or say what the other raw values convert to with `clamp` or `extend`.
 ## What's proved, and what's tested
 
 The proofs start from the definitions once they've been read, and end at the findings, before those
-are put into words. They're about runs that finish, so they don't rule out a panic.
+are put into words. A finding is one fault on one satellite, with its modes and the lines that it
+cites. The proofs are about runs that finish, so they don't rule out a panic.
 
 Proved, for every fleet, and for warnings and critical limits alike:
 - A satellite has a finding exactly when its own definitions and overrides give it that fault, and
@@ -136,20 +137,25 @@ Proved, for every fleet, and for warnings and critical limits alike:
     that it tests are, with values that fit them.
   - A condition is impossible when the field isn't switched off, but is sent in no mode.
   - The conversion of a field that's sent is faulty when it's out of order, leaves a raw value
-    undefined, is flat, or both rises and falls. If it's accepted, it's reported only in the exception
-    that's described above.
-- In a fleet with no faults, a limit that's written for a mode and applies to a satellite can fire in
-  that mode, unless it's `none` or its field is switched off. And wherever a field is sent, each of its
-  warnings has a raw value that sets it off without the critical limit on that side.
-- In a fleet with no faults, whatever it accepts, wherever a field is sent with a limit, a raw value
-  that the conversion covers sets that limit off, and another is normal.
+    undefined, is flat, or both rises and falls. If it's accepted, it's reported only when it's a
+    table that may hide a fault in the limits, as "Accepting a conversion" describes.
+- In a fleet with no faults, whichever conversions are accepted, these hold on every satellite:
+  - Wherever a field is sent with limits, each limit has a raw value that sets it off, and some raw
+    value is normal. Only raw values that the conversion covers count.
+  - Wherever a field is sent with a warning, some raw value sets that off without the critical limit
+    on that side.
+  - A limit that's written for a mode can fire in that mode, unless it's `none`, an override replaces
+    it, or its field is `sent never`.
 - Accepting a conversion changes no finding of a satellite to which that line doesn't apply, and no
   other kind of fault on any satellite.
-- Each finding cites exactly the lines behind it that apply to that satellite, and never one that's
-  only for other satellites or modes. For no normal range, that's each side's limit whose raw values
-  include the other's, or the warning if they're the same.
+- A finding cites the lines behind it that apply to that satellite, and never one that's only for
+  other satellites or modes. Two kinds of finding leave out limits:
+  - No normal range cites at most one limit on each side: the one that more raw values set off, or
+    the warning if they tie.
+  - A faulty conversion cites just the `bits` and `convert` lines, even when a limit is the reason
+    that an accepted table is still reported.
 - Looking up a setting gives the most specific line that covers that satellite and mode, and never
-  another satellite's override. A second line for the same satellite and mode is refused.
+  another satellite's override. Stating a setting twice for the same satellite and mode is refused.
 - Satellites are checked as one only if the same lines apply to them, and splitting them into groups
   loses none and repeats none.
 - A curve gives exactly the values of the coefficients or the points that it's made from, and passes
@@ -162,12 +168,13 @@ Proved, for every fleet, and for warnings and critical limits alike:
 
 Only tested:
 - Reading the files: opening every one that's named, splitting them into lines, reading numbers and
-  conditions and the word `accepted`, noticing mistakes, looking up names, and storing each line for
-  the right field, level, side, satellites and modes, with its file and line number. The proofs take a
-  condition's modes to be ones that the fleet has.
-- The report's text: putting the right numbers, units and modes into an explanation, rounding them,
-  saying why a condition is impossible, listing satellites with the same reason together and only
-  once, and the order and the counts.
+  conditions and the word `accepted`, noticing mistakes, refusing nothing that's valid, looking up
+  names, and storing each line for the right field, level, side, satellites and modes, with its file
+  and line number. The proofs take a condition's modes to be ones that the fleet has.
+- The report's text: printing every finding with the right names and quoted lines, putting the right
+  numbers, units and modes into an explanation, rounding them, saying why a condition is impossible,
+  listing satellites with the same reason together and only once, and the order and the counts.
+- That definitions with no faults do get exit code 0, and which of the other codes a failure gets.
 - What `show` prints, though its raw values and modes come from the proved functions.
 
 Checked at run time: that every field has bits, and that a condition tests only earlier fields. The
