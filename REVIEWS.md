@@ -40,3 +40,50 @@ and 6. Fields are `bits 0..7 unsigned` unless they say otherwise.
 7. **Very many overlaps take a lot of memory.** 1,000 fields in the same bits with no conditions, as if
    an export had lost its `sent` lines, give 499,500 faults. On 1,000 satellites that took 13 s and
    4.2 GB, from a 34 KB file. README.md doesn't list this among the costly shapes.
+
+## 2027-01-09, a second review
+
+**No bug found.** I read the code, and tried on the built program what the review above hadn't:
+- 3,000 random fleets against a new checker that shares nothing with test/plain.py, and tries every
+  bit pattern of a 9-bit packet in every mode. They had chains of conditions, and keywords as names.
+  Each satellite's faults and modes agreed, except on 143 of 9,000 satellites. On all of those, two
+  tested fields share bits, as in point 6, and none passed as clean.
+- The program as it was before `accepted`, on 18,000 runs of `check` and `show` that accept nothing,
+  two thirds of them with words deleted. The output, complaints and exit codes were the same.
+- The command line: missing arguments, `-` and `--`, odd file and satellite names, a folder, and
+  output that's full or closed.
+- About 50 cases by hand: lines that are commented out or wrapped, numbers pasted from a document,
+  the largest numbers and bit positions, and overrides that change a unit or a width.
+- About 15 more shapes of large fleet. Points 12 to 14 have the costly ones that README.md leaves out.
+
+### For the owner to decide
+Each of these was seen, and could hurt a user. Points 1 to 7 are still open. Fields are
+`bits 0..7 unsigned` unless they say otherwise.
+
+8. **An override that changes the unit keeps the limits' numbers.** A field has
+   `convert polynomial -50 0.5`, `unit C` and `warn above 60`. Satellite b overrides it with
+   `convert polynomial -58 0.9` and `unit F`, which is the same curve. Its limit becomes 60 F, or
+   about 16 C, and the fleet passes as clean.
+9. **`accepted` also covers faults that arise after the review.** A field has `bits 0..3 unsigned`,
+   `convert table 0:0 15:100 accepted` and `warn above 90`. An override of `bits 0..15 unsigned` leaves
+   65,520 of that satellite's 65,536 raw values undefined, and passes as clean. The ticket asks for this.
+10. **Commenting out just an `override` or `field` line gives its lines to the block above.** A field
+    has `warn above 300`, and next comes `override p.t for b` with `convert polynomial 0 2`. Satellite a
+    is rightly reported. With `#` before `override`, every satellite gets b's conversion, and the fleet
+    passes as clean.
+11. **A `\` can change a line's meaning with no complaint.**
+    - It always ends a word, unlike a shell's. `convert polynomial 0 0.00\` followed by `85` is read as
+      85 × raw², so `warn above 30` passes, though it's unreachable with the intended gain of 0.0085.
+    - If a list's last row is commented out, the next line joins the list. The three rows
+      `modes eclipse \`, `# launch` and `packet q` declare modes named `packet` and `q`. Then q's fields
+      go into the packet above, and are reported as overlapping its fields.
+12. **A long table is as slow with satellites' own `bits` or `unit` lines as with their own limits,**
+    even if those lines change nothing. One field with 4,096 points and five limits, on 5,000 satellites
+    that each restate its bits or its unit, took 55 s, from a 300 KB file. With one override of its bits
+    that lists them all, it took under 0.1 s.
+13. **An override's memory grows with satellites × lines × modes.** 2,000 fields, each overridden for
+    2,500 satellites with four limits in each of three modes, took 18 s and 5.3 GB, from a 29 MB file.
+    With just four general limits, it was 7 s and 3.2 GB.
+14. **A condition that tests very many different fields is slow.** 20,000 took 6 s, and 100,000 took
+    5 minutes. No real packet is likely to have one, but README.md says that test/long_lines.py checks
+    that no line of 100,000 items hangs, and that script's conditions test only one field.
