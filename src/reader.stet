@@ -5,6 +5,7 @@ import ./lines { File, Line, Mistake, Place, Unusable }
 import ./raws { RawSet, Span }
 import ./setting { Conflict, Mode, Satellite, Scope, Setting, Source, Stated }
 import ./syntax { Clause, Invalid, Statement, Test }
+import ./units { keeps_unit }
 
 // Each stage lists all of its mistakes. The next one doesn't run after any, since it would only
 // find what follows from them.
@@ -13,6 +14,13 @@ pub fn read_fleet(files: [File]) -> Fleet {
   claim if succeeds { lines.split never failed }
   claim if succeeds { syntax.parse never failed and Reader.declare never failed }
   claim if succeeds { Reader.apply_block never failed and is_all_applied() }
+
+  // A limit that's written in one stated unit is never applied in another.
+  claim if succeeds {
+    every packet in result.packets {
+      every field in packet.fields { keeps_unit(result, field) }
+    }
+  }
 
   var mistakes = List<Mistake>()
   blocks = files.flat_map(file => parse_blocks(file, edit mistakes))

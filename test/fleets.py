@@ -141,6 +141,7 @@ def random_limit(rng, lines):
 def random_block(rng, packet, names, position, is_wide, satellites=None, definition=()):
     """The lines of a definition or an override, in any order. They have no places yet."""
     chance, block = 0.3 if satellites else 0.6, []
+    restates_limits = bool(satellites) and rng.random() < 0.15
 
     def add(setting, words, value, modes=None):
         block.append(Line(None, words, (packet, position), setting, satellites, modes, value))
@@ -156,11 +157,11 @@ def random_block(rng, packet, names, position, is_wide, satellites=None, definit
         add("convert", words, conversion)
     for alarm in ALARMS if rng.random() < 0.7 else ALARMS[:2]:
         for modes in [None] + some_groups(rng, MODES):
-            if rng.random() < chance:
+            if rng.random() < chance or (restates_limits and not modes):
                 limit = "none" if rng.random() < 0.1 else random_limit(rng, [*definition, *block])
                 value = None if limit == "none" else Fraction(limit)
                 add(alarm, f"{' '.join(alarm)} {limit}{in_modes(modes)}", value, modes)
-    if not block or rng.random() < chance:
+    if not block or restates_limits or rng.random() < chance:
         unit = rng.choice(["V", "mA", "°C"])
         add("unit", f"unit {unit}", unit)
     return rng.sample(block, len(block))
@@ -178,7 +179,8 @@ def write_line(rng, words):
     return rows + rng.choice([[], [], [], [""], ["# sent never"]])
 
 
-def random_fleet(rng):
+def random_fleet(rng, mended=()):
+    """A `mended` line replaces the one at its place. With as many words, it changes nothing else."""
     # A section is a list of lines that stay together. Each is a Line, or just its words.
     sections, fields_of = [], {}
     for packet in some_of(rng, ["p", "q", "r"]):
@@ -209,7 +211,9 @@ def random_fleet(rng):
             packets[packet] = fields_of[packet]
         for line in section:
             if isinstance(line, Line):
-                lines.append(line._replace(place=f"{file}:{len(files[file]) + 1}"))
+                line = line._replace(place=f"{file}:{len(files[file]) + 1}")
+                line = next((other for other in mended if other.place == line.place), line)
+                lines.append(line)
             files[file] += write_line(rng, line.words if isinstance(line, Line) else line)
 
     texts = {file: rng.choice(["\n", "\r\n"]).join(rows) for file, rows in files.items()}

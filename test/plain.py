@@ -320,6 +320,30 @@ def fields_on(fleet, satellite):
     return [(packet, field) for packet in packets for field in packet.fields]
 
 
+def unit_mistakes(field, satellite):
+    """Yields a line that's a mistake, a complaint about it, and the line as it could be mended."""
+    own = next((line for line in field.lines if line.setting == "unit" and not line.satellites), None)
+    if not own or own.value == field.unit.value:
+        return
+    for alarm, mode in itertools.product(ALARMS, MODES):
+        limit = field.applying(alarm, mode)
+        if limit and not limit.satellites and limit.value is not None:
+            change = f"this changes the unit from {own.value} to {field.unit.value}"
+            complaint = f"{change}, but the limit at {limit.place} still applies to {satellite}"
+            yield field.unit, complaint, field.unit._replace(words=own.words, value=own.value)
+
+
+def mistakes(fleet):
+    """For each line that's a mistake, in order, all the true complaints and the line once mended."""
+    complaints, mended = collections.defaultdict(set), {}
+    for satellite in SATELLITES:
+        for _, field in fields_on(fleet, satellite):
+            for line, complaint, right in unit_mistakes(field, satellite):
+                complaints[line.place].add(f"alarms: {line.place}: {complaint}")
+                mended[line.place] = right
+    return [(complaints[line.place], mended[line.place]) for line in fleet.lines if line.place in mended]
+
+
 def report(fleet):
     """Returns the parts of each line that `check` should print."""
     # For each fault, the modes in which a satellite has it for a reason.

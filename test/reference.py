@@ -23,12 +23,23 @@ PHRASES = [
     "none accepted", "clamp accepted", "extend accepted",
     "unknown, because", "turned off", "not sent", "no raw value", "no faults", " ...\n",
     "..18446744073709551615", "-9223372036854775808..",
+    "changes the unit",
 ]  # fmt: skip
 
 
-def compare(arguments, exit_code, expected, complaint=""):
+def run_program(arguments):
     run = subprocess.run([os.environ["PROGRAM"], *arguments], capture_output=True, encoding="utf-8")
-    context = f"{' '.join(arguments)} gave {run.returncode}:\n{run.stdout}{run.stderr}"
+    return run, f"{' '.join(arguments)} gave {run.returncode}:\n{run.stdout}{run.stderr}"
+
+
+def write_files(fleet):
+    for name, text in fleet.files.items():
+        with open(name, "wb") as file:
+            file.write(text.encode())
+
+
+def compare(arguments, exit_code, expected, complaint=""):
+    run, context = run_program(arguments)
     assert (run.returncode, run.stderr) == (exit_code, complaint), context
     printed = run.stdout.splitlines()
     for number, (parts, line) in enumerate(zip(expected, printed), start=1):
@@ -54,24 +65,40 @@ def try_restating(rng, fleet):
     compare(["check", *files], 2, [], f"alarms: {later}: this is already set at {earlier}\n")
 
 
-def try_fleet(rng):
+def try_mistakes(fleet, mistakes):
+    """Each line that's a mistake gets one complaint, though several may be true of it."""
+    write_files(fleet)
+    for command in [["check"], ["show", SATELLITES[0]]]:
+        run, context = run_program([*command, *fleet.files])
+        complaints = run.stderr.splitlines()
+        assert (run.returncode, run.stdout, len(complaints)) == (2, "", len(mistakes)), context
+        for complaint, (true_ones, _) in zip(complaints, mistakes):
+            assert complaint in true_ones, f"{context}\nexpected one of {true_ones}"
+    return run.stderr
+
+
+def try_fleet(seed):
+    """A fleet with mistakes is tried as it is, and again with just those lines mended."""
+    rng, refused = random.Random(seed), ""
     fleet = random_fleet(rng)
-    for name, text in fleet.files.items():
-        with open(name, "wb") as file:
-            file.write(text.encode())
+    if mistakes := plain.mistakes(fleet):
+        refused = try_mistakes(fleet, mistakes)
+        fleet = random_fleet(random.Random(seed), [mended for _, mended in mistakes])
+
+    write_files(fleet)
     report = plain.report(fleet)
     checked = compare(["check", *fleet.files], 1 if len(report) > 1 else 0, report)
     satellite = rng.choice(SATELLITES)
     shown = compare(["show", satellite, *fleet.files], 0, plain.listing(fleet, satellite))
     try_restating(rng, fleet)
-    return checked + shown
+    return refused + checked + shown
 
 
 def main():
     unseen = PHRASES
     for seed in range(int(sys.argv[1]) if len(sys.argv) > 1 else 500):
         try:
-            printed = try_fleet(random.Random(seed))
+            printed = try_fleet(seed)
         except AssertionError as failure:
             sys.exit(f"seed {seed}: {failure}")
         unseen = [phrase for phrase in unseen if phrase not in printed]
