@@ -90,7 +90,7 @@ past any comments but not past a blank line. These lines can go below a field or
 | `convert table 0:95 500:18 1023:-55` | Straight lines between RAW:VALUE points. If they don't cover the field, end with `clamp` or `extend`. |
 | `convert none` | The default: the value is the raw integer. |
 | `convert polynomial 96 -0.26 1.4e-4 accepted` | Any `convert` line can end with `accepted`, after any `clamp` or `extend`. See below. |
-| `unit V` | Shown beside values. |
+| `unit V` | Shown beside values. See "Changing a unit". |
 | `warn below 24`, `warn above 40 in eclipse safe` | A warning, for all modes or those listed. `none` in place of the number turns it off. |
 | `critical below 21`, `critical above 45 in safe` | A critical limit, with the same forms. Either level can be given without the other. |
 
@@ -98,6 +98,16 @@ An override replaces just the lines that it gives. For a limit, the first of the
 satellite's for that mode, the satellite's general one, the field's for that mode, and the field's
 general one. The levels are looked up separately, so a `warn` line never replaces, turns off or
 conflicts with a `critical` one, nor the reverse.
+
+### Changing a unit
+
+If a field has a `unit` line and an override gives another, each of the field's own limits that has a
+number must be restated or turned off for that satellite. That goes for every mode, sent or not, and
+any override can do it. Otherwise the override's `unit` line is a mistake, since `warn above 60` would
+go from 60 C to 60 F without a word.
+
+Only the units' words are compared. So `C` and `°C` are different units, and nothing is noticed if an
+override converts to Fahrenheit with no `unit` line, or if the field has none.
 
 ### Accepting a conversion
 
@@ -156,6 +166,8 @@ Proved, for every fleet, and for warnings and critical limits alike:
     that an accepted table is still reported.
 - Looking up a setting gives the most specific line that covers that satellite and mode, and never
   another satellite's override. Stating a setting twice for the same satellite and mode is refused.
+- In definitions that aren't refused, a satellite whose unit is a different word from the field's gets
+  none of the field's own limits with a number, in any mode.
 - Satellites are checked as one only if the same lines apply to them, and splitting them into groups
   loses none and repeats none.
 - A curve gives exactly the values of the coefficients or the points that it's made from, and passes

@@ -74,6 +74,9 @@ pub Citation is Shown {
   }
 }
 
+// What's wrong with a line that's a mistake only once the overrides are applied.
+pub data Complaint { source: Source, message: Text }
+
 pub data Fleet {
   satellites: List<Text> = [],
   modes: List<Text> = [],
@@ -97,6 +100,8 @@ pub fn Fleet.all_modes(self) -> List<Mode> {
 }
 
 pub fn Fleet.cite(self, source: Source) -> Text { "{@citations[Int(source)]}" }
+
+pub fn Fleet.place_of(self, source: Source) -> Place { @citations[Int(source)].place }
 
 pub fn Fleet.name_modes(self, modes: [Mode]) -> Text {
   if modes.size == @modes.size {

@@ -14,6 +14,15 @@ pub fn report_on(packet: Str) -> Text {
   checker.check(fleet).render(fleet)
 }
 
+// The lines that are mistakes in such a packet, as in "3, 5".
+pub fn blamed_in(packet: Str) -> Text {
+  _ = report_on(packet) catch unusable {
+    return unusable.mistakes.map(mistake => "{mistake.place?.line else 0}").join(", ")
+  }
+
+  ""
+}
+
 // Runs a scene on a simulated machine that has the real main, fleet.tlm and overrides.tlm.
 pub fn with_files(fleet: Str, overrides: Str, scene: fn()) {
   files = [("fleet.tlm", fleet.bytes), ("overrides.tlm", overrides.bytes)]

@@ -1,6 +1,6 @@
 // Puts the definitions files together into a Fleet, or says what's wrong with them.
 import ./condition { Condition }
-import ./fleet { Citation, Field, Fleet, Packet, Sending }
+import ./fleet { Citation, Complaint, Field, Fleet, Packet, Sending }
 import ./lines { File, Line, Mistake, Place, Unusable }
 import ./raws { RawSet, Span }
 import ./setting { Conflict, Mode, Satellite, Scope, Setting, Source, Stated }
@@ -29,6 +29,8 @@ pub fn read_fleet(files: [File]) -> Fleet {
   // All the names are declared first, so the files can come in any order.
   var reader = Reader {}
   for block in blocks {
+    invariant if reader.mistakes.is_empty() { Reader.declare never failed }
+
     reader.declare(block) catch invalid { reader.blame(block.line, invalid) }
   }
 
@@ -36,11 +38,28 @@ pub fn read_fleet(files: [File]) -> Fleet {
   if not reader.mistakes.is_empty() { fail Unusable { mistakes: reader.mistakes } }
 
   for block in blocks {
+    invariant if reader.mistakes.is_empty() { Reader.apply_block never failed and is_all_applied() }
+
     reader.apply_block(block) catch invalid { reader.blame(block.line, invalid) }
   }
 
   if not reader.mistakes.is_empty() { fail Unusable { mistakes: reader.mistakes } }
+
+  complaints = units.check(reader.fleet)
+  if not complaints.is_empty() { fail refusal(reader.fleet, complaints) }
   take reader.fleet
+}
+
+// Gives each line's first complaint, in the order of the lines.
+fn refusal(fleet: Fleet, take complaints: List<Complaint>) -> Unusable {
+  complaints.sort_by(complaint => complaint.source)
+  complaints.dedup_by(complaint => complaint.source)
+  Unusable {
+    mistakes: complaints.map(complaint => Mistake {
+      place: fleet.place_of(complaint.source),
+      message: complaint.message,
+    }),
+  }
 }
 
 spec fn is_all_applied() -> Bool { Reader.apply never failed and Setting.state never failed }
@@ -49,6 +68,10 @@ spec fn is_all_applied() -> Bool { Reader.apply never failed and Setting.state n
 data Block { line: Line, head: Statement, packet: Str?, clauses: List<(Line, Clause)> = [] }
 
 fn parse_blocks(file: File, edit mistakes: List<Mistake>) -> List<Block> {
+  claim if mistakes.is_empty() {
+    (old mistakes).is_empty() and lines.split never failed and syntax.parse never failed
+  }
+
   file_lines = lines.split(file) catch unusable {
     mistakes.append(unusable.mistakes)
     return []
@@ -182,7 +205,7 @@ fn Reader.apply_block(edit self, block: Block) {
       match failure {
         Invalid(invalid) => @blame(line, invalid)
         Conflict(conflict) => {
-          earlier = @fleet.citations[Int(conflict.earlier)].place
+          earlier = @fleet.place_of(conflict.earlier)
           @blame(line, Invalid { message: "this is already set at {earlier}" })
         }
       }

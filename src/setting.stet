@@ -26,7 +26,7 @@ pub spec fn Scope.rank(self) -> Int {
 pub type Setting<T: Owned> {
   pub readonly statements: Map<Scope, Frozen<Stated<T>>>,
   pub readonly named_modes: Set<Mode>,
-  overridden: Set<Satellite>,
+  pub readonly overridden: Set<Satellite>,
 }
   claim every scope, _ in @statements {
     if scope.satellite is some(satellite) { @overridden.has(satellite) }
@@ -112,9 +112,19 @@ pub fn Setting.resolve(self, satellite: Satellite, mode: Mode? = none) -> read S
     else @definition(mode)
 }
 
-fn Setting.definition(self, mode: Mode?) -> read Stated<T>? {
+// Returns the statement that applies to a satellite with no override.
+pub fn Setting.definition(self, mode: Mode? = none) -> read Stated<T>? {
   @statements.get(Scope { satellite: none, mode })
     else @statements.get(Scope { satellite: none, mode: none })
+}
+
+// With no mode, only an override for all modes counts.
+pub fn Setting.is_overridden(self, satellite: Satellite, mode: Mode? = none) -> Bool {
+  claim result == any scope, _ in @statements {
+    scope.satellite is not none and scope.covers(satellite, mode)
+  }
+
+  @statements.has(Scope { satellite, mode }) or @statements.has(Scope { satellite, mode: none })
 }
 
 pub fn Setting.names_mode(self, satellite: Satellite, mode: Mode) -> Bool {

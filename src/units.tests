@@ -1,6 +1,6 @@
 // Tries overrides that change a field's unit.
 import server/scenarios { CommandResult, run_command }
-import ./helpers { with_files }
+import ./helpers { blamed_in, with_files }
 
 const celsius = """
   satellites a b
@@ -38,4 +38,31 @@ test "a limit that's left in one mode is enough, whichever satellite is shown" w
       stderr: "alarms: overrides.tlm:3: this changes the unit from C to F, but the limit at fleet.tlm:9 still applies to b\n",
     }
   })
+}
+
+// The override's first line is line 3, and it's for b and c.
+fn blamed_with(own: Str, overriding: Str) -> Text {
+  blamed_in("override p.x for b c\n{overriding}\nfield x\nbits 0..7 unsigned\n{own}")
+}
+
+test blamed_with {
+  // Only a word that differs from the field's own counts.
+  "unit C\nwarn above 6", "unit C"                               => ""
+  "unit C\nwarn above 6", "unit c"                               => "3"
+  "unit C\nwarn above 6", "convert polynomial 32 1.8"            => ""
+  "warn above 6", "unit F"                                       => ""
+  // So does only a limit with a number, whether or not the field is sent.
+  "unit C\nwarn above none", "unit F"                            => ""
+  "unit C\nwarn above 6\nwarn above none in day night", "unit F" => ""
+  "unit C\ncritical below 6 in night", "unit F\nsent in day"     => "3"
+  "unit C\nwarn above 6", "unit F\nsent never"                   => "3"
+  // Any override may restate it or turn it off, but has to for every mode and satellite.
+  "unit C\nwarn above 6 in day", "unit F\nwarn above 43"         => ""
+  "unit C\nwarn above 6", "unit F\nwarn above 43 in day\nwarn above none in night" => ""
+  "unit C\nwarn above 6", "unit F\nwarn above 43 in day"         => "3"
+  "unit C\nwarn above 6", "unit F\ncritical above 43"            => "3"
+  "unit C\nwarn above 6", "unit F\noverride p.x for a b c\nwarn above 43" => ""
+  "unit C\nwarn above 6", "unit F\noverride p.x for a b\nwarn above 43" => "3"
+  // Each line is blamed once.
+  "unit C\nwarn above 6\nwarn below 1", "unit F\noverride p.x for a\nunit K" => "3, 5"
 }

@@ -96,7 +96,15 @@ test "the last of 2^64 values is enough to reach an alarm" {
 }
 
 test "each satellite's values are quoted in its own unit" {
-  report = report_on("field x\nbits 0 unsigned\nunit V\nwarn above 1\noverride p.x for b\nunit mV")
+  report = report_on("""
+    field x
+      bits 0 unsigned
+      unit V
+    override p.x for a b c
+      warn above 1
+    override p.x for b
+      unit mV
+    """)
   expect report.contains("  a, c in every mode:\n    The limit is 1 V,")
   expect report.contains("  b in every mode:\n    The limit is 1 mV,")
 }
