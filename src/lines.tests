@@ -38,3 +38,29 @@ test "what's above a blank line and what's below it are read as each would be al
 
   for blank in ["", " \t"] { expect words_in("{above}\n{blank}\n{below}") == apart }
 }
+
+const sample_fleet: [u8] = embed "../sample/fleet.tlm"
+const sample_overrides: [u8] = embed "../sample/overrides.tlm"
+
+// These have every kind of line.
+fn sample_lines() -> List<Text> {
+  text = concat([sample_fleet, sample_overrides]).into_text() else panic("the sample is text")
+  words_in(text) else panic("the sample can be read")
+}
+
+test "wherever a line is wrapped, it keeps its words or is refused" {
+  for line in sample_lines() {
+    var above = ""
+    for char in line.chars {
+      found = words_in("{above}\\\n{line[above.size..]}")
+      expect found is none or found == [line]
+      if above.ends_with(" ") { expect found == [line] }
+      above.push_char(char)
+    }
+  }
+}
+
+test "no line becomes part of the one above, whatever is left between them" {
+  between = each("", "# last\n", "\\\n", "  # more \\\n  # last\n")
+  for line in sample_lines() { expect words_in("modes day \\\n{between}  {line}") is none }
+}
