@@ -17,9 +17,10 @@ An alarm, or a limit, is a warning or a critical one, and these rules hold for b
 9. A warning is called masked exactly when it can fire, but no integer that fits its field sets it off without the critical limit on that side. That's checked wherever rule 1 is.
 10. A `warn` line never replaces, turns off or conflicts with a `critical` one, nor the reverse. Definitions with no `critical` line are judged by their warnings alone.
 11. Accepting a conversion never changes the findings of a satellite to which that line doesn't apply. It changes no converted value, and no other kind of fault.
-12. Definitions that accept nothing get the same answers as they did before there was an `accepted`, apart from the mistakes in rule 14.
+12. Definitions that accept nothing get the same answers as they did before there was an `accepted`, apart from the mistakes in rules 14 and 15.
 13. An accepted conversion isn't reported as faulty, unless it may hide a fault in the limits. That's when it's out of order or leaves raw values undefined, a limit applies in a mode in which the field is sent, and the values that it does give don't show that each of that mode's limits can fire, that no warning is masked and that some raw value is normal.
 14. A limit that's written in one stated unit is never applied in another. If an override's unit differs from the field's, none of the field's own limits with a number applies to that satellite, in any mode, or the `unit` line is a mistake.
+15. A `\` never cuts a word in two, or joins two lines. A row is a mistake if its continuing `\` touches a word, or if it continues a line and its first word could begin one.
 
 ## Other rules that a user would notice
 - Arithmetic is exact, so 0.1 × 3 equals 0.3, however the ground software rounds.

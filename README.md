@@ -78,8 +78,11 @@ Two things to know when you read a report:
       convert polynomial 0 0.008
 
 The files can come in any order. Indentation is free, `#` starts a comment, and `\` continues a line,
-past any comments but not past a blank line. These lines can go below a field or an override. Only
-`bits` is required, below a field.
+past any comments but not past a blank line. The `\` can't touch the word before it, and the next row
+can't start with a word that could begin a line, such as `packet` or `critical`. Those words are valid
+names anywhere else.
+
+These lines can go below a field or an override. Only `bits` is required, below a field.
 
 | Line | Meaning |
 |-|-|

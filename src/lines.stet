@@ -1,4 +1,5 @@
 // Splits a definitions file into lines of words.
+import ./syntax
 
 pub data File { name: Text, text: Text }
 
@@ -53,12 +54,25 @@ pub fn split(file: File) -> List<Line> {
     if words.is_empty() { continue }
 
     if is_continued {
-      lines[lines.size - 1].words.extend(words)
+      edit line = lines[lines.size - 1]
+
+      // This is what's left when a list's last row is commented out.
+      if syntax.is_keyword(words[0]) {
+        message = "this row continues the line at {line.place}, so it can't begin with '{words[0]}'"
+        mistakes.push(Mistake { place, message })
+      }
+
+      line.words.extend(words)
     } else {
       lines.push(Line { place, words })
     }
 
+    // A backslash always ends a word here, where a shell's would join it to the next row's.
     is_continued = content.ends_with("\\")
+    if is_continued and content.words().last() != "\\" {
+      message = "a '\\' that continues a line can't touch the word before it"
+      mistakes.push(Mistake { place, message })
+    }
   }
 
   if is_continued {

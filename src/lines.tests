@@ -8,15 +8,20 @@ fn lines_of(text: Str) -> Text {
 }
 
 test lines_of {
-  ""                               => ""
-  "# title\n\n  a\tb # why\r\nc"   => "f:3 a|b; f:4 c"
-  "\u{feff}a"                      => "f:1 a"
-  "a \\ # why\n# more\n b\\\nc\nd" => "f:1 a|b|c; f:5 d"
-  "a \\\n"                         => "f:1: this line is continued past the end of the file"
-  "a \\\nb\u{7}"                   => "f:2: this line has a control character"
-  "a\u{1b}[2J"                     => "f:1: this line has a control character"
-  "# title\u{85}a\u{85}b"          => "f:1: this line has a control character"
-  "# title\ra\rb"                  => "f:1: this line has a control character"
+  ""                                 => ""
+  "# title\n\n  a\tb # why\r\nc"     => "f:3 a|b; f:4 c"
+  "\u{feff}a"                        => "f:1 a"
+  "a \\ # why\n# more\n b\t\\\nc\nd" => "f:1 a|b|c; f:5 d"
+  "a \\\n"                           => "f:1: this line is continued past the end of the file"
+  "a \\\nb\\ # why\nc"               => "f:2: a '\\' that continues a line can't touch the word before it"
+  "a \\\\\nb"                        => "f:1: a '\\' that continues a line can't touch the word before it"
+  "a\\b # c\\\nd"                    => "f:1 a\\b; f:2 d"
+  "a \\\n\\\nb \\\nunit"             => "f:4: this row continues the line at f:1, so it can't begin with 'unit'"
+  "a unit \\\nin warn \\\nUnit"      => "f:1 a|unit|in|warn|Unit"
+  "a \\\nb\u{7}"                     => "f:2: this line has a control character"
+  "a\u{1b}[2J"                       => "f:1: this line has a control character"
+  "# title\u{85}a\u{85}b"            => "f:1: this line has a control character"
+  "# title\ra\rb"                    => "f:1: this line has a control character"
 }
 
 // Each line's words, or none if the text is refused.
@@ -26,7 +31,7 @@ fn words_in(text: Str) -> List<Text>? {
   lines.map(line => line.words.join(" "))
 }
 
-const rows: List<Text> = ["a", "b \\", "c\\ # why", "\\", "# why", "# why \\", ""]
+const rows: List<Text> = ["a", "b \\", "c \\ # why", "c\\ # why", "\\", "# why", "# why \\", ""]
 
 test "what's above a blank line and what's below it are read as each would be alone" {
   (above, below) = ("{each(rows)}\n{each(rows)}", "{each(rows)}\n{each(rows)}")

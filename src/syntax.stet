@@ -50,6 +50,9 @@ table usage(keyword: Str) -> Str? {
   else         => none
 }
 
+// Whether a line can begin with this word.
+pub fn is_keyword(word: Str) -> Bool { usage(word) is not none }
+
 fn misuse(keyword: Str) -> Invalid {
   form = usage(keyword) else return Invalid { message: "a line can't begin with '{keyword}'" }
   Invalid { message: "expected {form}" }
