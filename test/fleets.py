@@ -38,7 +38,7 @@ def in_modes(modes):
 
 
 def write_raw(rng, raw):
-    return f"0x{raw:X}" if raw >= 0 and rng.random() < 0.2 else f"{raw}"
+    return f"{'-' * (raw < 0)}0x{abs(raw):X}" if rng.random() < 0.2 else f"{raw}"
 
 
 def write_number(number):
@@ -79,7 +79,8 @@ def random_sent(rng, names, position):
         single, first = rng.randint(-2, 4), rng.randint(-2, 3)
         last = first + rng.randint(0, 1)
         tests.append((at, op, {single, first, last}))
-        phrases.append(f"{names[at]} {op} {write_raw(rng, single)} {first}..{write_raw(rng, last)}")
+        span = f"{write_raw(rng, first)}..{write_raw(rng, last)}"
+        phrases.append(f"{names[at]} {op} {write_raw(rng, single)} {span}")
     modes = some_of(rng, MODES) if rng.random() < 0.4 else None
     if not tests and not modes:
         return rng.choice([("sent always", ([], None)), ("sent never", None)])

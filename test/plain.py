@@ -333,12 +333,28 @@ def unit_mistakes(field, satellite):
             yield field.unit, complaint, field.unit._replace(words=own.words, value=own.value)
 
 
+def hex_mistakes(packet, field, satellite):
+    """Yields the same. Each part of a line is searched for the raw values of one field."""
+    parts = [(field.convert, field.convert.words, field)] if field.convert else []
+    for number, (at, _, _) in enumerate(field.tests):
+        parts.append((field.sent, field.sent.words.split(" and ")[number], packet.fields[at]))
+
+    for line, words, owner in parts:
+        for word in re.findall(r"-?0x\w+", words):
+            if owner.bits.value[2] == "signed" and int(word, 16) > owner.raws[-1]:
+                highest = f"{owner.raws[-1]}, the highest value of '{owner.name}'"
+                complaint = f"{word} is above {highest}, which {owner.bits.place} makes signed on {satellite}"
+                decimal = re.sub(r"0x\w+", lambda found: str(int(found[0], 16)), line.words)
+                yield line, complaint, line._replace(words=decimal)
+
+
 def mistakes(fleet):
     """For each line that's a mistake, in order, all the true complaints and the line once mended."""
     complaints, mended = collections.defaultdict(set), {}
     for satellite in SATELLITES:
-        for _, field in fields_on(fleet, satellite):
-            for line, complaint, right in unit_mistakes(field, satellite):
+        for packet, field in fields_on(fleet, satellite):
+            found = [*unit_mistakes(field, satellite), *hex_mistakes(packet, field, satellite)]
+            for line, complaint, right in found:
                 complaints[line.place].add(f"alarms: {line.place}: {complaint}")
                 mended[line.place] = right
     return [(complaints[line.place], mended[line.place]) for line in fleet.lines if line.place in mended]

@@ -23,7 +23,7 @@ PHRASES = [
     "none accepted", "clamp accepted", "extend accepted",
     "unknown, because", "turned off", "not sent", "no raw value", "no faults", " ...\n",
     "..18446744073709551615", "-9223372036854775808..",
-    "changes the unit",
+    "changes the unit", "makes signed",
 ]  # fmt: skip
 
 
