@@ -17,10 +17,11 @@ An alarm, or a limit, is a warning or a critical one, and these rules hold for b
 9. A warning is called masked exactly when it can fire, but no integer that fits its field sets it off without the critical limit on that side. That's checked wherever rule 1 is.
 10. A `warn` line never replaces, turns off or conflicts with a `critical` one, nor the reverse. Definitions with no `critical` line are judged by their warnings alone.
 11. Accepting a conversion never changes the findings of a satellite to which that line doesn't apply. It changes no converted value, and no other kind of fault.
-12. Definitions that accept nothing get the same answers as they did before there was an `accepted`, apart from the mistakes in rules 14 and 15.
+12. Definitions that accept nothing get the same answers as they did before there was an `accepted`, apart from the mistakes in rules 14 to 16.
 13. An accepted conversion isn't reported as faulty, unless it may hide a fault in the limits. That's when it's out of order or leaves raw values undefined, a limit applies in a mode in which the field is sent, and the values that it does give don't show that each of that mode's limits can fire, that no warning is masked and that some raw value is normal.
 14. A limit that's written in one stated unit is never applied in another. If an override's unit differs from the field's, none of the field's own limits with a number applies to that satellite, in any mode, or the `unit` line is a mistake.
 15. A `\` never cuts a word in two, or joins two lines. A row is a mistake if its continuing `\` touches a word, or if it continues a line and its first word could begin one.
+16. A hex value that's above a signed field's highest is never ignored. A condition or a table that gives one is a mistake, on any satellite to which its line applies.
 
 ## Other rules that a user would notice
 - Arithmetic is exact, so 0.1 × 3 equals 0.3, however the ground software rounds.
@@ -44,10 +45,10 @@ An alarm, or a limit, is a warning or a critical one, and these rules hold for b
 - If several raw values tie for the highest or lowest value, or at a turn, any one of them may be quoted.
 - A citation quotes the first 12 words of its line. A finding shows the satellite's unit, but only `show` cites the `unit` line.
 - Stating one setting twice for the same satellite and mode is a mistake, even with the same value. So are an empty override, and input with no satellites, modes or fields. After any mistake nothing is checked.
-- Units are checked only once there's no other mistake. Each line gets one complaint, which names one of the satellites.
+- Units and hex values are checked only once there's no other mistake. Each line gets one complaint, which names one of the satellites.
 - Files are UTF-8, and lines end with LF or CR LF. Any other line break is a mistake, even in a comment. Outside comments, so is any control character but a tab.
 - Names have only ASCII letters, digits, `-` and `_`, and case matters. A field's name belongs to its packet, and a packet's fields are all in one file.
-- Raw values may be written in hex, as in `0x1F` or `-0x1F`. A number has at most 5,000 digits, and an exponent from -999 to 999.
+- A number has at most 5,000 digits, and an exponent from -999 to 999.
 - A value that's shown rounded begins with "about". Nothing is rounded before it's compared.
 - A polynomial's degree is at most 500, counting any zeros at its end.
 - The shapes that README.md lists as slow may stay slow.

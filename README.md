@@ -97,6 +97,10 @@ These lines can go below a field or an override. Only `bits` is required, below 
 | `warn below 24`, `warn above 40 in eclipse safe` | A warning, for all modes or those listed. `none` in place of the number turns it off. |
 | `critical below 21`, `critical above 45 in safe` | A critical limit, with the same forms. Either level can be given without the other. |
 
+Raw values may be written in hex, as in `0x1F` or `-0x1F`. Hex is a number and not a bit pattern, so on
+a signed byte, write `-1` or `-0x01` and not `0xFF`. A condition or a table is a mistake if, on any
+satellite to which its line applies, it gives a signed field a hex value above that field's highest.
+
 An override replaces just the lines that it gives. For a limit, the first of these applies: the
 satellite's for that mode, the satellite's general one, the field's for that mode, and the field's
 general one. The levels are looked up separately, so a `warn` line never replaces, turns off or

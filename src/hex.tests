@@ -1,6 +1,6 @@
 // Tries raw values that are written in hex for a signed field.
 import server/scenarios { CommandResult, run_command }
-import ./helpers { with_files }
+import ./helpers { blamed_in, with_files }
 
 test "a condition's hex has to fit on every satellite where the field is signed" with scenarios {
   fleet = """
@@ -40,4 +40,41 @@ test "so has a table's" with scenarios {
       stderr: "alarms: fleet.tlm:6: 0x80 is above 127, the highest value of 't', which fleet.tlm:5 makes signed on a\n",
     }
   })
+}
+
+// The field x follows s, and its first line after its bits is line 6. Both are signed bytes.
+fn blamed_with(lines: Str) -> Text {
+  blamed_in("field s\nbits 0..7 signed\nfield x\nbits 8..15 signed\n{lines}")
+}
+
+test blamed_with {
+  "sent when s = 0x7F -0x01 -0xFF 255"    => ""
+  "sent when s = 1 +0x80"                 => "6"
+  "sent when s != 0x80"                   => "6"
+  "sent when s = 0..0x80"                 => "6"
+  "sent when s = 1 0x80..200"             => "6"
+  "sent when s = 0x10..200"               => ""
+  "sent when s != 0x80 and s != 0x01"     => "6"
+  "sent when s != 0x01 and s != 0x80"     => "6"
+  "convert table -0x80:0 0x7F:50 200:60"  => ""
+  "convert table 0x80:0 0:50 accepted"    => "6"
+  "sent never\nconvert table 0:0 0x80:50" => "7"
+  // It's the bits of the field that the value is for that count.
+  "sent when s = 0xFF\noverride p.x for a b c\nbits 8..23 signed" => "6"
+  "sent when s = 1 0xFFF\noverride p.s for a b c\nbits 0..7 unsigned" => ""
+  "sent when s = 0xFF\noverride p.s for a b\nbits 0..7 unsigned" => "6"
+  // And only on the satellites to which the line applies.
+  "sent when s = 0xFF\noverride p.s for a b\nbits 0..7 unsigned\noverride p.x for c\nsent always" => ""
+  "override p.x for a b\nconvert table 0:0 0xFF:1\nbits 8..15 unsigned" => ""
+  "override p.x for a b\nconvert table 0:0 0xFF:1\noverride p.x for a\nbits 8..15 unsigned" => "7"
+}
+
+test "a name that looks like hex isn't a value" {
+  expect blamed_in("field 0xFF\nbits 0 signed\nfield x\nbits 1 signed\nsent when 0xFF = 0") == ""
+}
+
+test "on a signed field of 64 bits, the highest value is the last that passes" {
+  field = "field x\nbits 0..63 signed\nconvert table 0:0 "
+  expect blamed_in(field + "0x7FFFFFFFFFFFFFFF:1") == ""
+  expect blamed_in(field + "0x8000000000000000:1") == "4"
 }

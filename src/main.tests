@@ -1,5 +1,6 @@
 // These tests run the real main on a simulated machine.
 import server/scenarios { CommandResult, run_command, start_command, write_file }
+import ./helpers { with_files }
 
 const sound = "satellites a b\nmodes day\npacket p\nfield x\nbits 0..7 unsigned\nwarn above 200\n"
 
@@ -75,6 +76,49 @@ test "input that can't be used exits with 2, and gives no report" with scenarios
     write_file("binary", [u8(0xff)])
     expect run_command("check fleet binary").exit_code == 2
     expect run_command("check").exit_code == 2
+  })
+}
+
+test "a changed unit, a wrapped line and hex all pass when they're used rightly" with scenarios {
+  fleet = """
+    satellites a b
+    modes nominal \\
+    # launch
+    safe critical
+    packet p
+    field t
+    bits 0..7 unsigned
+    convert polynomial -50 0.5
+    unit C
+    warn above 60
+    warn below none
+    critical above 70 in safe
+    field s
+    bits 8..15 unsigned
+    warn above 100
+    field x
+    bits 16..23 signed
+    sent when s = 0x01 0xFF
+    convert table -0x80:0 0x7F:50 200:60
+    """
+  overrides = """
+    override p.t for a
+    unit C
+    override p.t for b
+    convert polynomial -58 0.9
+    unit F
+    override p.t for b
+    warn above 140
+    critical above none in safe
+    override p.s for b
+    bits 8..15 signed
+    unit counts
+    override p.x for b
+    sent when s = 0x7F -0x01 255
+    """
+  with_files(fleet, overrides, () => {
+    expect run_command("check fleet.tlm overrides.tlm")
+      == CommandResult { stdout: "Checked 3 fields: no faults.\n" }
   })
 }
 

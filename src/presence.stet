@@ -29,7 +29,7 @@ pub spec fn is_sent(
   match packet.fields[field].sending.resolve(satellite)?.content {
     none => true
     :switched_off => false
-    :when(own) => own.holds(situation) and every tested in 0..field {
+    :when(own, _) => own.holds(situation) and every tested in 0..field {
       if own.tests(tested) {
         is_sent(packet, satellite, tested, situation) and fits(packet, satellite, tested, situation)
       }
@@ -49,7 +49,7 @@ pub spec fn depends_on(packet: Packet, satellite: Satellite, field: Int, other: 
   decreases field
 
   0 <= field < packet.fields.size
-    and packet.fields[field].sending.resolve(satellite)?.content is :when(own)
+    and packet.fields[field].sending.resolve(satellite)?.content is :when(own, _)
     and any tested in 0..field {
       own.tests(tested) and (tested == other or depends_on(packet, satellite, tested, other))
     }
@@ -95,7 +95,7 @@ fn next_condition(packet: Packet, satellite: Satellite, earlier: [Condition]) ->
   match packet.fields[earlier.size].sending.resolve(satellite)?.content {
     none => {}
     :switched_off => whole.restrict(:mode, RawSet.empty())
-    :when(own) => {
+    :when(own, _) => {
       whole = own
       tested_fields = own.tested_fields()
       for at, tested in tested_fields {

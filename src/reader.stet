@@ -1,6 +1,7 @@
 // Puts the definitions files together into a Fleet, or says what's wrong with them.
 import ./condition { Condition }
 import ./fleet { Citation, Complaint, Field, Fleet, Packet, Sending }
+import ./hex { Hex }
 import ./lines { File, Line, Mistake, Place, Unusable }
 import ./raws { RawSet, Span }
 import ./setting { Conflict, Mode, Satellite, Scope, Setting, Source, Stated }
@@ -45,7 +46,7 @@ pub fn read_fleet(files: [File]) -> Fleet {
 
   if not reader.mistakes.is_empty() { fail Unusable { mistakes: reader.mistakes } }
 
-  complaints = units.check(reader.fleet)
+  complaints = units.check(reader.fleet) + hex.check(reader.fleet)
   if not complaints.is_empty() { fail refusal(reader.fleet, complaints) }
   take reader.fleet
 }
@@ -230,7 +231,7 @@ fn Reader.apply(edit self, target: Target, line: Line, clause: Clause) {
   scopes = or_all(target.satellites)
     .flat_map(satellite => or_all(modes).map(mode => Scope { satellite, mode }))
   sending: Sending = if clause is :sent(tests, names) {
-    :when(@condition(target, tests, names))
+    :when(@condition(target, tests, names), @highest_hex(target, tests))
   } else {
     :switched_off
   }
@@ -284,6 +285,17 @@ fn Reader.condition(self, target: Target, tests: [Test], mode_names: [Str]) -> C
 
   if not mode_names.is_empty() { condition.restrict(:mode, modes) }
   condition
+}
+
+fn Reader.highest_hex(self, target: Target, tests: [Test]) -> Map<Size, Hex> {
+  var highest = Map<Size, Hex>()
+  for test in tests {
+    written = test.highest_hex else continue
+    edit so_far = highest.get_or_insert(@fields[target.packet].find(test.field), written)
+    if written.raw > so_far.raw { so_far = written }
+  }
+
+  highest
 }
 
 const max_quoted_words = 12

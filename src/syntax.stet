@@ -4,6 +4,7 @@ import ./alarms { Alarm }
 import ./conversion { Calibration, Conversion }
 import ./curve { Curve, Ends, Point, Side }
 import ./fraction { Fraction }
+import ./hex { Hex }
 import ./layout { Encoding, Layout }
 import ./raws { Raw, RawSet, Span }
 
@@ -26,7 +27,7 @@ pub type Clause =
   | unit(Str)
   | limit(Alarm, number: Fraction?, modes: List<Str>)
 
-pub data Test { field: Str, allowed: RawSet }
+pub data Test { field: Str, allowed: RawSet, highest_hex: Hex? }
 
 pub data Invalid { message: Text }
 
@@ -140,6 +141,12 @@ fn parse_raw(word: Str) -> Raw {
   Raw.of(number) else fail Invalid { message: "{word} doesn't fit in any field" }
 }
 
+// Of some raw values, returns the highest that's written in hex.
+fn highest_hex(words: [Str]) -> Hex? {
+  word = try words.filter(word => word.contains("0x")).max_by(word => parse_raw(word))
+  Hex { word, raw: parse_raw(word) }
+}
+
 // Splits FIRST..LAST. One number stands for both ends.
 fn ends_of(word: Str) -> (Str, Str) {
   (first, last) = word.cut_text("..")
@@ -184,7 +191,8 @@ fn parse_test(words: [Str]) -> Test {
   [field, "=" | "!=", _, ..] = words else fail misuse("sent")
   listed = RawSet.union_of(words[2..].map(word => parse_span(word)))
   allowed = if words[1] == "=" { listed } else { RawSet.of(raws.every_raw).difference(listed) }
-  Test { field, allowed }
+  ends = words[2..].flat_map(word => word.split_text("..").list())
+  Test { field, allowed, highest_hex: highest_hex(ends) }
 }
 
 fn parse_calibration(words: [Str]) -> Calibration {
@@ -201,7 +209,9 @@ fn parse_calibration(words: [Str]) -> Calibration {
     else => fail misuse("convert")
   }
 
-  Calibration { conversion, is_accepted }
+  // Only a table's points have a colon.
+  raws = rest.filter_map(word => if word.cut(':') is (raw, some(_)) { raw } else { none })
+  Calibration { conversion, is_accepted, highest_hex: highest_hex(raws) }
 }
 
 // This is far above any calibration's. The time to check a polynomial grows with the cube of its

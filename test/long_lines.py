@@ -28,6 +28,10 @@ for lines, exit_code in [
     (f"sent when id != {items('{even}')}", 0),
     (f"sent when {items('id != {even} and')} id != 1", 0),
     (f"convert table {items('{n}:{even}')}\nwarn above 9", 0),
+    (f"sent when {items('id != 0x{even:X} and')} id != 1", 0),
+    (f"convert table {items('0x{n:X}:{even}')}\noverride p.x for a\nbits 32..47 signed", 2),
+    (f"satellites {items('s{n}')}\nmodes {items('m{n}')}\npacket q\nfield y\nbits 0 signed\nunit C\n"
+     f"sent never\nwarn above 0\noverride q.y for {items('s{n}')}\nunit F", 2),
     (f"convert table 1:0 {items('{n}:{even}')} accepted", 0),
     (f"convert table 1:0 {items('{n}:{even}')} accepted\nwarn above 9", 1),
     (f"convert table {items('{n}:{even}')} accepted\nwarn above 9\noverride p.x for a\nbits 32..63 signed", 0),
