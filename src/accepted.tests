@@ -257,6 +257,89 @@ test "an accepted table is reported only on the satellites where it may hide a f
       """
 }
 
+test "an accepted table that's reported names the mode and the limit that are the reason"
+    with scenarios {
+  fleet = """
+    satellites a b
+    modes nominal safe
+    packet p
+    field t
+    bits 0..7 unsigned
+    convert table 0:0 200:100 accepted
+    warn above 90
+    """
+  overrides = """
+    override p.t for b
+    warn above 100 in safe
+    """
+  with_files(fleet, overrides, () => {
+    expect run_command("check fleet.tlm overrides.tlm") == CommandResult {
+      exit_code: 1,
+      stdout: """
+        faulty conversion: p.t (1 of 2 satellites)
+          b in safe:
+            The table has no value for raw 201..255. It's accepted, but may hide a fault in these limits.
+            fleet.tlm:5: definition: bits 0..7 unsigned
+            fleet.tlm:6: definition: convert table 0:0 200:100 accepted
+            overrides.tlm:2: override: warn above 100 in safe
+
+        Checked 1 field: 1 fault on 1 of 2 satellites.
+
+        """,
+    }
+  })
+}
+
+test "so does one that's out of order, and one that isn't accepted names neither" with scenarios {
+  fleet = """
+    satellites a b c
+    modes nominal eclipse safe
+    packet p
+    field t
+    bits 0..7 unsigned
+    convert table 255:0 0:100 accepted
+    critical above 90
+    warn below 5 in safe
+    """
+  overrides = """
+    override p.t for b
+    critical above none
+    override p.t for c
+    convert table 255:0 0:100
+    """
+  with_files(fleet, overrides, () => {
+    expect run_command("check fleet.tlm overrides.tlm") == CommandResult {
+      exit_code: 1,
+      stdout: """
+        faulty conversion: p.t (3 of 3 satellites)
+          a in nominal, eclipse:
+            Raw 0 follows raw 255 in the table, whose raw values must increase. It's accepted, but may hide a fault in these limits.
+            fleet.tlm:5: definition: bits 0..7 unsigned
+            fleet.tlm:6: definition: convert table 255:0 0:100 accepted
+            fleet.tlm:7: definition: critical above 90
+          a in safe:
+            Raw 0 follows raw 255 in the table, whose raw values must increase. It's accepted, but may hide a fault in these limits.
+            fleet.tlm:5: definition: bits 0..7 unsigned
+            fleet.tlm:6: definition: convert table 255:0 0:100 accepted
+            fleet.tlm:8: definition: warn below 5 in safe
+            fleet.tlm:7: definition: critical above 90
+          b in safe:
+            Raw 0 follows raw 255 in the table, whose raw values must increase. It's accepted, but may hide a fault in these limits.
+            fleet.tlm:5: definition: bits 0..7 unsigned
+            fleet.tlm:6: definition: convert table 255:0 0:100 accepted
+            fleet.tlm:8: definition: warn below 5 in safe
+          c:
+            Raw 0 follows raw 255 in the table, whose raw values must increase. The limits weren't checked.
+            fleet.tlm:5: definition: bits 0..7 unsigned
+            overrides.tlm:4: override: convert table 255:0 0:100
+
+        Checked 1 field: 1 fault on 3 of 3 satellites.
+
+        """,
+    }
+  })
+}
+
 test "a table with a gap passes just when it would on a field that ends where it does" {
   var limits = ""
   for alarm in ["warn below", "warn above", "critical below", "critical above"] {
