@@ -51,7 +51,7 @@ pub spec fn is_impossible(fleet: Fleet, packet: Packet, finding: Finding) -> Boo
 }
 
 // A field's limits count in the modes in which it's sent, and its conversion if it's sent at all.
-// An accepted conversion only counts if it leaves the limits of one of those modes in doubt.
+// An accepted conversion only counts in those modes whose limits it leaves in doubt.
 pub spec fn has_faulty_values(fleet: Fleet, packet: Packet, finding: Finding) -> Bool {
   (satellite, position, problem) = (finding.satellite, finding.fault.field, finding.fault.problem)
   packet.fields.get(position) is some(field)
@@ -62,10 +62,7 @@ pub spec fn has_faulty_values(fleet: Fleet, packet: Packet, finding: Finding) ->
       problem is :faulty_conversion
         and is_ever_sent(fleet, packet, satellite, position)
         and is_conversion_fault(field, satellite, finding.source)
-        and (not accepts_conversion(field, satellite) or any mode: Mode {
-          is_sent_in(fleet, packet, satellite, position, mode)
-            and is_in_doubt(field, satellite, mode)
-        })
+        and not accepts_conversion(field, satellite)
     }
 }
 
@@ -130,8 +127,7 @@ pub spec fn is_value_fault(field: Field, modes: [Mode], finding: Finding) -> Boo
   } else {
     finding.fault.problem is :faulty_conversion
       and is_conversion_fault(field, finding.satellite, finding.source)
-      and (not accepts_conversion(field, finding.satellite)
-        or has_doubt_in(field, finding.satellite, modes))
+      and not accepts_conversion(field, finding.satellite)
   }
 }
 
@@ -154,6 +150,8 @@ pub spec fn is_limit_fault(
   source: Source?,
 ) -> Bool {
   opaque
+  if problem is :faulty_conversion { return is_hiding_fault(field, satellite, mode, source) }
+
   layout = layout_of(field, satellite) else return false
   :curve(curve) = conversion_of(field, satellite) else return false
   limits = limits_of(field, satellite, mode)
@@ -171,6 +169,21 @@ pub spec fn is_limit_fault(
         or source == limit_line(field, satellite, mode, :critical(side)))
     :shared_bits(_) | :never_sent | :faulty_conversion | :idle(_) => false
   }
+}
+
+// Whether a finding about an accepted table is true. It cites each limit that's left in doubt.
+pub spec fn is_hiding_fault(
+  field: Field,
+  satellite: Satellite,
+  mode: Mode,
+  source: Source?,
+) -> Bool {
+  accepts_conversion(field, satellite)
+    and is_in_doubt(field, satellite, mode)
+    and (decides_values(field, satellite, source) or any alarm: Alarm {
+      limits_of(field, satellite, mode).on(alarm) is not none
+        and source == limit_line(field, satellite, mode, alarm)
+    })
 }
 
 // Whether a line gives the limit that most raw values set off on one side, if any do.
@@ -260,6 +273,7 @@ pub proof fn passes_only_working_alarms(
 
   prove not has_fault(fleet, at, position, :never_sent, satellite, none)
   prove not has_fault(fleet, at, position, :faulty_conversion, satellite, none)
+  prove not has_fault(fleet, at, position, :faulty_conversion, satellite, mode)
   prove not has_fault(fleet, at, position, :unreachable(alarm), satellite, mode)
   prove not has_fault(fleet, at, position, :idle(alarm), satellite, mode)
 }
@@ -306,6 +320,7 @@ pub proof fn passes_only_useful_warnings(
   }
 
   prove not has_fault(fleet, at, position, :faulty_conversion, satellite, none)
+  prove not has_fault(fleet, at, position, :faulty_conversion, satellite, mode)
   prove not has_fault(fleet, at, position, :unreachable(:warning(side)), satellite, mode)
   prove not has_fault(fleet, at, position, :masked(side), satellite, mode)
 }
@@ -362,8 +377,26 @@ pub proof fn passes_only_checked_limits(
     }
 
   prove not has_fault(fleet, at, position, :faulty_conversion, satellite, none)
+  prove not has_fault(fleet, at, position, :faulty_conversion, satellite, mode)
   prove not has_fault(fleet, at, position, :unreachable(alarm), satellite, mode)
   prove not has_fault(fleet, at, position, :no_normal_range, satellite, mode)
+}
+
+// Nobody who has accepted a conversion is left to guess why it's reported. The finding names a
+// mode, and some limit there has a number, and is cited.
+pub proof fn says_why_accepting_failed(fleet: Fleet, finding: Finding) {
+  require is_true(fleet, finding) and finding.fault.problem is :faulty_conversion
+  require accepts_conversion(
+    fleet.packets[finding.fault.packet].fields[finding.fault.field],
+    finding.satellite,
+  )
+  claim finding.mode is some(mode) and any alarm: Alarm {
+    field = fleet.packets[finding.fault.packet].fields[finding.fault.field]
+    limits_of(field, finding.satellite, mode).on(alarm) is not none and is_true(fleet, Finding {
+      ..finding,
+      source: limit_line(field, finding.satellite, mode, alarm),
+    })
+  }
 }
 
 // Adding `accepted` to some lines, or taking it away, changes no finding of a satellite that they

@@ -201,15 +201,15 @@ def explain_impossible(packet, field):
     return ["There's no mode in which it and the fields that it tests are all sent."]
 
 
-def explain_conversion(field):
+def explain_conversion(field, consequence="The limits weren't checked."):
     """Returns None if the conversion is sound."""
     for earlier, later in zip(field.conversion.knots, field.conversion.knots[1:]):
         if earlier >= later:
             fault = f"Raw {later} follows raw {earlier} in the table, whose raw values must increase."
-            return [fault, " The limits weren't checked."]
+            return [f"{fault} {consequence}"]
     if not field.is_defined:
         undefined = field.name_raws(lambda value: value is None)
-        return [f"The table has no value for raw {undefined}. The limits weren't checked."]
+        return [f"The table has no value for raw {undefined}. {consequence}"]
 
     levels = [(value, AnyOf(run)) for value, run in itertools.groupby(field.values, field.values.get)]
     if len(levels) == 1:
@@ -304,10 +304,14 @@ def findings(packet, field):
             yield (1, 0), headline, None, explain_impossible(packet, field), packet.placing([field])
         return
 
-    is_hiding = any(may_hide_fault(field, mode) for mode in packet.modes_of(field))
-    if (is_hiding or not field.conversion.is_accepted) and (explanation := explain_conversion(field)):
-        headline = f"faulty conversion: {field.title}"
-        yield (2, 0), headline, None, explanation, [field.bits, field.convert]
+    headline, cited = f"faulty conversion: {field.title}", [field.bits, field.convert]
+    if field.conversion.is_accepted:
+        for mode in filter(lambda mode: may_hide_fault(field, mode), packet.modes_of(field)):
+            explanation = explain_conversion(field, "It's accepted, but may hide a fault in these limits.")
+            limits = [limit for a in ALARMS if (limit := field.applying(a, mode)) and limit.value is not None]
+            yield (2, 0), headline, mode, explanation, cited + limits
+    elif explanation := explain_conversion(field):
+        yield (2, 0), headline, None, explanation, cited
     if field.is_defined:
         for mode in packet.modes_of(field):
             yield from limit_findings(field, mode)

@@ -20,7 +20,7 @@ PHRASES = [
     "a lower limit but", "an upper limit but", "a lower critical limit", "an upper critical limit",
     "below its critical limit", "above its critical limit", "critical above: turned off",
     "whenever it's below", "whenever it's above",
-    "none accepted", "clamp accepted", "extend accepted",
+    "none accepted", "clamp accepted", "extend accepted", "may hide a fault",
     "unknown, because", "turned off", "not sent", "no raw value", "no faults", " ...\n",
     "..18446744073709551615", "-9223372036854775808..",
     "changes the unit", "makes signed",
