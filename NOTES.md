@@ -1,7 +1,7 @@
 # Notes
 
 ## Open questions about the spec
-- Should `accepted` silence a table that's out of order, or leaves raw values undefined, even when that would hide a fault in the field's limits? The ticket makes no exception, but rules 1, 2 and 9 outrank it: such a table's limits aren't reported on, so an alarm that can never fire would pass as clean. For now it's still reported in just that case (rule 13).
+None.
 
 ## Rules that must always hold
 An alarm, or a limit, is a warning or a critical one, and these rules hold for both alike.
@@ -9,7 +9,7 @@ An alarm, or a limit, is a warning or a critical one, and these rules hold for b
 1. An alarm is called unreachable only if no integer that fits its field can trigger it, and every such alarm is reported, in the modes in which its field is sent, unless the conversion is reported for leaving values undefined or being out of order.
 2. A mode is said to have no normal range exactly when every integer that fits the field sets off at least one of its four limits.
 3. Two fields that share bits are reported, unless they can never be sent together.
-4. Every finding cites the definition or override that actually applies to that satellite.
+4. Every finding cites the definition or override that actually applies to that satellite, in the modes that it lists.
 5. A satellite is listed under a fault only if it has that fault, and satellites with the same fault are listed together.
 6. Definitions that can't be read, or that contradict each other, are never passed as clean.
 7. A limit that's written for a mode, and can't fire there because its field is sent only in other modes, is never passed as clean.
@@ -18,7 +18,7 @@ An alarm, or a limit, is a warning or a critical one, and these rules hold for b
 10. A `warn` line never replaces, turns off or conflicts with a `critical` one, nor the reverse. Definitions with no `critical` line are judged by their warnings alone.
 11. Accepting a conversion never changes the findings of a satellite to which that line doesn't apply. It changes no converted value, and no other kind of fault.
 12. Definitions that accept nothing get the same answers as they did before there was an `accepted`, apart from the mistakes in rules 14 to 16.
-13. An accepted conversion isn't reported as faulty, unless it may hide a fault in the limits. That's when it's out of order or leaves raw values undefined, a limit applies in a mode in which the field is sent, and the values that it does give don't show that each of that mode's limits can fire, that no warning is masked and that some raw value is normal.
+13. An accepted conversion isn't reported as faulty, unless it may hide a fault in the limits. That's when it's out of order or leaves raw values undefined, a limit applies in a mode in which the field is sent, and the values that it does give don't show that each of that mode's limits can fire, that no warning is masked and that some raw value is normal. The finding lists just those modes, and cites every limit with a number that applies there.
 14. A limit that's written in one stated unit is never applied in another. If an override's unit differs from the field's, none of the field's own limits with a number applies to that satellite, in any mode, or the `unit` line is a mistake.
 15. A `\` never cuts a word in two, or joins two lines. A row is a mistake if its continuing `\` touches a word, or if it continues a line and its first word could begin one.
 16. A hex value that's above a signed field's highest is never ignored. A condition or a table that gives one is a mistake, on any satellite to which its line applies.
@@ -29,8 +29,8 @@ An alarm, or a limit, is a warning or a critical one, and these rules hold for b
 - A satellite's general limit beats the fleet's limit for one mode, of the same level and side.
 - Fields that conditions test are taken to vary independently, even if they share bits, which is reported anyway.
 - There are four kinds of faulty conversion: one that gives every raw value the same result, one that both rises and falls within the field's range, a table whose raw values don't increase, and a table that leaves part of the range undefined.
-- If a table is out of order, or leaves some of the field's raw values undefined, no fault is reported from that field's limits and values. The report says that they weren't checked, unless the table is accepted and hides nothing, and `show` calls them unknown either way. They are checked for a conversion that's flat or that turns.
-- A table that's out of order gives no values at all. An accepted table that's still reported is worded and counted like any other.
+- If a table is out of order, or leaves some of the field's raw values undefined, no fault is reported from that field's limits and values. The report says that they weren't checked, unless the table is accepted, and `show` calls them unknown either way. They are checked for a conversion that's flat or that turns.
+- A table that's out of order gives no values at all. An accepted table that's still reported is counted like any other. It cites the bits, the conversion and then its limits, in `show`'s order.
 - `accepted` is special only in a `convert` line, so it can still be a unit or a name. The usage that's quoted for a malformed `convert` line leaves it out, because of rule 12.
 - A table is out of order if a raw value repeats or goes down. Level stretches of a curve are no fault.
 - A field is sent only when the fields that it tests are sent too.

@@ -132,8 +132,17 @@ masked and some raw value is normal. A table that's out of order gives no values
 
     convert table 0:0 200:100 accepted
 
-passes with no limits, or with `warn above 90`, but is still reported with `warn above 150`. Mend the
-limit, or say what the other raw values convert to with `clamp` or `extend`.
+passes with no limits, or with `warn above 90`, but is still reported with `warn above 100`. The finding
+lists the modes that keep it from passing, and cites every limit with a number that applies there:
+
+    faulty conversion: p.t (1 of 2 satellites)
+      b in safe:
+        The table has no value for raw 201..255. It's accepted, but may hide a fault in these limits.
+        fleet.tlm:5: definition: bits 0..7 unsigned
+        fleet.tlm:6: definition: convert table 0:0 200:100 accepted
+        overrides.tlm:2: override: warn above 100 in safe
+
+Mend the limit, or say what the other raw values convert to with `clamp` or `extend`.
 
 ## What's proved, and what's tested
 
@@ -155,7 +164,8 @@ Proved, for every fleet, and for warnings and critical limits alike:
   - A condition is impossible when the field isn't switched off, but is sent in no mode.
   - The conversion of a field that's sent is faulty when it's out of order, leaves a raw value
     undefined, is flat, or both rises and falls. If it's accepted, it's reported only when it's a
-    table that may hide a fault in the limits, as "Accepting a conversion" describes.
+    table that may hide a fault in the limits, as "Accepting a conversion" describes, and then in
+    just those modes, with every limit that has a number there.
 - In a fleet with no faults, whichever conversions are accepted, these hold on every satellite:
   - Wherever a field is sent with limits, each limit has a raw value that sets it off, and some raw
     value is normal. Only raw values that the conversion covers count.
@@ -169,8 +179,7 @@ Proved, for every fleet, and for warnings and critical limits alike:
   other satellites or modes. Two kinds of finding leave out limits:
   - No normal range cites at most one limit on each side: the one that more raw values set off, or
     the warning if they tie.
-  - A faulty conversion cites just the `bits` and `convert` lines, even when a limit is the reason
-    that an accepted table is still reported.
+  - A faulty conversion that isn't accepted cites just the `bits` and `convert` lines.
 - Looking up a setting gives the most specific line that covers that satellite and mode, and never
   another satellite's override. Stating a setting twice for the same satellite and mode is refused.
 - In definitions that aren't refused, a satellite whose unit is a different word from the field's gets

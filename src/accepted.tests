@@ -247,10 +247,11 @@ test "an accepted table is reported only on the satellites where it may hide a f
     """)
     == """
       faulty conversion: p.x (1 of 3 satellites)
-        c:
-          The table has no value for raw 201..255. The limits weren't checked.
+        c in every mode:
+          The table has no value for raw 201..255. It's accepted, but may hide a fault in these limits.
           f:3: definition: bits 0..7 unsigned
           f:4: definition: convert table 0:0 200:100 accepted
+          f:5: definition: warn above 150
 
       Checked 1 field: 1 fault on 1 of 3 satellites.
 
@@ -338,6 +339,28 @@ test "so does one that's out of order, and one that isn't accepted names neither
         """,
     }
   })
+}
+
+test "a limit that's turned off isn't cited, and doesn't keep modes apart" {
+  expect report_on("""
+    field x
+      bits 0..7 unsigned
+      convert table 0:0 200:100 accepted
+      critical above 150
+      warn above 90
+      warn below none in night
+    """)
+    .starts_with("""
+      faulty conversion: p.x (3 of 3 satellites)
+        every satellite in every mode:
+          The table has no value for raw 201..255. It's accepted, but may hide a fault in these limits.
+          f:3: definition: bits 0..7 unsigned
+          f:4: definition: convert table 0:0 200:100 accepted
+          f:6: definition: warn above 90
+          f:5: definition: critical above 150
+
+
+      """)
 }
 
 test "a table with a gap passes just when it would on a field that ends where it does" {

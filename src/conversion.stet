@@ -70,7 +70,7 @@ pub fn Conversion.fault(self, raws: Span) -> Fault? {
   claim (result is none) == @is_sound(raws)
   claim if result is some(fault) { @has(fault, raws) }
 
-  // The report says that the limits weren't checked for just these two.
+  // For just these two, the report says that the limits weren't checked, or may hide a fault.
   claim (result is some(:out_of_order(_) | :undefined(_))) == (@curve_over(raws) is none)
 
   match self {

@@ -131,10 +131,6 @@ pub spec fn is_value_fault(field: Field, modes: [Mode], finding: Finding) -> Boo
   }
 }
 
-pub spec fn has_doubt_in(field: Field, satellite: Satellite, modes: [Mode]) -> Bool {
-  any mode in modes { is_in_doubt(field, satellite, mode) }
-}
-
 pub spec fn is_conversion_fault(field: Field, satellite: Satellite, source: Source?) -> Bool {
   opaque
   layout_of(field, satellite) is some(layout)

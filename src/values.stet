@@ -1,5 +1,5 @@
 // Checks a field's conversion and its limits, and explains what's wrong with them.
-import ./alarms { Alarm, Mapping }
+import ./alarms { Alarm, Mapping, all_alarms }
 import ./curve { Side }
 import ./fleet { Field }
 import ./report { Fault, Finding, Problem, Reason, Report }
@@ -7,8 +7,7 @@ import ./resolved {
   Resolved, accepts_conversion, conversion_of, have_same_limits, is_in_doubt, layout_of, limits_of,
 }
 import ./rules {
-  decides_values, has_doubt_in, is_conversion_fault, is_limit_fault, is_value_fault, is_widest_line,
-  limit_line,
+  decides_values, is_conversion_fault, is_limit_fault, is_value_fault, is_widest_line, limit_line,
 }
 import ./setting { Mode, Satellite, Source, are_together }
 
@@ -53,15 +52,11 @@ pub fn check(field: Field, packet: Size, position: Size, senders: Senders, edit 
         == ((old report).has(finding)
           or (is_about_any(finding, packet, position, groups[..at])
             and finding.mode is none
-            and not accepts_conversion(field, finding.satellite)
             and is_value_fault(field, senders.modes, finding)))
     }
 
     prove every satellite in group { are_together(groups, group[0], satellite) }
-    resolved = Resolved { field, satellite: group[0] }
-    if not resolved.is_accepted() {
-      check_conversion(field, packet, position, group, edit report)
-    }
+    check_conversion(field, packet, position, group, edit report)
   }
 
   spec before = report
@@ -71,16 +66,12 @@ pub fn check(field: Field, packet: Size, position: Size, senders: Senders, edit 
       report.has(finding)
         == (before.has(finding)
           or (is_about_any(finding, packet, position, groups[..at])
-            and (finding.mode is not none or accepts_conversion(field, finding.satellite))
+            and finding.mode is not none
             and is_value_fault(field, senders.modes, finding)))
     }
 
     prove every satellite in group { are_together(groups, group[0], satellite) }
     check_limits(field, packet, position, group, senders.modes, edit report)
-    proof shares_doubt(field, group, senders.modes)
-    if is_reported_anyway(Resolved { field, satellite: group[0] }, senders.modes) {
-      check_conversion(field, packet, position, group, edit report)
-    }
   }
 }
 
@@ -113,6 +104,7 @@ fn check_conversion(
         or (is_about(finding, packet, position, group)
           and finding.mode is none
           and finding.fault.problem is :faulty_conversion
+          and not accepts_conversion(field, finding.satellite)
           and is_conversion_fault(field, finding.satellite, finding.source)))
   }
 
@@ -122,31 +114,10 @@ fn check_conversion(
     }
   }
 
-  if conversion_reason(Resolved { field, satellite: group[0] }) is some(reason) {
+  resolved = Resolved { field, satellite: group[0] }
+  if not resolved.is_accepted() and conversion_reason(resolved) is some(reason) {
     report.add(Fault { packet, field: position, problem: :faulty_conversion }, reason, group)
   }
-}
-
-// Accepting a conversion mustn't let a faulty limit pass as clean.
-fn is_reported_anyway(field: Resolved, modes: [Mode]) -> Bool {
-  claim result
-    == (accepts_conversion(field.field, field.satellite)
-      and has_doubt_in(field.field, field.satellite, modes))
-
-  if not field.is_accepted() { return false }
-
-  groups = field.group_modes(modes)
-  prove every alike in groups {
-    every mode in alike {
-      is_in_doubt(field.field, field.satellite, mode)
-        == is_in_doubt(field.field, field.satellite, alike[0])
-    }
-  } by {
-    has_same_doubt(field.field, field.satellite, alike[0], field.satellite, mode)
-  }
-
-  prove every alike in groups { alike.has(alike[0]) and modes.has(alike[0]) }
-  groups.any(alike => field.may_hide_fault(alike[0]))
 }
 
 fn check_limits(
@@ -208,16 +179,27 @@ fn conversion_reason(field: Resolved) -> Reason? {
       == is_conversion_fault(field.field, field.satellite, source)
   }
 
-  explanation = match try field.conversion().fault(field.raws()) {
-    :out_of_order(points) => "Raw {points.later} follows raw {points.earlier} in the table, whose raw values must increase. The limits weren't checked."
-    :undefined(raws) => "The table has no value for raw {raws}. The limits weren't checked."
+  Reason { explanation: try explain_conversion(field), sources: field.value_sources() }
+}
+
+// Returns none if the conversion is sound.
+fn explain_conversion(field: Resolved) -> Text? {
+  claim (result is none) == field.conversion().is_sound(field.raws())
+
+  limits = if field.is_accepted() {
+    "It's accepted, but may hide a fault in these limits."
+  } else {
+    "The limits weren't checked."
+  }
+
+  match try field.conversion().fault(field.raws()) {
+    :out_of_order(points) => "Raw {points.later} follows raw {points.earlier} in the table, whose raw values must increase. {limits}"
+    :undefined(raws) => "The table has no value for raw {raws}. {limits}"
     :flat(value) => "Every raw value in {field.raws()} converts to {field.with_unit(value)}."
     :peak(point) => "It rises to {field.with_unit(point.value)} at raw {point.raw}, and then falls."
     :trough(point) =>
       "It falls to {field.with_unit(point.value)} at raw {point.raw}, and then rises."
   }
-
-  Reason { explanation, sources: field.value_sources() }
 }
 
 // Returns each fault of the field's limits, with the modes that have it.
@@ -299,6 +281,11 @@ fn faults_in(field: Resolved, mode: Mode) -> List<(Problem, Reason)> {
     }
   }
 
+  // Accepting a conversion mustn't let a faulty limit pass as clean.
+  if field.is_accepted() and field.may_hide_fault(mode) {
+    return [(:faulty_conversion, hiding_reason(field, mode))]
+  }
+
   // Any fault that this could hide is reported as a faulty conversion.
   verdict = field.judge(mode) else return []
   var faults = List<(Problem, Reason)>()
@@ -338,6 +325,38 @@ fn cited_limit(field: Resolved, mode: Mode, alarm: Alarm) -> (Text, Source) {
   (some(limit), some(source)) = (field.limit(alarm, mode), field.limit_source(alarm, mode))
     else panic("only an alarm that has a limit is reported")
   (field.with_unit(limit), source)
+}
+
+fn hiding_reason(field: Resolved, mode: Mode) -> Reason {
+  claim every line: Source? {
+    result.cites(line)
+      == (decides_values(field.field, field.satellite, line) or any alarm: Alarm {
+        limits_of(field.field, field.satellite, mode).on(alarm) is not none
+          and line == limit_line(field.field, field.satellite, mode, alarm)
+      })
+  }
+
+  limited = all_alarms.filter(alarm => field.limit(alarm, mode) is not none)
+  prove every alarm: Alarm {
+    limited.has(alarm) == (limits_of(field.field, field.satellite, mode).on(alarm) is not none)
+  }
+
+  Reason {
+    explanation: explain_conversion(field) else panic("only a faulty table hides anything"),
+    sources: sources_with(field, mode, limited),
+  }
+}
+
+// The lines that decide the field's values, and then those of some of its limits.
+fn sources_with(field: Resolved, mode: Mode, cited: [Alarm]) -> List<Source> {
+  claim every line: Source {
+    result.has(line)
+      == (decides_values(field.field, field.satellite, line) or any alarm in cited {
+        line == limit_line(field.field, field.satellite, mode, alarm)
+      })
+  }
+
+  field.value_sources() + cited.filter_map(alarm => field.limit_source(alarm, mode))
 }
 
 fn unreachable_reason(field: Resolved, mode: Mode, alarm: Alarm) -> Reason {

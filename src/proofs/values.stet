@@ -47,38 +47,9 @@ proof fn has_same_limit_faults(
     prove every alarm: Alarm {
       limit_line(field, one, mode, alarm) == limit_line(field, other, other_mode, alarm)
     }
-  }
-}
 
-proof fn has_same_doubt(
-  field: Field,
-  one: Satellite,
-  mode: Mode,
-  other: Satellite,
-  other_mode: Mode,
-) {
-  claim if convert_alike(field, one, other)
-      and have_same_limits(field, one, mode, other, other_mode) {
-    is_in_doubt(field, one, mode) == is_in_doubt(field, other, other_mode)
-  }
-
-  if have_same_limits(field, one, mode, other, other_mode) {
-    prove identical(limits_of(field, one, mode), limits_of(field, other, other_mode))
-  }
-}
-
-proof fn shares_doubt(field: Field, group: [Satellite], modes: [Mode]) {
-  require every satellite in group {
-    convert_alike(field, group[0], satellite) and limit_alike(field, modes, group[0], satellite)
-  }
-
-  claim every satellite in group {
-    has_doubt_in(field, satellite, modes) == has_doubt_in(field, group[0], modes)
-  } by {
-    prove every mode in modes {
-      is_in_doubt(field, satellite, mode) == is_in_doubt(field, group[0], mode)
-    } by {
-      has_same_doubt(field, group[0], mode, satellite, mode)
+    prove if convert_alike(field, one, other) {
+      is_in_doubt(field, one, mode) == is_in_doubt(field, other, other_mode)
     }
   }
 }
