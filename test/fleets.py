@@ -165,6 +165,12 @@ def random_block(rng, packet, names, position, is_wide, satellites=None, definit
     if not block or restates_limits or rng.random() < chance:
         unit = rng.choice(["V", "mA", "°C"])
         add("unit", f"unit {unit}", unit)
+
+    # Some overrides keep just a line of their own, and repeat the field's for other settings.
+    if satellites and rng.random() < 0.2:
+        own = rng.choice(block)
+        repeated = [line for line in some_of(rng, definition) if line.setting != own.setting]
+        block = [own] + [line._replace(satellites=satellites) for line in repeated]
     return rng.sample(block, len(block))
 
 
