@@ -185,7 +185,8 @@ Proved, for every fleet, and for warnings and critical limits alike:
 - In definitions that aren't refused, a satellite whose unit is a different word from the field's gets
   none of the field's own limits with a number, in any mode.
 - Satellites are checked as one only if the same lines apply to them, and splitting them into groups
-  loses none and repeats none.
+  loses none and repeats none. An answer that's reused for lines that say the same gives each
+  satellite its own faults and its own citations.
 - A curve gives exactly the values of the coefficients or the points that it's made from, and passes
   through each of a table's points. A table is out of order exactly when a raw value doesn't increase.
 - The functions that work out an explanation's numbers are right: the raw values that a limit maps
@@ -198,7 +199,8 @@ Only tested:
 - Reading the files: opening every one that's named, splitting them into lines, reading numbers and
   conditions and the word `accepted`, noticing mistakes, refusing nothing that's valid, looking up
   names, and storing each line for the right field, level, side, satellites and modes, with its file
-  and line number. The proofs take a condition's modes to be ones that the fleet has.
+  and line number. That includes the mistakes with `\` and with hex, and which lines a complaint
+  about a unit names. The proofs take a condition's modes to be ones that the fleet has.
 - The report's text: printing every finding with the right names and quoted lines, putting the right
   numbers, units and modes into an explanation, rounding them, saying why a condition is impossible,
   listing satellites with the same reason together and only once, and the order and the counts.
@@ -211,22 +213,24 @@ reader refuses input that breaks either, and the checker would panic rather than
 test/reference.py compares every line that `check` and `show` print with what a plain checker expects,
 on 500 random fleets. They have several files and packets, and fields of up to 64 bits. The plain
 checker tries every value of a narrow field. A wide one only gets curves whose turns are known, and
-conditions only test fields of one or two bits.
+conditions only test fields of one or two bits. A fleet with a mistake in a unit or a hex value has
+its complaints compared, and is then tried with those lines mended.
 
 test/numerals.py tries every short word that looks like a number against Python's reading of it.
 
 ## Speed
 
 test/large.py checks 5,000 satellites with 10,000 fields and 100,000 overrides, which takes about
-2 seconds and 240 MB, or 4 seconds and 270 MB if every field has both levels. test/scaling.py checks
-that it matters little which fields the overrides are for, and test/long_lines.py that no line
-of 100,000 items hangs or crashes.
+2 seconds and 250 MB, or 270 MB if every field has both levels. test/scaling.py checks that it matters
+little which fields the overrides are for, test/restated.py that a long table isn't gone over again
+for satellites that restate its field's bits, unit, condition or limits, and test/long_lines.py that
+no line of 100,000 items hangs or crashes.
 
 These shapes cost far more than their size:
 
 | Shape | Grows with | Example |
 |-|-|-|
 | Many fields take turns in the same bits, and satellites differ in `bits` or `sent` | fields² × layouts | 4,096 fields and 200 layouts: 17 s |
-| Satellites have their own limits on a long table | points × limits | 4,096 points and 5,000 satellites: 17 s |
+| Satellites have limits, bits or units that all differ, on a long table | points × variants | 4,096 points and 5,000 satellites: 17 s |
 | Each field's condition tests the one before | fields² | 4,000 fields: 1.7 GB |
 | A polynomial of high degree | degree³ or more | degree 500: 4 s |

@@ -54,15 +54,19 @@ pub spec fn Limits.on(self, alarm: Alarm) -> Fraction? {
   }
 }
 
+pub fn Limits.get(self, alarm: Alarm) -> read Fraction? {
+  match alarm {
+    :warning(:below) => @below
+    :warning(:above) => @above
+    :critical(:below) => @critical_below
+    :critical(:above) => @critical_above
+  }
+}
+
 pub fn Limits.has(self, alarm: Alarm) -> Bool {
   claim result == (@on(alarm) is not none)
 
-  match alarm {
-    :warning(:below) => @below is not none
-    :warning(:above) => @above is not none
-    :critical(:below) => @critical_below is not none
-    :critical(:above) => @critical_above is not none
-  }
+  @get(alarm) is not none
 }
 
 pub fn Mapping.firing(self, alarm: Alarm) -> read RawSet {

@@ -57,7 +57,7 @@ fn render_limits(fleet: Fleet, field: Resolved, mode: Mode) -> Text {
     source = field.limit_source(alarm, mode) else continue
     name = "{alarm.qualifier()}{alarm.side().name}"
     row = if field.limit(alarm, mode) is some(limit) {
-      "{name} {field.with_unit(limit)}: {name_raws(verdict.mapping.firing(alarm))}"
+      "{name} {field.scale().with_unit(limit)}: {name_raws(verdict.mapping.firing(alarm))}"
     } else {
       "{name}: turned off"
     }

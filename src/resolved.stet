@@ -1,7 +1,8 @@
 // A field as it is on one satellite, once the overrides are applied.
-import ./alarms { Alarm, Limits, Verdict, all_alarms, are_faultless }
+import ./alarms { Alarm, Limits, Verdict, are_faultless }
 import ./conversion { Conversion }
 import ./curve { Curve }
+import ./flaws { Scale }
 import ./fleet { Field }
 import ./fraction { Fraction }
 import ./layout { Layout }
@@ -113,15 +114,15 @@ pub fn Resolved.value_sources(self) -> List<Source> {
   sources
 }
 
-pub fn Resolved.with_unit(self, value: Fraction) -> Text {
-  if @field.unit.resolve(@satellite) is some(unit) { "{value} {unit.content}" } else { "{value}" }
+pub fn Resolved.scale(self) -> Scale {
+  Scale { layout: @layout(), unit: @field.unit.resolve(@satellite)?.content }
 }
 
 pub fn Resolved.limit(self, alarm: Alarm, mode: Mode) -> Fraction? {
   (try @field.limit(alarm).resolve(@satellite, mode)).content
 }
 
-fn Resolved.limits(self, mode: Mode) -> Limits {
+pub fn Resolved.limits(self, mode: Mode) -> Limits {
   claim identical(result, limits_of(@field, @satellite, mode))
 
   Limits {
@@ -172,19 +173,4 @@ pub fn Resolved.judge(self, mode: Mode) -> Verdict? {
   layout = @layout()
   curve = try @conversion().curve_over(layout.raws())
   alarms.judge(layout, curve, @limits(mode))
-}
-
-// Whether the limits may have a fault that can't be reported, because raw values are undefined.
-pub fn Resolved.may_hide_fault(self, mode: Mode) -> Bool {
-  claim result == is_in_doubt(@field, @satellite, mode)
-
-  limits = @limits(mode)
-  if not all_alarms.any(alarm => limits.has(alarm)) { return false }
-
-  layout = @layout()
-  match @conversion() {
-    :out_of_order(_) => true
-    :curve(curve) =>
-      not curve.domain.covers(layout.raws()) and not alarms.finds_no_fault(layout, curve, limits)
-  }
 }

@@ -54,8 +54,49 @@ proof fn has_same_limit_faults(
   }
 }
 
-spec fn is_mapping_of(mapping: Mapping, field: Field, satellite: Satellite, mode: Mode) -> Bool {
-  layout_of(field, satellite) is some(layout)
-    and conversion_of(field, satellite) is :curve(own)
-    and mapping.is_right(layout, own, limits_of(field, satellite, mode))
+spec fn is_for(examiner: Examiner, field: Field, satellite: Satellite) -> Bool {
+  identical(examiner.conversion, conversion_of(field, satellite))
+    and examiner.is_accepted == accepts_conversion(field, satellite)
+}
+
+// Whether one of the flaws is this problem, and cites this line on this satellite.
+spec fn cites_for(
+  flaws: [Flaw],
+  field: Field,
+  satellite: Satellite,
+  mode: Mode,
+  problem: Problem,
+  source: Source?,
+) -> Bool {
+  any flaw in flaws {
+    flaw.problem == problem
+      and (decides_values(field, satellite, source)
+        or any alarm in flaw.cited { source == limit_line(field, satellite, mode, alarm) })
+  }
+}
+
+proof fn flaws_decide(
+  flaws: [Flaw],
+  field: Field,
+  satellite: Satellite,
+  mode: Mode,
+  problem: Problem,
+  source: Source?,
+) {
+  require layout_of(field, satellite) is some(layout)
+    and are_flaws_of(
+      flaws,
+      layout,
+      conversion_of(field, satellite),
+      accepts_conversion(field, satellite),
+      limits_of(field, satellite, mode),
+    )
+  claim is_limit_fault(field, satellite, mode, problem, source)
+    == cites_for(flaws, field, satellite, mode, problem, source)
+
+  prove cites_for(flaws, field, satellite, mode, problem, source)
+    == ((has_flaw(flaws, problem, none) and decides_values(field, satellite, source))
+      or any alarm: Alarm {
+        has_flaw(flaws, problem, alarm) and source == limit_line(field, satellite, mode, alarm)
+      })
 }

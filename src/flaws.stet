@@ -1,0 +1,204 @@
+// Works out what's wrong with a conversion and with limits, and explains it. This sees what the
+// lines say and not where they are, so one answer serves all the satellites whose lines agree.
+import ./alarms {
+  Alarm, Limits, Mapping, all_alarms, are_faultless, can_fire, is_masked, is_normal, wider_alarm,
+}
+import ./conversion { Conversion }
+import ./curve { Curve, Side }
+import ./fraction { Fraction }
+import ./layout { Layout }
+import ./raws { Raw }
+import ./report { Problem }
+
+part proofs/flaws
+
+// Which raw values a field has, and how its converted ones are written.
+pub data Scale { layout: Layout, unit: Text? }
+
+pub fn Scale.with_unit(self, value: Fraction) -> Text {
+  if @unit is some(unit) { "{value} {unit}" } else { "{value}" }
+}
+
+// A fault of one mode's limits, with those that are to be cited for it.
+pub data Flaw { problem: Problem, explanation: Text, cited: List<Alarm> }
+
+// Remembers its answers about one `convert` line, since each takes a pass over the whole table. It
+// keeps flaws and not verdicts, whose sets of raw values can each be as long as the table.
+pub type Examiner {
+  pub readonly conversion: read Conversion,
+  pub readonly is_accepted: Bool,
+  conversion_faults: Map<Scale, Text?>,
+  limit_flaws: Map<(Scale, Limits), List<Flaw>>,
+}
+  claim every scale, known in @conversion_faults {
+    (known is none) == @conversion.is_sound(scale.layout.raws())
+  }
+  claim every key, known in @limit_flaws {
+    are_flaws_of(known, key.0.layout, @conversion, @is_accepted, key.1)
+  }
+
+pub fn Examiner.new(conversion: Conversion, is_accepted: Bool) -> Examiner {
+  Examiner { conversion, is_accepted, conversion_faults: Map(), limit_flaws: Map() }
+}
+
+// Returns none if the conversion is sound.
+pub fn Examiner.conversion_fault(edit self, scale: Scale) -> Text? {
+  claim (result is none) == @conversion.is_sound(scale.layout.raws())
+
+  if @conversion_faults.get(scale) is some(known) { return known }
+  fault = explain_conversion(scale, @conversion, @is_accepted)
+  @conversion_faults[scale] = fault
+  fault
+}
+
+pub fn Examiner.flaws(edit self, take scale: Scale, take limits: Limits) -> List<Flaw> {
+  claim are_flaws_of(result, old scale.layout, @conversion, @is_accepted, old limits)
+
+  key = (scale, limits)
+  if @limit_flaws.get(key) is some(known) { return known }
+  flaws = find_flaws(key.0, @conversion, @is_accepted, key.1)
+  @limit_flaws[key] = flaws
+  flaws
+}
+
+fn explain_conversion(scale: Scale, conversion: Conversion, is_accepted: Bool) -> Text? {
+  claim (result is none) == conversion.is_sound(scale.layout.raws())
+
+  limits = if is_accepted {
+    "It's accepted, but may hide a fault in these limits."
+  } else {
+    "The limits weren't checked."
+  }
+
+  match try conversion.fault(scale.layout.raws()) {
+    :out_of_order(points) => "Raw {points.later} follows raw {points.earlier} in the table, whose raw values must increase. {limits}"
+    :undefined(raws) => "The table has no value for raw {raws}. {limits}"
+    :flat(value) => "Every raw value in {scale.layout.raws()} converts to {scale.with_unit(value)}."
+    :peak(point) => "It rises to {scale.with_unit(point.value)} at raw {point.raw}, and then falls."
+    :trough(point) =>
+      "It falls to {scale.with_unit(point.value)} at raw {point.raw}, and then rises."
+  }
+}
+
+fn find_flaws(
+  scale: Scale,
+  conversion: Conversion,
+  is_accepted: Bool,
+  limits: Limits,
+) -> List<Flaw> {
+  claim are_flaws_of(result, scale.layout, conversion, is_accepted, limits)
+
+  if conversion.curve_over(scale.layout.raws()) is some(curve) {
+    return judge(scale, curve, limits)
+  }
+
+  // A table that isn't accepted is reported anyway, and one that is mustn't let a faulty limit
+  // pass.
+  if not is_accepted or not may_hide_fault(scale.layout, conversion, limits) { return [] }
+  explanation = explain_conversion(scale, conversion, is_accepted) else panic("values are missing")
+  [
+    Flaw {
+      problem: :faulty_conversion,
+      explanation,
+      cited: all_alarms.filter(alarm => limits.has(alarm)),
+    },
+  ]
+}
+
+// Whether the values that a table does give leave any doubt that the limits work.
+fn may_hide_fault(layout: Layout, conversion: Conversion, limits: Limits) -> Bool {
+  claim result == leaves_doubt(layout, conversion, limits)
+
+  all_alarms.any(alarm => limits.has(alarm)) and match conversion {
+    :out_of_order(_) => true
+    :curve(curve) => not alarms.finds_no_fault(layout, curve, limits)
+  }
+}
+
+fn judge(scale: Scale, curve: Curve, limits: Limits) -> List<Flaw> {
+  proved require curve.domain.covers(scale.layout.raws())
+  claim every problem: Problem {
+    every cited: Alarm? {
+      has_flaw(result, problem, cited) == is_flaw_on(scale.layout, curve, limits, problem, cited)
+    }
+  }
+
+  verdict = alarms.judge(scale.layout, curve, limits)
+  proof alarms.mapping_decides(verdict.mapping, scale.layout, curve, limits, :below)
+  proof alarms.mapping_decides(verdict.mapping, scale.layout, curve, limits, :above)
+  var flaws = List<Flaw>()
+  for at, alarm in verdict.unreachable {
+    invariant every problem: Problem {
+      every cited: Alarm? {
+        has_flaw(flaws, problem, cited)
+          == (problem is :unreachable(done)
+            and verdict.unreachable[..at].has(done)
+            and is_flaw_on(scale.layout, curve, limits, problem, cited))
+      }
+    }
+
+    flaws.push(unreachable(scale, curve, limits, alarm))
+  }
+
+  if not verdict.has_normal_range { flaws.push(never_normal(scale, limits, verdict.mapping)) }
+
+  for at, side in verdict.masked {
+    invariant every problem: Problem {
+      every cited: Alarm? {
+        has_flaw(flaws, problem, cited)
+          == ((if problem is :masked(done) { verdict.masked[..at].has(done) } else { true })
+            and is_flaw_on(scale.layout, curve, limits, problem, cited))
+      }
+    }
+
+    flaws.push(masked(scale, limits, side, verdict.mapping))
+  }
+
+  flaws
+}
+
+fn quote(scale: Scale, limits: Limits, alarm: Alarm) -> Text {
+  scale.with_unit(limits.get(alarm) else panic("only an alarm that has a limit is reported"))
+}
+
+fn unreachable(scale: Scale, curve: Curve, limits: Limits, alarm: Alarm) -> Flaw {
+  claim result.problem == :unreachable(alarm) and result.cited == [alarm]
+
+  nearest = curve.extreme(scale.layout.raws(), alarm.side())
+  extreme = if alarm.side() is :above { "highest" } else { "lowest" }
+  Flaw {
+    problem: :unreachable(alarm),
+    explanation: "The limit is {quote(scale, limits, alarm)}, but the {extreme} value is {scale.with_unit(nearest.value)}, at raw {nearest.raw}.",
+    cited: [alarm],
+  }
+}
+
+// A limit that nothing sets off plays no part, so it isn't cited. Nor is the narrower of a side's
+// two.
+fn never_normal(scale: Scale, limits: Limits, mapping: Mapping) -> Flaw {
+  claim result.problem is :no_normal_range
+  claim every alarm: Alarm {
+    result.cited.has(alarm)
+      == (alarm == mapping.wider(alarm.side()) and not mapping.firing(alarm).is_empty())
+  }
+
+  cited =
+    Side.all.map(side => mapping.wider(side)).filter(alarm => not mapping.firing(alarm).is_empty())
+  parts = cited.map(
+    alarm => "{mapping.firing(alarm)} is {alarm.side().name} {quote(scale, limits, alarm)}"
+  )
+  Flaw { problem: :no_normal_range, explanation: "Raw {parts.join(", and raw ")}.", cited }
+}
+
+fn masked(scale: Scale, limits: Limits, side: Side, mapping: Mapping) -> Flaw {
+  claim result.problem == :masked(side) and result.cited == [:warning(side), :critical(side)]
+
+  raws = mapping.firing(:warning(side))
+  (warning, critical) =
+    (quote(scale, limits, :warning(side)), quote(scale, limits, :critical(side)))
+  Flaw {
+    problem: :masked(side),
+    explanation: "Raw {raws} is {side.name} {warning}, and also {side.name} the critical limit of {critical}.",
+    cited: [:warning(side), :critical(side)],
+  }
+}
