@@ -417,17 +417,8 @@ pub proof fn accepting_changes_nothing_else(before: Fleet, after: Fleet, finding
   if finding.fault.problem is :shared_bits(second) { sends_alike(one, other, satellite, second) }
 
   prove is_overlap(one, finding) == is_overlap(other, finding)
-  prove every mode: Mode {
-    is_sent_in(before, one, satellite, position, mode)
-      == is_sent_in(after, other, satellite, position, mode)
-  }
 
   if position < one.fields.size {
-    prove every mode: Mode {
-      is_in_doubt(one.fields[position], satellite, mode)
-        == is_in_doubt(other.fields[position], satellite, mode)
-    }
-
     judges_alike(one.fields[position], other.fields[position], finding.mode else Mode(0), finding)
   }
 }
