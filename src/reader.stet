@@ -255,6 +255,7 @@ fn state<T: Owned>(edit setting: Setting<T>, scopes: [Scope], source: Source, ta
   proved require Int(source) >= 0 and setting.is_stated_before(Int(source))
   proved require every scope in scopes { (scope.mode is none) == (scopes[0].mode is none) }
   claim setting.is_stated_before(Int(source) + 1)
+  claim if succeeds { Setting.state never failed }
 
   stated = Frozen.of(Stated { content, source })
   for scope in scopes { setting.state(scope, stated) }
