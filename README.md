@@ -114,7 +114,8 @@ any override can do it. Otherwise the override's `unit` line is a mistake, since
 go from 60 C to 60 F without a word.
 
 Only the units' words are compared. So `C` and `°C` are different units, and nothing is noticed if an
-override converts to Fahrenheit with no `unit` line, or if the field has none.
+override converts to Fahrenheit with no `unit` line, or if the field has none. An override's own
+limits are taken to be in the satellite's unit.
 
 ### Accepting a conversion
 
