@@ -78,3 +78,23 @@ test "on a signed field of 64 bits, the highest value is the last that passes" {
   expect blamed_in(field + "0x7FFFFFFFFFFFFFFF:1") == ""
   expect blamed_in(field + "0x8000000000000000:1") == "4"
 }
+
+test "hex that's too high is refused at the end of a range, in a condition's second test"
+    with scenarios {
+  fleet = """
+    satellites a b
+    modes nominal safe
+    packet p
+    field s
+    bits 0..7 signed
+    field x
+    bits 8..15 unsigned
+    sent when s != 0x01 and s != 0x70..0x90
+    """
+  with_files(fleet, "", () => {
+    expect run_command("check fleet.tlm") == CommandResult {
+      exit_code: 2,
+      stderr: "alarms: fleet.tlm:8: 0x90 is above 127, the highest value of 's', which fleet.tlm:5 makes signed on a\n",
+    }
+  })
+}

@@ -1,3 +1,5 @@
+import server/scenarios { CommandResult, run_command }
+import ./helpers { with_files }
 import ./lines { File }
 import ./reader
 
@@ -69,4 +71,48 @@ test "a satellite's own bits, condition and unit are the ones that are cited" {
         normal: raw -8..7
 
     """
+}
+
+test "show lists a falling conversion's limits, and calls an accepted gap's unknown"
+    with scenarios {
+  fleet = """
+    satellites a b
+    modes nominal safe
+    packet p
+    field t
+    bits 0..7 signed
+    sent in nominal
+    convert polynomial 0 -0.5
+    unit A
+    warn below -60
+    critical above 63.5
+    field gauge
+    bits 8..15 unsigned
+    convert table 0:0 200:100 accepted
+    warn above 90
+    """
+  with_files(fleet, "", () => {
+    expect run_command("show a fleet.tlm") == CommandResult {
+      stdout: """
+        p.t (raw -128..127)
+          fleet.tlm:5: definition: bits 0..7 signed
+          fleet.tlm:6: definition: sent in nominal
+          fleet.tlm:7: definition: convert polynomial 0 -0.5
+          fleet.tlm:8: definition: unit A
+          in nominal:
+            normal: raw -127..120
+            below -60 A: raw 121..127 (fleet.tlm:9: definition: warn below -60)
+            critical above 63.5 A: raw -128 (fleet.tlm:10: definition: critical above 63.5)
+          in safe:
+            not sent
+
+        p.gauge (raw 0..255)
+          fleet.tlm:12: definition: bits 8..15 unsigned
+          fleet.tlm:13: definition: convert table 0:0 200:100 accepted
+          in every mode:
+            unknown, because the conversion is faulty
+
+        """,
+    }
+  })
 }

@@ -162,3 +162,41 @@ test "the sample has one fault of each main kind" with scenarios {
       .contains("normal: raw 280..630")
   })
 }
+
+test "a commented-out override's lines go to the field, and accepted holds on wider bits"
+    with scenarios {
+  fleet = """
+    satellites a b
+    modes nominal safe
+    packet p
+    field t
+    bits 0..7 unsigned
+    warn above 300
+    # override p.t for b
+    convert polynomial 0 2
+    field gauge
+    bits 8..11 unsigned
+    convert table 0:0 15:100 accepted
+    warn above 90
+    override p.gauge for b
+    bits 8..15 unsigned
+    """
+  with_files((fleet + "\n").replace("\n", "\r\n"), "", () => {
+    expect run_command("check fleet.tlm")
+      == CommandResult { stdout: "Checked 2 fields: no faults.\n" }
+  })
+}
+
+test "show refuses a satellite that the fleet doesn't have" with scenarios {
+  fleet = """
+    satellites a b
+    modes nominal safe
+    packet p
+    field t
+    bits 0..7 unsigned
+    """
+  with_files(fleet, "", () => {
+    expect run_command("show c fleet.tlm")
+      == CommandResult { exit_code: 2, stderr: "alarms: there's no satellite named 'c'\n" }
+  })
+}

@@ -1,4 +1,5 @@
-import ./helpers { report_on }
+import server/scenarios { CommandResult, run_command }
+import ./helpers { report_on, with_files }
 
 test "an override that moves a field onto its neighbor is cited" {
   expect report_on("""
@@ -85,4 +86,52 @@ test "an override of the field that two others test is cited for their overlap" 
 test "all the tests of one field have to hold" {
   expect clash_of("when page != 1 and flag = 1 and page != 0 and page != 2", "always")
     == "sent together, for example when flag = 1 and page = 3."
+}
+
+test "an override of a condition or of the bits that it tests can make fields overlap"
+    with scenarios {
+  fleet = """
+    satellites a b c
+    modes nominal safe
+    packet p
+    field page
+    bits 0..1 unsigned
+    field x
+    bits 8..15 unsigned
+    sent when page = 0
+    field y
+    bits 12..19 signed
+    sent when page != 0
+    """
+  overrides = """
+    override p.y for a c
+    sent when page = 0 3 in safe
+    override p.page for b
+    bits 7..8 unsigned
+    """
+  with_files(fleet, overrides, () => {
+    expect run_command("check overrides.tlm fleet.tlm") == CommandResult {
+      exit_code: 1,
+      stdout: """
+        shared bits: p.page overlaps p.x (1 of 3 satellites)
+          b:
+            Both use bit 8, and are sent together, for example when page = 0.
+            overrides.tlm:4: override: bits 7..8 unsigned
+            fleet.tlm:7: definition: bits 8..15 unsigned
+            fleet.tlm:8: definition: sent when page = 0
+
+        shared bits: p.x overlaps p.y (2 of 3 satellites)
+          a, c:
+            Both use bits 12..15, and are sent together, for example when page = 0 in safe.
+            fleet.tlm:7: definition: bits 8..15 unsigned
+            fleet.tlm:8: definition: sent when page = 0
+            fleet.tlm:10: definition: bits 12..19 signed
+            overrides.tlm:2: override: sent when page = 0 3 in safe
+            fleet.tlm:5: definition: bits 0..1 unsigned
+
+        Checked 3 fields: 2 faults on 3 of 3 satellites.
+
+        """,
+    }
+  })
 }

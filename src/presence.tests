@@ -1,4 +1,5 @@
-import ./helpers { report_on }
+import server/scenarios { CommandResult, run_command }
+import ./helpers { report_on, with_files }
 
 const page = "field page\nbits 0..1 unsigned\n"
 const x = "field x\nbits 8..15 unsigned\n"
@@ -36,4 +37,46 @@ test "a field that's switched off is checked only where it's switched on again" 
   report = report_on("{x}sent never\nwarn above 300\noverride p.x for c\nsent always")
   expect report.contains("  c in every mode:\n")
     and report.ends_with("1 fault on 1 of 3 satellites.\n")
+}
+
+test "satellites that never send a field for different reasons are listed apart" with scenarios {
+  fleet = """
+    satellites a b
+    modes nominal safe
+    packet p
+    field page
+    bits 0..1 unsigned
+    sent in nominal
+    field x
+    bits 8..15 unsigned
+    sent when page = 1 in safe
+    warn above 300
+    """
+  overrides = """
+    override p.page for b
+    sent never
+    """
+  with_files(fleet, overrides, () => {
+    expect run_command("check fleet.tlm overrides.tlm") == CommandResult {
+      exit_code: 1,
+      stdout: """
+        impossible condition: p.x is never sent (2 of 2 satellites)
+          a:
+            There's no mode in which it and the fields that it tests are all sent.
+            fleet.tlm:8: definition: bits 8..15 unsigned
+            fleet.tlm:9: definition: sent when page = 1 in safe
+            fleet.tlm:5: definition: bits 0..1 unsigned
+            fleet.tlm:6: definition: sent in nominal
+          b:
+            It depends on page, which is never sent.
+            fleet.tlm:8: definition: bits 8..15 unsigned
+            fleet.tlm:9: definition: sent when page = 1 in safe
+            fleet.tlm:5: definition: bits 0..1 unsigned
+            overrides.tlm:2: override: sent never
+
+        Checked 2 fields: 1 fault on 2 of 2 satellites.
+
+        """,
+    }
+  })
 }

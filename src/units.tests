@@ -66,3 +66,46 @@ test blamed_with {
   // Each line is blamed once.
   "unit C\nwarn above 6\nwarn below 1", "unit F\noverride p.x for a\nunit K" => "3, 5"
 }
+
+test "an override may restate the unit, or change it along with the limit" with scenarios {
+  fleet = """
+    satellites a b c
+    modes nominal safe
+    packet p
+    field t
+    bits 0..7 unsigned
+    unit V
+    warn above 300
+    """
+  overrides = """
+    override p.t for b
+    bits 0..7 unsigned
+    unit V
+    override p.t for c
+    unit mV
+    warn above 3e2
+    """
+  with_files(fleet, overrides, () => {
+    expect run_command("check fleet.tlm overrides.tlm") == CommandResult {
+      exit_code: 1,
+      stdout: """
+        unreachable alarm: p.t can never go above its limit (3 of 3 satellites)
+          a in every mode:
+            The limit is 300 V, but the highest value is 255 V, at raw 255.
+            fleet.tlm:5: definition: bits 0..7 unsigned
+            fleet.tlm:7: definition: warn above 300
+          b in every mode:
+            The limit is 300 V, but the highest value is 255 V, at raw 255.
+            overrides.tlm:2: override: bits 0..7 unsigned
+            fleet.tlm:7: definition: warn above 300
+          c in every mode:
+            The limit is 300 mV, but the highest value is 255 mV, at raw 255.
+            fleet.tlm:5: definition: bits 0..7 unsigned
+            overrides.tlm:6: override: warn above 3e2
+
+        Checked 1 field: 1 fault on 3 of 3 satellites.
+
+        """,
+    }
+  })
+}

@@ -1,4 +1,5 @@
-import ./helpers { report_on }
+import server/scenarios { CommandResult, run_command }
+import ./helpers { report_on, with_files }
 
 test "an override can cause a fault, or cure one" {
   expect report_on("""
@@ -142,4 +143,52 @@ test is_called_masked {
   "warn above 9\ncritical above 5 in night\nsent in day"         => false
   "warn above 9\ncritical above 5\nconvert polynomial 12"        => true
   "warn above 9\ncritical above 5\nconvert table 9:0 0:20 clamp" => false
+}
+
+test "a flat table, a curve that turns and a rounded value are each explained" with scenarios {
+  fleet = """
+    satellites a b
+    modes nominal safe
+    packet p
+    field flat
+    bits 0..3 unsigned
+    convert table 20:5 21:6 22:7 23:8 24:9 25:10 \\
+    26:11 27:12 28:13 29:14 30:15 clamp
+    unit V
+    field bowl
+    bits 4..7 signed
+    convert polynomial 1 0 1
+    field thirds
+    bits 8..10 unsigned
+    convert table 0:0 3:1 extend
+    warn above 3
+    """
+  with_files(fleet, "", () => {
+    expect run_command("check fleet.tlm") == CommandResult {
+      exit_code: 1,
+      stdout: """
+        faulty conversion: p.flat (2 of 2 satellites)
+          every satellite:
+            Every raw value in 0..15 converts to 5 V.
+            fleet.tlm:5: definition: bits 0..3 unsigned
+            fleet.tlm:6: definition: convert table 20:5 21:6 22:7 23:8 24:9 25:10 26:11 27:12 28:13 29:14 ...
+
+        faulty conversion: p.bowl (2 of 2 satellites)
+          every satellite:
+            It falls to 1 at raw 0, and then rises.
+            fleet.tlm:10: definition: bits 4..7 signed
+            fleet.tlm:11: definition: convert polynomial 1 0 1
+
+        unreachable alarm: p.thirds can never go above its limit (2 of 2 satellites)
+          every satellite in every mode:
+            The limit is 3, but the highest value is about 2.3333333333, at raw 7.
+            fleet.tlm:13: definition: bits 8..10 unsigned
+            fleet.tlm:14: definition: convert table 0:0 3:1 extend
+            fleet.tlm:15: definition: warn above 3
+
+        Checked 3 fields: 3 faults on 2 of 2 satellites.
+
+        """,
+    }
+  })
 }
