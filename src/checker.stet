@@ -139,7 +139,7 @@ fn check_sending(
       idle.check(fleet, at, position, group, condition, modes, edit report)
     } else if not packet.fields[position].is_switched_off(satellite) {
       reason = impossible_reason(packet, satellite, position, condition)
-      report.add(Fault { packet: at, field: position, problem: :never_sent }, reason, group)
+      report.add(Fault { packet: at, field: position, kind: :never_sent }, reason, group)
     }
   }
 }
@@ -274,7 +274,7 @@ fn check_bits(
     (left, right) = (slots[clash.left], slots[clash.right])
     (first, second) = (min(left.field, right.field), max(left.field, right.field))
     reason = overlap_reason(fleet, packet, satellite, left, right, clash.example)
-    report.add(Fault { packet: at, field: first, problem: :shared_bits(second) }, reason, group)
+    report.add(Fault { packet: at, field: first, kind: :shared_bits(second) }, reason, group)
   }
 
   prove every finding: Finding {

@@ -13,7 +13,7 @@ pub type Conversion = curve(Curve) | out_of_order(OutOfOrder)
 // What a `convert` line says. It's accepted if its owners have reviewed it, faults and all.
 pub data Calibration { conversion: Conversion, is_accepted: Bool, highest_hex: Hex? }
 
-pub type Fault =
+pub type ConversionFault =
   | out_of_order(OutOfOrder)
   | undefined(RawSet)
   | flat(Fraction)  // Every raw value gives this.
@@ -50,7 +50,7 @@ spec fn turns_at(curve: Curve, raws: Span, point: Point, side: Side) -> Bool {
 }
 
 // Whether all that a fault says is true of this conversion.
-pub spec fn Conversion.has(self, fault: Fault, raws: Span) -> Bool {
+pub spec fn Conversion.has(self, fault: ConversionFault, raws: Span) -> Bool {
   match (self, fault) {
     (:out_of_order(points), :out_of_order(quoted)) => quoted == points
     (:curve(curve), :undefined(missing)) => every raw: Raw {
@@ -66,7 +66,7 @@ pub spec fn Conversion.has(self, fault: Fault, raws: Span) -> Bool {
 }
 
 // Only the field's own raw values count, so a curve may turn outside them, or between two of them.
-pub fn Conversion.fault(self, raws: Span) -> Fault? {
+pub fn Conversion.fault(self, raws: Span) -> ConversionFault? {
   claim (result is none) == @is_sound(raws)
   claim if result is some(fault) { @has(fault, raws) }
 
@@ -80,7 +80,7 @@ pub fn Conversion.fault(self, raws: Span) -> Fault? {
   }
 }
 
-fn fault_of_shape(curve: Curve, raws: Span) -> Fault? {
+fn fault_of_shape(curve: Curve, raws: Span) -> ConversionFault? {
   proved require curve.domain.covers(raws)
   claim (result is none) == Conversion.curve(curve).is_sound(raws)
   claim if result is some(fault) {

@@ -8,7 +8,7 @@ import ./curve { Curve, Side }
 import ./fraction { Fraction }
 import ./layout { Layout }
 import ./raws { Raw }
-import ./report { Problem }
+import ./report { FaultKind }
 
 part proofs/flaws
 
@@ -19,35 +19,35 @@ pub fn Scale.with_unit(self, value: Fraction) -> Text {
   if @unit is some(unit) { "{value} {unit}" } else { "{value}" }
 }
 
-// A fault of one mode's limits, with those that are to be cited for it.
-pub data Flaw { problem: Problem, explanation: Text, cited: List<Alarm> }
+// One thing that's wrong with a mode's limits, with the alarms whose lines are to be cited for it.
+pub data Flaw { kind: FaultKind, explanation: Text, cited: List<Alarm> }
 
 // Remembers its answers about one `convert` line, since each takes a pass over the whole table. It
 // keeps flaws and not verdicts, whose sets of raw values can each be as long as the table.
 pub type Examiner {
   pub readonly conversion: read Conversion,
   pub readonly is_accepted: Bool,
-  conversion_faults: Map<Scale, Text?>,
-  limit_flaws: Map<(Scale, Limits), List<Flaw>>,
+  known_explanations: Map<Scale, Text?>,
+  known_flaws: Map<(Scale, Limits), List<Flaw>>,
 }
-  claim every scale, known in @conversion_faults {
+  claim every scale, known in @known_explanations {
     (known is none) == @conversion.is_sound(scale.layout.raws())
   }
-  claim every key, known in @limit_flaws {
+  claim every key, known in @known_flaws {
     are_flaws_of(known, key.0.layout, @conversion, @is_accepted, key.1)
   }
 
 pub fn Examiner.new(conversion: Conversion, is_accepted: Bool) -> Examiner {
-  Examiner { conversion, is_accepted, conversion_faults: Map(), limit_flaws: Map() }
+  Examiner { conversion, is_accepted, known_explanations: Map(), known_flaws: Map() }
 }
 
 // Returns none if the conversion is sound.
 pub fn Examiner.conversion_fault(edit self, scale: Scale) -> Text? {
   claim (result is none) == @conversion.is_sound(scale.layout.raws())
 
-  if @conversion_faults.get(scale) is some(known) { return known }
+  if @known_explanations.get(scale) is some(known) { return known }
   fault = explain_conversion(scale, @conversion, @is_accepted)
-  @conversion_faults[scale] = fault
+  @known_explanations[scale] = fault
   fault
 }
 
@@ -55,9 +55,9 @@ pub fn Examiner.flaws(edit self, take scale: Scale, take limits: Limits) -> List
   claim are_flaws_of(result, old scale.layout, @conversion, @is_accepted, old limits)
 
   key = (scale, limits)
-  if @limit_flaws.get(key) is some(known) { return known }
+  if @known_flaws.get(key) is some(known) { return known }
   flaws = find_flaws(key.0, @conversion, @is_accepted, key.1)
-  @limit_flaws[key] = flaws
+  @known_flaws[key] = flaws
   flaws
 }
 
@@ -89,7 +89,7 @@ fn find_flaws(
   claim are_flaws_of(result, scale.layout, conversion, is_accepted, limits)
 
   if conversion.curve_over(scale.layout.raws()) is some(curve) {
-    return judge(scale, curve, limits)
+    return flaws_on_curve(scale, curve, limits)
   }
 
   // A table that isn't accepted is reported anyway, and one that is mustn't let a faulty limit
@@ -98,7 +98,7 @@ fn find_flaws(
   explanation = explain_conversion(scale, conversion, is_accepted) else panic("values are missing")
   [
     Flaw {
-      problem: :faulty_conversion,
+      kind: :faulty_conversion,
       explanation,
       cited: all_alarms.filter(alarm => limits.has(alarm)),
     },
@@ -115,11 +115,12 @@ fn may_hide_fault(layout: Layout, conversion: Conversion, limits: Limits) -> Boo
   }
 }
 
-fn judge(scale: Scale, curve: Curve, limits: Limits) -> List<Flaw> {
+// Puts each part of the verdict on some limits into words.
+fn flaws_on_curve(scale: Scale, curve: Curve, limits: Limits) -> List<Flaw> {
   proved require curve.domain.covers(scale.layout.raws())
-  claim every problem: Problem {
+  claim every kind: FaultKind {
     every cited: Alarm? {
-      has_flaw(result, problem, cited) == is_flaw_on(scale.layout, curve, limits, problem, cited)
+      has_flaw(result, kind, cited) == is_flaw_on(scale.layout, curve, limits, kind, cited)
     }
   }
 
@@ -128,12 +129,12 @@ fn judge(scale: Scale, curve: Curve, limits: Limits) -> List<Flaw> {
   proof alarms.mapping_decides(verdict.mapping, scale.layout, curve, limits, :above)
   var flaws = List<Flaw>()
   for at, alarm in verdict.unreachable {
-    invariant every problem: Problem {
+    invariant every kind: FaultKind {
       every cited: Alarm? {
-        has_flaw(flaws, problem, cited)
-          == (problem is :unreachable(done)
+        has_flaw(flaws, kind, cited)
+          == (kind is :unreachable(done)
             and verdict.unreachable[..at].has(done)
-            and is_flaw_on(scale.layout, curve, limits, problem, cited))
+            and is_flaw_on(scale.layout, curve, limits, kind, cited))
       }
     }
 
@@ -143,11 +144,11 @@ fn judge(scale: Scale, curve: Curve, limits: Limits) -> List<Flaw> {
   if not verdict.has_normal_range { flaws.push(never_normal(scale, limits, verdict.mapping)) }
 
   for at, side in verdict.masked {
-    invariant every problem: Problem {
+    invariant every kind: FaultKind {
       every cited: Alarm? {
-        has_flaw(flaws, problem, cited)
-          == ((if problem is :masked(done) { verdict.masked[..at].has(done) } else { true })
-            and is_flaw_on(scale.layout, curve, limits, problem, cited))
+        has_flaw(flaws, kind, cited)
+          == ((if kind is :masked(done) { verdict.masked[..at].has(done) } else { true })
+            and is_flaw_on(scale.layout, curve, limits, kind, cited))
       }
     }
 
@@ -162,12 +163,12 @@ fn quote(scale: Scale, limits: Limits, alarm: Alarm) -> Text {
 }
 
 fn unreachable(scale: Scale, curve: Curve, limits: Limits, alarm: Alarm) -> Flaw {
-  claim result.problem == :unreachable(alarm) and result.cited == [alarm]
+  claim result.kind == :unreachable(alarm) and result.cited == [alarm]
 
   nearest = curve.extreme(scale.layout.raws(), alarm.side())
   extreme = if alarm.side() is :above { "highest" } else { "lowest" }
   Flaw {
-    problem: :unreachable(alarm),
+    kind: :unreachable(alarm),
     explanation: "The limit is {quote(scale, limits, alarm)}, but the {extreme} value is {scale.with_unit(nearest.value)}, at raw {nearest.raw}.",
     cited: [alarm],
   }
@@ -176,7 +177,7 @@ fn unreachable(scale: Scale, curve: Curve, limits: Limits, alarm: Alarm) -> Flaw
 // A limit that nothing sets off plays no part, so it isn't cited. Nor is the narrower of a side's
 // two.
 fn never_normal(scale: Scale, limits: Limits, mapping: Mapping) -> Flaw {
-  claim result.problem is :no_normal_range
+  claim result.kind is :no_normal_range
   claim every alarm: Alarm {
     result.cited.has(alarm)
       == (alarm == mapping.wider(alarm.side()) and not mapping.firing(alarm).is_empty())
@@ -187,17 +188,17 @@ fn never_normal(scale: Scale, limits: Limits, mapping: Mapping) -> Flaw {
   parts = cited.map(
     alarm => "{mapping.firing(alarm)} is {alarm.side().name} {quote(scale, limits, alarm)}"
   )
-  Flaw { problem: :no_normal_range, explanation: "Raw {parts.join(", and raw ")}.", cited }
+  Flaw { kind: :no_normal_range, explanation: "Raw {parts.join(", and raw ")}.", cited }
 }
 
 fn masked(scale: Scale, limits: Limits, side: Side, mapping: Mapping) -> Flaw {
-  claim result.problem == :masked(side) and result.cited == [:warning(side), :critical(side)]
+  claim result.kind == :masked(side) and result.cited == [:warning(side), :critical(side)]
 
   raws = mapping.firing(:warning(side))
   (warning, critical) =
     (quote(scale, limits, :warning(side)), quote(scale, limits, :critical(side)))
   Flaw {
-    problem: :masked(side),
+    kind: :masked(side),
     explanation: "Raw {raws} is {side.name} {warning}, and also {side.name} the critical limit of {critical}.",
     cited: [:warning(side), :critical(side)],
   }

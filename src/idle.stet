@@ -37,7 +37,7 @@ pub fn check(
       report.has(finding)
         == ((old report).has(finding)
           or (is_about(finding, at, position, group)
-            and finding.fault.problem is :idle(checked)
+            and finding.fault.kind is :idle(checked)
             and all_alarms[..done].has(checked)
             and is_idle_outside(packet, group[0], sent_in, finding)))
     }
@@ -51,7 +51,7 @@ pub fn check(
       sources: presence.deciding_sources(packet, group[0], position, condition),
     }
 
-    fault = Fault { packet: at, field: position, problem: :idle(alarm) }
+    fault = Fault { packet: at, field: position, kind: :idle(alarm) }
     report_limits(limit, silent_in, group, fault, sending, edit report)
   }
 }

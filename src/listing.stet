@@ -51,13 +51,13 @@ fn render_modes(fleet: Fleet, field: Resolved, condition: Condition) -> Text {
 }
 
 fn render_limits(fleet: Fleet, field: Resolved, mode: Mode) -> Text {
-  verdict = field.judge(mode) else return "    unknown, because the conversion is faulty\n"
-  var text = "    normal: {name_raws(verdict.mapping.normal)}\n"
+  mapping = field.mapping(mode) else return "    unknown, because the conversion is faulty\n"
+  var text = "    normal: {name_raws(mapping.normal)}\n"
   for alarm in all_alarms {
     source = field.limit_source(alarm, mode) else continue
     name = "{alarm.qualifier()}{alarm.side().name}"
     row = if field.limit(alarm, mode) is some(limit) {
-      "{name} {field.scale().with_unit(limit)}: {name_raws(verdict.mapping.firing(alarm))}"
+      "{name} {field.scale().with_unit(limit)}: {name_raws(mapping.firing(alarm))}"
     } else {
       "{name}: turned off"
     }

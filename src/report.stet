@@ -4,7 +4,7 @@ import ./curve { Side }
 import ./fleet { Fleet }
 import ./setting { Mode, Satellite, Source }
 
-pub type Problem =
+pub type FaultKind =
   | shared_bits(other: Size)
   | never_sent
   | faulty_conversion
@@ -13,7 +13,8 @@ pub type Problem =
   | idle(Alarm)
   | masked(Side)
 
-pub data Fault { packet: Size, field: Size, problem: Problem }
+// What a heading of the report is about. values.stet says how a limit comes to be listed under one.
+pub data Fault { packet: Size, field: Size, kind: FaultKind }
 
 // Satellites can have one fault for different reasons, as when each has its own calibration.
 pub data Reason { explanation: Text, sources: List<Source> }
@@ -103,8 +104,7 @@ proof fn has_a_finding(report: Report) {
 // Faults come in the order of their fields.
 pub fn Report.render(self, fleet: Fleet) -> Text {
   var text = "", affected = Set<Satellite>()
-  for fault in @faults.keys()
-      .sorted_by(fault => (fault.packet, fault.field, fault.problem.order())) {
+  for fault in @faults.keys().sorted_by(fault => (fault.packet, fault.field, fault.kind.order())) {
     var cases = @faults[fault].map((case, satellites) => (case, satellites.sorted()))
     cases.sort_by(((case, satellites)) => (satellites[0], case.modes[..]))
     satellites = Set.of(cases.flat_map(case => case.1))
@@ -125,7 +125,7 @@ pub fn Report.render(self, fleet: Fleet) -> Text {
   text + "Checked {fields}: {outcome}.\n"
 }
 
-fn Problem.order(self) -> (Int, Int) {
+fn FaultKind.order(self) -> (Int, Int) {
   match self {
     :shared_bits(other) => (0, other)
     :never_sent => (1, 0)
@@ -141,7 +141,7 @@ fn Problem.order(self) -> (Int, Int) {
 
 fn headline(fleet: Fleet, fault: Fault) -> Text {
   name = fleet.packets[fault.packet].name_of(fault.field)
-  match fault.problem {
+  match fault.kind {
     :shared_bits(other) =>
       "shared bits: {name} overlaps {fleet.packets[fault.packet].name_of(other)}"
     :never_sent => "impossible condition: {name} is never sent"

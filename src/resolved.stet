@@ -1,5 +1,5 @@
 // A field as it is on one satellite, once the overrides are applied.
-import ./alarms { Alarm, Limits, Verdict, are_faultless }
+import ./alarms { Alarm, Limits, Mapping, are_faultless }
 import ./conversion { Conversion }
 import ./curve { Curve }
 import ./flaws { Scale }
@@ -162,15 +162,15 @@ pub fn Resolved.group_modes(self, modes: [Mode]) -> List<List<Mode>> {
 }
 
 // Returns none if the conversion leaves some raw values undefined.
-pub fn Resolved.judge(self, mode: Mode) -> Verdict? {
+pub fn Resolved.mapping(self, mode: Mode) -> Mapping? {
   claim layout_of(@field, @satellite) is some(bits)
     and if conversion_of(@field, @satellite) is :curve(own) and own.domain.covers(bits.raws()) {
-      result is some(verdict) and verdict.is_right(bits, own, limits_of(@field, @satellite, mode))
+      result is some(mapping) and mapping.is_right(bits, own, limits_of(@field, @satellite, mode))
     } else {
       result is none
     }
 
   layout = @layout()
   curve = try @conversion().curve_over(layout.raws())
-  alarms.judge(layout, curve, @limits(mode))
+  alarms.map_limits(layout, curve, @limits(mode))
 }

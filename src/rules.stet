@@ -6,7 +6,7 @@ import ./fleet { Field, Fleet, Packet }
 import ./presence { depends_on, is_sent, places }
 import ./ratio { Ratio }
 import ./raws { Raw }
-import ./report { Fault, Finding, Problem }
+import ./report { Fault, Finding, FaultKind }
 import ./resolved {
   accepts_conversion, conversion_of, is_in_doubt, layout_of, limits_of, setting_of,
 }
@@ -43,7 +43,7 @@ pub spec fn is_ever_sent(fleet: Fleet, packet: Packet, satellite: Satellite, fie
 // Whether a finding about an impossible condition is true.
 pub spec fn is_impossible(fleet: Fleet, packet: Packet, finding: Finding) -> Bool {
   finding.mode is none
-    and finding.fault.problem is :never_sent
+    and finding.fault.kind is :never_sent
     and packet.fields.get(finding.fault.field) is some(field)
     and field.sending.resolve(finding.satellite)?.content is not :switched_off
     and not is_ever_sent(fleet, packet, finding.satellite, finding.fault.field)
@@ -53,13 +53,13 @@ pub spec fn is_impossible(fleet: Fleet, packet: Packet, finding: Finding) -> Boo
 // A field's limits count in the modes in which it's sent, and its conversion if it's sent at all.
 // An accepted conversion only counts in those modes whose limits it leaves in doubt.
 pub spec fn has_faulty_values(fleet: Fleet, packet: Packet, finding: Finding) -> Bool {
-  (satellite, position, problem) = (finding.satellite, finding.fault.field, finding.fault.problem)
+  (satellite, position, kind) = (finding.satellite, finding.fault.field, finding.fault.kind)
   packet.fields.get(position) is some(field)
     and if finding.mode is some(mode) {
       is_sent_in(fleet, packet, satellite, position, mode)
-        and is_limit_fault(field, satellite, mode, problem, finding.source)
+        and is_limit_fault(field, satellite, mode, kind, finding.source)
     } else {
-      problem is :faulty_conversion
+      kind is :faulty_conversion
         and is_ever_sent(fleet, packet, satellite, position)
         and is_conversion_fault(field, satellite, finding.source)
         and not accepts_conversion(field, satellite)
@@ -70,7 +70,7 @@ pub spec fn has_faulty_values(fleet: Fleet, packet: Packet, finding: Finding) ->
 pub spec fn is_idle(fleet: Fleet, packet: Packet, finding: Finding) -> Bool {
   (satellite, position) = (finding.satellite, finding.fault.field)
   packet.fields.get(position) is some(field)
-    and finding.fault.problem is :idle(alarm)
+    and finding.fault.kind is :idle(alarm)
     and finding.mode is some(mode)
     and has_limit_for(field, satellite, mode, alarm)
     and not is_sent_in(fleet, packet, satellite, position, mode)
@@ -88,7 +88,7 @@ pub spec fn has_limit_for(field: Field, satellite: Satellite, mode: Mode, alarm:
 // Whether a finding about shared bits is true. It's made under the earlier of the two fields.
 pub spec fn is_overlap(packet: Packet, finding: Finding) -> Bool {
   finding.mode is none
-    and finding.fault.problem is :shared_bits(other)
+    and finding.fault.kind is :shared_bits(other)
     and finding.fault.field < other
     and collide(packet, finding.satellite, finding.fault.field, other)
     and (decides_sending(packet, finding.satellite, finding.fault.field, finding.source)
@@ -123,9 +123,9 @@ pub spec fn decides_sending(
 pub spec fn is_value_fault(field: Field, modes: [Mode], finding: Finding) -> Bool {
   if finding.mode is some(mode) {
     modes.has(mode)
-      and is_limit_fault(field, finding.satellite, mode, finding.fault.problem, finding.source)
+      and is_limit_fault(field, finding.satellite, mode, finding.fault.kind, finding.source)
   } else {
-    finding.fault.problem is :faulty_conversion
+    finding.fault.kind is :faulty_conversion
       and is_conversion_fault(field, finding.satellite, finding.source)
       and not accepts_conversion(field, finding.satellite)
   }
@@ -142,16 +142,16 @@ pub spec fn is_limit_fault(
   field: Field,
   satellite: Satellite,
   mode: Mode,
-  problem: Problem,
+  kind: FaultKind,
   source: Source?,
 ) -> Bool {
   opaque
-  if problem is :faulty_conversion { return is_hiding_fault(field, satellite, mode, source) }
+  if kind is :faulty_conversion { return is_hiding_fault(field, satellite, mode, source) }
 
   layout = layout_of(field, satellite) else return false
   :curve(curve) = conversion_of(field, satellite) else return false
   limits = limits_of(field, satellite, mode)
-  curve.domain.covers(layout.raws()) and match problem {
+  curve.domain.covers(layout.raws()) and match kind {
     :unreachable(alarm) => limits.on(alarm) is not none
       and not can_fire(layout, curve, limits, alarm)
       and (decides_values(field, satellite, source)
@@ -213,7 +213,7 @@ pub spec fn limit_line(field: Field, satellite: Satellite, mode: Mode, alarm: Al
 pub proof fn spares_working_alarms(fleet: Fleet, finding: Finding, raw: Raw, value: Ratio) {
   require fleet.packets.get(finding.fault.packet) is some(packet)
     and packet.fields.get(finding.fault.field) is some(field)
-    and finding.fault.problem is :unreachable(alarm)
+    and finding.fault.kind is :unreachable(alarm)
     and finding.mode is some(mode)
     and layout_of(field, finding.satellite) is some(layout)
     and layout.fits(raw)
@@ -224,7 +224,7 @@ pub proof fn spares_working_alarms(fleet: Fleet, finding: Finding, raw: Raw, val
   claim not is_true(fleet, finding)
 
   field = fleet.packets[finding.fault.packet].fields[finding.fault.field]
-  if finding.fault.problem is :unreachable(alarm)
+  if finding.fault.kind is :unreachable(alarm)
       and finding.mode is some(mode)
       and conversion_of(field, finding.satellite) is :curve(own)
       and limits_of(field, finding.satellite, mode).on(alarm) is some(limit) {
@@ -236,7 +236,7 @@ pub proof fn spares_working_alarms(fleet: Fleet, finding: Finding, raw: Raw, val
 // Nobody is told that an alarm is idle in a mode in which their satellite can send its field.
 pub proof fn spares_sent_alarms(fleet: Fleet, finding: Finding, situation: Situation) {
   require fleet.packets.get(finding.fault.packet) is some(packet)
-    and finding.fault.problem is :idle(_)
+    and finding.fault.kind is :idle(_)
     and finding.mode is some(mode)
     and 0 <= Int(mode) < fleet.modes.size
     and situation.is_in(Int(mode))
@@ -278,13 +278,13 @@ pub proof fn passes_only_working_alarms(
 pub proof fn spares_useful_warnings(fleet: Fleet, finding: Finding, raw: Raw) {
   require fleet.packets.get(finding.fault.packet) is some(packet)
     and packet.fields.get(finding.fault.field) is some(field)
-    and finding.fault.problem is :masked(side)
+    and finding.fault.kind is :masked(side)
     and finding.mode is some(mode)
     and is_only_yellow(field, finding.satellite, mode, side, raw)
   claim not is_true(fleet, finding)
 
   field = fleet.packets[finding.fault.packet].fields[finding.fault.field]
-  if finding.fault.problem is :masked(side)
+  if finding.fault.kind is :masked(side)
       and finding.mode is some(mode)
       and layout_of(field, finding.satellite) is some(layout)
       and conversion_of(field, finding.satellite) is :curve(own) {
@@ -381,7 +381,7 @@ pub proof fn passes_only_checked_limits(
 // Nobody who has accepted a conversion is left to guess why it's reported. The finding names a
 // mode, and some limit there has a number, and is cited.
 pub proof fn says_why_accepting_failed(fleet: Fleet, finding: Finding) {
-  require is_true(fleet, finding) and finding.fault.problem is :faulty_conversion
+  require is_true(fleet, finding) and finding.fault.kind is :faulty_conversion
   require accepts_conversion(
     fleet.packets[finding.fault.packet].fields[finding.fault.field],
     finding.satellite,
@@ -402,7 +402,7 @@ pub proof fn accepting_changes_nothing_else(before: Fleet, after: Fleet, finding
   require before.packets.get(finding.fault.packet) is some(one)
     and after.packets.get(finding.fault.packet) is some(other)
     and match_but_for_accepting(one, other, finding.satellite)
-    and if finding.fault.problem is :faulty_conversion {
+    and if finding.fault.kind is :faulty_conversion {
       finding.fault.field < one.fields.size
         and accepts_conversion(one.fields[finding.fault.field], finding.satellite)
           == accepts_conversion(other.fields[finding.fault.field], finding.satellite)
@@ -414,7 +414,7 @@ pub proof fn accepting_changes_nothing_else(before: Fleet, after: Fleet, finding
   (satellite, position) = (finding.satellite, finding.fault.field)
   sends_alike(one, other, satellite, position)
   cites_alike(one, other, satellite, position, finding.source)
-  if finding.fault.problem is :shared_bits(second) { sends_alike(one, other, satellite, second) }
+  if finding.fault.kind is :shared_bits(second) { sends_alike(one, other, satellite, second) }
 
   prove is_overlap(one, finding) == is_overlap(other, finding)
 
@@ -440,9 +440,9 @@ spec fn has_fault(
   fleet: Fleet,
   packet: Size,
   field: Size,
-  problem: Problem,
+  kind: FaultKind,
   satellite: Satellite,
   mode: Mode?,
 ) -> Bool {
-  is_true(fleet, Finding { fault: Fault { packet, field, problem }, satellite, mode, source: none })
+  is_true(fleet, Finding { fault: Fault { packet, field, kind }, satellite, mode, source: none })
 }

@@ -1,8 +1,25 @@
 // Reports the faults of a field's conversion and limits, with each satellite's own lines.
+//
+// A limit gets from its line to the report in five steps:
+// 1. A `Resolved` is a field on one satellite. It looks up the `Limits` that apply in a mode.
+// 2. alarms.judge maps those onto raw values. Its `Verdict` says which alarms are unreachable or
+//    masked, and whether any raw value is normal.
+// 3. flaws.stet words each thing that's wrong as a `Flaw`. That has a `FaultKind`, and names alarms
+//    but no lines, so it serves every satellite whose lines say the same.
+// 4. This module looks up one satellite's lines for those alarms. The explanation and the lines are
+//    a `Reason`, and a flaw with its reason is a `CitedFlaw`.
+// 5. The report lists the reason, with its satellites and modes, under a `Fault`, which is one kind
+//    of fault in one field.
+//
+// A `ConversionFault` is what's wrong with a conversion by itself. flaws.stet words that too, and
+// it goes straight into a reason, with no modes.
+//
+// A `Finding` is never built when the program runs. It's how claims speak of a report: one fault on
+// one satellite, with at most one mode and one cited line. rules.stet says which findings are true.
 import ./alarms { Alarm }
 import ./flaws { Examiner, Flaw, are_flaws_of, has_flaw }
 import ./fleet { Field }
-import ./report { Fault, Finding, Problem, Reason, Report }
+import ./report { Fault, Finding, FaultKind, Reason, Report }
 import ./resolved {
   Resolved, accepts_conversion, conversion_of, have_same_limits, is_in_doubt, layout_of, limits_of,
 }
@@ -13,6 +30,9 @@ part proofs/values
 
 // Some satellites that all send a field in the same modes.
 pub data Senders { satellites: List<Satellite>, modes: List<Mode> }
+
+// A flaw with the lines that one satellite has for it.
+data CitedFlaw { kind: FaultKind, reason: Reason }
 
 pub spec fn is_about(finding: Finding, packet: Size, field: Size, satellites: [Satellite]) -> Bool {
   finding.fault.packet == packet
@@ -50,13 +70,13 @@ pub fn check(field: Field, packet: Size, position: Size, senders: Senders, edit 
     }
 
     prove every satellite in group { are_together(groups, group[0], satellite) }
-    check_converted(field, packet, position, group, senders.modes, edit report)
+    check_same_convert_line(field, packet, position, group, senders.modes, edit report)
   }
 }
 
 // Checks satellites that have the same `convert` line. Each group of them is judged by its first
 // satellite, so it has to be split by every other setting that's read or cited.
-fn check_converted(
+fn check_same_convert_line(
   field: Field,
   packet: Size,
   position: Size,
@@ -90,7 +110,7 @@ fn check_converted(
     }
 
     prove every satellite in group { are_together(groups, group[0], satellite) }
-    check_conversion(field, packet, position, group, edit examiner, edit report)
+    report_faulty_conversion(field, packet, position, group, edit examiner, edit report)
   }
 
   spec before = report
@@ -105,7 +125,7 @@ fn check_converted(
     }
 
     prove every satellite in group { are_together(groups, group[0], satellite) }
-    check_limits(field, packet, position, group, modes, edit examiner, edit report)
+    report_limit_flaws(field, packet, position, group, modes, edit examiner, edit report)
   }
 }
 
@@ -124,7 +144,7 @@ fn split_by_limits(field: Field, modes: [Mode], edit groups: List<List<Satellite
   field.critical_above.split(edit groups, each_mode)
 }
 
-fn check_conversion(
+fn report_faulty_conversion(
   field: Field,
   packet: Size,
   position: Size,
@@ -139,7 +159,7 @@ fn check_conversion(
       == ((old report).has(finding)
         or (is_about(finding, packet, position, group)
           and finding.mode is none
-          and finding.fault.problem is :faulty_conversion
+          and finding.fault.kind is :faulty_conversion
           and not accepts_conversion(field, finding.satellite)
           and is_conversion_fault(field, finding.satellite, finding.source)))
   }
@@ -154,11 +174,11 @@ fn check_conversion(
   if not resolved.is_accepted()
       and examiner.conversion_fault(resolved.scale()) is some(explanation) {
     reason = Reason { explanation, sources: resolved.value_sources() }
-    report.add(Fault { packet, field: position, problem: :faulty_conversion }, reason, group)
+    report.add(Fault { packet, field: position, kind: :faulty_conversion }, reason, group)
   }
 }
 
-fn check_limits(
+fn report_limit_flaws(
   field: Field,
   packet: Size,
   position: Size,
@@ -180,9 +200,9 @@ fn check_limits(
           and is_value_fault(field, modes, finding)))
   }
 
-  faults = limit_faults(Resolved { field, satellite: group[0] }, modes, edit examiner)
-  for (problem, reason), faulty_in in faults {
-    report.add(Fault { packet, field: position, problem }, reason, group, faulty_in)
+  by_flaw = modes_by_cited_flaw(Resolved { field, satellite: group[0] }, modes, edit examiner)
+  for flaw, faulty_in in by_flaw {
+    report.add(Fault { packet, field: position, kind: flaw.kind }, flaw.reason, group, faulty_in)
   }
 
   prove every finding: Finding {
@@ -190,13 +210,13 @@ fn check_limits(
       == ((old report).has(finding)
         or (is_about(finding, packet, position, group)
           and finding.mode is some(mode)
-          and lists_in(faults, mode, finding.fault.problem, finding.source)))
+          and lists_in(by_flaw, mode, finding.fault.kind, finding.source)))
   }
 
   prove every finding: Finding {
     if group.has(finding.satellite) and finding.mode is some(mode) and modes.has(mode) {
-      is_limit_fault(field, finding.satellite, mode, finding.fault.problem, finding.source)
-        == is_limit_fault(field, group[0], mode, finding.fault.problem, finding.source)
+      is_limit_fault(field, finding.satellite, mode, finding.fault.kind, finding.source)
+        == is_limit_fault(field, group[0], mode, finding.fault.kind, finding.source)
     }
   } by {
     if finding.mode is some(mode) {
@@ -206,49 +226,48 @@ fn check_limits(
         mode,
         finding.satellite,
         mode,
-        finding.fault.problem,
+        finding.fault.kind,
         finding.source,
       )
     }
   }
 }
 
-// Returns each fault of the field's limits, with the modes that have it.
-fn limit_faults(
+// Returns each flaw in one satellite's limits, with the modes that have it.
+fn modes_by_cited_flaw(
   field: Resolved,
   modes: [Mode],
   edit examiner: Examiner,
-) -> Map<(Problem, Reason), List<Mode>> {
+) -> Map<CitedFlaw, List<Mode>> {
   proved require is_for(examiner, field.field, field.satellite)
   claim every _, faulty_in in result { faulty_in.size > 0 }
   claim every mode: Mode {
-    every problem: Problem {
+    every kind: FaultKind {
       every source: Source? {
-        lists_in(result, mode, problem, source)
-          == (modes.has(mode)
-            and is_limit_fault(field.field, field.satellite, mode, problem, source))
+        lists_in(result, mode, kind, source)
+          == (modes.has(mode) and is_limit_fault(field.field, field.satellite, mode, kind, source))
       }
     }
   }
 
-  var found = Map<(Problem, Reason), List<Mode>>()
+  var found = Map<CitedFlaw, List<Mode>>()
   groups = field.group_modes(modes)
   for at, alike in groups {
     invariant every mode: Mode {
-      every problem: Problem {
+      every kind: FaultKind {
         every source: Source? {
-          lists_in(found, mode, problem, source)
+          lists_in(found, mode, kind, source)
             == ((any done in groups[..at] { done.has(mode) })
-              and is_limit_fault(field.field, field.satellite, mode, problem, source))
+              and is_limit_fault(field.field, field.satellite, mode, kind, source))
         }
       }
     }
 
     prove every mode in alike {
-      every problem: Problem {
+      every kind: FaultKind {
         every source: Source? {
-          is_limit_fault(field.field, field.satellite, mode, problem, source)
-            == is_limit_fault(field.field, field.satellite, alike[0], problem, source)
+          is_limit_fault(field.field, field.satellite, mode, kind, source)
+            == is_limit_fault(field.field, field.satellite, alike[0], kind, source)
         }
       }
     } by {
@@ -258,70 +277,66 @@ fn limit_faults(
         alike[0],
         field.satellite,
         mode,
-        problem,
+        kind,
         source,
       )
     }
 
-    add_modes(edit found, faults_in(field, alike[0], edit examiner), alike)
+    add_modes(edit found, cited_flaws_in(field, alike[0], edit examiner), alike)
   }
 
   found
 }
 
-fn add_modes(
-  edit found: Map<(Problem, Reason), List<Mode>>,
-  faults: [(Problem, Reason)],
-  modes: [Mode],
-) {
+fn add_modes(edit found: Map<CitedFlaw, List<Mode>>, cited_flaws: [CitedFlaw], modes: [Mode]) {
   proved require modes.size > 0 and every _, faulty_in in found { faulty_in.size > 0 }
   claim every _, faulty_in in found { faulty_in.size > 0 }
   claim every mode: Mode {
-    every problem: Problem {
+    every kind: FaultKind {
       every source: Source? {
-        lists_in(found, mode, problem, source)
-          == (lists_in(old found, mode, problem, source)
-            or (modes.has(mode) and lists(faults, problem, source)))
+        lists_in(found, mode, kind, source)
+          == (lists_in(old found, mode, kind, source)
+            or (modes.has(mode) and lists(cited_flaws, kind, source)))
       }
     }
   }
 
-  for fault in faults { found.get_or_insert(fault, []).extend(modes) }
+  for flaw in cited_flaws { found.get_or_insert(flaw, []).extend(modes) }
 }
 
-fn faults_in(field: Resolved, mode: Mode, edit examiner: Examiner) -> List<(Problem, Reason)> {
+fn cited_flaws_in(field: Resolved, mode: Mode, edit examiner: Examiner) -> List<CitedFlaw> {
   proved require is_for(examiner, field.field, field.satellite)
-  claim every problem: Problem {
+  claim every kind: FaultKind {
     every source: Source? {
-      lists(result, problem, source)
-        == is_limit_fault(field.field, field.satellite, mode, problem, source)
+      lists(result, kind, source)
+        == is_limit_fault(field.field, field.satellite, mode, kind, source)
     }
   }
 
   flaws = examiner.flaws(field.scale(), field.limits(mode))
-  prove every problem: Problem {
+  prove every kind: FaultKind {
     every source: Source? {
-      is_limit_fault(field.field, field.satellite, mode, problem, source)
-        == cites_for(flaws, field.field, field.satellite, mode, problem, source)
+      is_limit_fault(field.field, field.satellite, mode, kind, source)
+        == cites_for(flaws, field.field, field.satellite, mode, kind, source)
     }
   } by {
-    flaws_decide(flaws, field.field, field.satellite, mode, problem, source)
+    flaws_decide(flaws, field.field, field.satellite, mode, kind, source)
   }
 
   cite(field, mode, flaws)
 }
 
-fn cite(field: Resolved, mode: Mode, flaws: [Flaw]) -> List<(Problem, Reason)> {
-  claim every problem: Problem {
+fn cite(field: Resolved, mode: Mode, flaws: [Flaw]) -> List<CitedFlaw> {
+  claim every kind: FaultKind {
     every source: Source? {
-      lists(result, problem, source)
-        == cites_for(flaws, field.field, field.satellite, mode, problem, source)
+      lists(result, kind, source)
+        == cites_for(flaws, field.field, field.satellite, mode, kind, source)
     }
   }
 
   flaws.map(flaw => {
     sources = sources_with(field, mode, flaw.cited)
-    (flaw.problem, Reason { explanation: flaw.explanation, sources })
+    CitedFlaw { kind: flaw.kind, reason: Reason { explanation: flaw.explanation, sources } }
   })
 }
 

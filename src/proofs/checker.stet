@@ -41,7 +41,7 @@ spec fn is_listed(
   finding: Finding,
 ) -> Bool {
   finding.mode is none
-    and finding.fault.problem is :shared_bits(other)
+    and finding.fault.kind is :shared_bits(other)
     and pairs_up(slots, clashes, finding.fault.field, other)
     and (decides_sending(packet, satellite, finding.fault.field, finding.source)
       or decides_sending(packet, satellite, other, finding.source))
@@ -66,7 +66,7 @@ proof fn lists_overlaps(
   require lay_out_alike(packet, satellite, finding.satellite)
   claim is_listed(packet, satellite, slots, clashes, finding) == is_overlap(packet, finding)
 
-  if finding.fault.problem is :shared_bits(other) {
+  if finding.fault.kind is :shared_bits(other) {
     field = finding.fault.field
     pairs_up_collisions(packet, satellite, slots, clashes, field, other)
     collides_alike(packet, satellite, finding.satellite, field, other)
@@ -160,7 +160,7 @@ spec fn follows_modes(
       == (modes.size == 0
         and not field.is_switched_off(satellite)
         and finding.mode is none
-        and finding.fault.problem is :never_sent
+        and finding.fault.kind is :never_sent
         and decides_sending(packet, satellite, finding.fault.field, finding.source))
 }
 

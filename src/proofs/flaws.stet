@@ -1,9 +1,9 @@
 part of flaws
 
 // With no alarm, this only says that the fault is there.
-pub spec fn has_flaw(flaws: [Flaw], problem: Problem, cited: Alarm?) -> Bool {
+pub spec fn has_flaw(flaws: [Flaw], kind: FaultKind, cited: Alarm?) -> Bool {
   any flaw in flaws {
-    flaw.problem == problem and if cited is some(alarm) { flaw.cited.has(alarm) } else { true }
+    flaw.kind == kind and if cited is some(alarm) { flaw.cited.has(alarm) } else { true }
   }
 }
 
@@ -14,10 +14,9 @@ pub spec fn are_flaws_of(
   is_accepted: Bool,
   limits: Limits,
 ) -> Bool {
-  every problem: Problem {
+  every kind: FaultKind {
     every cited: Alarm? {
-      has_flaw(flaws, problem, cited)
-        == is_flaw(layout, conversion, is_accepted, limits, problem, cited)
+      has_flaw(flaws, kind, cited) == is_flaw(layout, conversion, is_accepted, limits, kind, cited)
     }
   }
 }
@@ -28,13 +27,13 @@ pub spec fn is_flaw(
   conversion: Conversion,
   is_accepted: Bool,
   limits: Limits,
-  problem: Problem,
+  kind: FaultKind,
   cited: Alarm?,
 ) -> Bool {
   if conversion is :curve(curve) and curve.domain.covers(layout.raws()) {
-    is_flaw_on(layout, curve, limits, problem, cited)
+    is_flaw_on(layout, curve, limits, kind, cited)
   } else {
-    problem is :faulty_conversion
+    kind is :faulty_conversion
       and is_accepted
       and leaves_doubt(layout, conversion, limits)
       and if cited is some(alarm) { limits.on(alarm) is not none } else { true }
@@ -45,10 +44,10 @@ spec fn is_flaw_on(
   layout: Layout,
   curve: Curve,
   limits: Limits,
-  problem: Problem,
+  kind: FaultKind,
   cited: Alarm?,
 ) -> Bool {
-  match problem {
+  match kind {
     :unreachable(alarm) => limits.on(alarm) is not none
       and not can_fire(layout, curve, limits, alarm)
       and (cited is none or cited == alarm)

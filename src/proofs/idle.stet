@@ -9,7 +9,7 @@ pub spec fn is_idle_outside(
   finding: Finding,
 ) -> Bool {
   packet.fields.get(finding.fault.field) is some(field)
-    and finding.fault.problem is :idle(alarm)
+    and finding.fault.kind is :idle(alarm)
     and finding.mode is some(mode)
     and not sent_in.has(mode)
     and has_limit_for(field, finding.satellite, mode, alarm)

@@ -43,11 +43,11 @@ proof fn judges_alike(one: Field, other: Field, mode: Mode, finding: Finding) {
   claim is_in_doubt(one, finding.satellite, mode) == is_in_doubt(other, finding.satellite, mode)
   claim is_conversion_fault(one, finding.satellite, finding.source)
     == is_conversion_fault(other, finding.satellite, finding.source)
-  claim if finding.fault.problem is not :faulty_conversion
+  claim if finding.fault.kind is not :faulty_conversion
       or accepts_conversion(one, finding.satellite)
         == accepts_conversion(other, finding.satellite) {
-    is_limit_fault(one, finding.satellite, mode, finding.fault.problem, finding.source)
-      == is_limit_fault(other, finding.satellite, mode, finding.fault.problem, finding.source)
+    is_limit_fault(one, finding.satellite, mode, finding.fault.kind, finding.source)
+      == is_limit_fault(other, finding.satellite, mode, finding.fault.kind, finding.source)
   }
 
   prove identical(

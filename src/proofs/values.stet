@@ -11,18 +11,18 @@ spec fn is_about_any(
     and are_together(groups, finding.satellite, finding.satellite)
 }
 
-spec fn lists(faults: [(Problem, Reason)], problem: Problem, source: Source?) -> Bool {
-  any fault in faults { fault.0 == problem and fault.1.cites(source) }
+spec fn lists(cited_flaws: [CitedFlaw], kind: FaultKind, source: Source?) -> Bool {
+  any flaw in cited_flaws { flaw.kind == kind and flaw.reason.cites(source) }
 }
 
 spec fn lists_in(
-  faults: Map<(Problem, Reason), List<Mode>>,
+  by_flaw: Map<CitedFlaw, List<Mode>>,
   mode: Mode,
-  problem: Problem,
+  kind: FaultKind,
   source: Source?,
 ) -> Bool {
-  any fault, modes in faults {
-    fault.0 == problem and fault.1.cites(source) and modes.has(mode)
+  any flaw, modes in by_flaw {
+    flaw.kind == kind and flaw.reason.cites(source) and modes.has(mode)
   }
 }
 
@@ -32,13 +32,13 @@ proof fn has_same_limit_faults(
   mode: Mode,
   other: Satellite,
   other_mode: Mode,
-  problem: Problem,
+  kind: FaultKind,
   source: Source?,
 ) {
   claim if convert_alike(field, one, other)
       and have_same_limits(field, one, mode, other, other_mode) {
-    is_limit_fault(field, one, mode, problem, source)
-      == is_limit_fault(field, other, other_mode, problem, source)
+    is_limit_fault(field, one, mode, kind, source)
+      == is_limit_fault(field, other, other_mode, kind, source)
   }
 
   // The same lines give the same limits, and so the same alarms. Only the citations are left.
@@ -59,17 +59,17 @@ spec fn is_for(examiner: Examiner, field: Field, satellite: Satellite) -> Bool {
     and examiner.is_accepted == accepts_conversion(field, satellite)
 }
 
-// Whether one of the flaws is this problem, and cites this line on this satellite.
+// Whether one of the flaws is of this kind, and cites this line on this satellite.
 spec fn cites_for(
   flaws: [Flaw],
   field: Field,
   satellite: Satellite,
   mode: Mode,
-  problem: Problem,
+  kind: FaultKind,
   source: Source?,
 ) -> Bool {
   any flaw in flaws {
-    flaw.problem == problem
+    flaw.kind == kind
       and (decides_values(field, satellite, source)
         or any alarm in flaw.cited { source == limit_line(field, satellite, mode, alarm) })
   }
@@ -80,7 +80,7 @@ proof fn flaws_decide(
   field: Field,
   satellite: Satellite,
   mode: Mode,
-  problem: Problem,
+  kind: FaultKind,
   source: Source?,
 ) {
   require layout_of(field, satellite) is some(layout)
@@ -91,12 +91,12 @@ proof fn flaws_decide(
       accepts_conversion(field, satellite),
       limits_of(field, satellite, mode),
     )
-  claim is_limit_fault(field, satellite, mode, problem, source)
-    == cites_for(flaws, field, satellite, mode, problem, source)
+  claim is_limit_fault(field, satellite, mode, kind, source)
+    == cites_for(flaws, field, satellite, mode, kind, source)
 
-  prove cites_for(flaws, field, satellite, mode, problem, source)
-    == ((has_flaw(flaws, problem, none) and decides_values(field, satellite, source))
+  prove cites_for(flaws, field, satellite, mode, kind, source)
+    == ((has_flaw(flaws, kind, none) and decides_values(field, satellite, source))
       or any alarm: Alarm {
-        has_flaw(flaws, problem, alarm) and source == limit_line(field, satellite, mode, alarm)
+        has_flaw(flaws, kind, alarm) and source == limit_line(field, satellite, mode, alarm)
       })
 }
