@@ -25,7 +25,7 @@ pub fn check(fleet: Fleet) -> Report {
   // Nobody is sent to edit a line that's only for other satellites, or only for other modes.
   claim every finding: Finding {
     if result.has(finding) and finding.source is some(source) {
-      any field in fleet.packets[finding.fault.packet].fields {
+      any field in fleet.packets[finding.fault.packet_at].fields {
         field.has_line_for(finding.satellite, finding.mode, source)
       }
     }
@@ -34,31 +34,32 @@ pub fn check(fleet: Fleet) -> Report {
   }
 
   var report = Report.new()
-  for at in 0..fleet.packets.size {
+  for packet_at in 0..fleet.packets.size {
     invariant every finding: Finding {
-      report.has(finding) == (finding.fault.packet < at and is_true(fleet, finding))
+      report.has(finding) == (finding.fault.packet_at < packet_at and is_true(fleet, finding))
     }
 
-    check_packet(fleet, at, edit report)
+    check_packet(fleet, packet_at, edit report)
   }
 
   report
 }
 
-fn check_packet(fleet: Fleet, at: Size, edit report: Report) {
+fn check_packet(fleet: Fleet, packet_at: Size, edit report: Report) {
   claim every finding: Finding {
     report.has(finding)
-      == ((old report).has(finding) or (finding.fault.packet == at and is_true(fleet, finding)))
+      == ((old report).has(finding)
+        or (finding.fault.packet_at == packet_at and is_true(fleet, finding)))
   }
 
-  packet = fleet.packets[at]
+  packet = fleet.packets[packet_at]
   groups = group_by_layout(fleet, packet)
   var senders = List.filled(packet.fields.size, Map<List<Mode>, List<Satellite>>())
   for done, group in groups {
     invariant every finding: Finding {
       report.has(finding)
         == ((old report).has(finding)
-          or (finding.fault.packet == at
+          or (finding.fault.packet_at == packet_at
             and are_together(groups[..done], finding.satellite, finding.satellite)
             and (is_overlap(packet, finding) or has_faulty_sending(fleet, packet, finding))))
     }
@@ -71,48 +72,49 @@ fn check_packet(fleet: Fleet, at: Size, edit report: Report) {
 
     prove every other in group { are_together(groups, group[0], other) }
     conditions = presence.conditions(packet, group[0])
-    check_bits(fleet, at, group, conditions, edit report)
-    check_sending(fleet, at, group, conditions, edit senders, edit report)
+    check_bits(fleet, packet_at, group, conditions, edit report)
+    check_sending(fleet, packet_at, group, conditions, edit senders, edit report)
   }
 
-  check_values(packet, at, senders, edit report)
+  check_values(packet, packet_at, senders, edit report)
 }
 
 // Reports the fields that a group can never send. For the rest, it reports the group's idle alarms,
 // and adds it to their senders.
 fn check_sending(
   fleet: Fleet,
-  at: Size,
+  packet_at: Size,
   group: [Satellite],
   conditions: [Condition],
   edit senders: List<SendersByModes>,
   edit report: Report,
 ) {
-  proved require at < fleet.packets.size and senders.size == conditions.size
-  proved require are_conditions_of(conditions, fleet.packets[at], group)
+  proved require packet_at < fleet.packets.size and senders.size == conditions.size
+  proved require are_conditions_of(conditions, fleet.packets[packet_at], group)
   claim senders.size == old senders.size
   claim every finding: Finding {
     report.has(finding)
       == ((old report).has(finding)
-        or (finding.fault.packet == at
+        or (finding.fault.packet_at == packet_at
           and group.has(finding.satellite)
-          and has_faulty_sending(fleet, fleet.packets[at], finding)))
+          and has_faulty_sending(fleet, fleet.packets[packet_at], finding)))
   }
 
   claim every finding: Finding {
-    is_due(fleet.packets[at], senders, finding)
-      == (is_due(fleet.packets[at], old senders, finding)
-        or (group.has(finding.satellite) and has_faulty_values(fleet, fleet.packets[at], finding)))
+    is_due(fleet.packets[packet_at], senders, finding)
+      == (is_due(fleet.packets[packet_at], old senders, finding)
+        or (group.has(finding.satellite)
+          and has_faulty_values(fleet, fleet.packets[packet_at], finding)))
   }
 
-  packet = fleet.packets[at]
+  packet = fleet.packets[packet_at]
   satellite = group[0]
-  for position, condition in conditions {
+  for field_at, condition in conditions {
     invariant every finding: Finding {
       report.has(finding)
         == ((old report).has(finding)
-          or (finding.fault.packet == at
-            and finding.fault.field < position
+          or (finding.fault.packet_at == packet_at
+            and finding.fault.field_at < field_at
             and group.has(finding.satellite)
             and has_faulty_sending(fleet, packet, finding)))
     }
@@ -120,14 +122,14 @@ fn check_sending(
     invariant every finding: Finding {
       is_due(packet, senders, finding)
         == (is_due(packet, old senders, finding)
-          or (finding.fault.field < position
+          or (finding.fault.field_at < field_at
             and group.has(finding.satellite)
             and has_faulty_values(fleet, packet, finding)))
     }
 
     modes = presence.modes_of(fleet, condition)
     prove every finding: Finding {
-      if finding.fault.field == position and group.has(finding.satellite) {
+      if finding.fault.field_at == field_at and group.has(finding.satellite) {
         follows_modes(fleet, packet, satellite, modes, finding)
       }
     } by {
@@ -135,81 +137,81 @@ fn check_sending(
     }
 
     if not modes.is_empty() {
-      add_senders(packet, position, modes, group, edit senders)
-      idle.check(fleet, at, position, group, condition, modes, edit report)
-    } else if not packet.fields[position].is_switched_off(satellite) {
-      reason = impossible_reason(packet, satellite, position, condition)
-      report.add(Fault { packet: at, field: position, kind: :never_sent }, reason, group)
+      add_senders(packet, field_at, modes, group, edit senders)
+      idle.check(fleet, packet_at, field_at, group, condition, modes, edit report)
+    } else if not packet.fields[field_at].is_switched_off(satellite) {
+      reason = impossible_reason(packet, satellite, field_at, condition)
+      report.add(Fault { packet_at, field_at, kind: :never_sent }, reason, group)
     }
   }
 }
 
 fn add_senders(
   packet: Packet,
-  position: Size,
+  field_at: Size,
   modes: List<Mode>,
   group: [Satellite],
   edit senders: List<SendersByModes>,
 ) {
-  proved require position < packet.fields.size
+  proved require field_at < packet.fields.size
   claim senders.size == old senders.size
   claim every finding: Finding {
     is_due(packet, senders, finding)
       == (is_due(packet, old senders, finding)
-        or (finding.fault.field == position
+        or (finding.fault.field_at == field_at
           and group.has(finding.satellite)
-          and is_value_fault(packet.fields[position], modes, finding)))
+          and is_value_fault(packet.fields[field_at], modes, finding)))
   }
 
-  senders[position].get_or_insert(modes, []).extend(group)
+  senders[field_at].get_or_insert(modes, []).extend(group)
 }
 
 fn impossible_reason(
   packet: Packet,
   satellite: Satellite,
-  position: Size,
+  field_at: Size,
   condition: Condition,
 ) -> Reason {
-  proved require is_condition_of(condition, packet, satellite, position)
+  proved require is_condition_of(condition, packet, satellite, field_at)
   claim every source: Source? {
-    result.cites(source) == decides_sending(packet, satellite, position, source)
+    result.cites(source) == decides_sending(packet, satellite, field_at, source)
   }
 
   Reason {
     explanation: presence.explain_impossible(packet, satellite, condition),
-    sources: presence.deciding_sources(packet, satellite, position, condition),
+    sources: presence.deciding_sources(packet, satellite, field_at, condition),
   }
 }
 
-fn check_values(packet: Packet, at: Size, senders: [SendersByModes], edit report: Report) {
+fn check_values(packet: Packet, packet_at: Size, senders: [SendersByModes], edit report: Report) {
   claim every finding: Finding {
     report.has(finding)
       == ((old report).has(finding)
-        or (finding.fault.packet == at and is_due(packet, senders, finding)))
+        or (finding.fault.packet_at == packet_at and is_due(packet, senders, finding)))
   }
 
-  for position, field in packet.fields {
+  for field_at, field in packet.fields {
     invariant every finding: Finding {
       report.has(finding)
         == ((old report).has(finding)
-          or (finding.fault.packet == at
-            and finding.fault.field < position
+          or (finding.fault.packet_at == packet_at
+            and finding.fault.field_at < field_at
             and is_due(packet, senders, finding)))
     }
 
     spec before = report
-    by_modes = senders[position]
+    by_modes = senders[field_at]
     for modes, satellites in by_modes {
       invariant every finding: Finding {
         report.has(finding)
           == (before.has(finding) or any done, listed in by_modes {
             not _rest.has(done)
-              and is_about(finding, at, position, listed)
+              and is_about(finding, packet_at, field_at, listed)
               and is_value_fault(field, done, finding)
           })
       }
 
-      values.check(field, at, position, Senders { satellites, modes }, edit report)
+      values.check(field, packet_at, field_at, Senders { satellites, modes }, edit report)
     }
   }
 }
@@ -243,22 +245,22 @@ fn group_by_layout(fleet: Fleet, packet: Packet) -> List<List<Satellite>> {
 
 fn check_bits(
   fleet: Fleet,
-  at: Size,
+  packet_at: Size,
   group: [Satellite],
   conditions: [Condition],
   edit report: Report,
 ) {
-  proved require at < fleet.packets.size and group.size > 0
-  proved require are_conditions_of(conditions, fleet.packets[at], group)
+  proved require packet_at < fleet.packets.size and group.size > 0
+  proved require are_conditions_of(conditions, fleet.packets[packet_at], group)
   claim every finding: Finding {
     report.has(finding)
       == ((old report).has(finding)
-        or (finding.fault.packet == at
+        or (finding.fault.packet_at == packet_at
           and group.has(finding.satellite)
-          and is_overlap(fleet.packets[at], finding)))
+          and is_overlap(fleet.packets[packet_at], finding)))
   }
 
-  packet = fleet.packets[at]
+  packet = fleet.packets[packet_at]
   satellite = group[0]
   slots = slots_of(packet, satellite, conditions)
   clashes = overlap.clashes(slots)
@@ -266,15 +268,15 @@ fn check_bits(
     invariant every finding: Finding {
       report.has(finding)
         == ((old report).has(finding)
-          or (finding.fault.packet == at
+          or (finding.fault.packet_at == packet_at
             and group.has(finding.satellite)
             and is_listed(packet, satellite, slots, clashes[..done], finding)))
     }
 
     (left, right) = (slots[clash.left], slots[clash.right])
-    (first, second) = (min(left.field, right.field), max(left.field, right.field))
+    (first, second) = (min(left.field_at, right.field_at), max(left.field_at, right.field_at))
     reason = overlap_reason(fleet, packet, satellite, left, right, clash.example)
-    report.add(Fault { packet: at, field: first, kind: :shared_bits(second) }, reason, group)
+    report.add(Fault { packet_at, field_at: first, kind: :shared_bits(second) }, reason, group)
   }
 
   prove every finding: Finding {
@@ -289,8 +291,8 @@ fn check_bits(
 // In the order of their first bits.
 fn slots_of(packet: Packet, satellite: Satellite, conditions: [Condition]) -> List<Slot> {
   proved require conditions.size == packet.fields.size
-  proved require every field, condition in conditions {
-    is_condition_of(condition, packet, satellite, field)
+  proved require every field_at, condition in conditions {
+    is_condition_of(condition, packet, satellite, field_at)
   }
 
   claim are_slots_of(result, packet, satellite)
@@ -298,10 +300,10 @@ fn slots_of(packet: Packet, satellite: Satellite, conditions: [Condition]) -> Li
     every i in 0..j { result[i].layout.first <= result[j].layout.first }
   }
 
-  var slots = List.filled_by(conditions.size, field => Slot {
-    field,
-    layout: packet.fields[field].layout_on(satellite).content,
-    condition: conditions[field],
+  var slots = List.filled_by(conditions.size, field_at => Slot {
+    field_at,
+    layout: packet.fields[field_at].layout_on(satellite).content,
+    condition: conditions[field_at],
   })
 
   slots.sort_by(slot => slot.layout.first)
@@ -319,20 +321,21 @@ fn overlap_reason(
   proved require is_slot_of(left, packet, satellite) and is_slot_of(right, packet, satellite)
   claim every source: Source? {
     result.cites(source)
-      == (decides_sending(packet, satellite, left.field, source)
-        or decides_sending(packet, satellite, right.field, source))
+      == (decides_sending(packet, satellite, left.field_at, source)
+        or decides_sending(packet, satellite, right.field_at, source))
   }
 
-  (first, second) = (min(left.field, right.field), max(left.field, right.field))
+  (first, second) = (min(left.field_at, right.field_at), max(left.field_at, right.field_at))
   bits = left.layout.shared_with(right.layout) else panic("fields that clash share a bit")
-  tested = left.condition.and_also(right.condition).tested_fields().filter(field => field != first)
+  tested =
+    left.condition.and_also(right.condition).tested_fields().filter(field_at => field_at != first)
   cited = [first, second] + tested
-  prove every field: Size {
-    cited.has(field)
-      == (field == left.field
-        or field == right.field
-        or depends_on(packet, satellite, left.field, field)
-        or depends_on(packet, satellite, right.field, field))
+  prove every field_at: Size {
+    cited.has(field_at)
+      == (field_at == left.field_at
+        or field_at == right.field_at
+        or depends_on(packet, satellite, left.field_at, field_at)
+        or depends_on(packet, satellite, right.field_at, field_at))
   }
 
   Reason {

@@ -28,10 +28,10 @@ pub spec fn Condition.can_hold_in(self, mode: Int) -> Bool {
   any situation: Situation { @holds(situation) and situation.is_in(mode) }
 }
 
-pub spec fn Condition.tests(self, field: Size) -> Bool { @allowed.has(:field(field)) }
+pub spec fn Condition.tests(self, field_at: Size) -> Bool { @allowed.has(:field(field_at)) }
 
 pub fn Condition.always() -> Condition {
-  claim every field: Size { not result.tests(field) }
+  claim every field_at: Size { not result.tests(field_at) }
   claim every situation: Situation { result.holds(situation) }
 
   Condition { allowed: Map() }
@@ -39,7 +39,7 @@ pub fn Condition.always() -> Condition {
 
 // In the packet's order.
 pub fn Condition.tested_fields(self) -> List<Size> {
-  claim every field: Size { result.has(field) == @tests(field) }
+  claim every field_at: Size { result.has(field_at) == @tests(field_at) }
 
   @allowed.filter_map((subject, _) => if subject is :field(at) { at } else { none }).sorted()
 }
@@ -49,8 +49,8 @@ pub fn Condition.restrict(edit self, subject: Subject, allowed: RawSet) {
     @holds(situation) == ((old self).holds(situation) and situation.passes(subject, allowed))
   }
 
-  claim every field: Size {
-    @tests(field) == ((old self).tests(field) or subject == :field(field))
+  claim every field_at: Size {
+    @tests(field_at) == ((old self).tests(field_at) or subject == :field(field_at))
   }
 
   @allowed[subject] = if @allowed.get(subject) is some(so_far) {
@@ -65,12 +65,15 @@ pub fn Condition.and_also(self, other: Condition) -> Condition {
     result.holds(situation) == (@holds(situation) and other.holds(situation))
   }
 
-  claim every field: Size { result.tests(field) == (@tests(field) or other.tests(field)) }
+  claim every field_at: Size {
+    result.tests(field_at) == (@tests(field_at) or other.tests(field_at))
+  }
 
   var both = copy self
   for subject, allowed in other.allowed {
-    invariant every field: Size {
-      both.tests(field) == (@tests(field) or (other.tests(field) and not _rest.has(:field(field))))
+    invariant every field_at: Size {
+      both.tests(field_at)
+        == (@tests(field_at) or (other.tests(field_at) and not _rest.has(:field(field_at))))
     }
 
     both.restrict(subject, allowed)

@@ -65,7 +65,7 @@ pub fn Field.limit(self, alarm: Alarm) -> edit Setting<Fraction?> {
 
 pub data Packet { name: Text, fields: List<Field> = [] }
 
-pub fn Packet.name_of(self, field: Size) -> Text { "{@name}.{@fields[field].name}" }
+pub fn Packet.name_of(self, field_at: Size) -> Text { "{@name}.{@fields[field_at].name}" }
 
 // A line that states a setting.
 pub data Citation { place: Place, is_override: Bool, quote: Text }

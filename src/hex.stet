@@ -26,8 +26,8 @@ pub fn check(fleet: Fleet) -> List<Complaint> {
 
       for scope, stated in field.sending.statements {
         :when(_, highest_hex) = stated.content else continue
-        for position, hex in highest_hex {
-          tested = packet.fields[position]
+        for field_at, hex in highest_hex {
+          tested = packet.fields[field_at]
           satellite = misread_on(fleet, field.sending, scope, hex, tested) else continue
           message = explain(fleet, hex, tested, satellite)
           complaints.push(Complaint { source: stated.source, message })

@@ -14,44 +14,44 @@ part proofs/idle
 // Checks one field on satellites that lay its packet out alike, and send it in `sent_in`.
 pub fn check(
   fleet: Fleet,
-  at: Size,
-  position: Size,
+  packet_at: Size,
+  field_at: Size,
   group: [Satellite],
   condition: Condition,
   sent_in: [Mode],
   edit report: Report,
 ) {
-  proved require at < fleet.packets.size and position < fleet.packets[at].fields.size
+  proved require packet_at < fleet.packets.size and field_at < fleet.packets[packet_at].fields.size
   proved require group.size > 0 and sent_in.is_sorted()
-  proved require is_condition_of(condition, fleet.packets[at], group[0], position)
+  proved require is_condition_of(condition, fleet.packets[packet_at], group[0], field_at)
   claim every finding: Finding {
     report.has(finding)
       == ((old report).has(finding)
-        or (is_about(finding, at, position, group)
-          and is_idle_outside(fleet.packets[at], group[0], sent_in, finding)))
+        or (is_about(finding, packet_at, field_at, group)
+          and is_idle_outside(fleet.packets[packet_at], group[0], sent_in, finding)))
   }
 
-  packet = fleet.packets[at]
+  packet = fleet.packets[packet_at]
   for done, alarm in all_alarms {
     invariant every finding: Finding {
       report.has(finding)
         == ((old report).has(finding)
-          or (is_about(finding, at, position, group)
+          or (is_about(finding, packet_at, field_at, group)
             and finding.fault.kind is :idle(checked)
             and all_alarms[..done].has(checked)
             and is_idle_outside(packet, group[0], sent_in, finding)))
     }
 
-    limit = packet.fields[position].limit(alarm)
+    limit = packet.fields[field_at].limit(alarm)
     silent_in = silent_modes(limit, sent_in)
     if silent_in.is_empty() { continue }
 
     sending = Reason {
       explanation: "It's sent only in {fleet.name_modes(sent_in)}.",
-      sources: presence.deciding_sources(packet, group[0], position, condition),
+      sources: presence.deciding_sources(packet, group[0], field_at, condition),
     }
 
-    fault = Fault { packet: at, field: position, kind: :idle(alarm) }
+    fault = Fault { packet_at, field_at, kind: :idle(alarm) }
     report_limits(limit, silent_in, group, fault, sending, edit report)
   }
 }

@@ -10,10 +10,12 @@ import ./setting { Mode, Satellite }
 pub fn render(fleet: Fleet, satellite: Satellite) -> Text {
   var sections = List<Text>()
   for packet in fleet.packets {
-    for position, condition in presence.conditions(packet, satellite) {
-      field = Resolved { field: packet.fields[position], satellite }
-      heading = "{packet.name_of(position)} (raw {field.raws()})\n"
-      sections.push(heading + render_settings(fleet, field) + render_modes(fleet, field, condition))
+    for field_at, condition in presence.conditions(packet, satellite) {
+      resolved = Resolved { field: packet.fields[field_at], satellite }
+      heading = "{packet.name_of(field_at)} (raw {resolved.raws()})\n"
+      sections.push(
+        heading + render_settings(fleet, resolved) + render_modes(fleet, resolved, condition)
+      )
     }
   }
 
@@ -35,11 +37,11 @@ fn render_settings(fleet: Fleet, resolved: Resolved) -> Text {
   text
 }
 
-fn render_modes(fleet: Fleet, field: Resolved, condition: Condition) -> Text {
+fn render_modes(fleet: Fleet, resolved: Resolved, condition: Condition) -> Text {
   sent_in = presence.modes_of(fleet, condition)
   var text = ""
-  for modes in field.group_modes(sent_in) {
-    text.add("  in {fleet.name_modes(modes)}:\n{render_limits(fleet, field, modes[0])}")
+  for modes in resolved.group_modes(sent_in) {
+    text.add("  in {fleet.name_modes(modes)}:\n{render_limits(fleet, resolved, modes[0])}")
   }
 
   silent_in = fleet.all_modes().filter(mode => not sent_in.has(mode))
@@ -50,14 +52,14 @@ fn render_modes(fleet: Fleet, field: Resolved, condition: Condition) -> Text {
   text
 }
 
-fn render_limits(fleet: Fleet, field: Resolved, mode: Mode) -> Text {
-  mapping = field.mapping(mode) else return "    unknown, because the conversion is faulty\n"
+fn render_limits(fleet: Fleet, resolved: Resolved, mode: Mode) -> Text {
+  mapping = resolved.mapping(mode) else return "    unknown, because the conversion is faulty\n"
   var text = "    normal: {name_raws(mapping.normal)}\n"
   for alarm in all_alarms {
-    source = field.limit_source(alarm, mode) else continue
+    source = resolved.limit_source(alarm, mode) else continue
     name = "{alarm.qualifier()}{alarm.side().name}"
-    row = if field.limit(alarm, mode) is some(limit) {
-      "{name} {field.scale().with_unit(limit)}: {name_raws(mapping.firing(alarm))}"
+    row = if resolved.limit(alarm, mode) is some(limit) {
+      "{name} {resolved.scale().with_unit(limit)}: {name_raws(mapping.firing(alarm))}"
     } else {
       "{name}: turned off"
     }

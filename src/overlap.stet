@@ -3,7 +3,7 @@ import ./condition { Condition, Situation }
 import ./layout { Layout }
 
 // A field as one satellite sends it.
-pub data Slot { field: Size, layout: Layout, condition: Condition }
+pub data Slot { field_at: Size, layout: Layout, condition: Condition }
 
 // The two are positions in the list of slots. `example` is a situation in which both are sent.
 pub data Clash { left: Size, right: Size, example: Situation }

@@ -20,16 +20,16 @@ pub spec fn lay_out_alike(packet: Packet, one: Satellite, other: Satellite) -> B
 pub spec fn is_sent(
   packet: Packet,
   satellite: Satellite,
-  field: Int,
+  field_at: Int,
   situation: Situation,
 ) -> Bool {
-  decreases field
+  decreases field_at
 
-  if field < 0 or field >= packet.fields.size { return false }
-  match packet.fields[field].sending.resolve(satellite)?.content {
+  if field_at < 0 or field_at >= packet.fields.size { return false }
+  match packet.fields[field_at].sending.resolve(satellite)?.content {
     none => true
     :switched_off => false
-    :when(own, _) => own.holds(situation) and every tested in 0..field {
+    :when(own, _) => own.holds(situation) and every tested in 0..field_at {
       if own.tests(tested) {
         is_sent(packet, satellite, tested, situation) and fits(packet, satellite, tested, situation)
       }
@@ -37,20 +37,20 @@ pub spec fn is_sent(
   }
 }
 
-spec fn fits(packet: Packet, satellite: Satellite, field: Size, situation: Situation) -> Bool {
-  packet.fields.get(field) is some(tested)
+spec fn fits(packet: Packet, satellite: Satellite, field_at: Size, situation: Situation) -> Bool {
+  packet.fields.get(field_at) is some(tested)
     and layout_of(tested, satellite) is some(layout)
-    and situation.values.get(:field(field)) is some(raw)
+    and situation.values.get(:field(field_at)) is some(raw)
     and layout.fits(raw)
 }
 
 // Whether a field's condition tests another, directly or through the fields that it tests.
-pub spec fn depends_on(packet: Packet, satellite: Satellite, field: Int, other: Size) -> Bool {
-  decreases field
+pub spec fn depends_on(packet: Packet, satellite: Satellite, field_at: Int, other: Size) -> Bool {
+  decreases field_at
 
-  0 <= field < packet.fields.size
-    and packet.fields[field].sending.resolve(satellite)?.content is :when(own, _)
-    and any tested in 0..field {
+  0 <= field_at < packet.fields.size
+    and packet.fields[field_at].sending.resolve(satellite)?.content is :when(own, _)
+    and any tested in 0..field_at {
       own.tests(tested) and (tested == other or depends_on(packet, satellite, tested, other))
     }
 }
@@ -59,13 +59,13 @@ pub spec fn is_condition_of(
   condition: Condition,
   packet: Packet,
   satellite: Satellite,
-  field: Int,
+  field_at: Int,
 ) -> Bool {
   (every situation: Situation {
-    condition.holds(situation) == is_sent(packet, satellite, field, situation)
+    condition.holds(situation) == is_sent(packet, satellite, field_at, situation)
   })
     and every other: Size {
-      condition.tests(other) == depends_on(packet, satellite, field, other)
+      condition.tests(other) == depends_on(packet, satellite, field_at, other)
     }
 }
 
@@ -73,7 +73,9 @@ pub spec fn is_condition_of(
 // has to be sent too, with a value that fits.
 pub fn conditions(packet: Packet, satellite: Satellite) -> List<Condition> {
   claim result.size == packet.fields.size
-  claim every field, condition in result { is_condition_of(condition, packet, satellite, field) }
+  claim every field_at, condition in result {
+    is_condition_of(condition, packet, satellite, field_at)
+  }
 
   var conditions = List<Condition>()
   for _ in packet.fields {
@@ -85,8 +87,8 @@ pub fn conditions(packet: Packet, satellite: Satellite) -> List<Condition> {
 
 // `earlier` has the whole conditions of the fields above this one.
 fn next_condition(packet: Packet, satellite: Satellite, earlier: [Condition]) -> Condition {
-  proved require every field, condition in earlier {
-    is_condition_of(condition, packet, satellite, field)
+  proved require every field_at, condition in earlier {
+    is_condition_of(condition, packet, satellite, field_at)
   }
 
   claim is_condition_of(result, packet, satellite, earlier.size)
@@ -148,21 +150,21 @@ pub fn modes_of(fleet: Fleet, condition: Condition) -> List<Mode> {
 }
 
 // Whether this is the line that gives a field its bits, or the one that says when it's sent.
-pub spec fn places(packet: Packet, satellite: Satellite, field: Size, source: Source) -> Bool {
-  packet.fields.get(field) is some(placed)
+pub spec fn places(packet: Packet, satellite: Satellite, field_at: Size, source: Source) -> Bool {
+  packet.fields.get(field_at) is some(placed)
     and (placed.layout.resolve(satellite)?.source == source
       or placed.sending.resolve(satellite)?.source == source)
 }
 
 // The lines that say where and when some fields are sent.
-pub fn sources(packet: Packet, satellite: Satellite, fields: [Size]) -> List<Source> {
+pub fn sources(packet: Packet, satellite: Satellite, positions: [Size]) -> List<Source> {
   claim every source: Source {
-    result.has(source) == any field in fields { places(packet, satellite, field, source) }
+    result.has(source) == any field_at in positions { places(packet, satellite, field_at, source) }
   }
 
   var sources = List<Source>()
-  for position in fields {
-    field = packet.fields[position]
+  for field_at in positions {
+    field = packet.fields[field_at]
     sources.push(field.layout_on(satellite).source)
     if field.sending.resolve(satellite) is some(stated) { sources.push(stated.source) }
   }
@@ -174,15 +176,15 @@ pub fn sources(packet: Packet, satellite: Satellite, fields: [Size]) -> List<Sou
 pub fn deciding_sources(
   packet: Packet,
   satellite: Satellite,
-  position: Size,
+  field_at: Size,
   condition: Condition,
 ) -> List<Source> {
-  proved require is_condition_of(condition, packet, satellite, position)
+  proved require is_condition_of(condition, packet, satellite, field_at)
   claim every source: Source {
-    result.has(source) == decides_sending(packet, satellite, position, source)
+    result.has(source) == decides_sending(packet, satellite, field_at, source)
   }
 
-  sources(packet, satellite, [position] + condition.tested_fields())
+  sources(packet, satellite, [field_at] + condition.tested_fields())
 }
 
 // Says why a condition can't hold.

@@ -155,9 +155,9 @@ fn Reader.declare(edit self, block: Block) {
       @fields.push(Names { kind: "field" })
     }
     :field(name) => {
-      packet = @packet_of(block)
-      @fields[packet].declare(name, place)
-      @fleet.packets[packet].fields.push(Field { name })
+      packet_at = @packet_of(block)
+      @fields[packet_at].declare(name, place)
+      @fleet.packets[packet_at].fields.push(Field { name })
       if not block.clauses.any(clause => clause.1 is :bits(_)) {
         fail Invalid { message: "field '{name}' has no 'bits' line" }
       }
@@ -187,20 +187,20 @@ fn Reader.check_complete(edit self) {
 }
 
 // The field that a block is about. A definition names no satellites.
-data Target { packet: Size, field: Size, satellites: List<Satellite> }
+data Target { packet_at: Size, field_at: Size, satellites: List<Satellite> }
 
 fn Reader.apply_block(edit self, block: Block) {
   claim if @mistakes.is_empty() { (old @mistakes).is_empty() and is_all_applied() }
 
-  (packet, field_name, satellite_names) = match block.head {
+  (packet_at, field_name, satellite_names) = match block.head {
     :field(name) => (@packet_of(block), name, List<Str>())
     :override(target) => (@packets.find(target.packet), target.field, copy target.satellites)
     :satellites(_) | :modes(_) | :packet(_) | :clause(_) => return
   }
 
-  field = @fields[packet].find(field_name)
+  field_at = @fields[packet_at].find(field_name)
   satellites = satellite_names.map(name => Satellite(@satellites.find(name)))
-  target = Target { packet, field, satellites }
+  target = Target { packet_at, field_at, satellites }
   for (line, clause) in block.clauses {
     @apply(target, line, clause) catch failure {
       match failure {
@@ -236,7 +236,7 @@ fn Reader.apply(edit self, target: Target, line: Line, clause: Clause) {
     :switched_off
   }
 
-  edit field = @fleet.packets[target.packet].fields[target.field]
+  edit field = @fleet.packets[target.packet_at].fields[target.field_at]
   match clause {
     :bits(layout) => state(edit field.layout, scopes, source, layout)
     :sent(..) | :sent_never => state(edit field.sending, scopes, source, sending)
@@ -264,19 +264,19 @@ fn state<T: Owned>(edit setting: Setting<T>, scopes: [Scope], source: Source, ta
 fn Reader.condition(self, target: Target, tests: [Test], mode_names: [Str]) -> Condition {
   var asked = Map<Size, List<RawSet>>()
   for test in tests {
-    field = @fields[target.packet].find(test.field)
-    if field >= target.field {
+    field_at = @fields[target.packet_at].find(test.field)
+    if field_at >= target.field_at {
       fail Invalid {
         message: "a condition can only test a field that's defined above its own, and '{test.field}' isn't",
       }
     }
 
-    asked.get_or_insert(field, []).push(test.allowed)
+    asked.get_or_insert(field_at, []).push(test.allowed)
   }
 
   var condition = Condition.always()
-  for field, sets in asked {
-    condition.restrict(:field(field), RawSet.intersection_of(sets))
+  for field_at, sets in asked {
+    condition.restrict(:field(field_at), RawSet.intersection_of(sets))
   }
 
   var modes = RawSet.empty()
@@ -292,7 +292,7 @@ fn Reader.highest_hex(self, target: Target, tests: [Test]) -> Map<Size, Hex> {
   var highest = Map<Size, Hex>()
   for test in tests {
     written = test.highest_hex else continue
-    edit so_far = highest.get_or_insert(@fields[target.packet].find(test.field), written)
+    edit so_far = highest.get_or_insert(@fields[target.packet_at].find(test.field), written)
     if written.raw > so_far.raw { so_far = written }
   }
 

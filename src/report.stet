@@ -14,7 +14,8 @@ pub type FaultKind =
   | masked(Side)
 
 // What a heading of the report is about. values.stet says how a limit comes to be listed under one.
-pub data Fault { packet: Size, field: Size, kind: FaultKind }
+// Here and elsewhere, `packet_at` is a position in the fleet, and `field_at` is one in that packet.
+pub data Fault { packet_at: Size, field_at: Size, kind: FaultKind }
 
 // Satellites can have one fault for different reasons, as when each has its own calibration.
 pub data Reason { explanation: Text, sources: List<Source> }
@@ -104,7 +105,8 @@ proof fn has_a_finding(report: Report) {
 // Faults come in the order of their fields.
 pub fn Report.render(self, fleet: Fleet) -> Text {
   var text = "", affected = Set<Satellite>()
-  for fault in @faults.keys().sorted_by(fault => (fault.packet, fault.field, fault.kind.order())) {
+  for fault in @faults.keys()
+      .sorted_by(fault => (fault.packet_at, fault.field_at, fault.kind.order())) {
     var cases = @faults[fault].map((case, satellites) => (case, satellites.sorted()))
     cases.sort_by(((case, satellites)) => (satellites[0], case.modes[..]))
     satellites = Set.of(cases.flat_map(case => case.1))
@@ -140,10 +142,10 @@ fn FaultKind.order(self) -> (Int, Int) {
 }
 
 fn headline(fleet: Fleet, fault: Fault) -> Text {
-  name = fleet.packets[fault.packet].name_of(fault.field)
+  name = fleet.packets[fault.packet_at].name_of(fault.field_at)
   match fault.kind {
     :shared_bits(other) =>
-      "shared bits: {name} overlaps {fleet.packets[fault.packet].name_of(other)}"
+      "shared bits: {name} overlaps {fleet.packets[fault.packet_at].name_of(other)}"
     :never_sent => "impossible condition: {name} is never sent"
     :faulty_conversion => "faulty conversion: {name}"
     :no_normal_range => "no normal range: {name} always warns"

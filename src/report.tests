@@ -14,14 +14,14 @@ test "a clean report says how much was checked" {
 test "satellites are grouped by fault, and then by reason, whatever order they're found in" {
   (a, b, c) = (Satellite(0), Satellite(1), Satellite(2))
   (day, night) = (Mode(0), Mode(1))
-  high = Fault { packet: 0, field: 1, kind: :unreachable(:warning(:above)) }
+  high = Fault { packet_at: 0, field_at: 1, kind: :unreachable(:warning(:above)) }
   shared = Reason { explanation: "One reason.", sources: [Source(1)] }
 
   var report = Report.new()
   report.add(high, Reason { explanation: "Another.", sources: [] }, [b], [night])
   report.add(high, shared, [c], [night, day])
   report.add(high, shared, [a], [day, night])
-  report.add(Fault { packet: 0, field: 0, kind: :faulty_conversion }, shared, [a, b, c])
+  report.add(Fault { packet_at: 0, field_at: 0, kind: :faulty_conversion }, shared, [a, b, c])
   expect report.render(three_satellites()) == """
     faulty conversion: p.x (3 of 3 satellites)
       every satellite:

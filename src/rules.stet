@@ -17,7 +17,7 @@ part proofs/rules
 // checker.check is proved to give exactly the findings for which this holds.
 pub spec fn is_true(fleet: Fleet, finding: Finding) -> Bool {
   fleet.has(finding.satellite)
-    and fleet.packets.get(finding.fault.packet) is some(packet)
+    and fleet.packets.get(finding.fault.packet_at) is some(packet)
     and (is_overlap(packet, finding)
       or is_impossible(fleet, packet, finding)
       or has_faulty_values(fleet, packet, finding)
@@ -28,39 +28,44 @@ pub spec fn is_sent_in(
   fleet: Fleet,
   packet: Packet,
   satellite: Satellite,
-  field: Size,
+  field_at: Size,
   mode: Mode,
 ) -> Bool {
   0 <= Int(mode) < fleet.modes.size and any situation: Situation {
-    situation.is_in(Int(mode)) and is_sent(packet, satellite, field, situation)
+    situation.is_in(Int(mode)) and is_sent(packet, satellite, field_at, situation)
   }
 }
 
-pub spec fn is_ever_sent(fleet: Fleet, packet: Packet, satellite: Satellite, field: Size) -> Bool {
-  any mode: Mode { is_sent_in(fleet, packet, satellite, field, mode) }
+pub spec fn is_ever_sent(
+  fleet: Fleet,
+  packet: Packet,
+  satellite: Satellite,
+  field_at: Size,
+) -> Bool {
+  any mode: Mode { is_sent_in(fleet, packet, satellite, field_at, mode) }
 }
 
 // Whether a finding about an impossible condition is true.
 pub spec fn is_impossible(fleet: Fleet, packet: Packet, finding: Finding) -> Bool {
   finding.mode is none
     and finding.fault.kind is :never_sent
-    and packet.fields.get(finding.fault.field) is some(field)
+    and packet.fields.get(finding.fault.field_at) is some(field)
     and field.sending.resolve(finding.satellite)?.content is not :switched_off
-    and not is_ever_sent(fleet, packet, finding.satellite, finding.fault.field)
-    and decides_sending(packet, finding.satellite, finding.fault.field, finding.source)
+    and not is_ever_sent(fleet, packet, finding.satellite, finding.fault.field_at)
+    and decides_sending(packet, finding.satellite, finding.fault.field_at, finding.source)
 }
 
 // A field's limits count in the modes in which it's sent, and its conversion if it's sent at all.
 // An accepted conversion only counts in those modes whose limits it leaves in doubt.
 pub spec fn has_faulty_values(fleet: Fleet, packet: Packet, finding: Finding) -> Bool {
-  (satellite, position, kind) = (finding.satellite, finding.fault.field, finding.fault.kind)
-  packet.fields.get(position) is some(field)
+  (satellite, field_at, kind) = (finding.satellite, finding.fault.field_at, finding.fault.kind)
+  packet.fields.get(field_at) is some(field)
     and if finding.mode is some(mode) {
-      is_sent_in(fleet, packet, satellite, position, mode)
+      is_sent_in(fleet, packet, satellite, field_at, mode)
         and is_limit_fault(field, satellite, mode, kind, finding.source)
     } else {
       kind is :faulty_conversion
-        and is_ever_sent(fleet, packet, satellite, position)
+        and is_ever_sent(fleet, packet, satellite, field_at)
         and is_conversion_fault(field, satellite, finding.source)
         and not accepts_conversion(field, satellite)
     }
@@ -68,14 +73,14 @@ pub spec fn has_faulty_values(fleet: Fleet, packet: Packet, finding: Finding) ->
 
 // Whether a finding about an idle alarm is true.
 pub spec fn is_idle(fleet: Fleet, packet: Packet, finding: Finding) -> Bool {
-  (satellite, position) = (finding.satellite, finding.fault.field)
-  packet.fields.get(position) is some(field)
+  (satellite, field_at) = (finding.satellite, finding.fault.field_at)
+  packet.fields.get(field_at) is some(field)
     and finding.fault.kind is :idle(alarm)
     and finding.mode is some(mode)
     and has_limit_for(field, satellite, mode, alarm)
-    and not is_sent_in(fleet, packet, satellite, position, mode)
-    and is_ever_sent(fleet, packet, satellite, position)
-    and (decides_sending(packet, satellite, position, finding.source)
+    and not is_sent_in(fleet, packet, satellite, field_at, mode)
+    and is_ever_sent(fleet, packet, satellite, field_at)
+    and (decides_sending(packet, satellite, field_at, finding.source)
       or finding.source == limit_line(field, satellite, mode, alarm))
 }
 
@@ -89,9 +94,9 @@ pub spec fn has_limit_for(field: Field, satellite: Satellite, mode: Mode, alarm:
 pub spec fn is_overlap(packet: Packet, finding: Finding) -> Bool {
   finding.mode is none
     and finding.fault.kind is :shared_bits(other)
-    and finding.fault.field < other
-    and collide(packet, finding.satellite, finding.fault.field, other)
-    and (decides_sending(packet, finding.satellite, finding.fault.field, finding.source)
+    and finding.fault.field_at < other
+    and collide(packet, finding.satellite, finding.fault.field_at, other)
+    and (decides_sending(packet, finding.satellite, finding.fault.field_at, finding.source)
       or decides_sending(packet, finding.satellite, other, finding.source))
 }
 
@@ -110,12 +115,12 @@ pub spec fn collide(packet: Packet, satellite: Satellite, one: Size, other: Size
 pub spec fn decides_sending(
   packet: Packet,
   satellite: Satellite,
-  field: Size,
+  field_at: Size,
   source: Source?,
 ) -> Bool {
   line = source else return true
-  places(packet, satellite, field, line) or any tested: Size {
-    depends_on(packet, satellite, field, tested) and places(packet, satellite, tested, line)
+  places(packet, satellite, field_at, line) or any tested: Size {
+    depends_on(packet, satellite, field_at, tested) and places(packet, satellite, tested, line)
   }
 }
 
@@ -211,8 +216,8 @@ pub spec fn limit_line(field: Field, satellite: Satellite, mode: Mode, alarm: Al
 // Nobody is told to give up on an alarm that works. `value` is the raw value's result, however it's
 // written, such as by curve.polynomial_value.
 pub proof fn spares_working_alarms(fleet: Fleet, finding: Finding, raw: Raw, value: Ratio) {
-  require fleet.packets.get(finding.fault.packet) is some(packet)
-    and packet.fields.get(finding.fault.field) is some(field)
+  require fleet.packets.get(finding.fault.packet_at) is some(packet)
+    and packet.fields.get(finding.fault.field_at) is some(field)
     and finding.fault.kind is :unreachable(alarm)
     and finding.mode is some(mode)
     and layout_of(field, finding.satellite) is some(layout)
@@ -223,7 +228,7 @@ pub proof fn spares_working_alarms(fleet: Fleet, finding: Finding, raw: Raw, val
     and lies_beyond(value, alarm.side(), limit.ratio())
   claim not is_true(fleet, finding)
 
-  field = fleet.packets[finding.fault.packet].fields[finding.fault.field]
+  field = fleet.packets[finding.fault.packet_at].fields[finding.fault.field_at]
   if finding.fault.kind is :unreachable(alarm)
       and finding.mode is some(mode)
       and conversion_of(field, finding.satellite) is :curve(own)
@@ -235,12 +240,12 @@ pub proof fn spares_working_alarms(fleet: Fleet, finding: Finding, raw: Raw, val
 
 // Nobody is told that an alarm is idle in a mode in which their satellite can send its field.
 pub proof fn spares_sent_alarms(fleet: Fleet, finding: Finding, situation: Situation) {
-  require fleet.packets.get(finding.fault.packet) is some(packet)
+  require fleet.packets.get(finding.fault.packet_at) is some(packet)
     and finding.fault.kind is :idle(_)
     and finding.mode is some(mode)
     and 0 <= Int(mode) < fleet.modes.size
     and situation.is_in(Int(mode))
-    and is_sent(packet, finding.satellite, finding.fault.field, situation)
+    and is_sent(packet, finding.satellite, finding.fault.field_at, situation)
   claim not is_true(fleet, finding)
 }
 
@@ -248,42 +253,42 @@ pub proof fn spares_sent_alarms(fleet: Fleet, finding: Finding, situation: Situa
 // a limit that's written for a mode can fire there, unless its field is switched off.
 pub proof fn passes_only_working_alarms(
   fleet: Fleet,
-  at: Size,
-  position: Size,
+  packet_at: Size,
+  field_at: Size,
   satellite: Satellite,
   mode: Mode,
   alarm: Alarm,
 ) {
   require every finding: Finding { not is_true(fleet, finding) }
   require fleet.has(satellite)
-    and fleet.packets.get(at) is some(packet)
-    and packet.fields.get(position) is some(field)
+    and fleet.packets.get(packet_at) is some(packet)
+    and packet.fields.get(field_at) is some(field)
     and layout_of(field, satellite) is not none
     and not field.is_switched_off(satellite)
     and has_limit_for(field, satellite, mode, alarm)
-  claim is_sent_in(fleet, fleet.packets[at], satellite, position, mode)
-  claim fleet.packets[at].fields.get(position) is some(field)
+  claim is_sent_in(fleet, fleet.packets[packet_at], satellite, field_at, mode)
+  claim fleet.packets[packet_at].fields.get(field_at) is some(field)
     and layout_of(field, satellite) is some(layout)
     and conversion_of(field, satellite) is :curve(own)
     and can_fire(layout, own, limits_of(field, satellite, mode), alarm)
 
-  prove not has_fault(fleet, at, position, :never_sent, satellite, none)
-  prove not has_fault(fleet, at, position, :faulty_conversion, satellite, none)
-  prove not has_fault(fleet, at, position, :faulty_conversion, satellite, mode)
-  prove not has_fault(fleet, at, position, :unreachable(alarm), satellite, mode)
-  prove not has_fault(fleet, at, position, :idle(alarm), satellite, mode)
+  prove not has_fault(fleet, packet_at, field_at, :never_sent, satellite, none)
+  prove not has_fault(fleet, packet_at, field_at, :faulty_conversion, satellite, none)
+  prove not has_fault(fleet, packet_at, field_at, :faulty_conversion, satellite, mode)
+  prove not has_fault(fleet, packet_at, field_at, :unreachable(alarm), satellite, mode)
+  prove not has_fault(fleet, packet_at, field_at, :idle(alarm), satellite, mode)
 }
 
 // Nobody is told that a warning is masked when an operator could see it by itself.
 pub proof fn spares_useful_warnings(fleet: Fleet, finding: Finding, raw: Raw) {
-  require fleet.packets.get(finding.fault.packet) is some(packet)
-    and packet.fields.get(finding.fault.field) is some(field)
+  require fleet.packets.get(finding.fault.packet_at) is some(packet)
+    and packet.fields.get(finding.fault.field_at) is some(field)
     and finding.fault.kind is :masked(side)
     and finding.mode is some(mode)
     and is_only_yellow(field, finding.satellite, mode, side, raw)
   claim not is_true(fleet, finding)
 
-  field = fleet.packets[finding.fault.packet].fields[finding.fault.field]
+  field = fleet.packets[finding.fault.packet_at].fields[finding.fault.field_at]
   if finding.fault.kind is :masked(side)
       and finding.mode is some(mode)
       and layout_of(field, finding.satellite) is some(layout)
@@ -298,27 +303,27 @@ pub proof fn spares_useful_warnings(fleet: Fleet, finding: Finding, raw: Raw) {
 // sent.
 pub proof fn passes_only_useful_warnings(
   fleet: Fleet,
-  at: Size,
-  position: Size,
+  packet_at: Size,
+  field_at: Size,
   satellite: Satellite,
   mode: Mode,
   side: Side,
 ) {
   require every finding: Finding { not is_true(fleet, finding) }
   require fleet.has(satellite)
-    and fleet.packets.get(at) is some(packet)
-    and packet.fields.get(position) is some(field)
+    and fleet.packets.get(packet_at) is some(packet)
+    and packet.fields.get(field_at) is some(field)
     and layout_of(field, satellite) is not none
-    and is_sent_in(fleet, packet, satellite, position, mode)
+    and is_sent_in(fleet, packet, satellite, field_at, mode)
     and limits_of(field, satellite, mode).on(:warning(side)) is not none
   claim any raw: Raw {
-    is_only_yellow(fleet.packets[at].fields[position], satellite, mode, side, raw)
+    is_only_yellow(fleet.packets[packet_at].fields[field_at], satellite, mode, side, raw)
   }
 
-  prove not has_fault(fleet, at, position, :faulty_conversion, satellite, none)
-  prove not has_fault(fleet, at, position, :faulty_conversion, satellite, mode)
-  prove not has_fault(fleet, at, position, :unreachable(:warning(side)), satellite, mode)
-  prove not has_fault(fleet, at, position, :masked(side), satellite, mode)
+  prove not has_fault(fleet, packet_at, field_at, :faulty_conversion, satellite, none)
+  prove not has_fault(fleet, packet_at, field_at, :faulty_conversion, satellite, mode)
+  prove not has_fault(fleet, packet_at, field_at, :unreachable(:warning(side)), satellite, mode)
+  prove not has_fault(fleet, packet_at, field_at, :masked(side), satellite, mode)
 }
 
 // Whether an integer fits the field, and converts to past one side's warning but not past its
@@ -349,20 +354,20 @@ spec fn is_only_yellow(
 // sets off none.
 pub proof fn passes_only_checked_limits(
   fleet: Fleet,
-  at: Size,
-  position: Size,
+  packet_at: Size,
+  field_at: Size,
   satellite: Satellite,
   mode: Mode,
   alarm: Alarm,
 ) {
   require every finding: Finding { not is_true(fleet, finding) }
   require fleet.has(satellite)
-    and fleet.packets.get(at) is some(packet)
-    and packet.fields.get(position) is some(field)
+    and fleet.packets.get(packet_at) is some(packet)
+    and packet.fields.get(field_at) is some(field)
     and layout_of(field, satellite) is not none
-    and is_sent_in(fleet, packet, satellite, position, mode)
+    and is_sent_in(fleet, packet, satellite, field_at, mode)
     and limits_of(field, satellite, mode).on(alarm) is not none
-  claim fleet.packets[at].fields.get(position) is some(field)
+  claim fleet.packets[packet_at].fields.get(field_at) is some(field)
     and layout_of(field, satellite) is some(layout)
     and conversion_of(field, satellite) is :curve(own)
     and (any raw: Raw {
@@ -372,10 +377,10 @@ pub proof fn passes_only_checked_limits(
       own.domain.has(raw) and is_normal(raw, layout, own, limits_of(field, satellite, mode))
     }
 
-  prove not has_fault(fleet, at, position, :faulty_conversion, satellite, none)
-  prove not has_fault(fleet, at, position, :faulty_conversion, satellite, mode)
-  prove not has_fault(fleet, at, position, :unreachable(alarm), satellite, mode)
-  prove not has_fault(fleet, at, position, :no_normal_range, satellite, mode)
+  prove not has_fault(fleet, packet_at, field_at, :faulty_conversion, satellite, none)
+  prove not has_fault(fleet, packet_at, field_at, :faulty_conversion, satellite, mode)
+  prove not has_fault(fleet, packet_at, field_at, :unreachable(alarm), satellite, mode)
+  prove not has_fault(fleet, packet_at, field_at, :no_normal_range, satellite, mode)
 }
 
 // Nobody who has accepted a conversion is left to guess why it's reported. The finding names a
@@ -383,11 +388,11 @@ pub proof fn passes_only_checked_limits(
 pub proof fn says_why_accepting_failed(fleet: Fleet, finding: Finding) {
   require is_true(fleet, finding) and finding.fault.kind is :faulty_conversion
   require accepts_conversion(
-    fleet.packets[finding.fault.packet].fields[finding.fault.field],
+    fleet.packets[finding.fault.packet_at].fields[finding.fault.field_at],
     finding.satellite,
   )
   claim finding.mode is some(mode) and any alarm: Alarm {
-    field = fleet.packets[finding.fault.packet].fields[finding.fault.field]
+    field = fleet.packets[finding.fault.packet_at].fields[finding.fault.field_at]
     limits_of(field, finding.satellite, mode).on(alarm) is not none and is_true(fleet, Finding {
       ..finding,
       source: limit_line(field, finding.satellite, mode, alarm),
@@ -399,27 +404,27 @@ pub proof fn says_why_accepting_failed(fleet: Fleet, finding: Finding) {
 // don't apply to, and no other kind of fault on any satellite.
 pub proof fn accepting_changes_nothing_else(before: Fleet, after: Fleet, finding: Finding) {
   require before.satellites == after.satellites and before.modes == after.modes
-  require before.packets.get(finding.fault.packet) is some(one)
-    and after.packets.get(finding.fault.packet) is some(other)
+  require before.packets.get(finding.fault.packet_at) is some(one)
+    and after.packets.get(finding.fault.packet_at) is some(other)
     and match_but_for_accepting(one, other, finding.satellite)
     and if finding.fault.kind is :faulty_conversion {
-      finding.fault.field < one.fields.size
-        and accepts_conversion(one.fields[finding.fault.field], finding.satellite)
-          == accepts_conversion(other.fields[finding.fault.field], finding.satellite)
+      finding.fault.field_at < one.fields.size
+        and accepts_conversion(one.fields[finding.fault.field_at], finding.satellite)
+          == accepts_conversion(other.fields[finding.fault.field_at], finding.satellite)
     }
 
   claim is_true(before, finding) == is_true(after, finding)
 
-  (one, other) = (before.packets[finding.fault.packet], after.packets[finding.fault.packet])
-  (satellite, position) = (finding.satellite, finding.fault.field)
-  sends_alike(one, other, satellite, position)
-  cites_alike(one, other, satellite, position, finding.source)
+  (one, other) = (before.packets[finding.fault.packet_at], after.packets[finding.fault.packet_at])
+  (satellite, field_at) = (finding.satellite, finding.fault.field_at)
+  sends_alike(one, other, satellite, field_at)
+  cites_alike(one, other, satellite, field_at, finding.source)
   if finding.fault.kind is :shared_bits(second) { sends_alike(one, other, satellite, second) }
 
   prove is_overlap(one, finding) == is_overlap(other, finding)
 
-  if position < one.fields.size {
-    judges_alike(one.fields[position], other.fields[position], finding.mode else Mode(0), finding)
+  if field_at < one.fields.size {
+    judges_alike(one.fields[field_at], other.fields[field_at], finding.mode else Mode(0), finding)
   }
 }
 
@@ -438,11 +443,16 @@ spec fn is_same_but_for_accepting(one: Field, other: Field, satellite: Satellite
 
 spec fn has_fault(
   fleet: Fleet,
-  packet: Size,
-  field: Size,
+  packet_at: Size,
+  field_at: Size,
   kind: FaultKind,
   satellite: Satellite,
   mode: Mode?,
 ) -> Bool {
-  is_true(fleet, Finding { fault: Fault { packet, field, kind }, satellite, mode, source: none })
+  is_true(fleet, Finding {
+    fault: Fault { packet_at, field_at, kind },
+    satellite,
+    mode,
+    source: none,
+  })
 }

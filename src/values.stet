@@ -34,9 +34,14 @@ pub data Senders { satellites: List<Satellite>, modes: List<Mode> }
 // A flaw with the lines that one satellite has for it.
 data CitedFlaw { kind: FaultKind, reason: Reason }
 
-pub spec fn is_about(finding: Finding, packet: Size, field: Size, satellites: [Satellite]) -> Bool {
-  finding.fault.packet == packet
-    and finding.fault.field == field
+pub spec fn is_about(
+  finding: Finding,
+  packet_at: Size,
+  field_at: Size,
+  satellites: [Satellite],
+) -> Bool {
+  finding.fault.packet_at == packet_at
+    and finding.fault.field_at == field_at
     and satellites.has(finding.satellite)
 }
 
@@ -51,11 +56,11 @@ spec fn limit_alike(field: Field, modes: [Mode], one: Satellite, other: Satellit
   every mode in modes { have_same_limits(field, one, mode, other, mode) }
 }
 
-pub fn check(field: Field, packet: Size, position: Size, senders: Senders, edit report: Report) {
+pub fn check(field: Field, packet_at: Size, field_at: Size, senders: Senders, edit report: Report) {
   claim every finding: Finding {
     report.has(finding)
       == ((old report).has(finding)
-        or (is_about(finding, packet, position, senders.satellites)
+        or (is_about(finding, packet_at, field_at, senders.satellites)
           and is_value_fault(field, senders.modes, finding)))
   }
 
@@ -65,12 +70,12 @@ pub fn check(field: Field, packet: Size, position: Size, senders: Senders, edit 
     invariant every finding: Finding {
       report.has(finding)
         == ((old report).has(finding)
-          or (is_about_any(finding, packet, position, groups[..at])
+          or (is_about_any(finding, packet_at, field_at, groups[..at])
             and is_value_fault(field, senders.modes, finding)))
     }
 
     prove every satellite in group { are_together(groups, group[0], satellite) }
-    check_same_convert_line(field, packet, position, group, senders.modes, edit report)
+    check_same_convert_line(field, packet_at, field_at, group, senders.modes, edit report)
   }
 }
 
@@ -78,8 +83,8 @@ pub fn check(field: Field, packet: Size, position: Size, senders: Senders, edit 
 // satellite, so it has to be split by every other setting that's read or cited.
 fn check_same_convert_line(
   field: Field,
-  packet: Size,
-  position: Size,
+  packet_at: Size,
+  field_at: Size,
   satellites: [Satellite],
   modes: [Mode],
   edit report: Report,
@@ -91,7 +96,7 @@ fn check_same_convert_line(
   claim every finding: Finding {
     report.has(finding)
       == ((old report).has(finding)
-        or (is_about(finding, packet, position, satellites)
+        or (is_about(finding, packet_at, field_at, satellites)
           and is_value_fault(field, modes, finding)))
   }
 
@@ -104,13 +109,13 @@ fn check_same_convert_line(
     invariant every finding: Finding {
       report.has(finding)
         == ((old report).has(finding)
-          or (is_about_any(finding, packet, position, groups[..at])
+          or (is_about_any(finding, packet_at, field_at, groups[..at])
             and finding.mode is none
             and is_value_fault(field, modes, finding)))
     }
 
     prove every satellite in group { are_together(groups, group[0], satellite) }
-    report_faulty_conversion(field, packet, position, group, edit examiner, edit report)
+    report_faulty_conversion(field, packet_at, field_at, group, edit examiner, edit report)
   }
 
   spec before = report
@@ -119,13 +124,13 @@ fn check_same_convert_line(
     invariant every finding: Finding {
       report.has(finding)
         == (before.has(finding)
-          or (is_about_any(finding, packet, position, groups[..at])
+          or (is_about_any(finding, packet_at, field_at, groups[..at])
             and finding.mode is not none
             and is_value_fault(field, modes, finding)))
     }
 
     prove every satellite in group { are_together(groups, group[0], satellite) }
-    report_limit_flaws(field, packet, position, group, modes, edit examiner, edit report)
+    report_limit_flaws(field, packet_at, field_at, group, modes, edit examiner, edit report)
   }
 }
 
@@ -146,8 +151,8 @@ fn split_by_limits(field: Field, modes: [Mode], edit groups: List<List<Satellite
 
 fn report_faulty_conversion(
   field: Field,
-  packet: Size,
-  position: Size,
+  packet_at: Size,
+  field_at: Size,
   group: [Satellite],
   edit examiner: Examiner,
   edit report: Report,
@@ -157,7 +162,7 @@ fn report_faulty_conversion(
   claim every finding: Finding {
     report.has(finding)
       == ((old report).has(finding)
-        or (is_about(finding, packet, position, group)
+        or (is_about(finding, packet_at, field_at, group)
           and finding.mode is none
           and finding.fault.kind is :faulty_conversion
           and not accepts_conversion(field, finding.satellite)
@@ -174,14 +179,14 @@ fn report_faulty_conversion(
   if not resolved.is_accepted()
       and examiner.conversion_fault(resolved.scale()) is some(explanation) {
     reason = Reason { explanation, sources: resolved.value_sources() }
-    report.add(Fault { packet, field: position, kind: :faulty_conversion }, reason, group)
+    report.add(Fault { packet_at, field_at, kind: :faulty_conversion }, reason, group)
   }
 }
 
 fn report_limit_flaws(
   field: Field,
-  packet: Size,
-  position: Size,
+  packet_at: Size,
+  field_at: Size,
   group: [Satellite],
   modes: [Mode],
   edit examiner: Examiner,
@@ -195,20 +200,20 @@ fn report_limit_flaws(
   claim every finding: Finding {
     report.has(finding)
       == ((old report).has(finding)
-        or (is_about(finding, packet, position, group)
+        or (is_about(finding, packet_at, field_at, group)
           and finding.mode is not none
           and is_value_fault(field, modes, finding)))
   }
 
   by_flaw = modes_by_cited_flaw(Resolved { field, satellite: group[0] }, modes, edit examiner)
   for flaw, faulty_in in by_flaw {
-    report.add(Fault { packet, field: position, kind: flaw.kind }, flaw.reason, group, faulty_in)
+    report.add(Fault { packet_at, field_at, kind: flaw.kind }, flaw.reason, group, faulty_in)
   }
 
   prove every finding: Finding {
     report.has(finding)
       == ((old report).has(finding)
-        or (is_about(finding, packet, position, group)
+        or (is_about(finding, packet_at, field_at, group)
           and finding.mode is some(mode)
           and lists_in(by_flaw, mode, finding.fault.kind, finding.source)))
   }
@@ -235,30 +240,31 @@ fn report_limit_flaws(
 
 // Returns each flaw in one satellite's limits, with the modes that have it.
 fn modes_by_cited_flaw(
-  field: Resolved,
+  resolved: Resolved,
   modes: [Mode],
   edit examiner: Examiner,
 ) -> Map<CitedFlaw, List<Mode>> {
-  proved require is_for(examiner, field.field, field.satellite)
+  proved require is_for(examiner, resolved.field, resolved.satellite)
   claim every _, faulty_in in result { faulty_in.size > 0 }
   claim every mode: Mode {
     every kind: FaultKind {
       every source: Source? {
         lists_in(result, mode, kind, source)
-          == (modes.has(mode) and is_limit_fault(field.field, field.satellite, mode, kind, source))
+          == (modes.has(mode)
+            and is_limit_fault(resolved.field, resolved.satellite, mode, kind, source))
       }
     }
   }
 
   var found = Map<CitedFlaw, List<Mode>>()
-  groups = field.group_modes(modes)
+  groups = resolved.group_modes(modes)
   for at, alike in groups {
     invariant every mode: Mode {
       every kind: FaultKind {
         every source: Source? {
           lists_in(found, mode, kind, source)
             == ((any done in groups[..at] { done.has(mode) })
-              and is_limit_fault(field.field, field.satellite, mode, kind, source))
+              and is_limit_fault(resolved.field, resolved.satellite, mode, kind, source))
         }
       }
     }
@@ -266,23 +272,23 @@ fn modes_by_cited_flaw(
     prove every mode in alike {
       every kind: FaultKind {
         every source: Source? {
-          is_limit_fault(field.field, field.satellite, mode, kind, source)
-            == is_limit_fault(field.field, field.satellite, alike[0], kind, source)
+          is_limit_fault(resolved.field, resolved.satellite, mode, kind, source)
+            == is_limit_fault(resolved.field, resolved.satellite, alike[0], kind, source)
         }
       }
     } by {
       has_same_limit_faults(
-        field.field,
-        field.satellite,
+        resolved.field,
+        resolved.satellite,
         alike[0],
-        field.satellite,
+        resolved.satellite,
         mode,
         kind,
         source,
       )
     }
 
-    add_modes(edit found, cited_flaws_in(field, alike[0], edit examiner), alike)
+    add_modes(edit found, cited_flaws_in(resolved, alike[0], edit examiner), alike)
   }
 
   found
@@ -304,50 +310,50 @@ fn add_modes(edit found: Map<CitedFlaw, List<Mode>>, cited_flaws: [CitedFlaw], m
   for flaw in cited_flaws { found.get_or_insert(flaw, []).extend(modes) }
 }
 
-fn cited_flaws_in(field: Resolved, mode: Mode, edit examiner: Examiner) -> List<CitedFlaw> {
-  proved require is_for(examiner, field.field, field.satellite)
+fn cited_flaws_in(resolved: Resolved, mode: Mode, edit examiner: Examiner) -> List<CitedFlaw> {
+  proved require is_for(examiner, resolved.field, resolved.satellite)
   claim every kind: FaultKind {
     every source: Source? {
       lists(result, kind, source)
-        == is_limit_fault(field.field, field.satellite, mode, kind, source)
+        == is_limit_fault(resolved.field, resolved.satellite, mode, kind, source)
     }
   }
 
-  flaws = examiner.flaws(field.scale(), field.limits(mode))
+  flaws = examiner.flaws(resolved.scale(), resolved.limits(mode))
   prove every kind: FaultKind {
     every source: Source? {
-      is_limit_fault(field.field, field.satellite, mode, kind, source)
-        == cites_for(flaws, field.field, field.satellite, mode, kind, source)
+      is_limit_fault(resolved.field, resolved.satellite, mode, kind, source)
+        == cites_for(flaws, resolved.field, resolved.satellite, mode, kind, source)
     }
   } by {
-    flaws_decide(flaws, field.field, field.satellite, mode, kind, source)
+    flaws_decide(flaws, resolved.field, resolved.satellite, mode, kind, source)
   }
 
-  cite(field, mode, flaws)
+  cite(resolved, mode, flaws)
 }
 
-fn cite(field: Resolved, mode: Mode, flaws: [Flaw]) -> List<CitedFlaw> {
+fn cite(resolved: Resolved, mode: Mode, flaws: [Flaw]) -> List<CitedFlaw> {
   claim every kind: FaultKind {
     every source: Source? {
       lists(result, kind, source)
-        == cites_for(flaws, field.field, field.satellite, mode, kind, source)
+        == cites_for(flaws, resolved.field, resolved.satellite, mode, kind, source)
     }
   }
 
   flaws.map(flaw => {
-    sources = sources_with(field, mode, flaw.cited)
+    sources = sources_with(resolved, mode, flaw.cited)
     CitedFlaw { kind: flaw.kind, reason: Reason { explanation: flaw.explanation, sources } }
   })
 }
 
 // The lines that decide the field's values, and then those of some of its limits.
-fn sources_with(field: Resolved, mode: Mode, cited: [Alarm]) -> List<Source> {
+fn sources_with(resolved: Resolved, mode: Mode, cited: [Alarm]) -> List<Source> {
   claim every line: Source {
     result.has(line)
-      == (decides_values(field.field, field.satellite, line) or any alarm in cited {
-        line == limit_line(field.field, field.satellite, mode, alarm)
+      == (decides_values(resolved.field, resolved.satellite, line) or any alarm in cited {
+        line == limit_line(resolved.field, resolved.satellite, mode, alarm)
       })
   }
 
-  field.value_sources() + cited.filter_map(alarm => field.limit_source(alarm, mode))
+  resolved.value_sources() + cited.filter_map(alarm => resolved.limit_source(alarm, mode))
 }

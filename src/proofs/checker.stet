@@ -4,23 +4,25 @@ spec fn are_conditions_of(conditions: [Condition], packet: Packet, group: [Satel
   group.size > 0
     and (every satellite in group { lay_out_alike(packet, group[0], satellite) })
     and conditions.size == packet.fields.size
-    and every field, condition in conditions { is_condition_of(condition, packet, group[0], field) }
+    and every field_at, condition in conditions {
+      is_condition_of(condition, packet, group[0], field_at)
+    }
 }
 
 spec fn is_slot_of(slot: Slot, packet: Packet, satellite: Satellite) -> Bool {
-  slot.field < packet.fields.size
-    and layout_of(packet.fields[slot.field], satellite) == slot.layout
-    and is_condition_of(slot.condition, packet, satellite, slot.field)
+  slot.field_at < packet.fields.size
+    and layout_of(packet.fields[slot.field_at], satellite) == slot.layout
+    and is_condition_of(slot.condition, packet, satellite, slot.field_at)
 }
 
 // Each field has just one slot.
 spec fn are_slots_of(slots: [Slot], packet: Packet, satellite: Satellite) -> Bool {
   (every slot in slots { is_slot_of(slot, packet, satellite) })
-    and (every field in 0..packet.fields.size {
-      any slot in slots { slot.field == field }
+    and (every field_at in 0..packet.fields.size {
+      any slot in slots { slot.field_at == field_at }
     })
     and every j in 0..slots.size {
-      every i in 0..j { slots[i].field != slots[j].field }
+      every i in 0..j { slots[i].field_at != slots[j].field_at }
     }
 }
 
@@ -28,8 +30,8 @@ spec fn pairs_up(slots: [Slot], clashes: [Clash], first: Size, second: Size) -> 
   any clash in clashes {
     slots.get(clash.left) is some(left)
       and slots.get(clash.right) is some(right)
-      and first == min(left.field, right.field)
-      and second == max(left.field, right.field)
+      and first == min(left.field_at, right.field_at)
+      and second == max(left.field_at, right.field_at)
   }
 }
 
@@ -42,8 +44,8 @@ spec fn is_listed(
 ) -> Bool {
   finding.mode is none
     and finding.fault.kind is :shared_bits(other)
-    and pairs_up(slots, clashes, finding.fault.field, other)
-    and (decides_sending(packet, satellite, finding.fault.field, finding.source)
+    and pairs_up(slots, clashes, finding.fault.field_at, other)
+    and (decides_sending(packet, satellite, finding.fault.field_at, finding.source)
       or decides_sending(packet, satellite, other, finding.source))
 }
 
@@ -67,12 +69,12 @@ proof fn lists_overlaps(
   claim is_listed(packet, satellite, slots, clashes, finding) == is_overlap(packet, finding)
 
   if finding.fault.kind is :shared_bits(other) {
-    field = finding.fault.field
-    pairs_up_collisions(packet, satellite, slots, clashes, field, other)
-    collides_alike(packet, satellite, finding.satellite, field, other)
+    field_at = finding.fault.field_at
+    pairs_up_collisions(packet, satellite, slots, clashes, field_at, other)
+    collides_alike(packet, satellite, finding.satellite, field_at, other)
 
     // Both fields' lines are cited.
-    decides_alike(packet, satellite, finding.satellite, field, finding.source)
+    decides_alike(packet, satellite, finding.satellite, field_at, finding.source)
     decides_alike(packet, satellite, finding.satellite, other, finding.source)
   }
 }
@@ -96,8 +98,8 @@ proof fn pairs_up_collisions(
 
   if first < second
       and collide(packet, satellite, first, second)
-      and slots.find_where(slot => slot.field == first) is some(i)
-      and slots.find_where(slot => slot.field == second) is some(j) {
+      and slots.find_where(slot => slot.field_at == first) is some(i)
+      and slots.find_where(slot => slot.field_at == second) is some(j) {
     prove overlap.collide(slots[min(i, j)], slots[max(i, j)])
     prove overlap.lists(clashes, min(i, j), max(i, j))
   }
@@ -121,19 +123,20 @@ proof fn decides_alike(
   packet: Packet,
   one: Satellite,
   other: Satellite,
-  field: Size,
+  field_at: Size,
   source: Source?,
 ) {
   require lay_out_alike(packet, one, other)
-  claim decides_sending(packet, one, field, source) == decides_sending(packet, other, field, source)
+  claim decides_sending(packet, one, field_at, source)
+    == decides_sending(packet, other, field_at, source)
 
-  presence.is_sent_alike(packet, one, other, field)
+  presence.is_sent_alike(packet, one, other, field_at)
 }
 
 // Whether checking the senders' conversions and limits will give this finding.
 spec fn is_due(packet: Packet, senders: [SendersByModes], finding: Finding) -> Bool {
-  packet.fields.get(finding.fault.field) is some(field)
-    and senders.get(finding.fault.field) is some(by_modes)
+  packet.fields.get(finding.fault.field_at) is some(field)
+    and senders.get(finding.fault.field_at) is some(by_modes)
     and any modes, satellites in by_modes {
       satellites.has(finding.satellite) and is_value_fault(field, modes, finding)
     }
@@ -151,7 +154,7 @@ spec fn follows_modes(
   modes: [Mode],
   finding: Finding,
 ) -> Bool {
-  packet.fields.get(finding.fault.field) is some(field)
+  packet.fields.get(finding.fault.field_at) is some(field)
     and has_faulty_values(fleet, packet, finding)
       == (modes.size > 0 and is_value_fault(field, modes, finding))
     and is_idle(fleet, packet, finding)
@@ -161,7 +164,7 @@ spec fn follows_modes(
         and not field.is_switched_off(satellite)
         and finding.mode is none
         and finding.fault.kind is :never_sent
-        and decides_sending(packet, satellite, finding.fault.field, finding.source))
+        and decides_sending(packet, satellite, finding.fault.field_at, finding.source))
 }
 
 proof fn modes_decide(
@@ -172,8 +175,8 @@ proof fn modes_decide(
   modes: [Mode],
   finding: Finding,
 ) {
-  require finding.fault.field < packet.fields.size
-  require is_condition_of(condition, packet, satellite, finding.fault.field)
+  require finding.fault.field_at < packet.fields.size
+  require is_condition_of(condition, packet, satellite, finding.fault.field_at)
   require lay_out_alike(packet, satellite, finding.satellite)
   require every mode: Mode {
     modes.has(mode) == (0 <= Int(mode) < fleet.modes.size and condition.can_hold_in(Int(mode)))
@@ -181,29 +184,29 @@ proof fn modes_decide(
 
   claim follows_modes(fleet, packet, satellite, modes, finding)
 
-  field = finding.fault.field
-  presence.is_sent_alike(packet, satellite, finding.satellite, field)
-  decides_alike(packet, satellite, finding.satellite, field, finding.source)
+  field_at = finding.fault.field_at
+  presence.is_sent_alike(packet, satellite, finding.satellite, field_at)
+  decides_alike(packet, satellite, finding.satellite, field_at, finding.source)
   prove every mode: Mode {
-    modes.has(mode) == is_sent_in(fleet, packet, finding.satellite, field, mode)
+    modes.has(mode) == is_sent_in(fleet, packet, finding.satellite, field_at, mode)
   }
 
   prove if modes.size > 0 {
-    is_sent_in(fleet, packet, finding.satellite, field, modes[0])
+    is_sent_in(fleet, packet, finding.satellite, field_at, modes[0])
   }
 
-  prove (modes.size > 0) == rules.is_ever_sent(fleet, packet, finding.satellite, field)
+  prove (modes.size > 0) == rules.is_ever_sent(fleet, packet, finding.satellite, field_at)
 }
 
 proof fn cites_own_line(fleet: Fleet, finding: Finding) {
   require is_true(fleet, finding)
   claim if finding.source is some(source) {
-    any field in fleet.packets[finding.fault.packet].fields {
+    any field in fleet.packets[finding.fault.packet_at].fields {
       field.has_line_for(finding.satellite, finding.mode, source)
     }
   }
 
-  packet = fleet.packets[finding.fault.packet]
+  packet = fleet.packets[finding.fault.packet_at]
   if finding.source is some(source) {
     prove every at, field in packet.fields {
       if presence.places(packet, finding.satellite, at, source) {

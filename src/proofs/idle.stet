@@ -8,12 +8,12 @@ pub spec fn is_idle_outside(
   sent_in: [Mode],
   finding: Finding,
 ) -> Bool {
-  packet.fields.get(finding.fault.field) is some(field)
+  packet.fields.get(finding.fault.field_at) is some(field)
     and finding.fault.kind is :idle(alarm)
     and finding.mode is some(mode)
     and not sent_in.has(mode)
     and has_limit_for(field, finding.satellite, mode, alarm)
-    and (decides_sending(packet, other, finding.fault.field, finding.source)
+    and (decides_sending(packet, other, finding.fault.field_at, finding.source)
       or finding.source == limit_line(field, finding.satellite, mode, alarm))
 }
 

@@ -1,18 +1,18 @@
 part of presence
 
-pub proof fn is_sent_alike(packet: Packet, one: Satellite, other: Satellite, field: Int) {
+pub proof fn is_sent_alike(packet: Packet, one: Satellite, other: Satellite, field_at: Int) {
   require lay_out_alike(packet, one, other)
   claim every situation: Situation {
-    is_sent(packet, one, field, situation) == is_sent(packet, other, field, situation)
+    is_sent(packet, one, field_at, situation) == is_sent(packet, other, field_at, situation)
   }
 
   claim every tested: Size {
-    depends_on(packet, one, field, tested) == depends_on(packet, other, field, tested)
+    depends_on(packet, one, field_at, tested) == depends_on(packet, other, field_at, tested)
   }
 
-  decreases field
+  decreases field_at
 
-  prove every earlier in 0..field {
+  prove every earlier in 0..field_at {
     (every situation: Situation {
       is_sent(packet, one, earlier, situation) == is_sent(packet, other, earlier, situation)
     })

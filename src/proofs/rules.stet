@@ -1,18 +1,18 @@
 part of rules
 
-proof fn sends_alike(one: Packet, other: Packet, satellite: Satellite, field: Int) {
+proof fn sends_alike(one: Packet, other: Packet, satellite: Satellite, field_at: Int) {
   require match_but_for_accepting(one, other, satellite)
   claim every situation: Situation {
-    is_sent(one, satellite, field, situation) == is_sent(other, satellite, field, situation)
+    is_sent(one, satellite, field_at, situation) == is_sent(other, satellite, field_at, situation)
   }
 
   claim every tested: Size {
-    depends_on(one, satellite, field, tested) == depends_on(other, satellite, field, tested)
+    depends_on(one, satellite, field_at, tested) == depends_on(other, satellite, field_at, tested)
   }
 
-  decreases field
+  decreases field_at
 
-  prove every earlier in 0..field {
+  prove every earlier in 0..field_at {
     (every situation: Situation {
       is_sent(one, satellite, earlier, situation) == is_sent(other, satellite, earlier, situation)
     })
@@ -28,14 +28,14 @@ proof fn cites_alike(
   one: Packet,
   other: Packet,
   satellite: Satellite,
-  field: Size,
+  field_at: Size,
   source: Source?,
 ) {
   require match_but_for_accepting(one, other, satellite)
-  claim decides_sending(one, satellite, field, source)
-    == decides_sending(other, satellite, field, source)
+  claim decides_sending(one, satellite, field_at, source)
+    == decides_sending(other, satellite, field_at, source)
 
-  sends_alike(one, other, satellite, field)
+  sends_alike(one, other, satellite, field_at)
 }
 
 proof fn judges_alike(one: Field, other: Field, mode: Mode, finding: Finding) {

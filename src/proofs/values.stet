@@ -2,12 +2,12 @@ part of values
 
 spec fn is_about_any(
   finding: Finding,
-  packet: Size,
-  field: Size,
+  packet_at: Size,
+  field_at: Size,
   groups: [List<Satellite>],
 ) -> Bool {
-  finding.fault.packet == packet
-    and finding.fault.field == field
+  finding.fault.packet_at == packet_at
+    and finding.fault.field_at == field_at
     and are_together(groups, finding.satellite, finding.satellite)
 }
 
