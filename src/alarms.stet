@@ -202,16 +202,6 @@ pub spec fn is_masked(layout: Layout, curve: Curve, limits: Limits, side: Side) 
   }
 }
 
-// Whether every limit can fire, no warning is masked, and some raw value is normal.
-pub spec fn are_faultless(layout: Layout, curve: Curve, limits: Limits) -> Bool {
-  opaque
-  (every alarm: Alarm {
-    limits.on(alarm) is none or can_fire(layout, curve, limits, alarm)
-  })
-    and (every side: Side { not is_masked(layout, curve, limits, side) })
-    and any raw: Raw { is_normal(raw, layout, curve, limits) }
-}
-
 // Whether all that a verdict says is true of these bits, this curve and these limits.
 pub spec fn Verdict.is_right(self, layout: Layout, curve: Curve, limits: Limits) -> Bool {
   (every alarm: Alarm {
@@ -240,13 +230,4 @@ pub fn judge(layout: Layout, curve: Curve, limits: Limits) -> Verdict {
   masked = Side.all.filter(side => mapping.masks(side))
   has_normal_range = not mapping.normal.is_empty()
   Verdict { mapping, unreachable, masked, has_normal_range }
-}
-
-pub fn finds_no_fault(layout: Layout, curve: Curve, limits: Limits) -> Bool {
-  claim result == are_faultless(layout, curve, limits)
-
-  verdict = judge(layout, curve, limits)
-  prove if verdict.unreachable.size > 0 { verdict.unreachable.has(verdict.unreachable[0]) }
-  prove if verdict.masked.size > 0 { verdict.masked.has(verdict.masked[0]) }
-  verdict.unreachable.is_empty() and verdict.masked.is_empty() and verdict.has_normal_range
 }

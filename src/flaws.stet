@@ -1,9 +1,8 @@
 // Works out what's wrong with a conversion and with limits, and explains it. This sees what the
 // lines say and not where they are, so one answer serves all the satellites whose lines agree.
-import ./alarms {
-  Alarm, Limits, Mapping, all_alarms, are_faultless, can_fire, is_masked, is_normal, wider_alarm,
-}
-import ./conversion { Conversion }
+import ./accepted { may_hide_fault }
+import ./alarms { Alarm, Limits, Mapping, all_alarms, can_fire, is_masked, is_normal, wider_alarm }
+import ./conversion { Conversion, ConversionFault }
 import ./curve { Curve, Side }
 import ./fraction { Fraction }
 import ./layout { Layout }
@@ -41,14 +40,14 @@ pub fn Examiner.new(conversion: Conversion, is_accepted: Bool) -> Examiner {
   Examiner { conversion, is_accepted, known_explanations: Map(), known_flaws: Map() }
 }
 
-// Returns none if the conversion is sound.
-pub fn Examiner.conversion_fault(edit self, scale: Scale) -> Text? {
+// Says what's wrong with a conversion that isn't accepted, or returns none if it's sound.
+pub fn Examiner.explanation(edit self, scale: Scale) -> Text? {
   claim (result is none) == @conversion.is_sound(scale.layout.raws())
 
   if @known_explanations.get(scale) is some(known) { return known }
-  fault = explain_conversion(scale, @conversion, @is_accepted)
-  @known_explanations[scale] = fault
-  fault
+  explanation = explain_conversion(scale, @conversion)
+  @known_explanations[scale] = explanation
+  explanation
 }
 
 pub fn Examiner.flaws(edit self, take scale: Scale, take limits: Limits) -> List<Flaw> {
@@ -61,18 +60,21 @@ pub fn Examiner.flaws(edit self, take scale: Scale, take limits: Limits) -> List
   flaws
 }
 
-fn explain_conversion(scale: Scale, conversion: Conversion, is_accepted: Bool) -> Text? {
+fn explain_conversion(scale: Scale, conversion: Conversion) -> Text? {
   claim (result is none) == conversion.is_sound(scale.layout.raws())
 
-  limits = if is_accepted {
-    "It's accepted, but may hide a fault in these limits."
+  fault = try conversion.fault(scale.layout.raws())
+  if fault is :out_of_order(_) | :undefined(_) {
+    "{describe(scale, fault)} The limits weren't checked."
   } else {
-    "The limits weren't checked."
+    describe(scale, fault)
   }
+}
 
-  match try conversion.fault(scale.layout.raws()) {
-    :out_of_order(points) => "Raw {points.later} follows raw {points.earlier} in the table, whose raw values must increase. {limits}"
-    :undefined(raws) => "The table has no value for raw {raws}. {limits}"
+fn describe(scale: Scale, fault: ConversionFault) -> Text {
+  match fault {
+    :out_of_order(points) => "Raw {points.later} follows raw {points.earlier} in the table, whose raw values must increase."
+    :undefined(raws) => "The table has no value for raw {raws}."
     :flat(value) => "Every raw value in {scale.layout.raws()} converts to {scale.with_unit(value)}."
     :peak(point) => "It rises to {scale.with_unit(point.value)} at raw {point.raw}, and then falls."
     :trough(point) =>
@@ -89,29 +91,11 @@ fn find_flaws(
   claim are_flaws_of(result, scale.layout, conversion, is_accepted, limits)
 
   if conversion.curve_over(scale.layout.raws()) is some(curve) {
-    return flaws_on_curve(scale, curve, limits)
-  }
-
-  // A table that isn't accepted is reported anyway, and one that is mustn't let a faulty limit
-  // pass.
-  if not is_accepted or not may_hide_fault(scale.layout, conversion, limits) { return [] }
-  explanation = explain_conversion(scale, conversion, is_accepted) else panic("values are missing")
-  [
-    Flaw {
-      kind: :faulty_conversion,
-      explanation,
-      cited: all_alarms.filter(alarm => limits.has(alarm)),
-    },
-  ]
-}
-
-// Whether the values that a table does give leave any doubt that the limits work.
-fn may_hide_fault(layout: Layout, conversion: Conversion, limits: Limits) -> Bool {
-  claim result == leaves_doubt(layout, conversion, limits)
-
-  all_alarms.any(alarm => limits.has(alarm)) and match conversion {
-    :out_of_order(_) => true
-    :curve(curve) => not alarms.finds_no_fault(layout, curve, limits)
+    flaws_on_curve(scale, curve, limits)
+  } else if is_accepted and accepted.is_still_reported(scale.layout, conversion, limits) {
+    [still_reported(scale, conversion, limits)]
+  } else {
+    []  // A table that isn't accepted is reported by itself, without its limits.
   }
 }
 
@@ -201,5 +185,18 @@ fn masked(scale: Scale, limits: Limits, side: Side, mapping: Mapping) -> Flaw {
     kind: :masked(side),
     explanation: "Raw {raws} is {side.name} {warning}, and also {side.name} the critical limit of {critical}.",
     cited: [:warning(side), :critical(side)],
+  }
+}
+
+// The flaw of an accepted table that may hide a fault.
+fn still_reported(scale: Scale, conversion: Conversion, limits: Limits) -> Flaw {
+  claim result.kind is :faulty_conversion
+  claim every alarm: Alarm { result.cited.has(alarm) == (limits.on(alarm) is not none) }
+
+  fault = conversion.fault(scale.layout.raws()) else panic("values are missing")
+  Flaw {
+    kind: :faulty_conversion,
+    explanation: "{describe(scale, fault)} It's accepted, but may hide a fault in these limits.",
+    cited: all_alarms.filter(alarm => limits.has(alarm)),
   }
 }

@@ -1,5 +1,5 @@
 // A field as it is on one satellite, once the overrides are applied.
-import ./alarms { Alarm, Limits, Mapping, are_faultless }
+import ./alarms { Alarm, Limits, Mapping }
 import ./conversion { Conversion }
 import ./curve { Curve }
 import ./flaws { Scale }
@@ -27,17 +27,6 @@ pub spec fn conversion_of(field: Field, satellite: Satellite) -> Conversion {
 
 pub spec fn accepts_conversion(field: Field, satellite: Satellite) -> Bool {
   field.conversion.resolve(satellite)?.content.is_accepted == true
-}
-
-// Whether some raw values have no conversion, and the rest don't show that a mode's limits work.
-pub spec fn is_in_doubt(field: Field, satellite: Satellite, mode: Mode) -> Bool {
-  opaque
-  layout = layout_of(field, satellite) else return false
-  limits = limits_of(field, satellite, mode)
-  (any alarm: Alarm { limits.on(alarm) is not none }) and match conversion_of(field, satellite) {
-    :out_of_order(_) => true
-    :curve(own) => not own.domain.covers(layout.raws()) and not are_faultless(layout, own, limits)
-  }
 }
 
 pub spec fn setting_of(field: Field, alarm: Alarm) -> Setting<Fraction?> {

@@ -1,4 +1,5 @@
 // What `check` has to report, said of one satellite at a time. None of this runs.
+import ./accepted { may_hide_fault }
 import ./alarms { Alarm, can_fire, is_masked, is_normal, sets_off, wider_alarm }
 import ./condition { Situation }
 import ./curve { Side, lies_beyond }
@@ -7,9 +8,7 @@ import ./presence { depends_on, is_sent, places }
 import ./ratio { Ratio }
 import ./raws { Raw }
 import ./report { Fault, Finding, FaultKind }
-import ./resolved {
-  accepts_conversion, conversion_of, is_in_doubt, layout_of, limits_of, setting_of,
-}
+import ./resolved { accepts_conversion, conversion_of, layout_of, limits_of, setting_of }
 import ./setting { Mode, Satellite, Source }
 
 part proofs/rules
@@ -56,7 +55,7 @@ pub spec fn is_impossible(fleet: Fleet, packet: Packet, finding: Finding) -> Boo
 }
 
 // A field's limits count in the modes in which it's sent, and its conversion if it's sent at all.
-// An accepted conversion only counts in those modes whose limits it leaves in doubt.
+// An accepted conversion only counts in those modes in whose limits it may hide a fault.
 pub spec fn has_faulty_values(fleet: Fleet, packet: Packet, finding: Finding) -> Bool {
   (satellite, field_at, kind) = (finding.satellite, finding.fault.field_at, finding.fault.kind)
   packet.fields.get(field_at) is some(field)
@@ -151,40 +150,34 @@ pub spec fn is_limit_fault(
   source: Source?,
 ) -> Bool {
   opaque
-  if kind is :faulty_conversion { return is_hiding_fault(field, satellite, mode, source) }
-
   layout = layout_of(field, satellite) else return false
-  :curve(curve) = conversion_of(field, satellite) else return false
+  conversion = conversion_of(field, satellite)
   limits = limits_of(field, satellite, mode)
-  curve.domain.covers(layout.raws()) and match kind {
-    :unreachable(alarm) => limits.on(alarm) is not none
+  match kind {
+    :unreachable(alarm) => conversion is :curve(curve)
+      and curve.domain.covers(layout.raws())
+      and limits.on(alarm) is not none
       and not can_fire(layout, curve, limits, alarm)
       and (decides_values(field, satellite, source)
         or source == limit_line(field, satellite, mode, alarm))
-    :no_normal_range => (every raw: Raw { not is_normal(raw, layout, curve, limits) })
+    :no_normal_range => conversion is :curve(curve)
+      and curve.domain.covers(layout.raws())
+      and (every raw: Raw { not is_normal(raw, layout, curve, limits) })
       and (decides_values(field, satellite, source)
         or any side: Side { is_widest_line(field, satellite, mode, side, source) })
-    :masked(side) => is_masked(layout, curve, limits, side)
+    :masked(side) => conversion is :curve(curve)
+      and curve.domain.covers(layout.raws())
+      and is_masked(layout, curve, limits, side)
       and (decides_values(field, satellite, source)
         or source == limit_line(field, satellite, mode, :warning(side))
         or source == limit_line(field, satellite, mode, :critical(side)))
-    :shared_bits(_) | :never_sent | :faulty_conversion | :idle(_) => false
+    :faulty_conversion => accepts_conversion(field, satellite)
+      and may_hide_fault(layout, conversion, limits)
+      and (decides_values(field, satellite, source) or any alarm: Alarm {
+        limits.on(alarm) is not none and source == limit_line(field, satellite, mode, alarm)
+      })
+    :shared_bits(_) | :never_sent | :idle(_) => false
   }
-}
-
-// Whether a finding about an accepted table is true. It cites each limit that's left in doubt.
-pub spec fn is_hiding_fault(
-  field: Field,
-  satellite: Satellite,
-  mode: Mode,
-  source: Source?,
-) -> Bool {
-  accepts_conversion(field, satellite)
-    and is_in_doubt(field, satellite, mode)
-    and (decides_values(field, satellite, source) or any alarm: Alarm {
-      limits_of(field, satellite, mode).on(alarm) is not none
-        and source == limit_line(field, satellite, mode, alarm)
-    })
 }
 
 // Whether a line gives the limit that most raw values set off on one side, if any do.

@@ -21,7 +21,7 @@ import ./flaws { Examiner, Flaw, are_flaws_of, has_flaw }
 import ./fleet { Field }
 import ./report { Fault, Finding, FaultKind, Reason, Report }
 import ./resolved {
-  Resolved, accepts_conversion, conversion_of, have_same_limits, is_in_doubt, layout_of, limits_of,
+  Resolved, accepts_conversion, conversion_of, have_same_limits, layout_of, limits_of,
 }
 import ./rules { decides_values, is_conversion_fault, is_limit_fault, is_value_fault, limit_line }
 import ./setting { Mode, Satellite, Source, are_together }
@@ -176,8 +176,7 @@ fn report_faulty_conversion(
   }
 
   resolved = Resolved { field, satellite: group[0] }
-  if not resolved.is_accepted()
-      and examiner.conversion_fault(resolved.scale()) is some(explanation) {
+  if not resolved.is_accepted() and examiner.explanation(resolved.scale()) is some(explanation) {
     reason = Reason { explanation, sources: resolved.value_sources() }
     report.add(Fault { packet_at, field_at, kind: :faulty_conversion }, reason, group)
   }

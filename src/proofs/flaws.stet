@@ -35,7 +35,7 @@ pub spec fn is_flaw(
   } else {
     kind is :faulty_conversion
       and is_accepted
-      and leaves_doubt(layout, conversion, limits)
+      and may_hide_fault(layout, conversion, limits)
       and if cited is some(alarm) { limits.on(alarm) is not none } else { true }
   }
 }
@@ -62,9 +62,4 @@ spec fn is_flaw_on(
       is_masked(layout, curve, limits, side) and (cited is none or cited?.side() == side)
     :shared_bits(_) | :never_sent | :faulty_conversion | :idle(_) => false
   }
-}
-
-spec fn leaves_doubt(layout: Layout, conversion: Conversion, limits: Limits) -> Bool {
-  (any alarm: Alarm { limits.on(alarm) is not none })
-    and not (conversion is :curve(curve) and are_faultless(layout, curve, limits))
 }

@@ -40,7 +40,6 @@ proof fn cites_alike(
 
 proof fn judges_alike(one: Field, other: Field, mode: Mode, finding: Finding) {
   require is_same_but_for_accepting(one, other, finding.satellite)
-  claim is_in_doubt(one, finding.satellite, mode) == is_in_doubt(other, finding.satellite, mode)
   claim is_conversion_fault(one, finding.satellite, finding.source)
     == is_conversion_fault(other, finding.satellite, finding.source)
   claim if finding.fault.kind is not :faulty_conversion

@@ -47,10 +47,6 @@ proof fn has_same_limit_faults(
     prove every alarm: Alarm {
       limit_line(field, one, mode, alarm) == limit_line(field, other, other_mode, alarm)
     }
-
-    prove if convert_alike(field, one, other) {
-      is_in_doubt(field, one, mode) == is_in_doubt(field, other, other_mode)
-    }
   }
 }
 
