@@ -29,7 +29,7 @@ spec fn are_faultless(layout: Layout, curve: Curve, limits: Limits) -> Bool {
 pub fn is_still_reported(layout: Layout, conversion: Conversion, limits: Limits) -> Bool {
   claim result == may_hide_fault(layout, conversion, limits)
 
-  all_alarms.any(alarm => limits.has(alarm)) and match conversion {
+  all_alarms.any(alarm => limits.get(alarm) is not none) and match conversion {
     :out_of_order(_) => true
     :curve(own) => not own.domain.covers(layout.raws()) and not finds_no_fault(layout, own, limits)
   }

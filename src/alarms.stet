@@ -28,55 +28,44 @@ pub fn Alarm.qualifier(self) -> Str {
   if self is :critical(_) { "critical " } else { "" }
 }
 
-// One field's limits in one mode. Where there's no limit, there's no alarm.
-pub data Limits {
-  below: Fraction?,
-  above: Fraction?,
-  critical_below: Fraction?,
-  critical_above: Fraction?,
+// One value for each alarm. Code that's about all four goes by `Alarm`, and so can't miss one.
+pub data ByAlarm<T> { warning_below: T, warning_above: T, critical_below: T, critical_above: T }
+
+pub fn ByAlarm.of(value_for: fn(Alarm) -> T) -> ByAlarm<T> {
+  ByAlarm {
+    warning_below: value_for(:warning(:below)),
+    warning_above: value_for(:warning(:above)),
+    critical_below: value_for(:critical(:below)),
+    critical_above: value_for(:critical(:above)),
+  }
 }
+
+// The claims use this, and the code uses `get`, so a slip in either one fails a proof.
+pub spec fn ByAlarm.on(self, alarm: Alarm) -> T {
+  match alarm {
+    :warning(:below) => @warning_below
+    :warning(:above) => @warning_above
+    :critical(:below) => @critical_below
+    :critical(:above) => @critical_above
+  }
+}
+
+pub fn ByAlarm.get(self, alarm: Alarm) -> edit T {
+  match alarm {
+    :warning(:below) => @warning_below
+    :warning(:above) => @warning_above
+    :critical(:below) => @critical_below
+    :critical(:above) => @critical_above
+  }
+}
+
+// One field's limits in one mode. Where there's no limit, there's no alarm.
+pub type Limits = ByAlarm<Fraction?>
 
 // The raw values that set off each alarm, and those that set off none.
-pub data Mapping {
-  below: RawSet,
-  above: RawSet,
-  critical_below: RawSet,
-  critical_above: RawSet,
-  normal: RawSet,
-}
+pub data Mapping { by_alarm: ByAlarm<RawSet>, normal: RawSet }
 
-pub spec fn Limits.on(self, alarm: Alarm) -> Fraction? {
-  match alarm {
-    :warning(:below) => @below
-    :warning(:above) => @above
-    :critical(:below) => @critical_below
-    :critical(:above) => @critical_above
-  }
-}
-
-pub fn Limits.get(self, alarm: Alarm) -> read Fraction? {
-  match alarm {
-    :warning(:below) => @below
-    :warning(:above) => @above
-    :critical(:below) => @critical_below
-    :critical(:above) => @critical_above
-  }
-}
-
-pub fn Limits.has(self, alarm: Alarm) -> Bool {
-  claim result == (@on(alarm) is not none)
-
-  @get(alarm) is not none
-}
-
-pub fn Mapping.firing(self, alarm: Alarm) -> read RawSet {
-  match alarm {
-    :warning(:below) => @below
-    :warning(:above) => @above
-    :critical(:below) => @critical_below
-    :critical(:above) => @critical_above
-  }
-}
+pub fn Mapping.firing(self, alarm: Alarm) -> read RawSet { @by_alarm.get(alarm) }
 
 // Whether an integer fits the field, and sets off this alarm.
 pub spec fn sets_off(raw: Raw, layout: Layout, curve: Curve, limits: Limits, alarm: Alarm) -> Bool {
@@ -102,27 +91,27 @@ pub fn map_limits(layout: Layout, curve: Curve, limits: Limits) -> Mapping {
   // A raw value that has no conversion mustn't pass for one that sets off nothing.
   claim every raw: Raw { curve.domain.has(raw) or not result.normal.holds(raw) }
 
-  below = triggering(layout, curve, :below, limits.below)
-  above = triggering(layout, curve, :above, limits.above)
-  critical_below = triggering(layout, curve, :below, limits.critical_below)
-  critical_above = triggering(layout, curve, :above, limits.critical_above)
-  abnormal = below.union(above).union(critical_below.union(critical_above))
-  normal = if layout.raws().overlap(curve.domain) is some(converted) {
-    RawSet.of(converted).difference(abnormal)
-  } else {
-    RawSet.empty()
+  by_alarm = ByAlarm<RawSet>.of(alarm => triggering(layout, curve, alarm.side(), limits.get(alarm)))
+  converted = layout.raws().overlap(curve.domain)
+    else return Mapping { by_alarm, normal: RawSet.empty() }
+  var normal = RawSet.of(converted)
+  for done, alarm in all_alarms {
+    invariant every raw: Raw {
+      normal.holds(raw)
+        == (converted.has(raw)
+          and every other in all_alarms[..done] { not by_alarm.on(other).holds(raw) })
+    }
+
+    normal = normal.difference(by_alarm.get(alarm))
   }
 
-  Mapping { below, above, critical_below, critical_above, normal }
+  Mapping { by_alarm, normal }
 }
 
 pub spec fn is_normal(raw: Raw, layout: Layout, curve: Curve, limits: Limits) -> Bool {
   layout.fits(raw)
     and curve.domain.has(raw)
-    and not sets_off(raw, layout, curve, limits, :warning(:below))
-    and not sets_off(raw, layout, curve, limits, :warning(:above))
-    and not sets_off(raw, layout, curve, limits, :critical(:below))
-    and not sets_off(raw, layout, curve, limits, :critical(:above))
+    and every alarm: Alarm { not sets_off(raw, layout, curve, limits, alarm) }
 }
 
 pub spec fn Mapping.is_right(self, layout: Layout, curve: Curve, limits: Limits) -> Bool {
@@ -224,7 +213,8 @@ pub fn judge(layout: Layout, curve: Curve, limits: Limits) -> Verdict {
   }
 
   mapping = map_limits(layout, curve, limits)
-  unreachable = all_alarms.filter(alarm => limits.has(alarm) and mapping.firing(alarm).is_empty())
+  unreachable =
+    all_alarms.filter(alarm => limits.get(alarm) is not none and mapping.firing(alarm).is_empty())
   proof mapping_decides(mapping, layout, curve, limits, :below)
   proof mapping_decides(mapping, layout, curve, limits, :above)
   masked = Side.all.filter(side => mapping.masks(side))

@@ -2,8 +2,8 @@
 fn verdict(below: Str, above: Str) -> Text {
   halves = Curve.polynomial([Fraction.whole(0), Fraction.parse("0.5") else panic("a number")])
   limits = Limits {
-    below: Fraction.parse(below),
-    above: Fraction.parse(above),
+    warning_below: Fraction.parse(below),
+    warning_above: Fraction.parse(above),
     critical_below: none,
     critical_above: none,
   }

@@ -197,6 +197,6 @@ fn still_reported(scale: Scale, conversion: Conversion, limits: Limits) -> Flaw 
   Flaw {
     kind: :faulty_conversion,
     explanation: "{describe(scale, fault)} It's accepted, but may hide a fault in these limits.",
-    cited: all_alarms.filter(alarm => limits.has(alarm)),
+    cited: all_alarms.filter(alarm => limits.get(alarm) is not none),
   }
 }

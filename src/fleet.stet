@@ -1,5 +1,5 @@
 // A fleet's telemetry definitions, with every name looked up.
-import ./alarms { Alarm }
+import ./alarms { Alarm, ByAlarm }
 import ./condition { Condition }
 import ./conversion { Calibration }
 import ./fraction { Fraction }
@@ -19,10 +19,7 @@ pub data Field {
   sending: Setting<Sending> = Setting.empty(),
   conversion: Setting<Calibration> = Setting.empty(),
   unit: Setting<Text> = Setting.empty(),
-  below: Setting<Fraction?> = Setting.empty(),
-  above: Setting<Fraction?> = Setting.empty(),
-  critical_below: Setting<Fraction?> = Setting.empty(),
-  critical_above: Setting<Fraction?> = Setting.empty(),
+  limits: ByAlarm<Setting<Fraction?>> = ByAlarm.of(_ => Setting.empty()),
 }
 
 pub spec fn Field.is_stated_before(self, line_count: Int) -> Bool {
@@ -30,20 +27,14 @@ pub spec fn Field.is_stated_before(self, line_count: Int) -> Bool {
     and @sending.is_stated_before(line_count)
     and @conversion.is_stated_before(line_count)
     and @unit.is_stated_before(line_count)
-    and @below.is_stated_before(line_count)
-    and @above.is_stated_before(line_count)
-    and @critical_below.is_stated_before(line_count)
-    and @critical_above.is_stated_before(line_count)
+    and every alarm: Alarm { @limits.on(alarm).is_stated_before(line_count) }
 }
 
 pub spec fn Field.has_line_for(self, satellite: Satellite, mode: Mode?, source: Source) -> Bool {
   @layout.has_line_for(satellite, mode, source)
     or @sending.has_line_for(satellite, mode, source)
     or @conversion.has_line_for(satellite, mode, source)
-    or @below.has_line_for(satellite, mode, source)
-    or @above.has_line_for(satellite, mode, source)
-    or @critical_below.has_line_for(satellite, mode, source)
-    or @critical_above.has_line_for(satellite, mode, source)
+    or any alarm: Alarm { @limits.on(alarm).has_line_for(satellite, mode, source) }
 }
 
 pub fn Field.layout_on(self, satellite: Satellite) -> Stated<Layout> {
@@ -52,15 +43,6 @@ pub fn Field.layout_on(self, satellite: Satellite) -> Stated<Layout> {
 
 pub fn Field.is_switched_off(self, satellite: Satellite) -> Bool {
   @sending.resolve(satellite)?.content is :switched_off
-}
-
-pub fn Field.limit(self, alarm: Alarm) -> edit Setting<Fraction?> {
-  match alarm {
-    :warning(:below) => @below
-    :warning(:above) => @above
-    :critical(:below) => @critical_below
-    :critical(:above) => @critical_above
-  }
 }
 
 pub data Packet { name: Text, fields: List<Field> = [] }

@@ -42,7 +42,7 @@ pub fn check(
             and is_idle_outside(packet, group[0], sent_in, finding)))
     }
 
-    limit = packet.fields[field_at].limit(alarm)
+    limit = packet.fields[field_at].limits.get(alarm)
     silent_in = silent_modes(limit, sent_in)
     if silent_in.is_empty() { continue }
 

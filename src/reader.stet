@@ -242,7 +242,7 @@ fn Reader.apply(edit self, target: Target, line: Line, clause: Clause) {
     :sent(..) | :sent_never => state(edit field.sending, scopes, source, sending)
     :convert(calibration) => state(edit field.conversion, scopes, source, calibration)
     :unit(unit) => state(edit field.unit, scopes, source, unit)
-    :limit(alarm, limit, _) => state(edit field.limit(alarm), scopes, source, limit)
+    :limit(alarm, limit, _) => state(edit field.limits.get(alarm), scopes, source, limit)
   }
 }
 

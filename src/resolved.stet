@@ -1,5 +1,5 @@
 // A field as it is on one satellite, once the overrides are applied.
-import ./alarms { Alarm, Limits, Mapping }
+import ./alarms { Alarm, ByAlarm, Limits, Mapping }
 import ./conversion { Conversion }
 import ./curve { Curve }
 import ./flaws { Scale }
@@ -29,21 +29,12 @@ pub spec fn accepts_conversion(field: Field, satellite: Satellite) -> Bool {
   field.conversion.resolve(satellite)?.content.is_accepted == true
 }
 
-pub spec fn setting_of(field: Field, alarm: Alarm) -> Setting<Fraction?> {
-  match alarm {
-    :warning(:below) => field.below
-    :warning(:above) => field.above
-    :critical(:below) => field.critical_below
-    :critical(:above) => field.critical_above
-  }
-}
-
 pub spec fn limits_of(field: Field, satellite: Satellite, mode: Mode) -> Limits {
   Limits {
-    below: number_of(field.below, satellite, mode),
-    above: number_of(field.above, satellite, mode),
-    critical_below: number_of(field.critical_below, satellite, mode),
-    critical_above: number_of(field.critical_above, satellite, mode),
+    warning_below: number_of(field.limits.warning_below, satellite, mode),
+    warning_above: number_of(field.limits.warning_above, satellite, mode),
+    critical_below: number_of(field.limits.critical_below, satellite, mode),
+    critical_above: number_of(field.limits.critical_above, satellite, mode),
   }
 }
 
@@ -59,16 +50,12 @@ pub spec fn have_same_limits(
   other: Satellite,
   other_mode: Mode,
 ) -> Bool {
-  identical(field.below.resolve(one, mode), field.below.resolve(other, other_mode))
-    and identical(field.above.resolve(one, mode), field.above.resolve(other, other_mode))
-    and identical(
-      field.critical_below.resolve(one, mode),
-      field.critical_below.resolve(other, other_mode),
+  every alarm: Alarm {
+    identical(
+      field.limits.on(alarm).resolve(one, mode),
+      field.limits.on(alarm).resolve(other, other_mode),
     )
-    and identical(
-      field.critical_above.resolve(one, mode),
-      field.critical_above.resolve(other, other_mode),
-    )
+  }
 }
 
 // With no conversion, the value is the raw integer.
@@ -108,22 +95,17 @@ pub fn Resolved.scale(self) -> Scale {
 }
 
 pub fn Resolved.limit(self, alarm: Alarm, mode: Mode) -> Fraction? {
-  (try @field.limit(alarm).resolve(@satellite, mode)).content
+  (try @field.limits.get(alarm).resolve(@satellite, mode)).content
 }
 
 pub fn Resolved.limits(self, mode: Mode) -> Limits {
   claim identical(result, limits_of(@field, @satellite, mode))
 
-  Limits {
-    below: @limit(:warning(:below), mode),
-    above: @limit(:warning(:above), mode),
-    critical_below: @limit(:critical(:below), mode),
-    critical_above: @limit(:critical(:above), mode),
-  }
+  Limits.of(alarm => @limit(alarm, mode))
 }
 
 pub fn Resolved.limit_source(self, alarm: Alarm, mode: Mode) -> Source? {
-  @field.limit(alarm).resolve(@satellite, mode)?.source
+  @field.limits.get(alarm).resolve(@satellite, mode)?.source
 }
 
 // Groups the modes in which the same limits apply.
@@ -138,16 +120,7 @@ pub fn Resolved.group_modes(self, modes: [Mode]) -> List<List<Mode>> {
     }
   }
 
-  modes
-    .group_by(
-      mode => (
-        @limit_source(:warning(:below), mode),
-        @limit_source(:warning(:above), mode),
-        @limit_source(:critical(:below), mode),
-        @limit_source(:critical(:above), mode),
-      )
-    )
-    .values()
+  modes.group_by(mode => ByAlarm<Source?>.of(alarm => @limit_source(alarm, mode))).values()
 }
 
 // Returns none if the conversion leaves some raw values undefined.

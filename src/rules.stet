@@ -8,7 +8,7 @@ import ./presence { depends_on, is_sent, places }
 import ./ratio { Ratio }
 import ./raws { Raw }
 import ./report { Fault, Finding, FaultKind }
-import ./resolved { accepts_conversion, conversion_of, layout_of, limits_of, setting_of }
+import ./resolved { accepts_conversion, conversion_of, layout_of, limits_of }
 import ./setting { Mode, Satellite, Source }
 
 part proofs/rules
@@ -86,7 +86,7 @@ pub spec fn is_idle(fleet: Fleet, packet: Packet, finding: Finding) -> Bool {
 // Whether the limit that applies in a mode comes from a line that names it, and isn't turned off.
 pub spec fn has_limit_for(field: Field, satellite: Satellite, mode: Mode, alarm: Alarm) -> Bool {
   limits_of(field, satellite, mode).on(alarm) is not none
-    and setting_of(field, alarm).is_written_for(satellite, mode)
+    and field.limits.on(alarm).is_written_for(satellite, mode)
 }
 
 // Whether a finding about shared bits is true. It's made under the earlier of the two fields.
@@ -203,7 +203,7 @@ pub spec fn decides_values(field: Field, satellite: Satellite, source: Source?) 
 }
 
 pub spec fn limit_line(field: Field, satellite: Satellite, mode: Mode, alarm: Alarm) -> Source? {
-  setting_of(field, alarm).resolve(satellite, mode)?.source
+  field.limits.on(alarm).resolve(satellite, mode)?.source
 }
 
 // Nobody is told to give up on an alarm that works. `value` is the raw value's result, however it's
@@ -330,8 +330,8 @@ spec fn is_only_yellow(
 ) -> Bool {
   limits = limits_of(field, satellite, mode)
   (warning, critical) = match side {
-    :below => (limits.below, limits.critical_below)
-    :above => (limits.above, limits.critical_above)
+    :below => (limits.warning_below, limits.critical_below)
+    :above => (limits.warning_above, limits.critical_above)
   }
 
   layout_of(field, satellite) is some(layout)

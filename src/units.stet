@@ -1,4 +1,5 @@
 // Keeps a field's limits in the unit that they were written in.
+import ./alarms { Alarm, all_alarms }
 import ./fleet { Complaint, Field, Fleet, Packet }
 import ./fraction { Fraction }
 import ./setting { Mode, Satellite, Scope, Setting, Source }
@@ -22,10 +23,7 @@ spec fn changes_unit(field: Field, satellite: Satellite) -> Bool {
 }
 
 spec fn keeps_limit(field: Field, satellite: Satellite, mode: Mode) -> Bool {
-  keeps_number(field.below, satellite, mode)
-    or keeps_number(field.above, satellite, mode)
-    or keeps_number(field.critical_below, satellite, mode)
-    or keeps_number(field.critical_above, satellite, mode)
+  any alarm: Alarm { keeps_number(field.limits.on(alarm), satellite, mode) }
 }
 
 // Whether the limit that applies has a number, and doesn't come from an override.
@@ -75,10 +73,7 @@ fn left_behind(field: Field, satellites: [Satellite], modes: [Mode]) -> List<(Sa
     every mode in modes { not keeps_limit(field, satellite, mode) }
   }
 
-  kept_limits(field.below, satellites, modes)
-    + kept_limits(field.above, satellites, modes)
-    + kept_limits(field.critical_below, satellites, modes)
-    + kept_limits(field.critical_above, satellites, modes)
+  all_alarms.flat_map(alarm => kept_limits(field.limits.get(alarm), satellites, modes))
 }
 
 // Returns the satellites that get a number from the field's own lines, each with one such line.

@@ -16,7 +16,7 @@
 //
 // A `Finding` is never built when the program runs. It's how claims speak of a report: one fault on
 // one satellite, with at most one mode and one cited line. rules.stet says which findings are true.
-import ./alarms { Alarm }
+import ./alarms { Alarm, all_alarms }
 import ./flaws { Examiner, Flaw, are_flaws_of, has_flaw }
 import ./fleet { Field }
 import ./report { Fault, Finding, FaultKind, Reason, Report }
@@ -143,10 +143,18 @@ fn split_by_limits(field: Field, modes: [Mode], edit groups: List<List<Satellite
   }
 
   each_mode = modes.map(mode => some(mode))
-  field.below.split(edit groups, each_mode)
-  field.above.split(edit groups, each_mode)
-  field.critical_below.split(edit groups, each_mode)
-  field.critical_above.split(edit groups, each_mode)
+  for done, alarm in all_alarms {
+    invariant every one: Satellite {
+      every other: Satellite {
+        are_together(groups, one, other)
+          == (are_together(old groups, one, other) and every earlier in all_alarms[..done] {
+            field.limits.on(earlier).is_same_in(each_mode, one, other)
+          })
+      }
+    }
+
+    field.limits.get(alarm).split(edit groups, each_mode)
+  }
 }
 
 fn report_faulty_conversion(

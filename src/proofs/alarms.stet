@@ -24,3 +24,14 @@ pub proof fn mapping_decides(
       == sets_off(raw, layout, curve, limits, :critical(side))
   }
 }
+
+// There's nothing to some limits but each alarm's number.
+pub proof fn alarms_decide_limits(one: Limits, other: Limits) {
+  require every alarm: Alarm { identical(one.on(alarm), other.on(alarm)) }
+  claim identical(one, other)
+
+  prove identical(one.on(:warning(:below)), other.on(:warning(:below)))
+  prove identical(one.on(:warning(:above)), other.on(:warning(:above)))
+  prove identical(one.on(:critical(:below)), other.on(:critical(:below)))
+  prove identical(one.on(:critical(:above)), other.on(:critical(:above)))
+}

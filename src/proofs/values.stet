@@ -43,7 +43,7 @@ proof fn has_same_limit_faults(
 
   // The same lines give the same limits, and so the same alarms. Only the citations are left.
   if have_same_limits(field, one, mode, other, other_mode) {
-    prove identical(limits_of(field, one, mode), limits_of(field, other, other_mode))
+    alarms.alarms_decide_limits(limits_of(field, one, mode), limits_of(field, other, other_mode))
     prove every alarm: Alarm {
       limit_line(field, one, mode, alarm) == limit_line(field, other, other_mode, alarm)
     }
