@@ -1,6 +1,6 @@
 // Tries raw values that are written in hex for a signed field.
 import server/scenarios { CommandResult, run_command }
-import ./helpers { blamed_in, with_files }
+import ./helpers { blamed_in, report_on, with_files }
 
 test "a condition's hex has to fit on every satellite where the field is signed" with scenarios {
   fleet = """
@@ -97,4 +97,32 @@ test "hex that's too high is refused at the end of a range, in a condition's sec
       stderr: "alarms: fleet.tlm:8: 0x90 is above 127, the highest value of 's', which fleet.tlm:5 makes signed on a\n",
     }
   })
+}
+
+// The value, the field and the satellite that a complaint names. The fields are signed bytes.
+fn hex_complaint(lines: Str) -> Text {
+  fields = "field s\nbits 0..7 signed\nfield t\nbits 8..15 signed\nfield x\nbits 16..23 signed"
+  _ = report_on("{fields}\n{lines}") catch unusable {
+    [mistake] = unusable.mistakes else panic("one line is wrong")
+    words = mistake.message.words().list()
+    return "{words[0]} for {words[8].trim_suffix(",")} on {words[words.size - 1]}"
+  }
+
+  ""
+}
+
+test hex_complaint {
+  // It quotes the field's highest value, as that's first written.
+  "sent when s = 0x80 0x90..0xA0 0x81"                                      => "0xA0 for 's' on a"
+  "sent when s = 0x080 0x80 and s != +0x80"                                 => "0x080 for 's' on a"
+  "convert table 0x90:0 0x0A0:1 0xA0:2"                                     => "0x0A0 for 'x' on a"
+  // A definition's fields are taken in the order of their first hex values.
+  "sent when s = 1 and t = 0x80 and s = 0x90"                               => "0x80 for 't' on a"
+  "sent when s = 0x80 and t = 0x90\noverride p.s for a\nbits 0..7 unsigned" => "0x80 for 's' on b"
+  // An override's satellites are taken in the order in which it lists them.
+  "override p.x for c b\nsent when s = 0x80 and t = 0x90\noverride p.s for c\nbits 0..7 unsigned" => "0x90 for 't' on c"
+  // An override of one line leaves the other in force.
+  "sent when s = 0x80\noverride p.x for a\nconvert none"                    => "0x80 for 's' on a"
+  "convert table 0:0 0x80:1\noverride p.x for a\nsent never"                => "0x80 for 'x' on a"
+  "convert table 0:0 0x80:1\noverride p.x for a\nconvert none"              => "0x80 for 'x' on b"
 }
