@@ -121,13 +121,18 @@ fn Names.find(self, name: Str) -> Size {
   position
 }
 
-type Reader {
-  fleet: Fleet = Fleet {},
-  mistakes: List<Mistake> = [],
+// All the names that have been declared.
+type Directory {
   satellites: Names = Names { kind: "satellite" },
   modes: Names = Names { kind: "mode" },
   packets: Names = Names { kind: "packet" },
   fields: List<Names> = [],  // One for each packet.
+}
+
+type Reader {
+  fleet: Fleet = Fleet {},
+  mistakes: List<Mistake> = [],
+  names: Directory = Directory {},
 }
   // So the next line gets a source that no setting has yet.
   claim every packet in @fleet.packets {
@@ -142,21 +147,21 @@ fn Reader.declare(edit self, block: Block) {
   place = block.line.place
   match block.head {
     :satellites(names) => for name in names {
-      @satellites.declare(name, place)
+      @names.satellites.declare(name, place)
       @fleet.satellites.push(name)
     }
     :modes(names) => for name in names {
-      @modes.declare(name, place)
+      @names.modes.declare(name, place)
       @fleet.modes.push(name)
     }
     :packet(name) => {
-      @packets.declare(name, place)
+      @names.packets.declare(name, place)
       @fleet.packets.push(Packet { name })
-      @fields.push(Names { kind: "field" })
+      @names.fields.push(Names { kind: "field" })
     }
     :field(name) => {
       packet_at = @packet_of(block)
-      @fields[packet_at].declare(name, place)
+      @names.fields[packet_at].declare(name, place)
       @fleet.packets[packet_at].fields.push(Field { name })
       if not block.clauses.any(clause => clause.1 is :bits(_)) {
         fail Invalid { message: "field '{name}' has no 'bits' line" }
@@ -170,7 +175,8 @@ fn Reader.declare(edit self, block: Block) {
 }
 
 fn Reader.packet_of(self, block: Block) -> Size {
-  @packets.find(block.packet else fail Invalid { message: "a field has to come below a packet" })
+  @names.packets.find(block.packet
+    else fail Invalid { message: "a field has to come below a packet" })
 }
 
 // With nothing to check, a forgotten file would look like a clean fleet.
@@ -194,12 +200,12 @@ fn Reader.apply_block(edit self, block: Block) {
 
   (packet_at, field_name, satellite_names) = match block.head {
     :field(name) => (@packet_of(block), name, List<Str>())
-    :override(target) => (@packets.find(target.packet), target.field, copy target.satellites)
+    :override(target) => (@names.packets.find(target.packet), target.field, copy target.satellites)
     :satellites(_) | :modes(_) | :packet(_) | :clause(_) => return
   }
 
-  field_at = @fields[packet_at].find(field_name)
-  satellites = satellite_names.map(name => Satellite(@satellites.find(name)))
+  field_at = @names.fields[packet_at].find(field_name)
+  satellites = satellite_names.map(name => Satellite(@names.satellites.find(name)))
   target = Target { packet_at, field_at, satellites }
   for (line, clause) in block.clauses {
     @apply(target, line, clause) catch failure {
@@ -221,29 +227,42 @@ fn Reader.apply(edit self, target: Target, line: Line, clause: Clause) {
   source = Source(@fleet.citations.size)
   is_override = not target.satellites.is_empty()
   @fleet.citations.push(Citation { place: line.place, is_override, quote: quote(line) })
+  store(
+    edit @fleet.packets[target.packet_at].fields[target.field_at],
+    target,
+    source,
+    clause,
+    @names,
+  )
+}
 
-  modes = if clause is :limit(_, _, names) {
-    names.map(name => Mode(@modes.find(name)))
-  } else {
-    []
-  }
+// Looks up the names in a clause, and states it in the setting that it's about.
+fn store(edit field: Field, target: Target, source: Source, clause: Clause, names: Directory) {
+  proved require Int(source) >= 0 and field.is_stated_before(Int(source))
+  claim field.is_stated_before(Int(source) + 1)
+  claim if succeeds { Setting.state never failed }
 
-  scopes = or_all(target.satellites)
-    .flat_map(satellite => or_all(modes).map(mode => Scope { satellite, mode }))
-  sending: Sending = if clause is :sent(tests, names) {
-    :when(@condition(target, tests, names), @highest_hex(target, tests))
-  } else {
-    :switched_off
-  }
-
-  edit field = @fleet.packets[target.packet_at].fields[target.field_at]
   match clause {
-    :bits(layout) => state(edit field.layout, scopes, source, layout)
-    :sent(..) | :sent_never => state(edit field.sending, scopes, source, sending)
-    :convert(calibration) => state(edit field.conversion, scopes, source, calibration)
-    :unit(unit) => state(edit field.unit, scopes, source, unit)
-    :limit(alarm, limit, _) => state(edit field.limits.get(alarm), scopes, source, limit)
+    :bits(layout) => state(edit field.layout, target.scopes(), source, layout)
+    :sent(tests, mode_names) => {
+      sending =
+        Sending.when(names.condition(target, tests, mode_names), names.highest_hex(target, tests))
+      state(edit field.sending, target.scopes(), source, sending)
+    }
+    :sent_never => state(edit field.sending, target.scopes(), source, Sending.switched_off)
+    :convert(calibration) => state(edit field.conversion, target.scopes(), source, calibration)
+    :unit(unit) => state(edit field.unit, target.scopes(), source, unit)
+    :limit(alarm, limit, mode_names) => {
+      modes = mode_names.map(name => Mode(names.modes.find(name)))
+      state(edit field.limits.get(alarm), target.scopes(modes), source, limit)
+    }
   }
+}
+
+fn Target.scopes(self, modes: [Mode] = []) -> List<Scope> {
+  claim every scope in result { (scope.mode is none) == modes.is_empty() }
+
+  or_all(@satellites).flat_map(satellite => or_all(modes).map(mode => Scope { satellite, mode }))
 }
 
 // A line that lists no satellites, or no modes, is for all of them.
@@ -261,7 +280,7 @@ fn state<T: Owned>(edit setting: Setting<T>, scopes: [Scope], source: Source, ta
   for scope in scopes { setting.state(scope, stated) }
 }
 
-fn Reader.condition(self, target: Target, tests: [Test], mode_names: [Str]) -> Condition {
+fn Directory.condition(self, target: Target, tests: [Test], mode_names: [Str]) -> Condition {
   var asked = Map<Size, List<RawSet>>()
   for test in tests {
     field_at = @fields[target.packet_at].find(test.field)
@@ -288,7 +307,7 @@ fn Reader.condition(self, target: Target, tests: [Test], mode_names: [Str]) -> C
   condition
 }
 
-fn Reader.highest_hex(self, target: Target, tests: [Test]) -> Map<Size, Hex> {
+fn Directory.highest_hex(self, target: Target, tests: [Test]) -> Map<Size, Hex> {
   var highest = Map<Size, Hex>()
   for test in tests {
     written = test.highest_hex else continue
