@@ -1,7 +1,6 @@
 // A field's conversion, and what can be wrong with it.
 import ./curve { Curve, OutOfOrder, Point, Side }
 import ./fraction { Fraction }
-import ./hex { Hex }
 import ./raws { Raw, RawSet, Span }
 
 part proofs/conversion
@@ -11,7 +10,7 @@ part proofs/conversion
 pub type Conversion = curve(Curve) | out_of_order(OutOfOrder)
 
 // What a `convert` line says. It's accepted if its owners have reviewed it, faults and all.
-pub data Calibration { conversion: Conversion, is_accepted: Bool, highest_hex: Hex? }
+pub data Calibration { conversion: Conversion, is_accepted: Bool }
 
 pub type ConversionFault =
   | out_of_order(OutOfOrder)

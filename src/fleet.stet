@@ -3,14 +3,12 @@ import ./alarms { Alarm, ByAlarm }
 import ./condition { Condition }
 import ./conversion { Calibration }
 import ./fraction { Fraction }
-import ./hex { Hex }
 import ./layout { Layout }
 import ./lines { Place }
 import ./setting { Mode, Satellite, Setting, Source, Stated }
 
-// A condition tests only fields that come earlier in the packet, so there are no cycles. With it
-// goes the highest value that its line writes in hex for each of them.
-pub type Sending = switched_off | when(Condition, highest_hex: Map<Size, Hex>)
+// A condition tests only fields that come earlier in the packet, so there are no cycles.
+pub type Sending = switched_off | when(Condition)
 
 // A limit of none is a statement too, since it turns off a more general limit.
 pub data Field {

@@ -2,61 +2,67 @@
 // would be read as 255, which never arrives.
 import ./fleet { Complaint, Field, Fleet }
 import ./layout { Layout }
-import ./raws { Raw }
-import ./setting { Satellite, Scope, Setting }
+import ./setting { Satellite, Source }
+import ./syntax { Hex }
 
-// A raw value that's written in hex.
-pub data Hex { word: Text, raw: Raw }
+// A `sent` or `convert` line that has hex values. A definition names no satellites.
+pub data HexLine {
+  source: Source,
+  packet_at: Size,
+  field_at: Size,
+  satellites: List<Satellite>,
+  highest: List<(Size, Hex)>,  // Each comes after the position of the field that it's for.
+}
 
-fn Hex.is_misread_by(self, layout: Layout) -> Bool {
-  layout.encoding is :signed and @raw > layout.raws().last
+fn is_misread(hex: Hex, layout: Layout) -> Bool {
+  layout.encoding is :signed and hex.raw > layout.raws().last
 }
 
 // Complains of each line that has such a value on a satellite to which it applies.
-pub fn check(fleet: Fleet) -> List<Complaint> {
-  var complaints = List<Complaint>()
-  for packet in fleet.packets {
-    for field in packet.fields {
-      for scope, stated in field.conversion.statements {
-        hex = stated.content.highest_hex else continue
-        satellite = misread_on(fleet, field.conversion, scope, hex, field) else continue
-        message = explain(fleet, hex, field, satellite)
-        complaints.push(Complaint { source: stated.source, message })
-      }
+pub fn check(fleet: Fleet, lines: [HexLine]) -> List<Complaint> {
+  lines.filter_map(line => Complaint {
+    source: line.source,
+    message: try first_misread(fleet, line),
+  })
+}
 
-      for scope, stated in field.sending.statements {
-        :when(_, highest_hex) = stated.content else continue
-        for field_at, hex in highest_hex {
-          tested = packet.fields[field_at]
-          satellite = misread_on(fleet, field.sending, scope, hex, tested) else continue
-          message = explain(fleet, hex, tested, satellite)
-          complaints.push(Complaint { source: stated.source, message })
-        }
-      }
+fn first_misread(fleet: Fleet, line: HexLine) -> Text? {
+  fields = fleet.packets[line.packet_at].fields
+  for listed in setting.or_all(line.satellites) {
+    for (field_at, hex) in line.highest {
+      satellite = misread_on(fleet, line, listed, hex, fields[field_at]) else continue
+      return explain(fleet, hex, fields[field_at], satellite)
     }
   }
 
-  complaints
+  none
 }
 
-// Returns a satellite that gets the statement for `scope`, and on which `field` misreads its value.
-fn misread_on<T: Owned>(
+// Returns a satellite on which `field` misreads the value: the one that an override lists, or for a
+// definition, the first to which its line applies.
+fn misread_on(
   fleet: Fleet,
-  setting: Setting<T>,
-  scope: Scope,
+  line: HexLine,
+  listed: Satellite?,
   hex: Hex,
   field: Field,
 ) -> Satellite? {
-  if scope.satellite is some(own) {
-    return if hex.is_misread_by(field.layout_on(own).content) { own } else { none }
+  if listed is some(own) {
+    return if is_misread(hex, field.layout_on(own).content) { own } else { none }
   }
 
   // This spares most definitions a look at every satellite.
-  if not field.layout.statements.any((_, bits) => hex.is_misread_by(bits.content)) { return none }
+  if not field.layout.statements.any((_, bits) => is_misread(hex, bits.content)) { return none }
 
   fleet.all_satellites().first_where(satellite => {
-    not setting.is_overridden(satellite) and hex.is_misread_by(field.layout_on(satellite).content)
+    is_misread(hex, field.layout_on(satellite).content) and line.applies_to(fleet, satellite)
   })
+}
+
+fn HexLine.applies_to(self, fleet: Fleet, satellite: Satellite) -> Bool {
+  field = fleet.packets[@packet_at].fields[@field_at]
+  field.sending.resolve(satellite)?.source == @source
+    or field.conversion.resolve(satellite)?.source == @source
 }
 
 fn explain(fleet: Fleet, hex: Hex, field: Field, satellite: Satellite) -> Text {

@@ -29,7 +29,7 @@ pub spec fn is_sent(
   match packet.fields[field_at].sending.resolve(satellite)?.content {
     none => true
     :switched_off => false
-    :when(own, _) => own.holds(situation) and every tested in 0..field_at {
+    :when(own) => own.holds(situation) and every tested in 0..field_at {
       if own.tests(tested) {
         is_sent(packet, satellite, tested, situation) and fits(packet, satellite, tested, situation)
       }
@@ -49,7 +49,7 @@ pub spec fn depends_on(packet: Packet, satellite: Satellite, field_at: Int, othe
   decreases field_at
 
   0 <= field_at < packet.fields.size
-    and packet.fields[field_at].sending.resolve(satellite)?.content is :when(own, _)
+    and packet.fields[field_at].sending.resolve(satellite)?.content is :when(own)
     and any tested in 0..field_at {
       own.tests(tested) and (tested == other or depends_on(packet, satellite, tested, other))
     }
@@ -97,7 +97,7 @@ fn next_condition(packet: Packet, satellite: Satellite, earlier: [Condition]) ->
   match packet.fields[earlier.size].sending.resolve(satellite)?.content {
     none => {}
     :switched_off => whole.restrict(:mode, RawSet.empty())
-    :when(own, _) => {
+    :when(own) => {
       whole = own
       tested_fields = own.tested_fields()
       for at, tested in tested_fields {

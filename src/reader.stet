@@ -1,11 +1,11 @@
 // Puts the definitions files together into a Fleet, or says what's wrong with them.
 import ./condition { Condition }
 import ./fleet { Citation, Complaint, Field, Fleet, Packet, Sending }
-import ./hex { Hex }
+import ./hex { HexLine }
 import ./lines { File, Line, Mistake, Place, Unusable }
 import ./raws { RawSet, Span }
-import ./setting { Conflict, Mode, Satellite, Scope, Setting, Source, Stated }
-import ./syntax { Clause, Invalid, Statement, Test }
+import ./setting { Conflict, Mode, Satellite, Scope, Setting, Source, Stated, or_all }
+import ./syntax { Clause, HighestHex, Invalid, Statement, Test }
 import ./units { keeps_unit }
 
 // Each stage lists all of its mistakes. The next one doesn't run after any, since it would only
@@ -46,7 +46,7 @@ pub fn read_fleet(files: [File]) -> Fleet {
 
   if not reader.mistakes.is_empty() { fail Unusable { mistakes: reader.mistakes } }
 
-  complaints = units.check(reader.fleet) + hex.check(reader.fleet)
+  complaints = units.check(reader.fleet) + hex.check(reader.fleet, reader.hex_lines)
   if not complaints.is_empty() { fail refusal(reader.fleet, complaints) }
   take reader.fleet
 }
@@ -65,8 +65,11 @@ fn refusal(fleet: Fleet, take complaints: List<Complaint>) -> Unusable {
 
 spec fn is_all_applied() -> Bool { Reader.apply never failed and Setting.state never failed }
 
+// A line below a field or an override, with what was read from it.
+data ClauseLine { line: Line, clause: Clause, hex: HighestHex }
+
 // A line that starts something, with the packet above it and the clauses below it.
-data Block { line: Line, head: Statement, packet: Str?, clauses: List<(Line, Clause)> = [] }
+data Block { line: Line, head: Statement, packet: Str?, clauses: List<ClauseLine> = [] }
 
 fn parse_blocks(file: File, edit mistakes: List<Mistake>) -> List<Block> {
   claim if mistakes.is_empty() {
@@ -80,7 +83,8 @@ fn parse_blocks(file: File, edit mistakes: List<Mistake>) -> List<Block> {
 
   var blocks = List<Block>(), packet: Str? = none, is_damaged = false
   for line in take file_lines {
-    statement = syntax.parse(line.words) catch invalid {
+    var hex = HighestHex()
+    statement = syntax.parse(line.words, edit hex) catch invalid {
       mistakes.push(Mistake { place: line.place, message: invalid.message })
       is_damaged = true
       continue
@@ -89,7 +93,7 @@ fn parse_blocks(file: File, edit mistakes: List<Mistake>) -> List<Block> {
     if statement is :packet(name) { packet = name }
     match take statement {
       :clause(clause) if blocks.last()?.head is :field(_) | :override(_) => {
-        blocks[blocks.size - 1].clauses.push((line, clause))
+        blocks[blocks.size - 1].clauses.push(ClauseLine { line, clause, hex })
       }
       // The line that couldn't be read may have been its field.
       :clause(_) if is_damaged => {}
@@ -133,6 +137,7 @@ type Reader {
   fleet: Fleet = Fleet {},
   mistakes: List<Mistake> = [],
   names: Directory = Directory {},
+  hex_lines: List<HexLine> = [],
 }
   // So the next line gets a source that no setting has yet.
   claim every packet in @fleet.packets {
@@ -163,7 +168,7 @@ fn Reader.declare(edit self, block: Block) {
       packet_at = @packet_of(block)
       @names.fields[packet_at].declare(name, place)
       @fleet.packets[packet_at].fields.push(Field { name })
-      if not block.clauses.any(clause => clause.1 is :bits(_)) {
+      if not block.clauses.any(below => below.clause is :bits(_)) {
         fail Invalid { message: "field '{name}' has no 'bits' line" }
       }
     }
@@ -207,33 +212,29 @@ fn Reader.apply_block(edit self, block: Block) {
   field_at = @names.fields[packet_at].find(field_name)
   satellites = satellite_names.map(name => Satellite(@names.satellites.find(name)))
   target = Target { packet_at, field_at, satellites }
-  for (line, clause) in block.clauses {
-    @apply(target, line, clause) catch failure {
+  for below in block.clauses {
+    @apply(target, below) catch failure {
       match failure {
-        Invalid(invalid) => @blame(line, invalid)
+        Invalid(invalid) => @blame(below.line, invalid)
         Conflict(conflict) => {
           earlier = @fleet.place_of(conflict.earlier)
-          @blame(line, Invalid { message: "this is already set at {earlier}" })
+          @blame(below.line, Invalid { message: "this is already set at {earlier}" })
         }
       }
     }
   }
 }
 
-fn Reader.apply(edit self, target: Target, line: Line, clause: Clause) {
+fn Reader.apply(edit self, target: Target, below: ClauseLine) {
   claim @mistakes.size == old @mistakes.size
   claim if succeeds { Setting.state never failed }
 
   source = Source(@fleet.citations.size)
   is_override = not target.satellites.is_empty()
-  @fleet.citations.push(Citation { place: line.place, is_override, quote: quote(line) })
-  store(
-    edit @fleet.packets[target.packet_at].fields[target.field_at],
-    target,
-    source,
-    clause,
-    @names,
-  )
+  @fleet.citations.push(Citation { place: below.line.place, is_override, quote: quote(below.line) })
+  edit field = @fleet.packets[target.packet_at].fields[target.field_at]
+  store(edit field, target, source, below.clause, @names)
+  if not below.hex.is_empty() { @hex_lines.push(@names.hex_line(target, source, below.hex)) }
 }
 
 // Looks up the names in a clause, and states it in the setting that it's about.
@@ -245,9 +246,8 @@ fn store(edit field: Field, target: Target, source: Source, clause: Clause, name
   match clause {
     :bits(layout) => state(edit field.layout, target.scopes(), source, layout)
     :sent(tests, mode_names) => {
-      sending =
-        Sending.when(names.condition(target, tests, mode_names), names.highest_hex(target, tests))
-      state(edit field.sending, target.scopes(), source, sending)
+      condition = names.condition(target, tests, mode_names)
+      state(edit field.sending, target.scopes(), source, Sending.when(condition))
     }
     :sent_never => state(edit field.sending, target.scopes(), source, Sending.switched_off)
     :convert(calibration) => state(edit field.conversion, target.scopes(), source, calibration)
@@ -263,11 +263,6 @@ fn Target.scopes(self, modes: [Mode] = []) -> List<Scope> {
   claim every scope in result { (scope.mode is none) == modes.is_empty() }
 
   or_all(@satellites).flat_map(satellite => or_all(modes).map(mode => Scope { satellite, mode }))
-}
-
-// A line that lists no satellites, or no modes, is for all of them.
-fn or_all<T: Copy>(listed: [T]) -> List<T?> {
-  if listed.is_empty() { [none] } else { listed.map(item => some(item)) }
 }
 
 fn state<T: Owned>(edit setting: Setting<T>, scopes: [Scope], source: Source, take content: T) {
@@ -307,15 +302,13 @@ fn Directory.condition(self, target: Target, tests: [Test], mode_names: [Str]) -
   condition
 }
 
-fn Directory.highest_hex(self, target: Target, tests: [Test]) -> Map<Size, Hex> {
-  var highest = Map<Size, Hex>()
-  for test in tests {
-    written = test.highest_hex else continue
-    edit so_far = highest.get_or_insert(@fields[target.packet_at].find(test.field), written)
-    if written.raw > so_far.raw { so_far = written }
-  }
+fn Directory.hex_line(self, target: Target, source: Source, hex: HighestHex) -> HexLine {
+  Target { packet_at, field_at, satellites } = target
+  highest = hex.map((tested, value) => {
+    (if tested is some(name) { @fields[packet_at].find(name) } else { field_at }, value)
+  })
 
-  highest
+  HexLine { source, packet_at, field_at, satellites, highest }
 }
 
 const max_quoted_words = 12

@@ -14,6 +14,11 @@ pub data Stated<T> { content: T, source: Source }
 // Whom a statement is for. None stands for all satellites, or all modes.
 pub data Scope { satellite: Satellite?, mode: Mode? }
 
+// A line that lists no satellites, or no modes, is for all of them.
+pub fn or_all<T: Copy>(listed: [T]) -> List<T?> {
+  if listed.is_empty() { [none] } else { listed.map(item => some(item)) }
+}
+
 pub spec fn Scope.covers(self, satellite: Satellite, mode: Mode?) -> Bool {
   (@satellite is none or @satellite == satellite) and (@mode is none or @mode == mode)
 }

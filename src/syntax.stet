@@ -4,7 +4,6 @@ import ./alarms { Alarm }
 import ./conversion { Calibration, Conversion }
 import ./curve { Curve, Ends, Point, Side }
 import ./fraction { Fraction }
-import ./hex { Hex }
 import ./layout { Encoding, Layout }
 import ./raws { Raw, RawSet, Span }
 
@@ -27,7 +26,14 @@ pub type Clause =
   | unit(Str)
   | limit(Alarm, number: Fraction?, modes: List<Str>)
 
-pub data Test { field: Str, allowed: RawSet, highest_hex: Hex? }
+pub data Test { field: Str, allowed: RawSet }
+
+// A raw value that's written in hex.
+pub data Hex { word: Text, raw: Raw }
+
+// The highest value that one line writes in hex for each field. The key is the name of a field that
+// it tests, or none for the line's own field.
+pub type HighestHex = Map<Text?, Hex>
 
 pub data Invalid { message: Text }
 
@@ -59,7 +65,8 @@ fn misuse(keyword: Str) -> Invalid {
   Invalid { message: "expected {form}" }
 }
 
-pub fn parse(words: [Str]) -> Statement {
+// Notes the line's hex values in `hex`, since whether they fit is only known later (hex.stet).
+pub fn parse(words: [Str], edit hex: HighestHex) -> Statement {
   require not words.is_empty()
 
   match words {
@@ -71,18 +78,18 @@ pub fn parse(words: [Str]) -> Statement {
       (packet, some(field)) = target.cut('.') else fail expected("PACKET.FIELD", target)
       :override(Override { packet, field, satellites: parse_names(words[3..]) })
     }
-    else => :clause(parse_clause(words))
+    else => :clause(parse_clause(words, edit hex))
   }
 }
 
-fn parse_clause(words: [Str]) -> Clause {
+fn parse_clause(words: [Str], edit hex: HighestHex) -> Clause {
   match words {
     ["bits", range, encoding] => :bits(parse_layout(range, encoding))
     ["sent", "always"] => :sent([], [])
     ["sent", "never"] => :sent_never
     ["sent", "in", ..] => :sent([], parse_modes("sent", words[1..]))
-    ["sent", "when", ..] => parse_condition(words[2..])
-    ["convert", ..] => :convert(parse_calibration(words[1..]))
+    ["sent", "when", ..] => parse_condition(words[2..], edit hex)
+    ["convert", ..] => :convert(parse_calibration(words[1..], edit hex))
     ["unit", unit] => :unit(unit)
     ["warn" | "critical", side_name, limit, ..] => {
       side = Side.from_name(side_name) else fail expected("below or above", side_name)
@@ -141,10 +148,13 @@ fn parse_raw(word: Str) -> Raw {
   Raw.of(number) else fail Invalid { message: "{word} doesn't fit in any field" }
 }
 
-// Of some raw values, returns the highest that's written in hex.
-fn highest_hex(words: [Str]) -> Hex? {
-  word = try words.filter(word => word.contains("0x")).max_by(word => parse_raw(word))
-  Hex { word, raw: parse_raw(word) }
+// Reads a raw value of the field that's tested, or else of the line's own, and notes it if it's
+// hex.
+fn parse_raw_for(tested: Str?, word: Str, edit hex: HighestHex) -> Raw {
+  raw = parse_raw(word)
+  is_highest = word.contains("0x") and not (hex.get(tested) is some(so_far) and so_far.raw >= raw)
+  if is_highest { hex[tested] = Hex { word, raw } }
+  raw
 }
 
 // Splits FIRST..LAST. One number stands for both ends.
@@ -153,9 +163,9 @@ fn ends_of(word: Str) -> (Str, Str) {
   (first, last else first)
 }
 
-fn parse_span(word: Str) -> Span {
+fn parse_span(word: Str, tested: Str, edit hex: HighestHex) -> Span {
   ends = ends_of(word)
-  (first, last) = (parse_raw(ends.0), parse_raw(ends.1))
+  (first, last) = (parse_raw_for(tested, ends.0, edit hex), parse_raw_for(tested, ends.1, edit hex))
   if first > last { fail expected("a range from low to high", word) }
   Span { first, last }
 }
@@ -174,28 +184,27 @@ fn parse_layout(range: Str, encoding_name: Str) -> Layout {
   Layout { first, last, encoding }
 }
 
-fn parse_condition(words: [Str]) -> Clause {
+fn parse_condition(words: [Str], edit hex: HighestHex) -> Clause {
   var tests = List<Test>(), start = 0
   loop {
     // A test's first word is a field's name, even if that's "and" or "in".
     var end = min(start + 1, words.size)
     while end < words.size and words[end] is not "and" | "in" { end += 1 }
 
-    tests.push(parse_test(words[start..end]))
+    tests.push(parse_test(words[start..end], edit hex))
     if words.get(end) is not "and" { return :sent(tests, parse_modes("sent", words[end..])) }
     start = end + 1
   }
 }
 
-fn parse_test(words: [Str]) -> Test {
+fn parse_test(words: [Str], edit hex: HighestHex) -> Test {
   [field, "=" | "!=", _, ..] = words else fail misuse("sent")
-  listed = RawSet.union_of(words[2..].map(word => parse_span(word)))
+  listed = RawSet.union_of(words[2..].map(word => parse_span(word, field, edit hex)))
   allowed = if words[1] == "=" { listed } else { RawSet.of(raws.every_raw).difference(listed) }
-  ends = words[2..].flat_map(word => word.split_text("..").list())
-  Test { field, allowed, highest_hex: highest_hex(ends) }
+  Test { field, allowed }
 }
 
-fn parse_calibration(words: [Str]) -> Calibration {
+fn parse_calibration(words: [Str], edit hex: HighestHex) -> Calibration {
   is_accepted = words is [.., "accepted"]
   rest = if is_accepted { words[..words.size - 1] } else { words }
   if rest.has("accepted") {
@@ -205,13 +214,11 @@ fn parse_calibration(words: [Str]) -> Calibration {
   conversion: Conversion = match rest {
     ["none"] => :curve(Curve.identity())
     ["polynomial", _, ..] => parse_polynomial(rest[1..])
-    ["table", _, ..] => parse_table(rest[1..])
+    ["table", _, ..] => parse_table(rest[1..], edit hex)
     else => fail misuse("convert")
   }
 
-  // Only a table's points have a colon.
-  raws = rest.filter_map(word => if word.cut(':') is (raw, some(_)) { raw } else { none })
-  Calibration { conversion, is_accepted, highest_hex: highest_hex(raws) }
+  Calibration { conversion, is_accepted }
 }
 
 // This is far above any calibration's. The time to check a polynomial grows with the cube of its
@@ -226,7 +233,7 @@ fn parse_polynomial(words: [Str]) -> Conversion {
   :curve(Curve.polynomial(words.map(word => parse_number(word))))
 }
 
-fn parse_table(words: [Str]) -> Conversion {
+fn parse_table(words: [Str], edit hex: HighestHex) -> Conversion {
   (ends, count) = match words {
     [.., "clamp"] => (Ends.clamp, words.size - 1)
     [.., "extend"] => (Ends.extend, words.size - 1)
@@ -235,7 +242,7 @@ fn parse_table(words: [Str]) -> Conversion {
 
   points = words[..count].map(word => {
     (raw, some(value)) = word.cut(':') else fail expected("a point such as 512:-10.5", word)
-    Point { raw: parse_raw(raw), value: parse_number(value) }
+    Point { raw: parse_raw_for(none, raw, edit hex), value: parse_number(value) }
   })
 
   if points.size < 2 {

@@ -1,4 +1,7 @@
-fn parse_line(text: Str) -> Statement { parse(text.words().list()) }
+fn parse_line(text: Str) -> Statement {
+  var hex = HighestHex()
+  parse(text.words().list(), edit hex)
+}
 
 test "a condition has tests, and then modes" {
   :clause(:sent([page, side], modes)) =
