@@ -1,17 +1,16 @@
 // Runs every check on every satellite.
-import ./condition { Condition, Situation }
+import ./condition { Condition }
 import ./fleet { Field, Fleet, Packet }
 import ./idle { is_idle_outside }
-import ./overlap { Clash, Slot }
-import ./presence { depends_on, is_condition_of, lay_out_alike }
+import ./overlap
+import ./presence { are_conditions_of, is_condition_of, lay_out_alike }
 import ./report { Fault, Finding, Reason, Report }
-import ./resolved { layout_of }
 import ./rules {
-  collide, decides_sending, is_idle, is_impossible, is_overlap, is_sent_in, has_faulty_values,
-  is_true, is_value_fault,
+  decides_sending, is_idle, is_impossible, is_overlap, is_sent_in, has_faulty_values, is_true,
+  is_value_fault,
 }
 import ./setting { Mode, Satellite, Source, are_together }
-import ./values { Senders, is_about }
+import ./values { Senders }
 
 part proofs/checker
 
@@ -72,7 +71,7 @@ fn check_packet(fleet: Fleet, packet_at: Size, edit report: Report) {
 
     prove every other in group { are_together(groups, group[0], other) }
     conditions = presence.conditions(packet, group[0])
-    check_bits(fleet, packet_at, group, conditions, edit report)
+    overlap.check(fleet, packet_at, group, conditions, edit report)
     check_sending(fleet, packet_at, group, conditions, edit senders, edit report)
   }
 
@@ -206,7 +205,7 @@ fn check_values(packet: Packet, packet_at: Size, senders: [SendersByModes], edit
         report.has(finding)
           == (before.has(finding) or any done, listed in by_modes {
             not _rest.has(done)
-              and is_about(finding, packet_at, field_at, listed)
+              and finding.is_about(packet_at, field_at, listed)
               and is_value_fault(field, done, finding)
           })
       }
@@ -241,122 +240,4 @@ fn group_by_layout(fleet: Fleet, packet: Packet) -> List<List<Satellite>> {
   }
 
   groups
-}
-
-fn check_bits(
-  fleet: Fleet,
-  packet_at: Size,
-  group: [Satellite],
-  conditions: [Condition],
-  edit report: Report,
-) {
-  proved require packet_at < fleet.packets.size and group.size > 0
-  proved require are_conditions_of(conditions, fleet.packets[packet_at], group)
-  claim every finding: Finding {
-    report.has(finding)
-      == ((old report).has(finding)
-        or (finding.fault.packet_at == packet_at
-          and group.has(finding.satellite)
-          and is_overlap(fleet.packets[packet_at], finding)))
-  }
-
-  packet = fleet.packets[packet_at]
-  satellite = group[0]
-  slots = slots_of(packet, satellite, conditions)
-  clashes = overlap.clashes(slots)
-  for done, clash in clashes {
-    invariant every finding: Finding {
-      report.has(finding)
-        == ((old report).has(finding)
-          or (finding.fault.packet_at == packet_at
-            and group.has(finding.satellite)
-            and is_listed(packet, satellite, slots, clashes[..done], finding)))
-    }
-
-    (left, right) = (slots[clash.left], slots[clash.right])
-    (first, second) = (min(left.field_at, right.field_at), max(left.field_at, right.field_at))
-    reason = overlap_reason(fleet, packet, satellite, left, right, clash.example)
-    report.add(Fault { packet_at, field_at: first, kind: :shared_bits(second) }, reason, group)
-  }
-
-  prove every finding: Finding {
-    if group.has(finding.satellite) {
-      is_listed(packet, satellite, slots, clashes, finding) == is_overlap(packet, finding)
-    }
-  } by {
-    lists_overlaps(packet, satellite, slots, clashes, finding)
-  }
-}
-
-// In the order of their first bits.
-fn slots_of(packet: Packet, satellite: Satellite, conditions: [Condition]) -> List<Slot> {
-  proved require conditions.size == packet.fields.size
-  proved require every field_at, condition in conditions {
-    is_condition_of(condition, packet, satellite, field_at)
-  }
-
-  claim are_slots_of(result, packet, satellite)
-  claim every j in 0..result.size {
-    every i in 0..j { result[i].layout.first <= result[j].layout.first }
-  }
-
-  var slots = List.filled_by(conditions.size, field_at => Slot {
-    field_at,
-    layout: packet.fields[field_at].layout_on(satellite).content,
-    condition: conditions[field_at],
-  })
-
-  slots.sort_by(slot => slot.layout.first)
-  slots
-}
-
-fn overlap_reason(
-  fleet: Fleet,
-  packet: Packet,
-  satellite: Satellite,
-  left: Slot,
-  right: Slot,
-  example: Situation,
-) -> Reason {
-  proved require is_slot_of(left, packet, satellite) and is_slot_of(right, packet, satellite)
-  claim every source: Source? {
-    result.cites(source)
-      == (decides_sending(packet, satellite, left.field_at, source)
-        or decides_sending(packet, satellite, right.field_at, source))
-  }
-
-  (first, second) = (min(left.field_at, right.field_at), max(left.field_at, right.field_at))
-  bits = left.layout.shared_with(right.layout) else panic("fields that clash share a bit")
-  tested =
-    left.condition.and_also(right.condition).tested_fields().filter(field_at => field_at != first)
-  cited = [first, second] + tested
-  prove every field_at: Size {
-    cited.has(field_at)
-      == (field_at == left.field_at
-        or field_at == right.field_at
-        or depends_on(packet, satellite, left.field_at, field_at)
-        or depends_on(packet, satellite, right.field_at, field_at))
-  }
-
-  Reason {
-    explanation: "Both use {if bits.first == bits.last { "bit" } else { "bits" }} {bits}{describe(fleet, packet, example)}.",
-    sources: presence.sources(packet, satellite, cited),
-  }
-}
-
-fn describe(fleet: Fleet, packet: Packet, example: Situation) -> Text {
-  var tests = List<Text>(), mode = ""
-  for subject, raw in example.values {
-    match subject {
-      :field(at) => tests.push("{packet.fields[at].name} = {raw}")
-      :mode => mode = " in {fleet.modes[Int(raw)]}"
-    }
-  }
-
-  when = if tests.is_empty() { "" } else { " when {tests.sorted().join(" and ")}" }
-  if example.values.is_empty() {
-    ", and are always sent"
-  } else {
-    ", and are sent together, for example{when}{mode}"
-  }
 }

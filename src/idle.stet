@@ -7,7 +7,6 @@ import ./presence { is_condition_of }
 import ./report { Fault, Finding, Reason, Report }
 import ./rules { decides_sending, has_limit_for, limit_line }
 import ./setting { Mode, Satellite, Setting, Source, are_together }
-import ./values { is_about }
 
 part proofs/idle
 
@@ -27,7 +26,7 @@ pub fn check(
   claim every finding: Finding {
     report.has(finding)
       == ((old report).has(finding)
-        or (is_about(finding, packet_at, field_at, group)
+        or (finding.is_about(packet_at, field_at, group)
           and is_idle_outside(fleet.packets[packet_at], group[0], sent_in, finding)))
   }
 
@@ -36,7 +35,7 @@ pub fn check(
     invariant every finding: Finding {
       report.has(finding)
         == ((old report).has(finding)
-          or (is_about(finding, packet_at, field_at, group)
+          or (finding.is_about(packet_at, field_at, group)
             and finding.fault.kind is :idle(checked)
             and all_alarms[..done].has(checked)
             and is_idle_outside(packet, group[0], sent_in, finding)))

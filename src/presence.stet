@@ -69,6 +69,15 @@ pub spec fn is_condition_of(
     }
 }
 
+pub spec fn are_conditions_of(conditions: [Condition], packet: Packet, group: [Satellite]) -> Bool {
+  group.size > 0
+    and (every satellite in group { lay_out_alike(packet, group[0], satellite) })
+    and conditions.size == packet.fields.size
+    and every field_at, condition in conditions {
+      is_condition_of(condition, packet, group[0], field_at)
+    }
+}
+
 // Returns each field's whole condition. Beside what its own line says, every field that it tests
 // has to be sent too, with a value that fits.
 pub fn conditions(packet: Packet, satellite: Satellite) -> List<Condition> {

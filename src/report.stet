@@ -27,6 +27,15 @@ data Case { reason: Reason, modes: List<Mode> }
 // is about modes. With a source, it also says that this line is cited for it.
 pub data Finding { fault: Fault, satellite: Satellite, mode: Mode?, source: Source? }
 
+pub spec fn Finding.is_about(
+  self,
+  packet_at: Size,
+  field_at: Size,
+  satellites: [Satellite],
+) -> Bool {
+  @fault.packet_at == packet_at and @fault.field_at == field_at and satellites.has(@satellite)
+}
+
 pub spec fn Reason.cites(self, source: Source?) -> Bool {
   if source is some(line) { @sources.has(line) } else { true }
 }

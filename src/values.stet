@@ -34,17 +34,6 @@ pub data Senders { satellites: List<Satellite>, modes: List<Mode> }
 // A flaw with the lines that one satellite has for it.
 data CitedFlaw { kind: FaultKind, reason: Reason }
 
-pub spec fn is_about(
-  finding: Finding,
-  packet_at: Size,
-  field_at: Size,
-  satellites: [Satellite],
-) -> Bool {
-  finding.fault.packet_at == packet_at
-    and finding.fault.field_at == field_at
-    and satellites.has(finding.satellite)
-}
-
 // Whether the same lines give two satellites their bits, conversion and unit.
 spec fn convert_alike(field: Field, one: Satellite, other: Satellite) -> Bool {
   field.layout.is_same_for(one, other, none)
@@ -60,7 +49,7 @@ pub fn check(field: Field, packet_at: Size, field_at: Size, senders: Senders, ed
   claim every finding: Finding {
     report.has(finding)
       == ((old report).has(finding)
-        or (is_about(finding, packet_at, field_at, senders.satellites)
+        or (finding.is_about(packet_at, field_at, senders.satellites)
           and is_value_fault(field, senders.modes, finding)))
   }
 
@@ -96,7 +85,7 @@ fn check_same_convert_line(
   claim every finding: Finding {
     report.has(finding)
       == ((old report).has(finding)
-        or (is_about(finding, packet_at, field_at, satellites)
+        or (finding.is_about(packet_at, field_at, satellites)
           and is_value_fault(field, modes, finding)))
   }
 
@@ -170,7 +159,7 @@ fn report_faulty_conversion(
   claim every finding: Finding {
     report.has(finding)
       == ((old report).has(finding)
-        or (is_about(finding, packet_at, field_at, group)
+        or (finding.is_about(packet_at, field_at, group)
           and finding.mode is none
           and finding.fault.kind is :faulty_conversion
           and not accepts_conversion(field, finding.satellite)
@@ -207,7 +196,7 @@ fn report_limit_flaws(
   claim every finding: Finding {
     report.has(finding)
       == ((old report).has(finding)
-        or (is_about(finding, packet_at, field_at, group)
+        or (finding.is_about(packet_at, field_at, group)
           and finding.mode is not none
           and is_value_fault(field, modes, finding)))
   }
@@ -220,7 +209,7 @@ fn report_limit_flaws(
   prove every finding: Finding {
     report.has(finding)
       == ((old report).has(finding)
-        or (is_about(finding, packet_at, field_at, group)
+        or (finding.is_about(packet_at, field_at, group)
           and finding.mode is some(mode)
           and lists_in(by_flaw, mode, finding.fault.kind, finding.source)))
   }

@@ -23,3 +23,17 @@ pub proof fn is_sent_alike(packet: Packet, one: Satellite, other: Satellite, fie
     is_sent_alike(packet, one, other, earlier)
   }
 }
+
+pub proof fn decides_alike(
+  packet: Packet,
+  one: Satellite,
+  other: Satellite,
+  field_at: Size,
+  source: Source?,
+) {
+  require lay_out_alike(packet, one, other)
+  claim decides_sending(packet, one, field_at, source)
+    == decides_sending(packet, other, field_at, source)
+
+  is_sent_alike(packet, one, other, field_at)
+}
