@@ -1,18 +1,15 @@
+import ./helpers { table_of }
+
 const byte = Span { first: 0, last: 255 }
 
 fn polynomial(coefficients: [Int]) -> Conversion {
   :curve(Curve.polynomial(coefficients.map(number => Fraction.whole(number))))
 }
 
-fn table_of(points: [(Int, Int)], ends: curve.Ends) -> Conversion {
-  :curve(
-    Curve.table(points.map(((raw, value)) => Point { raw, value: Fraction.whole(value) }), ends)
-  )
-}
-
 test "a curve that goes one way is sound, even with level parts" {
   expect polynomial([5, -2]).fault(byte) is none
-  expect table_of([(10, 0), (20, 5), (30, 5), (40, 9)], :clamp).fault(byte) is none
+  steps = Conversion.curve(table_of([(10, 0), (20, 5), (30, 5), (40, 9)], :clamp))
+  expect steps.fault(byte) is none
 }
 
 test "a turn counts only inside the field's range" {
@@ -24,17 +21,17 @@ test "a turn counts only inside the field's range" {
 }
 
 test "a table's turn is found where its segments meet" {
-  expect table_of([(0, 9), (100, 1), (101, 2)], :clamp).fault(byte) is some(:trough(bottom))
-    and bottom.raw == 100
+  valley = Conversion.curve(table_of([(0, 9), (100, 1), (101, 2)], :clamp))
+  expect valley.fault(byte) is some(:trough(bottom)) and bottom.raw == 100
 }
 
 test "a curve that's level over the field's range is flat" {
   expect polynomial([7, 0]).fault(byte) is some(:flat(value)) and value.text() == "7"
-  expect table_of([(300, 1), (400, 2)], :clamp).fault(byte) is some(:flat(_))
+  expect Conversion.curve(table_of([(300, 1), (400, 2)], :clamp)).fault(byte) is some(:flat(_))
 }
 
 test "a table has to cover the field's range" {
-  short = table_of([(1, 0), (250, 5)], :undefined)
+  short = Conversion.curve(table_of([(1, 0), (250, 5)], :undefined))
   expect short.fault(byte) is some(:undefined(raws)) and raws.text() == "0, 251..255"
   expect short.curve_over(byte) is none
 }

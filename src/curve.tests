@@ -1,10 +1,8 @@
+import ./helpers { table_of }
+
 const byte = Span { first: 0, last: 255 }
 
 fn number(word: Str) -> Fraction { Fraction.parse(word) else panic("not a number") }
-
-fn table_of(points: [(Int, Int)], ends: Ends) -> Curve {
-  Curve.table(points.map(((raw, value)) => Point { raw, value: Fraction.whole(value) }), ends)
-}
 
 test "a value that equals its limit isn't beyond it" {
   tenths = Curve.polynomial([number("0"), number("0.1")])

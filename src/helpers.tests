@@ -1,8 +1,14 @@
 import server/scenarios
 import ./checker
+import ./curve { Curve, Ends, Point }
+import ./fraction { Fraction }
 import ./lines { File }
 import ./main
 import ./reader
+
+// The sample has every kind of line.
+pub const sample_fleet: Str = embed "../sample/fleet.tlm"
+pub const sample_overrides: Str = embed "../sample/overrides.tlm"
 
 // The report on one packet, p, of a fleet with satellites a, b and c, and modes day and night. The
 // given lines are numbered from 2.
@@ -27,4 +33,8 @@ pub fn blamed_in(packet: Str) -> Text {
 pub fn with_files(fleet: Str, overrides: Str, scene: fn()) {
   files = [("fleet.tlm", fleet.bytes), ("overrides.tlm", overrides.bytes)]
   scenarios.run(main.main, autostart: false, files: files, scene)
+}
+
+pub fn table_of(points: [(Int, Int)], ends: Ends) -> Curve {
+  Curve.table(points.map(((raw, value)) => Point { raw, value: Fraction.whole(value) }), ends)
 }

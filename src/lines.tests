@@ -1,3 +1,5 @@
+import ./helpers { sample_fleet, sample_overrides }
+
 fn lines_of(text: Str) -> Text {
   file = File { name: "f", text }
   lines = split(file) catch unusable {
@@ -44,13 +46,8 @@ test "what's above a blank line and what's below it are read as each would be al
   for blank in ["", " \t"] { expect words_in("{above}\n{blank}\n{below}") == apart }
 }
 
-const sample_fleet: [u8] = embed "../sample/fleet.tlm"
-const sample_overrides: [u8] = embed "../sample/overrides.tlm"
-
-// These have every kind of line.
 fn sample_lines() -> List<Text> {
-  text = concat([sample_fleet, sample_overrides]).into_text() else panic("the sample is text")
-  words_in(text) else panic("the sample can be read")
+  words_in(sample_fleet + sample_overrides) else panic("the sample can be read")
 }
 
 test "wherever a line is wrapped, it keeps its words or is refused" {

@@ -1,29 +1,22 @@
 // These tests run the real main on a simulated machine.
 import server/scenarios { CommandResult, run_command, start_command, write_file }
-import ./helpers { with_files }
+import ./helpers { sample_fleet, sample_overrides, with_files }
 
 const sound = "satellites a b\nmodes day\npacket p\nfield x\nbits 0..7 unsigned\nwarn above 200\n"
-
-fn with_tool(scene: fn()) {
-  files = [
-    ("fleet", sound),
-    ("narrow", "override p.x for b\nbits 0..6 unsigned"),
-    ("typos", "feild y\nunit"),
-  ]
-  scenarios.run(main, autostart: false, files: files.map(x => (x.0, x.1.bytes)), scene)
-}
+const narrow = "override p.x for b\nbits 0..6 unsigned"
 
 test "a clean fleet exits with 0, and a faulty one with 1" with scenarios {
-  with_tool(() => {
-    expect run_command("check fleet") == CommandResult { stdout: "Checked 1 field: no faults.\n" }
-    expect run_command("check narrow fleet") == CommandResult {
+  with_files(sound, narrow, () => {
+    expect run_command("check fleet.tlm")
+      == CommandResult { stdout: "Checked 1 field: no faults.\n" }
+    expect run_command("check overrides.tlm fleet.tlm") == CommandResult {
       exit_code: 1,
       stdout: """
         unreachable alarm: p.x can never go above its limit (1 of 2 satellites)
           b in every mode:
             The limit is 200, but the highest value is 127, at raw 127.
-            narrow:2: override: bits 0..6 unsigned
-            fleet:6: definition: warn above 200
+            overrides.tlm:2: override: bits 0..6 unsigned
+            fleet.tlm:6: definition: warn above 200
 
         Checked 1 field: 1 fault on 1 of 2 satellites.
 
@@ -33,28 +26,25 @@ test "a clean fleet exits with 0, and a faulty one with 1" with scenarios {
 }
 
 test "a limit for a mode in which its field isn't sent is a fault" with scenarios {
-  with_tool(() => {
-    write_file(
-      "f.tlm",
-      """
-        satellites a b
-        modes nominal safe
-        packet p
-          field t
-            bits 0..7 unsigned
-            sent in nominal
-            warn above 30 in safe
-        """,
-    )
-    expect run_command("check f.tlm") == CommandResult {
+  fleet = """
+    satellites a b
+    modes nominal safe
+    packet p
+      field t
+        bits 0..7 unsigned
+        sent in nominal
+        warn above 30 in safe
+    """
+  with_files(fleet, "", () => {
+    expect run_command("check fleet.tlm") == CommandResult {
       exit_code: 1,
       stdout: """
         idle alarm: p.t has an upper limit but isn't sent (2 of 2 satellites)
           every satellite in safe:
             It's sent only in nominal.
-            f.tlm:5: definition: bits 0..7 unsigned
-            f.tlm:6: definition: sent in nominal
-            f.tlm:7: definition: warn above 30 in safe
+            fleet.tlm:5: definition: bits 0..7 unsigned
+            fleet.tlm:6: definition: sent in nominal
+            fleet.tlm:7: definition: warn above 30 in safe
 
         Checked 1 field: 1 fault on 2 of 2 satellites.
 
@@ -64,17 +54,18 @@ test "a limit for a mode in which its field isn't sent is a fault" with scenario
 }
 
 test "input that can't be used exits with 2, and gives no report" with scenarios {
-  with_tool(() => {
-    expect run_command("check fleet typos") == CommandResult {
+  with_files(sound, "", () => {
+    write_file("typos", "feild y\nunit")
+    expect run_command("check fleet.tlm typos") == CommandResult {
       exit_code: 2,
       stderr: "alarms: typos:1: a line can't begin with 'feild'\nalarms: typos:2: expected unit WORD\n",
     }
 
-    expect run_command("check fleet gone")
+    expect run_command("check fleet.tlm gone")
       == CommandResult { exit_code: 2, stderr: "alarms: \"gone\": no such file or folder\n" }
 
     write_file("binary", [u8(0xff)])
-    expect run_command("check fleet binary").exit_code == 2
+    expect run_command("check fleet.tlm binary").exit_code == 2
     expect run_command("check").exit_code == 2
   })
 }
@@ -123,31 +114,26 @@ test "a changed unit, a wrapped line and hex all pass when they're used rightly"
 }
 
 test "show lists the satellite that's named" with scenarios {
-  with_tool(() => {
-    shown = run_command("show b fleet narrow")
+  with_files(sound, narrow, () => {
+    shown = run_command("show b fleet.tlm overrides.tlm")
     expect shown.exit_code == 0 and shown.stdout.starts_with("p.x (raw 0..127)\n")
-    expect run_command("show c fleet")
+    expect run_command("show c fleet.tlm")
       == CommandResult { exit_code: 2, stderr: "alarms: there's no satellite named 'c'\n" }
   })
 }
 
 test "a reader that goes away ends the tool with 141" with scenarios {
-  with_tool(() => {
-    process = start_command("check fleet")
+  with_files(sound, narrow, () => {
+    process = start_command("check fleet.tlm")
     process.close_output()
     expect process.wait_for_exit(1m) == 141
   })
 }
 
-const sample_fleet: [u8] = embed "../sample/fleet.tlm"
-const sample_overrides: [u8] = embed "../sample/overrides.tlm"
-
 // The sample has most of the format in it, so this is also what the tests of damaged input start
 // from.
 test "the sample has one fault of each main kind" with scenarios {
-  with_tool(() => {
-    write_file("fleet.tlm", sample_fleet)
-    write_file("overrides.tlm", sample_overrides)
+  with_files(sample_fleet, sample_overrides, () => {
     report = run_command("check fleet.tlm overrides.tlm").stdout
     expect report.lines().filter(line => not line.is_empty() and not line.starts_with(" ")) == [
       "unreachable alarm: power.battery can never go above its limit (2 of 4 satellites)",

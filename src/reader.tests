@@ -1,3 +1,5 @@
+import ./helpers { sample_fleet }
+
 const header = "satellites a b\nmodes day night\npacket p\nfield x\nbits 0..7 unsigned\n"
 
 fn files_of(texts: [Str]) -> List<File> {
@@ -72,10 +74,8 @@ test "having nothing to check is a mistake" {
   expect mistakes_in(["modes day"]) == "no file has a 'satellites' line; no file has a 'field' line"
 }
 
-const sample_fleet: [u8] = embed "../sample/fleet.tlm"
-
 test "whichever line is damaged, it's the only one that's blamed" {
-  rows = (sample_fleet.utf8() else panic("the sample is text")).lines()
+  rows = sample_fleet.lines()
   at = each(0..rows.size)
   damaged =
     List.filled_by(rows.size, row => if row == at { "\u{7}{rows[row]}" } else { "{rows[row]}" })
