@@ -249,9 +249,9 @@ test "an accepted table is reported only on the satellites where it may hide a f
       faulty conversion: p.x (1 of 3 satellites)
         c in every mode:
           The table has no value for raw 201..255. It's accepted, but may hide a fault in these limits.
-          f:3: definition: bits 0..7 unsigned
-          f:4: definition: convert table 0:0 200:100 accepted
-          f:5: definition: warn above 150
+          f1:3: definition: bits 0..7 unsigned
+          f1:4: definition: convert table 0:0 200:100 accepted
+          f1:5: definition: warn above 150
 
       Checked 1 field: 1 fault on 1 of 3 satellites.
 
@@ -354,10 +354,10 @@ test "a limit that's turned off isn't cited, and doesn't keep modes apart" {
       faulty conversion: p.x (3 of 3 satellites)
         every satellite in every mode:
           The table has no value for raw 201..255. It's accepted, but may hide a fault in these limits.
-          f:3: definition: bits 0..7 unsigned
-          f:4: definition: convert table 0:0 200:100 accepted
-          f:6: definition: warn above 90
-          f:5: definition: critical above 150
+          f1:3: definition: bits 0..7 unsigned
+          f1:4: definition: convert table 0:0 200:100 accepted
+          f1:6: definition: warn above 90
+          f1:5: definition: critical above 150
 
 
       """)

@@ -1,6 +1,6 @@
 // Tries raw values that are written in hex for a signed field.
 import server/scenarios { CommandResult, run_command }
-import ./helpers { blamed_in, report_on, with_files }
+import ./helpers { lines_blamed_in, report_on, with_files }
 
 test "a condition's hex has to fit on every satellite where the field is signed" with scenarios {
   fleet = """
@@ -43,11 +43,11 @@ test "so has a table's" with scenarios {
 }
 
 // The field x follows s, and its first line after its bits is line 6. Both are signed bytes.
-fn blamed_with(lines: Str) -> Text {
-  blamed_in("field s\nbits 0..7 signed\nfield x\nbits 8..15 signed\n{lines}")
+fn lines_blamed_for_hex(lines: Str) -> Text {
+  lines_blamed_in("field s\nbits 0..7 signed\nfield x\nbits 8..15 signed\n{lines}")
 }
 
-test blamed_with {
+test lines_blamed_for_hex {
   "sent when s = 0x7F -0x01 -0xFF 255"    => ""
   "sent when s = 1 +0x80"                 => "6"
   "sent when s != 0x80"                   => "6"
@@ -70,13 +70,14 @@ test blamed_with {
 }
 
 test "a name that looks like hex isn't a value" {
-  expect blamed_in("field 0xFF\nbits 0 signed\nfield x\nbits 1 signed\nsent when 0xFF = 0") == ""
+  expect lines_blamed_in("field 0xFF\nbits 0 signed\nfield x\nbits 1 signed\nsent when 0xFF = 0")
+    == ""
 }
 
 test "on a signed field of 64 bits, the highest value is the last that passes" {
   field = "field x\nbits 0..63 signed\nconvert table 0:0 "
-  expect blamed_in(field + "0x7FFFFFFFFFFFFFFF:1") == ""
-  expect blamed_in(field + "0x8000000000000000:1") == "4"
+  expect lines_blamed_in(field + "0x7FFFFFFFFFFFFFFF:1") == ""
+  expect lines_blamed_in(field + "0x8000000000000000:1") == "4"
 }
 
 test "hex that's too high is refused at the end of a range, in a condition's second test"
@@ -100,7 +101,7 @@ test "hex that's too high is refused at the end of a range, in a condition's sec
 }
 
 // The value, the field and the satellite that a complaint names. The fields are signed bytes.
-fn hex_complaint(lines: Str) -> Text {
+fn named_in_hex_complaint(lines: Str) -> Text {
   fields = "field s\nbits 0..7 signed\nfield t\nbits 8..15 signed\nfield x\nbits 16..23 signed"
   _ = report_on("{fields}\n{lines}") catch unusable {
     [mistake] = unusable.mistakes else panic("one line is wrong")
@@ -111,7 +112,7 @@ fn hex_complaint(lines: Str) -> Text {
   ""
 }
 
-test hex_complaint {
+test named_in_hex_complaint {
   // It quotes the field's highest value, as that's first written.
   "sent when s = 0x80 0x90..0xA0 0x81"                                      => "0xA0 for 's' on a"
   "sent when s = 0x080 0x80 and s != +0x80"                                 => "0x080 for 's' on a"

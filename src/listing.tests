@@ -1,7 +1,5 @@
 import server/scenarios { CommandResult, run_command }
-import ./helpers { with_files }
-import ./lines { File }
-import ./reader
+import ./helpers { fleet_of, with_files }
 
 test "a satellite's limits are listed as raw values, mode by mode" {
   text = """
@@ -22,26 +20,26 @@ test "a satellite's limits are listed as raw values, mode by mode" {
       convert polynomial 100 -1
       warn below none in night
     """
-  expect render(reader.read_fleet([File { name: "f", text }]), Satellite(1)) == """
+  expect render(fleet_of([text]), Satellite(1)) == """
     p.x (raw 0..255)
-      f:5: definition: bits 0..7 unsigned
-      f:6: definition: sent in day night
-      f:15: override: convert polynomial 100 -1
-      f:8: definition: unit K
+      f1:5: definition: bits 0..7 unsigned
+      f1:6: definition: sent in day night
+      f1:15: override: convert polynomial 100 -1
+      f1:8: definition: unit K
       in day:
         normal: raw 0..100
-        below 0 K: raw 101..255 (f:9: definition: warn below 0)
-        above 100 K: no raw value (f:10: definition: warn above 100)
+        below 0 K: raw 101..255 (f1:9: definition: warn below 0)
+        above 100 K: no raw value (f1:10: definition: warn above 100)
       in night:
         normal: raw 0..255
-        below: turned off (f:16: override: warn below none in night)
-        above 100 K: no raw value (f:10: definition: warn above 100)
+        below: turned off (f1:16: override: warn below none in night)
+        above 100 K: no raw value (f1:10: definition: warn above 100)
       in safe:
         not sent
 
     p.y (raw -2..1)
-      f:12: definition: bits 8..9 signed
-      f:13: definition: convert table 0:0 1:1
+      f1:12: definition: bits 8..9 signed
+      f1:13: definition: convert table 0:0 1:1
       in every mode:
         unknown, because the conversion is faulty
 
@@ -62,11 +60,11 @@ test "a satellite's own bits, condition and unit are the ones that are cited" {
       sent always
       unit mV
     """
-  expect render(reader.read_fleet([File { name: "f", text }]), Satellite(1)) == """
+  expect render(fleet_of([text]), Satellite(1)) == """
     p.x (raw -8..7)
-      f:9: override: bits 0..3 signed
-      f:10: override: sent always
-      f:11: override: unit mV
+      f1:9: override: bits 0..3 signed
+      f1:10: override: sent always
+      f1:11: override: unit mV
       in every mode:
         normal: raw -8..7
 

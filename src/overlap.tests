@@ -14,8 +14,8 @@ test "an override that moves a field onto its neighbor is cited" {
       shared bits: p.x overlaps p.y (2 of 3 satellites)
         a, c:
           Both use bit 7, and are always sent.
-          f:3: definition: bits 0..7 unsigned
-          f:7: override: bits 7..14 unsigned
+          f1:3: definition: bits 0..7 unsigned
+          f1:7: override: bits 7..14 unsigned
 
       Checked 2 fields: 1 fault on 2 of 3 satellites.
 
@@ -80,7 +80,7 @@ test "an override of the field that two others test is cited for their overlap" 
       bits 0..1 unsigned
     """)
   expect report.contains("(1 of 3 satellites)\n  b:\n")
-  expect report.contains("f:11: override: bits 0..1 unsigned")
+  expect report.contains("f1:11: override: bits 0..1 unsigned")
 }
 
 test "all the tests of one field have to hold" {

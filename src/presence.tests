@@ -11,9 +11,9 @@ test "a condition that its field can't hold is reported, and the alarm isn't cal
     impossible condition: p.x is never sent (2 of 3 satellites)
       a, c:
         No value of page, which holds 0..3, meets all that's asked of it.
-        f:5: definition: bits 8..15 unsigned
-        f:6: definition: sent when page = 4
-        f:3: definition: bits 0..1 unsigned
+        f1:5: definition: bits 8..15 unsigned
+        f1:6: definition: sent when page = 4
+        f1:3: definition: bits 0..1 unsigned
 
     Checked 2 fields: 1 fault on 2 of 3 satellites.
 

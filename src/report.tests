@@ -1,10 +1,9 @@
-import ./lines { File }
-import ./reader
+import ./helpers { fleet_of }
 
 fn three_satellites() -> Fleet {
   text =
     "satellites a b c\nmodes day night\npacket p\nfield x\nbits 0 signed\nfield y\nbits 1 signed"
-  reader.read_fleet([File { name: "f", text }])
+  fleet_of([text])
 }
 
 test "a clean report says how much was checked" {
@@ -26,12 +25,12 @@ test "satellites are grouped by fault, and then by reason, whatever order they'r
     faulty conversion: p.x (3 of 3 satellites)
       every satellite:
         One reason.
-        f:7: definition: bits 1 signed
+        f1:7: definition: bits 1 signed
 
     unreachable alarm: p.y can never go above its limit (3 of 3 satellites)
       a, c in every mode:
         One reason.
-        f:7: definition: bits 1 signed
+        f1:7: definition: bits 1 signed
       b in night:
         Another.
 

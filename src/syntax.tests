@@ -55,9 +55,9 @@ test "accepted is still a unit or a name like any other" {
   expect parse_line("sent in accepted") is :clause(:sent([], ["accepted"]))
 }
 
-fn complaint(text: Str) -> Text {
+fn complaint(text: Str) -> Text? {
   _ = parse_line(text) catch invalid { return invalid.message }
-  "accepted"
+  none
 }
 
 test complaint {
@@ -115,11 +115,11 @@ test "a condition that stops short is refused" {
     "sent when p = 1 and",
     "sent when p = 1 in",
   )
-  expect complaint(text).starts_with("expected sent always|never")
+  expect complaint(text) is some(message) and message.starts_with("expected sent always|never")
 }
 
 test "a polynomial's degree may be 500, and no more" {
-  expect complaint("convert polynomial{" 1".repeat(501)}") == "accepted"
+  expect complaint("convert polynomial{" 1".repeat(501)}") is none
   expect parse_line("convert polynomial{" 1".repeat(501)} accepted") is :clause(:convert(_))
   expect complaint("convert polynomial{" 1".repeat(502)}")
     == "a polynomial's degree can't be above 500"

@@ -1,6 +1,6 @@
 // Tries overrides that change a field's unit.
 import server/scenarios { CommandResult, run_command }
-import ./helpers { blamed_in, with_files }
+import ./helpers { lines_blamed_in, with_files }
 
 const celsius = """
   satellites a b
@@ -41,11 +41,11 @@ test "a limit that's left in one mode is enough, whichever satellite is shown" w
 }
 
 // The override's first line is line 3, and it's for b and c.
-fn blamed_with(own: Str, overriding: Str) -> Text {
-  blamed_in("override p.x for b c\n{overriding}\nfield x\nbits 0..7 unsigned\n{own}")
+fn lines_blamed_for_unit(own: Str, overriding: Str) -> Text {
+  lines_blamed_in("override p.x for b c\n{overriding}\nfield x\nbits 0..7 unsigned\n{own}")
 }
 
-test blamed_with {
+test lines_blamed_for_unit {
   // Only a word that differs from the field's own counts.
   "unit C\nwarn above 6", "unit C"                               => ""
   "unit C\nwarn above 6", "unit c"                               => "3"

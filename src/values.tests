@@ -19,21 +19,21 @@ test "an override can cause a fault, or cure one" {
       unreachable alarm: p.x can never go below its limit (1 of 3 satellites)
         b in night:
           The limit is 0 V, but the lowest value is 0 V, at raw 0.
-          f:3: definition: bits 0..7 unsigned
-          f:4: definition: convert polynomial 0 0.1
-          f:12: override: warn below 0 in night
+          f1:3: definition: bits 0..7 unsigned
+          f1:4: definition: convert polynomial 0 0.1
+          f1:12: override: warn below 0 in night
 
       unreachable alarm: p.x can never go above its limit (2 of 3 satellites)
         b in night:
           The limit is 25.5 V, but the highest value is 25.5 V, at raw 255.
-          f:3: definition: bits 0..7 unsigned
-          f:4: definition: convert polynomial 0 0.1
-          f:6: definition: warn above 25.5
+          f1:3: definition: bits 0..7 unsigned
+          f1:4: definition: convert polynomial 0 0.1
+          f1:6: definition: warn above 25.5
         c in every mode:
           The limit is 25.5 V, but the highest value is 25.5 V, at raw 255.
-          f:3: definition: bits 0..7 unsigned
-          f:4: definition: convert polynomial 0 0.1
-          f:6: definition: warn above 25.5
+          f1:3: definition: bits 0..7 unsigned
+          f1:4: definition: convert polynomial 0 0.1
+          f1:6: definition: warn above 25.5
 
       Checked 1 field: 2 faults on 2 of 3 satellites.
 
@@ -45,9 +45,9 @@ test "limits that fall between two steps leave no normal range" {
     no normal range: p.x always warns (3 of 3 satellites)
       every satellite in night:
         Raw -8..2 is below 2.1, and raw 3..7 is above 2.9.
-        f:3: definition: bits 0..3 signed
-        f:4: definition: warn below 2.1 in night
-        f:5: definition: warn above 2.9
+        f1:3: definition: bits 0..3 signed
+        f1:4: definition: warn below 2.1 in night
+        f1:5: definition: warn above 2.9
 
     Checked 1 field: 1 fault on 3 of 3 satellites.
 
@@ -120,12 +120,12 @@ fn never_normal(limits: Str) -> Text {
 
 test never_normal {
   "critical below 8\ncritical above 8" => "normal"
-  "critical above -1"                  => "Raw 0..15 is above -1. f:4: definition: critical above -1"
-  "warn below 0\ncritical above -1"    => "Raw 0..15 is above -1. f:5: definition: critical above -1"
-  "warn above 0\ncritical above -1"    => "Raw 0..15 is above -1. f:5: definition: critical above -1"
-  "warn above -1\ncritical above 0"    => "Raw 0..15 is above -1. f:4: definition: warn above -1"
+  "critical above -1"                  => "Raw 0..15 is above -1. f1:4: definition: critical above -1"
+  "warn below 0\ncritical above -1"    => "Raw 0..15 is above -1. f1:5: definition: critical above -1"
+  "warn above 0\ncritical above -1"    => "Raw 0..15 is above -1. f1:5: definition: critical above -1"
+  "warn above -1\ncritical above 0"    => "Raw 0..15 is above -1. f1:4: definition: warn above -1"
   // The critical limit is further in, but the same raw values set off both.
-  "warn above -1\ncritical above -2"   => "Raw 0..15 is above -1. f:4: definition: warn above -1"
+  "warn above -1\ncritical above -2"   => "Raw 0..15 is above -1. f1:4: definition: warn above -1"
 }
 
 fn is_called_masked(lines: Str) -> Bool {
