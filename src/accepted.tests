@@ -86,7 +86,7 @@ test "an override is accepted only for its own satellites" with scenarios {
   })
 }
 
-test "an accepted conversion's limits are still checked, and citations quote the word"
+test "an accepted conversion's limits are still checked, and citations quote the word accepted"
     with scenarios {
   fleet = """
     satellites a b
@@ -120,7 +120,7 @@ test "an accepted conversion's limits are still checked, and citations quote the
   })
 }
 
-test "show only quotes the word" with scenarios {
+test "show quotes the word accepted, and lists the same raw values" with scenarios {
   fleet = """
     satellites a b
     modes nominal safe
@@ -207,13 +207,13 @@ test "a turn, a flat line, a gap and a sound conversion can all be accepted" wit
 }
 
 // Returns the kinds of fault in a byte whose table is accepted.
-fn faults_with(points: Str, lines: Str) -> Text {
+fn faults_with_accepted_table(points: Str, lines: Str) -> Text {
   report = report_on("field x\nbits 0..7 unsigned\nconvert table {points} accepted\n{lines}")
   headlines = report.lines().filter(row => row.contains(": p.x"))
   headlines.map(row => row.cut(':').0).join(", ")
 }
 
-test faults_with {
+test faults_with_accepted_table {
   // With no limit to check, there's nothing to hide.
   "9:0 0:9", ""                                       => ""
   "300:0 400:9", ""                                   => ""
@@ -291,7 +291,8 @@ test "an accepted table that's reported names the mode and the limit that are th
   })
 }
 
-test "so does one that's out of order, and one that isn't accepted names neither" with scenarios {
+test "a table that's out of order is reported with modes and limits only where it's accepted"
+    with scenarios {
   fleet = """
     satellites a b c
     modes nominal eclipse safe
@@ -341,7 +342,7 @@ test "so does one that's out of order, and one that isn't accepted names neither
   })
 }
 
-test "a limit that's turned off isn't cited, and doesn't keep modes apart" {
+test "a limit that's turned off isn't cited for an accepted table, and doesn't keep modes apart" {
   expect report_on("""
     field x
       bits 0..7 unsigned
@@ -363,7 +364,7 @@ test "a limit that's turned off isn't cited, and doesn't keep modes apart" {
       """)
 }
 
-test "a table with a gap passes just when it would on a field that ends where it does" {
+test "an accepted table with a gap passes just when it would on a field that ends where it does" {
   var limits = ""
   for alarm in ["warn below", "warn above", "critical below", "critical above"] {
     limits.add("{alarm} {each("none", "0", "2", "5", "8")}\n")

@@ -1,5 +1,5 @@
 // Judges a byte that counts half volts, from 0 to 127.5.
-fn verdict(below: Str, above: Str) -> Text {
+fn verdict_on_half_volts(below: Str, above: Str) -> Text {
   halves = Curve.polynomial([Fraction.whole(0), Fraction.parse("0.5") else panic("a number")])
   limits = Limits {
     warning_below: Fraction.parse(below),
@@ -13,7 +13,7 @@ fn verdict(below: Str, above: Str) -> Text {
   ([normal] + found.unreachable.map(alarm => "never {alarm.side().name}")).join(", ")
 }
 
-test verdict {
+test verdict_on_half_volts {
   "10", "100"    => "normal 20..200"
   "", ""         => "normal 0..255"
   "0.1", "127.4" => "normal 1..254"

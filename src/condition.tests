@@ -15,12 +15,12 @@ test "conditions that want different values of one subject exclude each other" {
   expect left.example_with(condition_of([(:field(0), 0, 3), (:mode, 2, 2)])) is none
 }
 
-test "conditions on different subjects don't" {
+test "conditions on different subjects can hold together" {
   both = condition_of([(:field(0), 1, 1)]).example_with(condition_of([(:field(1), 2, 2)]))
   expect both is some(situation) and situation.values.values() == [1, 2]
 }
 
-test "one value in common is enough" {
+test "two conditions can hold together if they have one value in common" {
   both = condition_of([(:field(0), 0, 4)]).example_with(condition_of([(:field(0), 4, 7)]))
   expect both is some(situation) and situation.values.values() == [4]
 }

@@ -1,6 +1,6 @@
-fn shown(word: Str) -> Text? { (try Fraction.parse(word)).text() }
+fn shown_number(word: Str) -> Text? { (try Fraction.parse(word)).text() }
 
-test shown {
+test shown_number {
   "0"                    => "0"
   "-0.0"                 => "0"
   "+12.50"               => "12.5"

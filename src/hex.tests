@@ -25,7 +25,7 @@ test "a condition's hex has to fit on every satellite where the field is signed"
   })
 }
 
-test "so has a table's" with scenarios {
+test "a table's hex has to fit its signed field" with scenarios {
   fleet = """
     satellites a b
     modes nominal safe
@@ -74,7 +74,7 @@ test "a name that looks like hex isn't a value" {
     == ""
 }
 
-test "on a signed field of 64 bits, the highest value is the last that passes" {
+test "on a signed field of 64 bits, the highest hex value is the last that passes" {
   field = "field x\nbits 0..63 signed\nconvert table 0:0 "
   expect lines_blamed_in(field + "0x7FFFFFFFFFFFFFFF:1") == ""
   expect lines_blamed_in(field + "0x8000000000000000:1") == "4"

@@ -11,12 +11,12 @@ test raws_of {
   64, :signed   => "-9223372036854775808..9223372036854775807"
 }
 
-fn shared(first: Int, last: Int) -> Text? {
+fn shared_bits(first: Int, last: Int) -> Text? {
   layout = Layout { first: 8, last: 15, encoding: :signed }
   (try layout.shared_with(Layout { first, last, encoding: :signed })).text()
 }
 
-test shared {
+test shared_bits {
   0, 7   => none
   0, 8   => "8"
   9, 10  => "9..10"

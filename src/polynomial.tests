@@ -2,13 +2,13 @@ fn polynomial_of(coefficients: [Int]) -> Polynomial {
   Polynomial { coefficients: coefficients.map(number => Integer.from_int(number)) }
 }
 
-test "one value is found among 2^64" {
+test "a polynomial's one positive value is found among 2^64" {
   // 1 - (x - 3,000,000,000)^2
   spike = polynomial_of([1 - 9_000_000_000_000_000_000, 6_000_000_000, -1])
   expect spike.positive_in(raws.every_raw).text() == "3000000000"
 }
 
-test "a peak between two integers doesn't count" {
+test "a polynomial isn't positive for a peak between two integers" {
   // -(4x - 1)(4x - 3) is positive only from 1/4 to 3/4.
   expect polynomial_of([-3, 16, -16]).positive_in(raws.every_raw).is_empty()
 }
@@ -16,7 +16,7 @@ test "a peak between two integers doesn't count" {
 type Roots = List<i8> where it.size <= 6
 
 // Building it from roots puts its crossings inside the span.
-test "agrees with trying every value" (roots: Roots, offset: i16) {
+test "where a polynomial is positive agrees with trying every value" (roots: Roots, offset: i16) {
   var coefficients: List<Int> = [1]
   for root in roots {
     coefficients = List.filled_by(coefficients.size + 1, power => {

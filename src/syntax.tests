@@ -85,7 +85,7 @@ test complaint {
   "critical above 3 in"               => "expected critical below|above NUMBER|none [in MODE...]"
 }
 
-test "accepted comes once, and last" {
+test "accepted comes once in a convert line, and last" {
   rest = each(
     "accepted none",
     "none accepted accepted",

@@ -30,7 +30,8 @@ test "an override can't change the unit and keep the field's limit" with scenari
   })
 }
 
-test "a limit that's left in one mode is enough, whichever satellite is shown" with scenarios {
+test "a changed unit is refused for a limit that's left in one mode, whichever satellite is shown"
+    with scenarios {
   restated = "warn above 140\ncritical above 158 in nominal\n"
   with_files(celsius + "critical above 70\n", fahrenheit + restated, () => {
     expect run_command("show a fleet.tlm overrides.tlm") == CommandResult {

@@ -111,14 +111,14 @@ test "each satellite's values are quoted in its own unit" {
 }
 
 // Returns why the field is never normal, with the limits that are cited.
-fn never_normal(limits: Str) -> Text {
+fn why_never_normal(limits: Str) -> Text {
   rows = report_on("field x\nbits 0..3 unsigned\n{limits}").lines()
   at = rows.find_where(row => row.starts_with("no normal range")) else return "normal"
   reason = rows[at + 2..].split_where(row => row.is_empty())[0]
   reason.filter(row => not row.contains("bits")).map(row => row.trim()).join(" ")
 }
 
-test never_normal {
+test why_never_normal {
   "critical below 8\ncritical above 8" => "normal"
   "critical above -1"                  => "Raw 0..15 is above -1. f1:4: definition: critical above -1"
   "warn below 0\ncritical above -1"    => "Raw 0..15 is above -1. f1:5: definition: critical above -1"
