@@ -1,8 +1,6 @@
 #!/usr/bin/env python3
 """Runs the built program, $PROGRAM, on large definitions, each with a known answer."""
-import os
-import subprocess
-import time
+import program
 
 
 def large_fleet(more_modes=""):
@@ -78,13 +76,6 @@ def hard_curves():
     yield "warn below -1e999\nwarn above 0"
 
 
-def run(*arguments):
-    start = time.monotonic()
-    done = subprocess.run([os.environ["PROGRAM"], *arguments], capture_output=True, text=True)
-    print(f"{' '.join(arguments)}: {time.monotonic() - start:.1f} s")
-    return done
-
-
 seconds = {}
 for make, satellite, summary in [
     (constellation, "s0", "Checked 10,000 fields: 1 fault on 5 of 5,000 satellites."),
@@ -97,14 +88,13 @@ for make, satellite, summary in [
 ]:
     with open(make.__name__, "w") as file:
         file.write("\n".join(make()))
-    before = os.times().children_user
-    checked = run("check", make.__name__)
-    seconds[make] = os.times().children_user - before
-    assert checked.returncode == 1, checked.stderr
+    checked, shown = program.run("check", make.__name__), program.run("show", satellite, make.__name__)
+    print(f"{make.__name__}: check takes {checked.seconds:.1f} s, and show {shown.seconds:.1f} s")
+    seconds[make] = checked.seconds
+    assert checked.exit_code == 1, checked.stderr
     assert checked.stdout.splitlines()[-1] == summary, checked.stdout[-2000:]
-    assert run("show", satellite, make.__name__).returncode == 0
+    assert shown.exit_code == 0, shown.stderr
 
-# These are CPU times, and one is the measure of the other, so a slow or busy machine passes too.
 assert seconds[scattered_limits] < 8 * seconds[constellation], list(seconds.values())
 assert seconds[scattered_silence] < 8 * seconds[constellation], list(seconds.values())
 assert seconds[scattered_critical_limits] < 8 * seconds[scattered_limits], list(seconds.values())

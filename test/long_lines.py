@@ -3,8 +3,9 @@
 
 It has to answer or refuse in good time, and never crash.
 """
-import os
 import subprocess
+
+import program
 
 COUNT = 100_000
 
@@ -42,10 +43,10 @@ for lines, exit_code in [
         file.write(FIELDS + lines)
     for command, expected in [(["check"], exit_code), (["show", "a"], 2 if exit_code == 2 else 0)]:
         try:
-            done = subprocess.run([os.environ["PROGRAM"], *command, "long"], capture_output=True, timeout=60)
+            done = program.run(*command, "long", timeout=60)
         except subprocess.TimeoutExpired:
             failures.append(f"{command[0]} hangs on {lines[:30]!r}")
             break
-        if done.returncode != expected:
-            failures.append(f"{command[0]} gives {done.returncode} for {lines[:30]!r}")
+        if done.exit_code != expected:
+            failures.append(f"{command[0]} gives {done.exit_code} for {lines[:30]!r}")
 assert not failures, failures

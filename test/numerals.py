@@ -4,10 +4,10 @@
 It has to refuse just those that aren't numbers, and read the rest as Python does.
 """
 import itertools
-import os
 import re
-import subprocess
 from fractions import Fraction
+
+import program
 
 WORDS = ["".join(word) for size in range(1, 6) for word in itertools.product("+-.07xeF_", repeat=size)]
 
@@ -17,7 +17,7 @@ def check(line, words):
     fields = [f"field f{at}\nbits {at} unsigned\n{line.format(word)}\n" for at, word in enumerate(words)]
     with open("numbers", "w") as file:
         file.write("satellites a\nmodes day\npacket p\n" + "".join(fields))
-    return subprocess.run([os.environ["PROGRAM"], "check", "numbers"], capture_output=True, text=True)
+    return program.run("check", "numbers")
 
 
 def compare(line, form, value_of, quoted):

@@ -3,12 +3,11 @@
 
 An optional argument is the number of fleets.
 """
-import os
 import random
-import subprocess
 import sys
 
 import plain
+import program
 from fleets import SATELLITES, random_fleet
 
 # Each of these has to come up, or the fleets have stopped trying it.
@@ -28,8 +27,8 @@ PHRASES = [
 
 
 def run_program(arguments):
-    run = subprocess.run([os.environ["PROGRAM"], *arguments], capture_output=True, encoding="utf-8")
-    return run, f"{' '.join(arguments)} gave {run.returncode}:\n{run.stdout}{run.stderr}"
+    run = program.run(*arguments)
+    return run, f"{' '.join(arguments)} gave {run.exit_code}:\n{run.stdout}{run.stderr}"
 
 
 def write_files(fleet):
@@ -40,7 +39,7 @@ def write_files(fleet):
 
 def compare(arguments, exit_code, expected, complaint=""):
     run, context = run_program(arguments)
-    assert (run.returncode, run.stderr) == (exit_code, complaint), context
+    assert (run.exit_code, run.stderr) == (exit_code, complaint), context
     printed = run.stdout.splitlines()
     for number, (parts, line) in enumerate(zip(expected, printed), start=1):
         assert plain.matches(parts, line), f"{context}\nexpected line {number} to be {parts}"
@@ -71,7 +70,7 @@ def try_mistakes(fleet, mistakes):
     for command in [["check"], ["show", SATELLITES[0]]]:
         run, context = run_program([*command, *fleet.files])
         complaints = run.stderr.splitlines()
-        assert (run.returncode, run.stdout, len(complaints)) == (2, "", len(mistakes)), context
+        assert (run.exit_code, run.stdout, len(complaints)) == (2, "", len(mistakes)), context
         for complaint, (true_ones, _) in zip(complaints, mistakes):
             assert complaint in true_ones, f"{context}\nexpected one of {true_ones}"
     return run.stderr

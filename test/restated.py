@@ -4,9 +4,9 @@
 Each of 5,000 satellites restates some of a field's lines in an override of its own. With a table of
 4,096 points, that should take about as long as with a short table, plus one pass over the long one.
 """
-import os
-import subprocess
 import sys
+
+import program
 
 COUNT = 5000
 BITS, UNIT = "bits 0..11 unsigned", "unit C"
@@ -32,9 +32,8 @@ def check(lines, restated):
         for n in range(COUNT if restated else 0):
             print(f"override p.t for s{n}\n{restated}", file=file)
 
-    before = os.times().children_user
-    done = subprocess.run([os.environ["PROGRAM"], "check", "fleet"], capture_output=True, text=True)
-    return os.times().children_user - before, done.stdout
+    run = program.run("check", "fleet")
+    return run.seconds, run.stdout
 
 
 def without_tables(report):
@@ -58,6 +57,5 @@ for value_of, last_word, further, outcome in OUTCOMES:
         assert without_tables(found) == without_tables(expected), found[-2000:]
         assert found.splitlines()[-1] == report.splitlines()[-1], found[-2000:]
 
-        # These are CPU times, and two are the measure of the third, so a slow machine passes too.
         if long > 10 * (short + once) + 0.5:
             sys.exit(f"{outcome}: {restated!r} takes {long:.1f} s, against {short:.2f} s and {once:.2f} s")

@@ -4,8 +4,7 @@
 Each of 2,000 satellites overrides one field, in a fleet with 50 modes. That's timed with a
 different field for each satellite, and with the same field for all of them.
 """
-import os
-import subprocess
+import program
 
 COUNT = 2000
 LINES = [
@@ -42,10 +41,9 @@ def fleet(line, field_of):
 def cpu_seconds(lines):
     with open("fleet", "w") as file:
         file.write("\n".join(lines))
-    process = subprocess.Popen([os.environ["PROGRAM"], "check", "fleet"], stdout=subprocess.DEVNULL)
-    _, status, usage = os.wait4(process.pid, 0)
-    assert status == 0, "the fleet has no faults"
-    return usage.ru_utime + usage.ru_stime
+    run = program.run("check", "fleet")
+    assert run.exit_code == 0, "the fleet has no faults"
+    return run.seconds
 
 
 slow = []
