@@ -65,8 +65,9 @@ fn refusal(fleet: Fleet, take complaints: List<Complaint>) -> Unusable {
 
 spec fn is_all_applied() -> Bool { Reader.apply never failed and Setting.state never failed }
 
-// A line below a field or an override, with what was read from it.
-data ClauseLine { line: Line, clause: Clause, hex: HighestHex }
+// A line below a field or an override, with what was read from it. Few have hex values, so those
+// are boxed, to keep the rest small.
+data ClauseLine { line: Line, clause: Clause, hex: Box<HighestHex>? }
 
 // A line that starts something, with the packet above it and the clauses below it.
 data Block { line: Line, head: Statement, packet: Str?, clauses: List<ClauseLine> = [] }
@@ -93,7 +94,8 @@ fn parse_blocks(file: File, edit mistakes: List<Mistake>) -> List<Block> {
     if statement is :packet(name) { packet = name }
     match take statement {
       :clause(clause) if blocks.last()?.head is :field(_) | :override(_) => {
-        blocks[blocks.size - 1].clauses.push(ClauseLine { line, clause, hex })
+        boxed: Box<HighestHex>? = if hex.is_empty() { none } else { Box.of(hex) }
+        blocks[blocks.size - 1].clauses.push(ClauseLine { line, clause, hex: boxed })
       }
       // The line that couldn't be read may have been its field.
       :clause(_) if is_damaged => {}
@@ -234,7 +236,7 @@ fn Reader.apply(edit self, target: Target, below: ClauseLine) {
   @fleet.citations.push(Citation { place: below.line.place, is_override, quote: quote(below.line) })
   edit field = @fleet.packets[target.packet_at].fields[target.field_at]
   store(edit field, target, source, below.clause, @names)
-  if not below.hex.is_empty() { @hex_lines.push(@names.hex_line(target, source, below.hex)) }
+  if below.hex is some(hex) { @hex_lines.push(@names.hex_line(target, source, hex.value)) }
 }
 
 // Looks up the names in a clause, and states it in the setting that it's about.
