@@ -92,17 +92,19 @@ pub fn map_limits(layout: Layout, curve: Curve, limits: Limits) -> Mapping {
   claim every raw: Raw { curve.domain.has(raw) or not result.normal.holds(raw) }
 
   by_alarm = ByAlarm<RawSet>.of(alarm => triggering(layout, curve, alarm.side(), limits.get(alarm)))
-  converted = layout.raws().overlap(curve.domain)
-    else return Mapping { by_alarm, normal: RawSet.empty() }
-  var normal = RawSet.of(converted)
+  var abnormal = RawSet.empty()
   for done, alarm in all_alarms {
     invariant every raw: Raw {
-      normal.holds(raw)
-        == (converted.has(raw)
-          and every other in all_alarms[..done] { not by_alarm.on(other).holds(raw) })
+      abnormal.holds(raw) == any earlier in all_alarms[..done] { by_alarm.on(earlier).holds(raw) }
     }
 
-    normal = normal.difference(by_alarm.get(alarm))
+    abnormal = abnormal.union(by_alarm.get(alarm))
+  }
+
+  normal = if layout.raws().overlap(curve.domain) is some(converted) {
+    RawSet.of(converted).difference(abnormal)
+  } else {
+    RawSet.empty()
   }
 
   Mapping { by_alarm, normal }

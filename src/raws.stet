@@ -155,6 +155,9 @@ fn combine(left: RawSet, right: RawSet, operation: Operation) -> RawSet {
 pub fn RawSet.union(self, other: RawSet) -> RawSet {
   claim every raw: Raw { result.holds(raw) == (@holds(raw) or other.holds(raw)) }
 
+  // Most fields have fewer than four limits, so one of the sets is often empty.
+  if @is_empty() { return other }
+  if other.is_empty() { return self }
   combine(self, other, :union)
 }
 
