@@ -266,10 +266,8 @@ pub proof fn passes_only_working_alarms(
     and can_fire(layout, own, limits_of(field, satellite, mode), alarm)
 
   prove not has_fault(fleet, packet_at, field_at, :never_sent, satellite, none)
-  prove not has_fault(fleet, packet_at, field_at, :faulty_conversion, satellite, none)
-  prove not has_fault(fleet, packet_at, field_at, :faulty_conversion, satellite, mode)
-  prove not has_fault(fleet, packet_at, field_at, :unreachable(alarm), satellite, mode)
   prove not has_fault(fleet, packet_at, field_at, :idle(alarm), satellite, mode)
+  passes_only_checked_limits(fleet, packet_at, field_at, satellite, mode, alarm)
 }
 
 // Nobody is told that a warning is masked when an operator could see it by itself.
