@@ -25,6 +25,7 @@ An alarm, or a limit, is a warning or a critical one, and these rules hold for b
 - A value that equals its limit doesn't set it off. A limit that equals the field's highest value is therefore unreachable.
 - A table is out of order if a raw value repeats or goes down. A curve turns only if it does so within the field's range, and level stretches are no fault.
 - The limits of a conversion that's flat or that turns are still checked. For a table that's out of order or leaves raw values undefined, the report says that they weren't, unless the table is accepted, and `show` calls them unknown either way.
+- A condition may list a value that doesn't fit the field that it tests, unless rule 13 refuses it. It's no fault as long as the condition can still hold.
 - A field whose condition can never hold gets no unreachable or idle alarm. One that tests a field that's `sent never` has such a condition.
 - A masked warning is reported even if the mode has no normal range.
 
@@ -32,8 +33,8 @@ An alarm, or a limit, is a warning or a critical one, and these rules hold for b
 - A fault is one kind of problem in one field, alarm or pair of fields, so each side of each level is one fault. Below it, satellites are listed together if their modes, explanation and cited lines are the same.
 - A field's faults come in this order: shared bits, impossible condition, faulty conversion, no normal range, unreachable alarms, idle alarms, masked warnings. Within a kind, warnings come before critical limits, and then lower before upper.
 - `show` lists limits in that order too. A warning's row has every raw value past its limit, critical or not. Modes are listed together only if the same lines of both levels apply.
-- An accepted table that's still reported is counted like any other. It cites the bits, the conversion and then its limits, in `show`'s order.
-- "No normal range" quotes just the limits that it cites, and leaves out a side on which nothing fires. It says "always warns", even if only critical limits fire.
+- A faulty conversion cites the bits and the conversion. An accepted table that's still reported then cites its limits, in `show`'s order, and is counted like any other.
+- On each side, "no normal range" quotes and cites only the limit that more raw values set off, or the warning if they tie. A side on which nothing fires is left out. It says "always warns", even if only critical limits fire.
 - An idle alarm lists the modes in which the satellite can send the field, in the fleet's order. It cites the lines that an impossible condition of that field would, and then the limit's.
 - A masked warning quotes all the raw values that set off the warning. It cites the bits, any conversion line, the warning and then the critical limit.
 - If several raw values tie for the highest or lowest value, or at a turn, any one of them may be quoted.

@@ -267,6 +267,7 @@ pub proof fn passes_only_working_alarms(
 
   prove not has_fault(fleet, packet_at, field_at, :never_sent, satellite, none)
   prove not has_fault(fleet, packet_at, field_at, :idle(alarm), satellite, mode)
+
   passes_only_checked_limits(fleet, packet_at, field_at, satellite, mode, alarm)
 }
 

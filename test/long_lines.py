@@ -1,7 +1,8 @@
 #!/usr/bin/env python3
 """Gives the built program, $PROGRAM, each kind of line that holds a list, with 100,000 items.
 
-It has to answer or refuse in good time, and never crash.
+It has to answer or refuse in good time, and never crash. Each condition here tests only one field.
+One that tests 100,000 different fields is slow, as README.md says.
 """
 import subprocess
 
