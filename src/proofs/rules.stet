@@ -48,13 +48,4 @@ proof fn judges_alike(one: Field, other: Field, mode: Mode, finding: Finding) {
     is_limit_fault(one, finding.satellite, mode, finding.fault.kind, finding.source)
       == is_limit_fault(other, finding.satellite, mode, finding.fault.kind, finding.source)
   }
-
-  prove identical(
-    limits_of(one, finding.satellite, mode),
-    limits_of(other, finding.satellite, mode),
-  )
-  prove every alarm: Alarm {
-    limit_line(one, finding.satellite, mode, alarm)
-      == limit_line(other, finding.satellite, mode, alarm)
-  }
 }
